@@ -1,0 +1,35 @@
+// Geometry on the sawn face. Lengths are in millimeters, from the pith, and y runs down the screen.
+import vectors
+
+pub type Point = vectors.Vec2<F64>
+
+pub const pith = point(0.0, 0.0)
+
+pub fn point(x: F64, y: F64) -> Point { vectors.vec2(x, y) }
+
+pub fn heading(angle: F64) -> Point { point(angle.cos(), angle.sin()) }
+
+pub fn distance(a: Point, b: Point) -> F64 { (a - b).length_squared().sqrt() }
+
+// The same direction, shortened if it's longer than `most`.
+pub fn limited(vector: Point, most: F64) -> Point {
+  length = vector.length()
+  if length > most { vector * (most / length) } else { vector }
+}
+
+// Eases from 0 to 1 as x goes from `from` to `to`.
+pub fn ease(from: F64, to: F64, x: F64) -> F64 {
+  t = ((x - from) / (to - from)).clamp(0.0, 1.0)
+  t * t * (3.0 - 2.0 * t)
+}
+
+pub data Segment { from: Point, to: Point }
+
+// How far along this segment the other one crosses it, from 0 to 1.
+pub fn Segment.crossing(self, other: Segment) -> F64? {
+  (mine, theirs, between) = (@to - @from, other.to - other.from, other.from - @from)
+  slant = mine.cross(theirs)
+  if slant == 0.0 { return none }
+  (along_mine, along_theirs) = (between.cross(theirs) / slant, between.cross(mine) / slant)
+  if 0.0 <= along_mine <= 1.0 and 0.0 <= along_theirs <= 1.0 { along_mine } else { none }
+}
