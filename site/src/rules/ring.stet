@@ -1,0 +1,55 @@
+// One year's wood. A ring is made whole, and nothing here or elsewhere can change it afterward.
+import ./appetite { Season }
+import ./edge { Node, Shape }
+import ./plane { Point }
+import ./share
+import ./weather { Rain }
+
+// The wood that one node of the edge laid down, on its way from `inner` to `outer`.
+pub data Grain { inner: Point, outer: Point, wood: Size, strain: F64, seed: u32 }
+
+// The grains run around the trunk, and together hold the year's wood to the last unit.
+pub type Ring { pub readonly rain: Rain, pub readonly wood: Size, pub readonly grains: List<Grain> }
+  claim @grains.sum(grain => grain.wood) == @wood
+
+// Shares `wood` around an edge.
+pub fn Ring.new(nodes: [Node], wood: Size, season: Season) -> Ring {
+  require nodes.any(node => node.is_living())
+  claim result.wood == wood and result.rain == season.rain
+  claim result.lies_on(nodes)
+
+  shapes = edge.shapes(nodes)
+  shares = share.among_living(wood, appetite.bids(nodes, shapes, season))
+  pushed =
+    List.filled_by(nodes.size, i => nodes[i].at + shapes[i].outward * depth(shares[i], shapes[i]))
+  var grains = List<Grain>()
+  for i, given in shares {
+    inner = nodes[i].at
+    outer = if given == 0 { inner } else { relaxed(pushed, i, inner) }
+    strain = appetite.strain(shapes[i], season)
+    grains.push(Grain { inner, outer, wood: given, strain, seed: nodes[i].seed })
+  }
+
+  Ring { rain: season.rain, wood, grains }
+}
+
+// The ring starts at this edge, and has neither wood nor width where the edge is dead.
+pub spec fn Ring.lies_on(self, nodes: [Node]) -> Bool {
+  @grains.size == nodes.size and every i in 0..nodes.size {
+    identical(@grains[i].inner, nodes[i].at)
+      and (nodes[i].is_living()
+        or (@grains[i].wood == 0 and identical(@grains[i].outer, nodes[i].at)))
+  }
+}
+
+// How far a node has to move to take in its wood. A bulge fans out as it grows, so needs less.
+fn depth(wood: Size, shape: Shape) -> F64 {
+  flat = F64(wood) / weather.units_per_square_mm / shape.span
+  2.0 * flat / (1.0 + (1.0 + 2.0 * max(shape.bend, 0.0) * flat).sqrt())
+}
+
+// Draws a node toward its neighbors, but never by so much that it would go backward.
+fn relaxed(pushed: [Point], i: Int, inner: Point) -> Point {
+  between = pushed[edge.previous(i, pushed.size)].mix(pushed[edge.next(i, pushed.size)], 0.5)
+  pushed[i] + plane.limited((between - pushed[i]) * 0.5, 0.3 * plane.distance(pushed[i], inner))
+}

@@ -1,0 +1,21 @@
+const fair = Season { seed: 1, age: 50, rain: 50, lean: plane.pith }
+
+fn outline(ring: Ring) -> List<Node> {
+  ring.grains.map(grain => Node { at: grain.outer, was: grain.inner })
+}
+
+test "a ring takes up as much of the face as its wood says" (seed: u16, rain: Rain, angle: u8) {
+  nodes = edge.circle(100.0, 150)
+  season = Season { seed, age: 50, rain, lean: plane.heading(F64(angle)) * 0.7 }
+  ring = Ring(nodes, 150_000, season)
+  expect (edge.area(outline(ring)) - edge.area(nodes)).is_near(1500.0, 40.0)
+}
+
+test "a dead stretch stays where it is, and the rest takes all the wood" {
+  var nodes = edge.circle(100.0, 150)
+  for i in 0..30 { nodes[i].health = :burned }
+  ring = Ring(nodes, 100_003, fair)
+  expect ring.grains[..30].all(grain => grain.wood == 0 and grain.outer == grain.inner)
+  expect ring.grains[30..].all(grain => grain.outer.length() > 100.0)
+  expect ring.grains[30..].sum(grain => grain.wood) == 100_003
+}
