@@ -106,3 +106,12 @@ pub fn area(nodes: [Node]) -> F64 {
 
 // The radius of a round trunk with as much wood.
 pub fn radius(nodes: [Node]) -> F64 { (area(nodes).abs() / math.pi).sqrt() }
+
+pub fn living_length(nodes: [Node]) -> F64 {
+  var length = 0.0
+  for i in 0..nodes.size {
+    if stretch_health(nodes, i) == :living { length += stretch(nodes, i).length() }
+  }
+
+  length
+}

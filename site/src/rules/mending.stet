@@ -16,7 +16,7 @@ pub data Untangled { nodes: List<Node>, buried: List<(Node, Node)> }
 // the dead wood that it rolls onto, and makes two lips join when they meet.
 pub fn untangled(tangled: [Node]) -> Untangled {
   nodes = from_outermost(tangled)
-  reach = (List.filled_by(nodes.size, i => stretch_length(nodes, i)).max() else 0.0) + 0.001
+  reach = (List.filled_by(nodes.size, i => edge.stretch(nodes, i).length()).max() else 0.0) + 0.001
   var kept: List<Node> = [nodes[0]], buried = List<(Node, Node)>(), i = 0
   while i < nodes.size {
     ahead = Segment { from: kept[kept.size - 1].at, to: nodes[edge.next(i, nodes.size)].at }
@@ -41,10 +41,6 @@ fn from_outermost(nodes: [Node]) -> List<Node> {
   }
 
   List.filled_by(nodes.size, i => nodes[(start + i) % nodes.size])
-}
-
-fn stretch_length(nodes: [Node], i: Int) -> F64 {
-  distance(nodes[i].at, nodes[edge.next(i, nodes.size)].at)
 }
 
 // Finds the later stretch that `ahead`, which is the rest of stretch i, runs into first, and says
@@ -116,7 +112,7 @@ fn filled_in(nodes: [Node]) -> List<Node> {
 }
 
 fn needs_splitting(nodes: [Node], i: Int) -> Bool {
-  length = stretch_length(nodes, i)
+  length = edge.stretch(nodes, i).length()
   if length < longest_on_a_curve or edge.stretch_health(nodes, i) != :living { return false }
   bend = edge.shape_at(nodes, i).bend + edge.shape_at(nodes, edge.next(i, nodes.size)).bend
   length > longest_stretch or bend.abs() * length > sharp_turn

@@ -25,6 +25,8 @@ pub fn ease(from: F64, to: F64, x: F64) -> F64 {
 
 pub data Segment { from: Point, to: Point }
 
+pub fn Segment.length(self) -> F64 { distance(@from, @to) }
+
 // How far along this segment the other one crosses it, from 0 to 1.
 pub fn Segment.crossing(self, other: Segment) -> F64? {
   (mine, theirs, between) = (@to - @from, other.to - other.from, other.from - @from)
