@@ -1,0 +1,20 @@
+import test_tabs { css, open_tab, wait }
+import ./rules/plane { point }
+import ./visitor { arrive, color, colors_along, is_wood, look, middle_of }
+
+with test_tabs
+
+test "a browser without WebGPU is told so" {
+  expect open_tab("/").is_visible("This exhibit needs a browser with WebGPU.")
+}
+
+test "the trunk is drawn, with pale spring wood and dark summer wood" {
+  set_time_limit(3m)
+  tab = arrive()
+  look(tab)
+  middle = middle_of(tab, "#stage")
+  across = colors_along(tab, middle + point(60.0, 0.0), middle + point(90.0, 0.0), 31)
+  expect across.all(is_wood)
+  expect across.any(seen => seen.r > 205) and across.any(seen => seen.r < 175)
+  expect not is_wood(color(tab, point(middle.x, 3.0)))
+}

@@ -1,0 +1,121 @@
+// The rings. Each goes to the GPU once, as a band of patches between neighboring grains.
+import gpu
+import graphics as g
+import shading { Rgb, Vec2, Vertex, abs, floor, fract, mix, rgb, saturate, smoothstep, vec2, vec4 }
+import ../rules/edge
+import ../rules/ring { Grain, Ring }
+import ../rules/weather
+import ./lens { Lens, scatter }
+
+const sapwood = rgb(0.83, 0.58, 0.28)
+const heartwood = rgb(0.68, 0.33, 0.11)
+const compression_wood = rgb(0.46, 0.13, 0.04)
+
+// Summer's wood is spring's, darkened by this much.
+const latewood_tint = rgb(0.33, 0.2, 0.13)
+
+data Fiber { inner: Vec2, outer: Vec2, strain: F32 }
+data Patch { first: Fiber, second: Fiber, seed: F32 }
+
+pub type Band { patches: gpu.Buffer<Patch>, tone: Rgb }
+
+pub fn Band.new(laid: Ring, year: Int) -> Band {
+  var patches = List<Patch>()
+  for i, grain in laid.grains {
+    neighbor = laid.grains[edge.next(i, laid.grains.size)]
+    if grain.wood == 0 and neighbor.wood == 0 { continue }
+    patches.push(Patch {
+      first: fiber(grain),
+      second: fiber(neighbor),
+      seed: shading.random(grain.seed),
+    })
+  }
+
+  Band { patches: gpu.Buffer.of(patches), tone: tone(year, laid.rain) }
+}
+
+fn fiber(grain: Grain) -> Fiber {
+  Fiber { inner: grain.inner.to_f32(), outer: grain.outer.to_f32(), strain: F32(grain.strain) }
+}
+
+// The color of a year's spring wood. It depends on that year alone, so it never changes either.
+pub fn tone(year: Int, rain: weather.Rain) -> Rgb {
+  resin = (F64(year) / -70.0).exp() * 0.7 + (weather.drift(7, F64(year) / 9.0) - 0.4) * 0.5
+  brightness = 0.74 + 0.26 * smoothstep(0, 65, F32(rain)) + (shading.random(year) - 0.5) * 0.14
+  sapwood.mix(heartwood, saturate(F32(resin))) * brightness
+}
+
+// A square of two triangles, which a vertex shader stretches over each patch.
+pub fn unit_square() -> g.Mesh<Vec2> {
+  g.Mesh {
+    vertices: gpu.Buffer.of([vec2(0, 0), vec2(1, 0), vec2(0, 1), vec2(1, 1)]),
+    indices: gpu.Buffer.of([0, 1, 2, 2, 1, 3]),
+  }
+}
+
+pub const flat = g.PipelineOptions { blend: :alpha, depth: :ignore, cull: :neither }
+
+// Draws the inner part of a ring, or all of it if `ripeness` is 1.
+pub fn Band.draw(self, edit pass: g.RenderPass, square: g.Mesh<Vec2>, lens: Lens, ripeness: F32) {
+  spring = @tone
+  pass.draw_triangles(
+    square,
+    @patches,
+    flat,
+    (corner, patch) => patch.corner(corner, lens, ripeness),
+    (pixel, patch) => patch.color_at(pixel, lens, spring).opaque(),
+  )
+}
+
+// A patch starts a little way under the ring before it, so that no crack shows between them.
+fn Patch.corner(self, corner: Vec2, lens: Lens, ripeness: F32) -> Vertex {
+  side = if corner.x < 0.5 { @first } else { @second }
+  season = mix(-0.15, ripeness, corner.y)
+  at = side.inner.mix(side.outer, season)
+  width = (side.outer - side.inner).length()
+  length = (@second.outer - @first.outer).length()
+  Vertex {
+    clip_position: lens.view.project(at),
+    uv: vec2(corner.x, season * width),
+    position: shading.Vec3.of(at, 0),
+    extra: vec4(width, length, side.strain, 0),
+  }
+}
+
+fn Patch.color_at(self, pixel: g.Fragment, lens: Lens, spring: Rgb) -> Rgb {
+  (width, length, strain) = (max(pixel.extra.x, 0.001), pixel.extra.y, pixel.extra.z)
+  (at, around, depth) = (pixel.position.xy(), pixel.uv.x, pixel.uv.y)
+
+  // A ray runs outward through every ring that its node lays down.
+  ray = lens.line((around - 0.2 - @seed * 0.6) * length, 0.03 + @seed * @seed * 0.12)
+  pores = cells(vec2(around * floor(length * 3.5 + 1), depth), width, lens)
+  season_color(depth, width, strain, spring, lens.pixel) * (sawn(at, lens) - ray * 0.22 - pores)
+}
+
+// The color at `depth` into a ring, averaged over a pixel so that narrow rings don't shimmer.
+pub fn season_color(depth: F32, width: F32, strain: F32, spring: Rgb, pixel: F32) -> Rgb {
+  squeeze = smoothstep(0.1, 0.9, strain)
+  suddenness = mix(1.6 + min(width, 6) * 0.9, 1.8, squeeze)
+  from = shading.clamp((depth - pixel / 2) / width, 0.001, 0.99)
+  to = shading.clamp((depth + pixel / 2) / width, from + 0.01, 1)
+  lateness = (to.pow(suddenness) - from.pow(suddenness)) / (suddenness * (to - from))
+  early = spring.mix(compression_wood, squeeze * 0.75)
+  early.mix(early * latewood_tint, saturate(lateness * 1.15))
+}
+
+// How bright the saw left the face, which is about 1.
+pub fn sawn(at: Vec2, lens: Lens) -> F32 {
+  sweep = (at - vec2(1500, -2600)).length()
+  scratches = lens.speckle(vec2(sweep, at.x * 0.012), 1.6)
+  1 + scratches * 0.08 + lens.speckle(at, 0.6) * 0.13 + lens.speckle(at, 45) * 0.12
+}
+
+// From very close, wood is rows of hollow cells, which get flatter toward the end of the summer.
+fn cells(at: Vec2, width: F32, lens: Lens) -> F32 {
+  visibility = smoothstep(0.13, 0.04, lens.pixel)
+  if visibility == 0 { return 0 }
+  season = saturate(at.y / width)
+  row = at.y * (2.4 + season * season * 1.6) + scatter(floor(at.x))
+  wall = abs(fract(at.x) * 2 - 1).powi(3) + abs(fract(row) * 2 - 1).powi(3)
+  (smoothstep(0.75, 0.25, wall + season * season * 0.4) - 0.5) * 0.42 * visibility
+}

@@ -1,0 +1,36 @@
+// What the page's tests do at the table, and how they tell one thing from another in the picture.
+import test_tabs { BrowserTab, TestColor, css, open_blank_tab, wait }
+import ./rules/plane { Point, point }
+
+// A GPU in software is slow, so there are few frames, and they're drawn only for `look`.
+pub fn arrive(width: Int = 1000, height: Int = 640) -> BrowserTab {
+  tab = open_blank_tab()
+  tab.add_gpu()
+  tab.resize(width, height)
+  tab.visit("/")
+  tab.set_frame_rate(4)
+  tab.set_gpu_drawing(false)
+  wait(500ms)
+  tab
+}
+
+pub fn look(tab: BrowserTab) {
+  tab.set_gpu_drawing(true)
+  wait(500ms)
+  tab.set_gpu_drawing(false)
+}
+
+pub fn middle_of(tab: BrowserTab, selector: Str) -> Point {
+  box = tab.bounding_box(css(selector))
+  point(box.x + box.width / 2.0, box.y + box.height / 2.0)
+}
+
+pub fn color(tab: BrowserTab, at: Point) -> TestColor { tab.color_at(css("canvas"), at.x, at.y) }
+
+pub fn colors_along(tab: BrowserTab, from: Point, to: Point, count: Size) -> List<TestColor> {
+  List.filled_by(count, i => color(tab, from.mix(to, F64(i) / F64(count - 1))))
+}
+
+pub fn is_wood(seen: TestColor) -> Bool {
+  seen.r > 125 and seen.r > seen.g + 20 and seen.g > seen.b + 15
+}
