@@ -9,20 +9,23 @@ const shortest_stretch = 0.9
 const longest_on_a_curve = 2.4
 const sharp_turn = 0.3
 
-// `buried` has the stretches that are now inside the trunk.
-pub data Untangled { nodes: List<Node>, buried: List<(Node, Node)> }
+// `buried` has the stretches of living bark that are now inside the trunk.
+pub data Untangled { nodes: List<Node>, buried: List<Segment> }
 
 // Where the edge has grown into itself, only the outside is kept. This one rule makes a lip cover
 // the dead wood that it rolls onto, and makes two lips join when they meet.
 pub fn untangled(tangled: [Node]) -> Untangled {
   nodes = from_outermost(tangled)
   reach = (List.filled_by(nodes.size, i => edge.stretch(nodes, i).length()).max() else 0.0) + 0.001
-  var kept: List<Node> = [nodes[0]], buried = List<(Node, Node)>(), i = 0
+  var kept: List<Node> = [nodes[0]], buried = List<Segment>(), i = 0
   while i < nodes.size {
     ahead = Segment { from: kept[kept.size - 1].at, to: nodes[edge.next(i, nodes.size)].at }
     if first_crossing(nodes, i, ahead, reach) is some((j, along)) {
       kept.push(junction(nodes, i, j, ahead.from.mix(ahead.to, along)))
-      for k in i + 1..j { buried.push((nodes[k], nodes[k + 1])) }
+      for k in i + 1..j {
+        if edge.stretch_health(nodes, k) == :living { buried.push(edge.stretch(nodes, k)) }
+      }
+
       i = j
     } else {
       i += 1

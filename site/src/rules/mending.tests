@@ -23,7 +23,7 @@ test "two lips that have crossed are joined, and what's behind them is buried" {
   mended = untangled(crossed_lips())
   expect corners_of(mended.nodes[2..5]) == [(12.0, -4.0), (8.0, 0.0), (12.0, 4.0)]
   expect mended.nodes.size == 7 and mended.nodes.all(node => node.is_living())
-  expect mended.buried.map(((a, b)) => (a.at.y, b.at.y)) == [(4.0, -4.0)]
+  expect mended.buried == [Segment { from: point(4.0, 4.0), to: point(4.0, -4.0) }]
 }
 
 test "where a lip lands on dead wood, the rest of that wood stays dead" {

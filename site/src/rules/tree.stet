@@ -2,9 +2,10 @@
 import ./appetite { Season }
 import ./edge { Node }
 import ./mending
-import ./plane { Point }
+import ./plane { Point, Segment }
 import ./ring { Ring }
 import ./weather { Rain }
+import ./wounds
 
 pub const lifespan = 300
 pub const pith_radius = 2.5
@@ -12,12 +13,25 @@ pub const pith_radius = 2.5
 // The share of its lean that a tree still has a year later, as its new wood props it up.
 const lean_kept = 0.975
 
+// A lean of less than this leaves no mark that's worth a label.
+pub const slight_lean = 0.15
+
+pub type Happening = lean | fire | healed
+
+// An event's year is the number of the last ring that was laid before it, counted from 0.
+pub data Event { year: Int, happening: Happening }
+
+// A line that stays in the wood: the char of a fire, or bark that was caught between two lips.
+pub data Scar { year: Int, along: Segment, is_char: Bool }
+
 // `lean` is as in a Season.
 pub type Tree {
   pub readonly seed: u16,
   pub readonly rings: List<Ring> = [],
   pub readonly nodes: List<Node>,
   pub readonly lean: Point = plane.pith,
+  pub readonly events: List<Event> = [],
+  pub readonly scars: List<Scar> = [],
 }
   claim @rings.size <= lifespan
   // Earlier rings never change, whatever is done to the tree.
@@ -51,9 +65,28 @@ pub fn Tree.grow(edit self, rain: Rain) {
 
   if not @is_growing() { return }
   laid = Ring(@nodes, @wood_for(rain), Season { seed: @seed, age: u16(@age()), rain, lean: @lean })
-  @nodes = mending.respaced(mending.untangled(outside_of(laid, @nodes)).nodes)
+  moved = outside_of(laid, @nodes)
   @rings.push(laid)
+  @move_edge(moved)
   @lean *= lean_kept
+}
+
+fn Tree.move_edge(edit self, moved: [Node]) {
+  claim identical(@rings, old @rings)
+
+  mended = mending.untangled(moved)
+  for along in mended.buried {
+    @scars.push(Scar { year: @rings.size - 1, along, is_char: false })
+  }
+
+  @nodes = mending.respaced(mended.nodes)
+  if edge.wound_count(@nodes) < edge.wound_count(moved) { @record(:healed) }
+}
+
+// However long a visitor keeps at something, it's one event for that year.
+fn Tree.record(edit self, happening: Happening) {
+  event = Event { year: @age() - 1, happening }
+  if not @events.has(event) { @events.push(event) }
 }
 
 pub fn Tree.wood_for(self, rain: Rain) -> u32 {
@@ -78,5 +111,21 @@ fn outside_of(laid: Ring, nodes: [Node]) -> List<Node> {
 
 // Tips the tree, which then slowly rights itself.
 pub fn Tree.push(edit self, lean: Point) {
-  if @is_growing() { @lean = plane.limited(lean, 1.0) }
+  if not @is_growing() { return }
+  @lean = plane.limited(lean, 1.0)
+  if @lean.length() > slight_lean { @record(:lean) }
+}
+
+// Burns the side that faces `toward`.
+pub fn Tree.scorch(edit self, toward: Point) {
+  if not @is_growing() { return }
+  after = wounds.burned(@nodes, toward)
+  for i in 0..after.size {
+    if edge.stretch_health(after, i) != edge.stretch_health(@nodes, i) {
+      @scars.push(Scar { year: @rings.size - 1, along: edge.stretch(after, i), is_char: true })
+    }
+  }
+
+  if after != @nodes { @record(:fire) }
+  @nodes = after
 }
