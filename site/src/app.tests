@@ -1,6 +1,6 @@
 import test_tabs { css, open_tab, wait }
 import ./rules/plane { point }
-import ./visitor { arrive, color, colors_along, is_wood, look, middle_of }
+import ./visitor { arrive, color, colors_along, is_bark, is_cambium, is_wood, look, middle_of }
 
 with test_tabs
 
@@ -17,4 +17,15 @@ test "the trunk is drawn, with pale spring wood and dark summer wood" {
   expect across.all(is_wood)
   expect across.any(seen => seen.r > 205) and across.any(seen => seen.r < 175)
   expect not is_wood(color(tab, point(middle.x, 3.0)))
+}
+
+test "outside the wood there's a green living layer, and then bark" {
+  set_time_limit(3m)
+  tab = arrive()
+  look(tab)
+  middle = middle_of(tab, "#stage")
+  upward = colors_along(tab, middle - point(0.0, 140.0), middle - point(0.0, 260.0), 121)
+  living = upward.find_where(is_cambium) else panic("there's no living layer")
+  expect upward[..living - 1].all(is_wood)
+  expect upward[living + 3..living + 10].all(is_bark)
 }

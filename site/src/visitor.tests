@@ -34,3 +34,9 @@ pub fn colors_along(tab: BrowserTab, from: Point, to: Point, count: Size) -> Lis
 pub fn is_wood(seen: TestColor) -> Bool {
   seen.r > 125 and seen.r > seen.g + 20 and seen.g > seen.b + 15
 }
+
+pub fn is_bark(seen: TestColor) -> Bool {
+  45 < seen.r < 140 and seen.r * 4 > seen.g * 5 and seen.g > seen.b
+}
+
+pub fn is_cambium(seen: TestColor) -> Bool { seen.g > 150 and seen.g > seen.r }

@@ -8,19 +8,35 @@ import ../camera { Camera }
 import ../exhibit { Exhibit }
 import ../rules/plane { Point }
 import ../rules/tree { Tree }
+import ./bark { Stump }
 import ./lens { Lens }
+import ./scars { Streak }
 import ./wood { Band }
 
-// `bands` has a band for each ring of the tree that grew from `seed`.
-pub type Scene { square: g.Mesh<Vec2>, seed: u16 = 0, bands: List<Band> = [] }
+// `bands` has a band for each ring of the tree that grew from `seed`, and `marks` has the first
+// `scar_count` of its scars, by year.
+pub type Scene {
+  square: g.Mesh<Vec2>,
+  seed: u16 = 0,
+  bands: List<Band> = [],
+  marks: Map<Int, gpu.Buffer<Streak>> = Map(),
+  scar_count: Size = 0,
+}
 
 pub fn Scene.new() -> Scene { Scene { square: wood.unit_square() } }
 
-// Rings never change, so only the new ones have to be sent.
+// Rings and scars never change, so only the new ones have to be sent.
 fn Scene.catch_up(edit self, grown: Tree) {
-  if grown.seed != @seed { @bands.clear() }
-  @seed = grown.seed
+  if grown.seed != @seed {
+    self = Scene { square: wood.unit_square(), seed: grown.seed }
+  }
+
   for year in @bands.size..grown.age() { @bands.push(Band(grown.rings[year], year)) }
+  for year in Set.of(grown.scars[@scar_count..].map(scar => scar.year)) {
+    @marks[year] = scars.streaks(grown.scars.filter(scar => scar.year == year))
+  }
+
+  @scar_count = grown.scars.size
 }
 
 pub fn Scene.draw(
@@ -44,16 +60,20 @@ pub fn Scene.draw(
     time: F32(shown.seconds.floor_mod(3600.0)),
   }
 
+  stump = Stump(shown.tree.nodes, shown.ripeness, shown.tree.lean)
   frame.render_to_screen(rgb(0.01, 0.02, 0.01), (edit pass) => {
     pass.camera = view
+    stump.draw_shadow(edit pass)
+    stump.draw(edit pass, @square, lens)
     @draw_rings(edit pass, lens, F32(shown.ripeness))
     draw_pith(edit pass, lens)
   })
 }
 
-// The newest ring is drawn first, so that it can never cover an earlier one.
+// The newest ring is drawn first, so that neither it nor a scar can cover an earlier one.
 fn Scene.draw_rings(self, edit pass: g.RenderPass, lens: Lens, ripeness: F32) {
   for year, band in reverse @bands {
+    if @marks.get(year) is some(marks) { scars.draw(edit pass, marks, lens) }
     band.draw(edit pass, @square, lens, if year == @bands.size - 1 { ripeness } else { 1 })
   }
 }

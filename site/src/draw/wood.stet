@@ -7,14 +7,15 @@ import ../rules/ring { Grain, Ring }
 import ../rules/weather
 import ./lens { Lens, scatter }
 
-const sapwood = rgb(0.83, 0.58, 0.28)
-const heartwood = rgb(0.68, 0.33, 0.11)
+const sapwood = rgb(0.9, 0.66, 0.33)
+const heartwood = rgb(0.66, 0.28, 0.08)
+const pitch = rgb(0.6, 0.21, 0.025)
 const compression_wood = rgb(0.46, 0.13, 0.04)
 
 // Summer's wood is spring's, darkened by this much.
-const latewood_tint = rgb(0.33, 0.2, 0.13)
+const latewood_tint = rgb(0.27, 0.15, 0.1)
 
-data Fiber { inner: Vec2, outer: Vec2, strain: F32 }
+data Fiber { inner: Vec2, outer: Vec2, strain: F32, resin: F32 }
 data Patch { first: Fiber, second: Fiber, seed: F32 }
 
 pub type Band { patches: gpu.Buffer<Patch>, tone: Rgb }
@@ -35,14 +36,19 @@ pub fn Band.new(laid: Ring, year: Int) -> Band {
 }
 
 fn fiber(grain: Grain) -> Fiber {
-  Fiber { inner: grain.inner.to_f32(), outer: grain.outer.to_f32(), strain: F32(grain.strain) }
+  Fiber {
+    inner: grain.inner.to_f32(),
+    outer: grain.outer.to_f32(),
+    strain: F32(grain.strain),
+    resin: F32(grain.resin),
+  }
 }
 
 // The color of a year's spring wood. It depends on that year alone, so it never changes either.
 pub fn tone(year: Int, rain: weather.Rain) -> Rgb {
-  resin = (F64(year) / -70.0).exp() * 0.7 + (weather.drift(7, F64(year) / 9.0) - 0.4) * 0.5
-  brightness = 0.74 + 0.26 * smoothstep(0, 65, F32(rain)) + (shading.random(year) - 0.5) * 0.14
-  sapwood.mix(heartwood, saturate(F32(resin))) * brightness
+  hardship = smoothstep(70, 10, F32(rain)) * 0.6 + shading.random(year).powi(3) * 0.5
+  youth = smoothstep(230, 0, F32(year))
+  sapwood.mix(heartwood, youth * 0.5 + hardship * 0.6) * (1 - hardship * 0.25)
 }
 
 // A square of two triangles, which a vertex shader stretches over each patch.
@@ -78,7 +84,7 @@ fn Patch.corner(self, corner: Vec2, lens: Lens, ripeness: F32) -> Vertex {
     clip_position: lens.view.project(at),
     uv: vec2(corner.x, season * width),
     position: shading.Vec3.of(at, 0),
-    extra: vec4(width, length, side.strain, 0),
+    extra: vec4(width, length, side.strain, side.resin),
   }
 }
 
@@ -89,13 +95,14 @@ fn Patch.color_at(self, pixel: g.Fragment, lens: Lens, spring: Rgb) -> Rgb {
   // A ray runs outward through every ring that its node lays down.
   ray = lens.line((around - 0.2 - @seed * 0.6) * length, 0.03 + @seed * @seed * 0.12)
   pores = cells(vec2(around * floor(length * 3.5 + 1), depth), width, lens)
-  season_color(depth, width, strain, spring, lens.pixel) * (sawn(at, lens) - ray * 0.22 - pores)
+  soaked = spring.mix(pitch, pixel.extra.w * 0.8)
+  season_color(depth, width, strain, soaked, lens.pixel) * (sawn(at, lens) - ray * 0.22 - pores)
 }
 
 // The color at `depth` into a ring, averaged over a pixel so that narrow rings don't shimmer.
 pub fn season_color(depth: F32, width: F32, strain: F32, spring: Rgb, pixel: F32) -> Rgb {
   squeeze = smoothstep(0.1, 0.9, strain)
-  suddenness = mix(1.6 + min(width, 6) * 0.9, 1.8, squeeze)
+  suddenness = mix(1.9 + min(width, 6) * 0.7, 1.8, squeeze)
   from = shading.clamp((depth - pixel / 2) / width, 0.001, 0.99)
   to = shading.clamp((depth + pixel / 2) / width, from + 0.01, 1)
   lateness = (to.pow(suddenness) - from.pow(suddenness)) / (suddenness * (to - from))

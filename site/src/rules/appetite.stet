@@ -14,7 +14,7 @@ pub fn bids(nodes: [Node], shapes: [Shape], season: Season) -> List<Bid> {
 
   from_wounds = edge.distances_from_wounds(nodes)
   List.filled_by(nodes.size, i => {
-    wanted = vigor(nodes[i].at, season) * (1.0 + 0.8 * strain(shapes[i], season))
+    wanted = vigor(nodes[i].at, season) * (1.0 + 0.8 * strain(nodes[i].at, season))
       * healing(nodes[i].at, shapes[i], from_wounds[i]) * filling(shapes[i])
     appetite = (wanted * shapes[i].span * 1000.0).to_int_clamped(0, 1_000_000)
     Bid { is_living: nodes[i].is_living(), appetite: u32(appetite) }
@@ -22,14 +22,14 @@ pub fn bids(nodes: [Node], shapes: [Shape], season: Season) -> List<Bid> {
 }
 
 // A pine props itself up from below, so this is positive on the side that it leans toward.
-pub fn strain(shape: Shape, season: Season) -> F64 { shape.outward.dot(season.lean) }
+pub fn strain(at: Point, season: Season) -> F64 { at.normalize_or_zero().dot(season.lean) }
 
 // Roots and branches feed some sides better than others, and that shifts over the years. In a hard
 // drought the worst fed sides get nothing at all, and their ring is missing.
 fn vigor(at: Point, season: Season) -> F64 {
   (angle, age) = (at.y.atan2(at.x), F64(season.age))
   var fed = 1.0
-  for (lobes, depth, years) in [(2, 0.13, 60.0), (3, 0.13, 30.0), (5, 0.1, 14.0), (11, 0.06, 5.0)] {
+  for (lobes, depth, years) in [(2, 0.1, 50.0), (3, 0.08, 20.0), (5, 0.1, 12.0), (11, 0.09, 9.0)] {
     fed += depth
       * (angle * F64(lobes) + 8.0 * weather.drift(Int(season.seed) + lobes, age / years)).sin()
   }

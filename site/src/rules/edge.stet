@@ -115,13 +115,3 @@ pub fn living_length(nodes: [Node]) -> F64 {
 
   length
 }
-
-// How many separate runs of dead nodes have living ones on both sides.
-pub fn wound_count(nodes: [Node]) -> Int {
-  var count = 0
-  for i, node in nodes {
-    if node.is_living() and not nodes[next(i, nodes.size)].is_living() { count += 1 }
-  }
-
-  count
-}

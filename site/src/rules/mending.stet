@@ -1,6 +1,6 @@
 // Keeping the edge a simple, evenly spaced loop as it grows.
 import ./edge { Node }
-import ./plane { Segment, distance }
+import ./plane { Point, Segment, distance }
 
 const longest_stretch = 7.0
 const shortest_stretch = 0.9
@@ -9,23 +9,29 @@ const shortest_stretch = 0.9
 const longest_on_a_curve = 2.4
 const sharp_turn = 0.3
 
-// `buried` has the stretches of living bark that are now inside the trunk.
-pub data Untangled { nodes: List<Node>, buried: List<Segment> }
+// `seams` has the lines along which living lips have just been pressed together.
+pub data Untangled { nodes: List<Node>, seams: List<Segment> }
 
 // Where the edge has grown into itself, only the outside is kept. This one rule makes a lip cover
 // the dead wood that it rolls onto, and makes two lips join when they meet.
 pub fn untangled(tangled: [Node]) -> Untangled {
   nodes = from_outermost(tangled)
+  whole_area = edge.area(nodes)
   reach = (List.filled_by(nodes.size, i => edge.stretch(nodes, i).length()).max() else 0.0) + 0.001
-  var kept: List<Node> = [nodes[0]], buried = List<Segment>(), i = 0
+  var kept: List<Node> = [nodes[0]], seams = List<Segment>(), i = 0
   while i < nodes.size {
     ahead = Segment { from: kept[kept.size - 1].at, to: nodes[edge.next(i, nodes.size)].at }
     if first_crossing(nodes, i, ahead, reach) is some((j, along)) {
-      kept.push(junction(nodes, i, j, ahead.from.mix(ahead.to, along)))
-      for k in i + 1..j {
-        if edge.stretch_health(nodes, k) == :living { buried.push(edge.stretch(nodes, k)) }
+      joined = junction(nodes, i, j, ahead.from.mix(ahead.to, along))
+
+      // If the walk began on a twisted tip, then the loop that it would cut off is the trunk.
+      cut_off = [joined] + nodes[i + 1..j + 1]
+      if edge.area(cut_off) > whole_area / 2.0 { return untangled(cut_off) }
+      if joined.is_living() and are_face_to_face(ahead, edge.stretch(nodes, j)) {
+        seams.push(seam(joined.at, nodes[i + 1..j + 1]))
       }
 
+      kept.push(joined)
       i = j
     } else {
       i += 1
@@ -33,7 +39,7 @@ pub fn untangled(tangled: [Node]) -> Untangled {
     }
   }
 
-  Untangled { nodes: kept, buried }
+  Untangled { nodes: kept, seams }
 }
 
 // The node that's farthest from the pith is sure to be on the outside, so the walk starts there.
@@ -64,11 +70,18 @@ fn first_crossing(nodes: [Node], i: Int, ahead: Segment, reach: F64) -> (Int, F6
 }
 
 // The node where stretches i and j cross. Touching living wood doesn't bring dead wood to life.
-fn junction(nodes: [Node], i: Int, j: Int, at: plane.Point) -> Node {
+fn junction(nodes: [Node], i: Int, j: Int, at: Point) -> Node {
   (first, second) = (edge.stretch_health(nodes, i), edge.stretch_health(nodes, j))
   health = if first == :living { second } else { first }
   bark = if health == :living { min(nodes[i].bark, nodes[j].bark) } else { 0.0 }
   Node { at, was: at, health, bark, seed: offspring(nodes[i], nodes[j]) }
+}
+
+fn are_face_to_face(a: Segment, b: Segment) -> Bool { (a.to - a.from).dot(b.to - b.from) <= 0.0 }
+
+// A seam runs down to the bottom of the cleft that the buried nodes made a year ago.
+fn seam(mouth: Point, buried: [Node]) -> Segment {
+  Segment { from: buried.max_by(node => distance(node.was, mouth))?.was else mouth, to: mouth }
 }
 
 fn offspring(a: Node, b: Node) -> u32 { (a.seed *% 747796405) ^ ((b.seed >> 7) *% 277803737 +% 1) }

@@ -16,14 +16,14 @@ fn crossed_lips() -> List<Node> {
 
 test "an edge that doesn't cross itself keeps all of its nodes" {
   mended = untangled(edge.circle(80.0, 120))
-  expect mended.nodes.size == 120 and mended.buried.is_empty()
+  expect mended.nodes.size == 120 and mended.seams.is_empty()
 }
 
-test "two lips that have crossed are joined, and what's behind them is buried" {
+test "two lips that have crossed are joined, and leave a seam" {
   mended = untangled(crossed_lips())
   expect corners_of(mended.nodes[2..5]) == [(12.0, -4.0), (8.0, 0.0), (12.0, 4.0)]
   expect mended.nodes.size == 7 and mended.nodes.all(node => node.is_living())
-  expect mended.buried == [Segment { from: point(4.0, 4.0), to: point(4.0, -4.0) }]
+  expect mended.seams.map(line => (line.from.x, line.to)) == [(4.0, point(8.0, 0.0))]
 }
 
 test "where a lip lands on dead wood, the rest of that wood stays dead" {

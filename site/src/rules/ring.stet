@@ -4,16 +4,18 @@ import ./edge { Node, Shape }
 import ./plane { Point }
 import ./share
 import ./weather { Rain }
+import ./wounds
 
-// The wood that one node of the edge laid down, on its way from `inner` to `outer`.
-pub data Grain { inner: Point, outer: Point, wood: Size, strain: F64, seed: u32 }
+// The wood that one node of the edge laid down, on its way from `inner` to `outer`. Wood
+// near a wound is soaked in `resin`, from 0 to 1.
+pub data Grain { inner: Point, outer: Point, wood: Size, strain: F64, resin: F64, seed: u32 }
 
 // The grains run around the trunk, and together hold the year's wood to the last unit.
 pub type Ring { pub readonly rain: Rain, pub readonly wood: Size, pub readonly grains: List<Grain> }
   claim @grains.sum(grain => grain.wood) == @wood
 
 // Shares `wood` around an edge.
-pub fn Ring.new(nodes: [Node], wood: Size, season: Season) -> Ring {
+pub fn Ring.new(nodes: [Node], wood: Size, season: Season, posts: [Point] = []) -> Ring {
   require nodes.any(node => node.is_living())
   claim result.wood == wood and result.rain == season.rain
   claim result.lies_on(nodes)
@@ -22,12 +24,14 @@ pub fn Ring.new(nodes: [Node], wood: Size, season: Season) -> Ring {
   shares = share.among_living(wood, appetite.bids(nodes, shapes, season))
   pushed =
     List.filled_by(nodes.size, i => nodes[i].at + shapes[i].outward * depth(shares[i], shapes[i]))
+  from_wounds = edge.distances_from_wounds(nodes)
   var grains = List<Grain>()
   for i, given in shares {
     inner = nodes[i].at
-    outer = if given == 0 { inner } else { relaxed(pushed, i, inner) }
-    strain = appetite.strain(shapes[i], season)
-    grains.push(Grain { inner, outer, wood: given, strain, seed: nodes[i].seed })
+    outer = if given == 0 { inner } else { wounds.held_back(relaxed(pushed, i, inner), posts) }
+    strain = appetite.strain(inner, season)
+    resin = plane.ease(45.0, 0.0, from_wounds[i])
+    grains.push(Grain { inner, outer, wood: given, strain, resin, seed: nodes[i].seed })
   }
 
   Ring { rain: season.rain, wood, grains }

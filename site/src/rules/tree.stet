@@ -16,12 +16,13 @@ const lean_kept = 0.975
 // A lean of less than this leaves no mark that's worth a label.
 pub const slight_lean = 0.15
 
-pub type Happening = lean | fire | healed
+pub type Happening = lean | fire | post | healed
 
 // An event's year is the number of the last ring that was laid before it, counted from 0.
 pub data Event { year: Int, happening: Happening }
 
 // A line that stays in the wood: the char of a fire, or bark that was caught between two lips.
+// It lies just outside the ring of its year.
 pub data Scar { year: Int, along: Segment, is_char: Bool }
 
 // `lean` is as in a Season.
@@ -30,6 +31,7 @@ pub type Tree {
   pub readonly rings: List<Ring> = [],
   pub readonly nodes: List<Node>,
   pub readonly lean: Point = plane.pith,
+  pub readonly posts: List<Point> = [],
   pub readonly events: List<Event> = [],
   pub readonly scars: List<Scar> = [],
 }
@@ -64,8 +66,9 @@ pub fn Tree.grow(edit self, rain: Rain) {
   claim if grows { @rings[year].lies_on(old @nodes) }
 
   if not @is_growing() { return }
-  laid = Ring(@nodes, @wood_for(rain), Season { seed: @seed, age: u16(@age()), rain, lean: @lean })
-  moved = outside_of(laid, @nodes)
+  season = Season { seed: @seed, age: u16(@age()), rain, lean: @lean }
+  laid = Ring(@nodes, @wood_for(rain), season, posts: @posts)
+  moved = outside_of(laid, @nodes).map(node => wounds.pinched(node, @posts))
   @rings.push(laid)
   @move_edge(moved)
   @lean *= lean_kept
@@ -75,12 +78,12 @@ fn Tree.move_edge(edit self, moved: [Node]) {
   claim identical(@rings, old @rings)
 
   mended = mending.untangled(moved)
-  for along in mended.buried {
-    @scars.push(Scar { year: @rings.size - 1, along, is_char: false })
+  for along in mended.seams {
+    @scars.push(Scar { year: @rings.size - 2, along, is_char: false })
   }
 
+  if wounds.has_closed(@nodes, mended.nodes) { @record(:healed) }
   @nodes = mending.respaced(mended.nodes)
-  if edge.wound_count(@nodes) < edge.wound_count(moved) { @record(:healed) }
 }
 
 // However long a visitor keeps at something, it's one event for that year.
@@ -118,6 +121,8 @@ pub fn Tree.push(edit self, lean: Point) {
 
 // Burns the side that faces `toward`.
 pub fn Tree.scorch(edit self, toward: Point) {
+  claim wounds.only_kills(old @nodes, @nodes)
+
   if not @is_growing() { return }
   after = wounds.burned(@nodes, toward)
   for i in 0..after.size {
@@ -128,4 +133,15 @@ pub fn Tree.scorch(edit self, toward: Point) {
 
   if after != @nodes { @record(:fire) }
   @nodes = after
+}
+
+// Sets a fence post against the side that faces `toward`, if there's room for one.
+pub fn Tree.press_post(edit self, toward: Point) {
+  claim wounds.only_kills(old @nodes, @nodes)
+
+  if not @is_growing() { return }
+  post = wounds.resting_place(@nodes, @posts, toward) else return
+  @nodes = wounds.bruised(@nodes, post)
+  @posts.push(post)
+  @record(:post)
 }

@@ -1,5 +1,5 @@
 import ./plane { point }
-import ./specimens { aged, grow_for, reach }
+import ./specimens { Deed, aged, grow_for, reach }
 
 test "a tree gets one ring a year until its life is over" {
   var grown = aged(1, 299)
@@ -41,7 +41,7 @@ test "a fire scar stays open for years, while lips curl over it and then meet" {
   var burned = aged(u16(each(1..6)), 30)
   burned.scorch(point(1.0, 0.0))
   grow_for(edit burned, 10)
-  expect edge.wound_count(burned.nodes) == 1
+  expect specimens.wound_count(burned.nodes) == 1
 
   // Under a curl, the edge faces back toward the pith.
   shapes = edge.shapes(burned.nodes)
@@ -59,4 +59,78 @@ test "a tree that's burned all the way round dies" {
   for step in 0..13 { burned.scorch(plane.heading(F64(step) * 0.5)) }
   grow_for(edit burned, 3)
   expect not burned.is_alive() and burned.age() == 30
+}
+
+test "a post rests against the wood, and a second can't stand in the same place" {
+  var fenced = aged(1, 30)
+  fenced.press_post(point(-1.0, 0.0))
+  fenced.press_post(point(-1.0, 0.1))
+  expect fenced.posts.size == 1 and fenced.posts[0].x < -100.0 and fenced.posts[0].y == 0.0
+  gap = fenced.nodes.map(node => plane.distance(node.at, fenced.posts[0])).min() else 0.0
+  expect gap.is_near(wounds.post_radius, 0.001)
+  expect specimens.wound_count(fenced.nodes) == 1
+}
+
+test "the trunk grows around a post, and swallows it" {
+  var fenced = aged(u16(each(1..4)), each(1, 30, 150))
+  fenced.press_post(point(-1.0, 0.4))
+  grow_for(edit fenced, 100)
+  expect fenced.nodes.all(node => node.is_living())
+  expect fenced.events.map(event => event.happening) == [:post, :healed]
+  expect specimens.encloses(fenced.nodes.map(node => node.at), fenced.posts[0])
+}
+
+fn crosses_itself(nodes: [Node]) -> Bool {
+  for i in 0..nodes.size {
+    for j in i + 2..nodes.size {
+      along = edge.stretch(nodes, i).crossing(edge.stretch(nodes, j)) else continue
+      if 0.001 < along < 0.999 { return true }
+    }
+  }
+
+  false
+}
+
+// Grows one ring, and checks the shape of what comes of it.
+fn grow_soundly(edit grown: Tree, rain: Rain) {
+  if not grown.is_growing() { return }
+  (area, dead) = (edge.area(grown.nodes), grown.nodes.filter(node => not node.is_living()))
+  grown.grow(rain)
+  expect edge.area(grown.nodes) > area * 0.99
+  expect grown.nodes.size < 4000
+  for node in grown.nodes {
+    expect not node.is_living() or not dead.any(corpse => corpse.at == node.at)
+  }
+
+  for grain in grown.rings[grown.age() - 1].grains {
+    expect plane.distance(grain.inner, grain.outer) < 45.0
+    expect grown.posts.all(post => plane.distance(post, grain.outer) > wounds.post_radius - 2.0)
+  }
+}
+
+test "whatever visitors do, the edge stays one loop, grows outward and keeps out of posts" (
+  seed: u16,
+  deeds: [Deed; 12],
+) {
+  set_time_limit(5m)
+  var grown = aged(seed, 1)
+  for deed in deeds {
+    deed.act_on(edit grown)
+    for _ in 0..deed.years { grow_soundly(edit grown, deed.rain) }
+  }
+
+  expect not crosses_itself(grown.nodes)
+}
+
+test "a seedling whose last living tip twists isn't mistaken for that tip" {
+  var seedling = aged(0, 1)
+  seedling.press_post(point(1.0, 0.0))
+  seedling.push(point(1.0, 0.0))
+  for rain in [20, 0] { grow_soundly(edit seedling, rain) }
+  seedling.push(plane.heading(0.4))
+  for rain in [0, 0] { grow_soundly(edit seedling, rain) }
+  seedling.push(plane.heading(0.4))
+  grow_soundly(edit seedling, 1)
+  seedling.scorch(point(1.0, 0.0))
+  grow_soundly(edit seedling, 35)
 }

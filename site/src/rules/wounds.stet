@@ -1,21 +1,80 @@
 // What kills part of the edge.
-import ./edge { Node }
-import ./plane { Point }
+import ./edge { Health, Node }
+import ./plane { Point, distance }
+
+pub const post_radius = 30.0
+
+// A post is driven through the bark, and bruises this much further in.
+const bruise = 4.0
 
 // A flame reaches this far to either side of where it's held, as the cosine of the angle.
 const flame_spread = 0.93
 
 // Kills the side of the trunk that faces `toward`.
 pub fn burned(nodes: [Node], toward: Point) -> List<Node> {
-  // Fire moves nothing, and brings nothing to life.
-  claim result.size == nodes.size
-  claim every i in 0..nodes.size {
-    identical(result[i].at, nodes[i].at) and (nodes[i].is_living() or not result[i].is_living())
-  }
+  claim only_kills(nodes, result)
 
   side = toward.normalize_or_zero()
   nodes.map(node => {
-    is_in_flames = node.is_living() and node.at.normalize_or_zero().dot(side) > flame_spread
-    if is_in_flames { Node { ..node, health: :burned, bark: 0.0 } } else { node }
+    if node.at.normalize_or_zero().dot(side) > flame_spread { killed(node, :burned) } else { node }
   })
+}
+
+// Where a post comes to rest, when it's slid toward the pith from far away on that side. It's none
+// if an earlier post is in the way.
+pub fn resting_place(nodes: [Node], posts: [Point], toward: Point) -> Point? {
+  side = try toward.normalize()
+  place = side * try nodes.filter_map(node => first_touch(side, node.at)).max()
+  if posts.any(post => distance(post, place) < 2.0 * post_radius) { none } else { place }
+}
+
+// How far from the pith a sliding post is when it reaches a point, unless it passes that by.
+fn first_touch(side: Point, at: Point) -> F64? {
+  overlap = post_radius.powi(2) - at.cross(side).powi(2)
+  if overlap > 0.0 { at.dot(side) + overlap.sqrt() } else { none }
+}
+
+// Kills the edge where a post has just been pressed against it.
+pub fn bruised(nodes: [Node], post: Point) -> List<Node> {
+  claim only_kills(nodes, result)
+
+  nodes.map(node => if distance(node.at, post) < post_radius + bruise {
+    killed(node, :crushed)
+  } else {
+    node
+  })
+}
+
+// Wood can't grow into a post. A node that tries to is held at the post's surface.
+pub fn held_back(at: Point, posts: [Point]) -> Point {
+  post = posts.first_where(center => distance(center, at) < post_radius) else return at
+  post + (at - post).normalize_or_zero() * post_radius
+}
+
+// A node that has grown up against a post is crushed there.
+pub fn pinched(node: Node, posts: [Point]) -> Node {
+  if posts.any(post => distance(post, node.at) < post_radius + 0.01) {
+    killed(node, :crushed)
+  } else {
+    node
+  }
+}
+
+// A wound has closed if there was dead wood in some place, and now there's none near it.
+pub fn has_closed(before: [Node], after: [Node]) -> Bool {
+  still_dead = after.filter(node => not node.is_living())
+  before.any(
+    node => not node.is_living() and still_dead.all(dead => distance(dead.at, node.at) > 40.0)
+  )
+}
+
+fn killed(node: Node, cause: Health) -> Node {
+  if node.is_living() { Node { ..node, health: cause, bark: 0.0 } } else { node }
+}
+
+// A wound moves nothing, and brings nothing to life.
+pub spec fn only_kills(before: [Node], after: [Node]) -> Bool {
+  after.size == before.size and every i in 0..before.size {
+    identical(after[i].at, before[i].at) and (before[i].is_living() or not after[i].is_living())
+  }
 }
