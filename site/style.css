@@ -1,7 +1,59 @@
 @import "stet/look";
 @palette { color: #e2a654; gray: warm }
 
+:root {
+  --font-heading: "Iowan Old Style", "Palatino Linotype", Palatino, Georgia, serif;
+  --radius: 0.7rem;
+  --cream: #f6e8cf;
+  --faded: #c3b59b;
+  --amber: #edb562;
+
+  /* A touch table is large, so everything grows with the screen. */
+  font-size: max(13px, min(1.2vw, 2vh));
+}
+
 html, body { height: 100%; overflow: hidden; background: #0d110b; }
-main { position: fixed; inset: 0; display: grid; }
+
+main {
+  position: fixed;
+  inset: 0;
+  display: grid;
+  grid-template: "plaque stage controls" minmax(0, 1fr) / 15.5rem minmax(0, 1fr) 11.5rem;
+  padding: 1rem;
+  color: var(--cream);
+  font-size: 1rem;
+  user-select: none;
+  touch-action: none;
+}
+
 canvas { position: fixed; inset: 0; width: 100%; height: 100%; touch-action: none; }
-#stage { position: relative; pointer-events: none; }
+#stage { grid-area: stage; position: relative; display: grid; place-items: center; pointer-events: none; }
+
+.panel {
+  position: relative;
+  padding: 1rem;
+  border-radius: 1rem;
+  background: rgb(20 16 11 / 0.88);
+}
+
+/* The plaque */
+
+.plaque { grid-area: plaque; display: flex; flex-direction: column; gap: 0.6rem; pointer-events: none; }
+h1 { font-size: 1.3rem; font-weight: 400; color: var(--amber); }
+.plaque p { margin: 0; }
+#year { font: 3.4rem/1.15 var(--font-heading); font-variant-numeric: lining-nums tabular-nums; }
+.plaque dl { display: grid; grid-template-columns: 3fr 4fr 4.4fr; gap: 0; margin: 0.2rem 0 0.7rem; }
+.plaque dl > div { display: block; white-space: nowrap; }
+.plaque dt { font-size: 0.75rem; color: var(--faded); }
+.plaque dd { margin: 0; font-variant-numeric: tabular-nums; }
+#story { min-height: 4.3em; font-size: 0.92rem; line-height: 1.42; }
+
+/* The controls */
+
+.controls { grid-area: controls; align-self: center; display: grid; gap: 0.9rem; padding: 0.7rem; }
+.controls button { min-width: 0; height: 3rem; padding: 0 0.7rem; border: 0; font-size: 1rem; color: inherit; background: rgb(255 235 200 / 0.08); }
+.controls button[aria-pressed="true"] { color: #24170a; background: var(--amber); }
+.controls svg { flex: none; width: 1.3rem; height: 1.3rem; }
+.paces { display: grid; grid-auto-flow: column; gap: 0.3rem; }
+.rain { display: grid; grid-template-columns: auto 1fr auto; align-items: center; text-align: center; }
+.rain input { grid-column: 1 / -1; width: 100%; height: 2.4rem; accent-color: #79b8dd; }

@@ -1,6 +1,8 @@
 // The page: one canvas for the whole picture, with the words and controls laid over it.
 import browser
 import ./session
+import ./views/controls { Controls }
+import ./views/plaque { Plaque }
 
 view Page() {
   <main class="dark">
@@ -9,10 +11,12 @@ view Page() {
       aria-label="A sawn pine trunk, seen from above."
       on.mount={session.attach(element)}
     ></canvas>
+    <Plaque/>
     <div id="stage">
       if session.has_gpu == false {
         <p class="alert">"This exhibit needs a browser with WebGPU."</p>
       }
     </div>
+    <Controls/>
   </main>
 }

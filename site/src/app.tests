@@ -29,3 +29,19 @@ test "outside the wood there's a green living layer, and then bark" {
   expect upward[..living - 1].all(is_wood)
   expect upward[living + 3..living + 10].all(is_bark)
 }
+
+test "the plaque counts the years, which can be paused, hurried and begun again" {
+  set_time_limit(3m)
+  tab = arrive()
+  expect tab.texts(css("#year, #age")) == ["1757", "31"]
+  tab.click("Pause")
+  wait(2s)
+  expect tab.texts(css("#year, #age")) == ["1757", "31"]
+  tab.click("Hurry")
+  wait(2s)
+  expect tab.texts(css("#year, #age")) == ["1769", "43"]
+  tab.click("New seed")
+  expect tab.texts(css("#year, #age")) == ["1727", "1"]
+  look(tab)
+  expect not is_wood(color(tab, middle_of(tab, "#stage") + point(100.0, 0.0)))
+}

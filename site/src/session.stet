@@ -5,8 +5,9 @@ import graphics
 import page
 import ./camera { Area, Camera }
 import ./draw/scene { Scene }
-import ./exhibit { Exhibit }
+import ./exhibit { Exhibit, Pace }
 import ./rules/plane { point }
+import ./rules/weather { Rain }
 
 // The first tree has a head start, so that there are rings to look at from the first moment.
 const head_start = 30
@@ -16,6 +17,10 @@ pub var has_gpu: Bool? = none
 var screen: HTMLCanvasElement? = none
 
 pub fn attach(canvas: HTMLCanvasElement) { @screen = canvas }
+
+pub fn set_rain(rain: Rain) { @shown.rain = rain }
+pub fn set_pace(pace: Pace) { @shown.pace = pace }
+pub fn plant() { @shown.replant() }
 
 // A browser may take its GPU away, as after a long sleep, and then have none for a while.
 task find_gpu {

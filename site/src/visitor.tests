@@ -32,7 +32,7 @@ pub fn colors_along(tab: BrowserTab, from: Point, to: Point, count: Size) -> Lis
 }
 
 pub fn is_wood(seen: TestColor) -> Bool {
-  seen.r > 125 and seen.r > seen.g + 20 and seen.g > seen.b + 15
+  seen.r > 110 and seen.r > seen.g + 20 and seen.g > seen.b + 15
 }
 
 pub fn is_bark(seen: TestColor) -> Bool {

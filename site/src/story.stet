@@ -1,0 +1,46 @@
+// The words that go with the tree.
+import ./rules/edge
+import ./rules/tree { Tree }
+import ./rules/weather
+
+// A tree that lives its whole life lays its last ring in 2026.
+const sprouting_year = 1727
+
+pub fn calendar_year(ring_number: Int) -> Int { sprouting_year + ring_number }
+
+pub fn width(grown: Tree) -> Text { "{(edge.radius(grown.nodes) / 5.0).to_fixed(0)} cm" }
+
+pub fn newest_wood(grown: Tree) -> Text {
+  units = grown.rings.last()?.wood else 0
+  "{(F64(units) / weather.units_per_square_mm / 100.0).to_fixed(1)} cm²"
+}
+
+pub table Chapter | caption: Str {
+  dead            | "No living edge is left, so the tree has died. Its rings still tell its story."
+  full_grown      | "Three centuries, all written down. Take a core and read them."
+  healed          | "The lips have met. The wound is sealed inside for good."
+  burned          | "Burned wood can’t grow. Watch the living edge curl over it from both sides."
+  crushed         | "Nothing grows where the post presses, so the trunk flows around it."
+  drought         | "There’s too little wood to go around. Some sides may get no ring at all."
+  leaning         | "A pine props itself up with thick, red wood on its lower side."
+  downpour        | "With water to spare, the tree lays down wide, pale rings."
+  thriving        | "Pale wood in spring, dark wood in summer. Only the thin green edge grows."
+}
+
+// The most striking thing about the tree just now.
+pub fn chapter(grown: Tree) -> Chapter {
+  if not grown.is_alive() { return :dead }
+  if not grown.is_growing() { return :full_grown }
+  if grown.events.last() is some(event)
+      and event.happening == :healed
+      and event.year + 8 > grown.age() {
+    return :healed
+  }
+
+  if grown.nodes.any(node => node.health == :burned) { return :burned }
+  if grown.nodes.any(node => node.health == :crushed) { return :crushed }
+  spell = weather.spell(grown.rings.last()?.rain else 50)
+  if spell == :drought { return :drought }
+  if grown.lean.length() > 2.0 * tree.slight_lean { return :leaning }
+  if spell == :downpour { :downpour } else { :thriving }
+}

@@ -1,0 +1,27 @@
+import ./rules/plane { point }
+import ./rules/specimens { aged, grow_for }
+
+test "the story follows what happens to the tree" {
+  var grown = aged(1, 30)
+  expect chapter(grown) == :thriving
+  grown.grow(100)
+  expect chapter(grown) == :downpour
+  grown.push(point(1.0, 0.0))
+  expect chapter(grown) == :leaning
+  grown.grow(0)
+  expect chapter(grown) == :drought
+  grown.scorch(point(1.0, 0.0))
+  expect chapter(grown) == :burned
+  while chapter(grown) == :burned { grown.grow(50) }
+  expect chapter(grown) == :healed
+  grown.press_post(point(-1.0, 0.0))
+  expect chapter(grown) == :crushed
+  grow_for(edit grown, 300)
+  expect chapter(grown) == :full_grown and calendar_year(grown.age() - 1) == 2026
+}
+
+test "sizes are given in centimeters" {
+  // A seedling has 16 mm of edge, and a fair year gives it 4.5 mm of wood along that.
+  expect newest_wood(aged(1, 1)) == "0.7 cm²"
+  expect width(aged(1, 1)) == "1 cm"
+}

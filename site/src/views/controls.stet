@@ -1,0 +1,48 @@
+// The buttons and the rain dial.
+import icons { Icon }
+import ../exhibit { Pace }
+import ../rules/weather
+import ../session
+
+live rain = session.shown.rain
+live pace = session.shown.pace
+
+table pace_icon(choice: Pace) -> icons.Drawing {
+  :paused => icons.pause
+  :steady => icons.play
+  :fast   => icons.fast_forward
+}
+
+pub view Controls() {
+  <aside class="controls panel" aria-label="Controls">
+    <RainDial/>
+    <div class="paces" role="group" aria-label="Time">
+      for choice in Pace.all {
+        <button
+          aria-label={choice.label}
+          aria-pressed={@pace == choice}
+          on.click={session.set_pace(choice)}
+        >
+          <Icon name={pace_icon(choice)}/>
+        </button>
+      }
+    </div>
+    <button on.click={session.plant()}><Icon name={icons.sprout}/>"New seed"</button>
+  </aside>
+}
+
+view RainDial() {
+  <div class="rain">
+    <Icon name={icons.sun}/>
+    <span id="spell">{weather.spell(@rain).label}</span>
+    <Icon name={icons.cloud_rain}/>
+    <input
+      type="range"
+      aria-label="Rain"
+      min="0"
+      max="100"
+      value={@rain}
+      on.input={session.set_rain(value)}
+    />
+  </div>
+}

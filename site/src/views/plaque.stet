@@ -1,0 +1,23 @@
+// The exhibit's title, the year, and what's going on.
+import ../session
+import ../story
+
+live age = session.shown.tree.age()
+live width = story.width(session.shown.tree)
+live newest_wood = story.newest_wood(session.shown.tree)
+live chapter = story.chapter(session.shown.tree)
+
+pub view Plaque() {
+  <header class="plaque">
+    <div class="panel">
+      <h1>"One Ring a Year"</h1>
+      <p id="year">{story.calendar_year(@age - 1)}</p>
+      <dl>
+        <div><dt>"Rings"</dt><dd id="age">{@age}</dd></div>
+        <div><dt>"Across"</dt><dd>{@width}</dd></div>
+        <div><dt>"New wood"</dt><dd id="wood">{@newest_wood}</dd></div>
+      </dl>
+      <p id="story" role="status">{@chapter.caption}</p>
+    </div>
+  </header>
+}
