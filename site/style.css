@@ -29,6 +29,8 @@ main {
 canvas { position: fixed; inset: 0; width: 100%; height: 100%; touch-action: none; }
 #stage { grid-area: stage; position: relative; display: grid; place-items: center; pointer-events: none; }
 
+#hint { position: absolute; bottom: -0.4rem; margin: 0; padding: 0.3rem 1rem; border-radius: 1rem; text-align: center; background: rgb(20 16 11 / 0.8); }
+
 .panel {
   position: relative;
   padding: 1rem;
@@ -54,6 +56,8 @@ h1 { font-size: 1.3rem; font-weight: 400; color: var(--amber); }
 .controls button { min-width: 0; height: 3rem; padding: 0 0.7rem; border: 0; font-size: 1rem; color: inherit; background: rgb(255 235 200 / 0.08); }
 .controls button[aria-pressed="true"] { color: #24170a; background: var(--amber); }
 .controls svg { flex: none; width: 1.3rem; height: 1.3rem; }
+.tools { display: grid; gap: 0.3rem; }
+.tools button { justify-content: start; }
 .paces { display: grid; grid-auto-flow: column; gap: 0.3rem; }
 .rain { display: grid; grid-template-columns: auto 1fr auto; align-items: center; text-align: center; }
 .rain input { grid-column: 1 / -1; width: 100%; height: 2.4rem; accent-color: #79b8dd; }

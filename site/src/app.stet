@@ -10,11 +10,18 @@ view Page() {
       role="img"
       aria-label="A sawn pine trunk, seen from above."
       on.mount={session.attach(element)}
+      on.pointerdown={session.press(event)}
+      on.pointermove={session.slide(event)}
+      on.pointerup={session.lift(event)}
+      on.pointercancel={session.cancel(event)}
+      on.contextmenu={event.prevent_default()}
     ></canvas>
     <Plaque/>
     <div id="stage">
       if session.has_gpu == false {
         <p class="alert">"This exhibit needs a browser with WebGPU."</p>
+      } else {
+        <p id="hint">{session.tool.hint}</p>
       }
     </div>
     <Controls/>

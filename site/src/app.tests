@@ -1,6 +1,9 @@
 import test_tabs { css, open_tab, wait }
 import ./rules/plane { point }
-import ./visitor { arrive, color, colors_along, is_bark, is_cambium, is_wood, look, middle_of }
+import ./visitor {
+  arrive, color, colors_along, drag, is_bark, is_cambium, is_char, is_post, is_wood, let_pass, look,
+  middle_of, on_stage, touch,
+}
 
 with test_tabs
 
@@ -44,4 +47,43 @@ test "the plaque counts the years, which can be paused, hurried and begun again"
   expect tab.texts(css("#year, #age")) == ["1727", "1"]
   look(tab)
   expect not is_wood(color(tab, middle_of(tab, "#stage") + point(100.0, 0.0)))
+}
+
+test "a fire leaves a black line, which ends up with wood on both sides" {
+  set_time_limit(3m)
+  tab = arrive()
+  tab.click("Scorch")
+  touch(tab, on_stage(tab, 220.0, 0.0))
+  expect tab.has_text(css("#story"), "Burned wood can’t grow.")
+  let_pass(tab, 36)
+  look(tab)
+  rightward = colors_along(tab, on_stage(tab, 70.0, 20.0), on_stage(tab, 170.0, 20.0), 51)
+  expect is_wood(rightward[0]) and rightward.any(is_char) and is_wood(rightward[50])
+  expect not colors_along(tab, on_stage(tab, -70.0, 20.0), on_stage(tab, -170.0, 20.0), 51)
+    .any(is_char)
+}
+
+test "a post stands where it was put, and the trunk swallows it" {
+  set_time_limit(3m)
+  tab = arrive()
+  tab.click("Fence post")
+  expect tab.is_visible("Touch beside the trunk to press a post against it")
+  touch(tab, on_stage(tab, 0.0, -260.0))
+  let_pass(tab, 48)
+  look(tab)
+  upward = colors_along(tab, on_stage(tab, 8.0, -40.0), on_stage(tab, 8.0, -200.0), 33)
+  expect is_wood(upward[0]) and upward.count(is_post) >= 5 and is_wood(upward[32])
+}
+
+test "a push makes red wood on that side" {
+  set_time_limit(3m)
+  tab = arrive()
+  tab.click("Push")
+  drag(tab, on_stage(tab, 100.0, 100.0), on_stage(tab, -150.0, 100.0))
+  let_pass(tab, 12)
+  look(tab)
+  pushed = colors_along(tab, on_stage(tab, -150.0, 0.0), on_stage(tab, -180.0, 0.0), 16)
+  behind = colors_along(tab, on_stage(tab, 150.0, 0.0), on_stage(tab, 180.0, 0.0), 16)
+  expect pushed.all(seen => seen.r * 2 > seen.g * 3)
+    and behind.count(seen => seen.r * 2 > seen.g * 3) < 8
 }

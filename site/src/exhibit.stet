@@ -1,6 +1,10 @@
 // The tree on the table, and the passing of its years.
+import ./rules/plane { Point }
 import ./rules/tree { Tree }
 import ./rules/weather { Rain }
+
+// How long the years wait for a finger that has stopped moving.
+const longest_hold = 5.0
 
 pub table Pace | label: Str | years_a_second: F64 {
   paused       | "Pause"    | 0.0
@@ -16,6 +20,7 @@ pub type Exhibit {
   pub readonly seconds: F64 = 0.0,
   pub rain: Rain = 50,
   pub pace: Pace = :steady,
+  held_until: F64 = 0.0,
 }
 
 pub fn Exhibit.new(seed: u16, age: Size) -> Exhibit {
@@ -28,6 +33,7 @@ pub fn Exhibit.replant(edit self) { self = Exhibit(@tree.seed +% 37, 1) }
 
 pub fn Exhibit.step(edit self, seconds: F64) {
   @seconds += seconds
+  if @seconds < @held_until { return }
   @ripeness += seconds * @pace.years_a_second
   while @ripeness > 1.0 and @tree.is_growing() {
     @add_ring()
@@ -38,3 +44,13 @@ pub fn Exhibit.step(edit self, seconds: F64) {
 }
 
 fn Exhibit.add_ring(edit self) { @tree.grow(weather.rainfall(@rain, @tree.seed, @tree.age())) }
+
+// The years wait while a visitor is at work, so that one gesture happens in one year. The newest
+// ring is shown whole, since that's what the gesture acts on.
+pub fn Exhibit.hold_time(edit self) { (@held_until, @ripeness) = (@seconds + longest_hold, 1.0) }
+
+pub fn Exhibit.release_time(edit self) { @held_until = 0.0 }
+
+pub fn Exhibit.scorch(edit self, toward: Point) { @tree.scorch(toward) }
+pub fn Exhibit.push(edit self, lean: Point) { @tree.push(lean) }
+pub fn Exhibit.press_post(edit self, toward: Point) { @tree.press_post(toward) }

@@ -6,13 +6,17 @@ import page
 import ./camera { Area, Camera }
 import ./draw/scene { Scene }
 import ./exhibit { Exhibit, Pace }
-import ./rules/plane { point }
+import ./hands { Hands, Tool }
+import ./rules/plane { Point, point }
 import ./rules/weather { Rain }
 
 // The first tree has a head start, so that there are rings to look at from the first moment.
 const head_start = 30
 
 pub var shown = Exhibit(1, head_start)
+pub var tool = Tool.fire
+pub var eye = Camera.framing([], Area { center: plane.pith, size: plane.pith })
+var touching = Hands()
 pub var has_gpu: Bool? = none
 var screen: HTMLCanvasElement? = none
 
@@ -21,6 +25,19 @@ pub fn attach(canvas: HTMLCanvasElement) { @screen = canvas }
 pub fn set_rain(rain: Rain) { @shown.rain = rain }
 pub fn set_pace(pace: Pace) { @shown.pace = pace }
 pub fn plant() { @shown.replant() }
+pub fn choose(chosen: Tool) { @tool = chosen }
+
+fn place_of(event: PointerEvent) -> Point { @eye.to_face(point(event.x, event.y)) }
+
+pub fn press(event: PointerEvent) {
+  if event.button == 0 {
+    @touching.press(edit @shown, event.id, @tool, place_of(event))
+  }
+}
+
+pub fn slide(event: PointerEvent) { @touching.slide(edit @shown, event.id, place_of(event)) }
+pub fn lift(event: PointerEvent) { @touching.lift(edit @shown, event.id) }
+pub fn cancel(event: PointerEvent) { @touching.forget(edit @shown, event.id) }
 
 // A browser may take its GPU away, as after a long sleep, and then have none for a while.
 task find_gpu {
@@ -40,7 +57,7 @@ task play {
 
   var picture = Scene()
   var last_frame = await Window.next_frame()
-  var eye = Camera.framing(@shown.tree.nodes, area_of("#stage"))
+  @eye = Camera.framing(@shown.tree.nodes, area_of("#stage"))
   loop {
     now = await Window.next_frame()
 
@@ -48,9 +65,9 @@ task play {
     seconds = ((now - last_frame) / 1000.0).clamp(0.0, 0.25)
     last_frame = now
     @shown.step(seconds)
-    eye.follow(@shown.tree.nodes, area_of("#stage"), seconds)
+    @eye.follow(@shown.tree.nodes, area_of("#stage"), seconds)
     graphics.resize_to_display(canvas)
-    picture.draw(canvas, @shown, eye, area_of("canvas").size)
+    picture.draw(canvas, @shown, @touching, @eye, area_of("canvas").size)
   }
 }
 

@@ -40,3 +40,26 @@ pub fn is_bark(seen: TestColor) -> Bool {
 }
 
 pub fn is_cambium(seen: TestColor) -> Bool { seen.g > 150 and seen.g > seen.r }
+
+pub fn is_char(seen: TestColor) -> Bool { seen.r < 50 and seen.g < 45 and seen.b < 45 }
+pub fn is_post(seen: TestColor) -> Bool { 110 < seen.r < 190 and 0 <= seen.b - seen.r < 12 }
+
+// A place on the screen, measured from the middle of the stage.
+pub fn on_stage(tab: BrowserTab, x: F64, y: F64) -> Point { middle_of(tab, "#stage") + point(x, y) }
+
+pub fn drag(tab: BrowserTab, from: Point, to: Point) {
+  tab.point_at(css("canvas"), from.x, from.y)
+  tab.pointer_down()
+  tab.point_at(css("canvas"), to.x, to.y)
+  tab.pointer_up()
+}
+
+pub fn touch(tab: BrowserTab, at: Point) { drag(tab, at, at) }
+
+// Lets a multiple of six years go by, and then pauses until the camera has caught up.
+pub fn let_pass(tab: BrowserTab, years: Int) {
+  tab.click("Hurry")
+  wait(1s * (years / 6))
+  tab.click("Pause")
+  wait(2s)
+}

@@ -6,10 +6,12 @@ import graphics as g
 import shading { Camera2d, Quad, Vec2, rgb, vec2 }
 import ../camera { Camera }
 import ../exhibit { Exhibit }
+import ../hands { Hands }
 import ../rules/plane { Point }
 import ../rules/tree { Tree }
 import ./bark { Stump }
 import ./lens { Lens }
+import ./posts
 import ./scars { Streak }
 import ./wood { Band }
 
@@ -43,6 +45,7 @@ pub fn Scene.draw(
   edit self,
   canvas: HTMLCanvasElement,
   shown: Exhibit,
+  touching: Hands,
   eye: Camera,
   window_size: Point,
 ) {
@@ -61,12 +64,15 @@ pub fn Scene.draw(
   }
 
   stump = Stump(shown.tree.nodes, shown.ripeness, shown.tree.lean)
+  fence = posts.all(shown.tree, touching.holding(:post))
   frame.render_to_screen(rgb(0.01, 0.02, 0.01), (edit pass) => {
     pass.camera = view
     stump.draw_shadow(edit pass)
+    posts.draw_wires(edit pass, fence, lens)
     stump.draw(edit pass, @square, lens)
     @draw_rings(edit pass, lens, F32(shown.ripeness))
     draw_pith(edit pass, lens)
+    posts.draw(edit pass, fence, lens)
   })
 }
 

@@ -1,11 +1,18 @@
 // The buttons and the rain dial.
 import icons { Icon }
 import ../exhibit { Pace }
+import ../hands { Tool }
 import ../rules/weather
 import ../session
 
 live rain = session.shown.rain
 live pace = session.shown.pace
+
+table tool_icon(choice: Tool) -> icons.Drawing {
+  :fire => icons.flame
+  :lean => icons.hand
+  :post => icons.fence
+}
 
 table pace_icon(choice: Pace) -> icons.Drawing {
   :paused => icons.pause
@@ -15,6 +22,14 @@ table pace_icon(choice: Pace) -> icons.Drawing {
 
 pub view Controls() {
   <aside class="controls panel" aria-label="Controls">
+    <div class="tools" role="group" aria-label="Tools">
+      for choice in Tool.all {
+        <button aria-pressed={session.tool == choice} on.click={session.choose(choice)}>
+          <Icon name={tool_icon(choice)}/>
+          {choice.label}
+        </button>
+      }
+    </div>
     <RainDial/>
     <div class="paces" role="group" aria-label="Time">
       for choice in Pace.all {

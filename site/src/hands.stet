@@ -1,0 +1,55 @@
+// What visitors' fingers do to the exhibit. Several can be on the table at once, and each keeps the
+// tool that it came down with.
+import ./exhibit { Exhibit }
+import ./rules/edge
+import ./rules/plane { Point }
+
+pub table Tool | label: Str   | hint: Str {
+  fire         | "Scorch"     | "Touch the bark to scorch that side"
+  lean         | "Push"       | "Drag the trunk to push the tree into a lean"
+  post         | "Fence post" | "Touch beside the trunk to press a post against it"
+}
+
+// `at` is a place on the sawn face.
+pub data Finger { tool: Tool, at: Point }
+
+pub type Hands { pub readonly fingers: Map<Int, Finger> = Map() }
+
+pub fn Hands.new() -> Hands { Hands {} }
+
+// Where the fingers that hold this tool are.
+pub fn Hands.holding(self, tool: Tool) -> List<Point> {
+  @fingers.values().filter(finger => finger.tool == tool).map(finger => finger.at)
+}
+
+pub fn Hands.press(edit self, edit shown: Exhibit, id: Int, tool: Tool, at: Point) {
+  @fingers[id] = Finger { tool, at }
+  @slide(edit shown, id, at)
+}
+
+pub fn Hands.slide(edit self, edit shown: Exhibit, id: Int, at: Point) {
+  finger = @fingers.get(id) else return
+  radius = edge.radius(shown.tree.nodes)
+  shown.hold_time()
+  match finger.tool {
+    // Near the pith, the smallest slip would carry the flame all the way round.
+    :fire => if at.length() > radius / 3.0 { shown.scorch(at) }
+    :lean => if at != finger.at {
+      shown.push(shown.tree.lean + (at - finger.at) / (radius + 30.0) * 1.5)
+    }
+    :post => {}
+  }
+
+  @fingers[id] = Finger { ..finger, at }
+}
+
+pub fn Hands.lift(edit self, edit shown: Exhibit, id: Int) {
+  if @fingers.get(id) is some(finger) and finger.tool == :post { shown.press_post(finger.at) }
+  @forget(edit shown, id)
+}
+
+// For a touch that the browser has taken over, which shouldn't leave a post behind.
+pub fn Hands.forget(edit self, edit shown: Exhibit, id: Int) {
+  _ = @fingers.swap_remove(id)
+  if @fingers.is_empty() { shown.release_time() }
+}

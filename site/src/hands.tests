@@ -1,0 +1,34 @@
+import ./rules/plane { point }
+
+test "three visitors can burn, push and fence the tree at the same time" {
+  var shown = Exhibit(1, 30), touching = Hands()
+  touching.press(edit shown, 1, :post, point(0.0, 200.0))
+  touching.press(edit shown, 2, :lean, point(0.0, 50.0))
+  touching.press(edit shown, 3, :fire, point(130.0, 0.0))
+  touching.slide(edit shown, 1, point(-200.0, 0.0))
+  touching.slide(edit shown, 2, point(0.0, -20.0))
+  expect shown.tree.posts.is_empty()
+  for id in [2, 1, 3] { touching.lift(edit shown, id) }
+  expect shown.tree.events.map(event => event.happening) == [:fire, :lean, :post]
+  expect shown.tree.posts[0].x < -100.0
+  expect shown.tree.lean.x == 0.0 and shown.tree.lean.y < -0.6
+}
+
+test "the years wait for a finger, but not for something that's been left on the table" {
+  var shown = Exhibit(1, 30), touching = Hands()
+  touching.press(edit shown, 1, :post, point(0.0, 200.0))
+  for _ in 0..12 { shown.step(0.25) }
+  expect shown.tree.age() == 30
+  for _ in 0..20 { shown.step(0.25) }
+  expect shown.tree.age() > 30
+}
+
+test "a canceled touch, a hovering mouse and a flame at the pith all do nothing" {
+  var shown = Exhibit(1, 30), touching = Hands()
+  touching.press(edit shown, 1, :post, point(0.0, 200.0))
+  touching.forget(edit shown, 1)
+  touching.slide(edit shown, 1, point(130.0, 0.0))
+  touching.lift(edit shown, 1)
+  touching.press(edit shown, 2, :fire, point(5.0, 5.0))
+  expect shown.tree.events.is_empty()
+}
