@@ -1,8 +1,8 @@
 import test_tabs { css, open_tab, wait }
 import ./rules/plane { point }
 import ./visitor {
-  arrive, color, colors_along, drag, is_bark, is_cambium, is_char, is_post, is_wood, let_pass, look,
-  middle_of, on_stage, touch,
+  arrive, color, colors_along, drag, is_bark, is_cambium, is_char, is_flame, is_post, is_wood,
+  let_pass, look, middle_of, on_stage, touch,
 }
 
 with test_tabs
@@ -49,12 +49,16 @@ test "the plaque counts the years, which can be paused, hurried and begun again"
   expect not is_wood(color(tab, middle_of(tab, "#stage") + point(100.0, 0.0)))
 }
 
-test "a fire leaves a black line, which ends up with wood on both sides" {
+test "a fire flames, and leaves a black line, which ends up with wood on both sides" {
   set_time_limit(3m)
   tab = arrive()
   tab.click("Scorch")
   touch(tab, on_stage(tab, 220.0, 0.0))
   expect tab.has_text(css("#story"), "Burned wood can’t grow.")
+  look(tab)
+  expect colors_along(tab, on_stage(tab, 210.0, 0.0), on_stage(tab, 270.0, 0.0), 7).any(is_flame)
+  expect not colors_along(tab, on_stage(tab, -210.0, 0.0), on_stage(tab, -270.0, 0.0), 7)
+    .any(is_flame)
   let_pass(tab, 36)
   look(tab)
   rightward = colors_along(tab, on_stage(tab, 70.0, 20.0), on_stage(tab, 170.0, 20.0), 51)

@@ -1,10 +1,16 @@
 // The tree on the table, and the passing of its years.
+import ./rules/edge
 import ./rules/plane { Point }
 import ./rules/tree { Tree }
 import ./rules/weather { Rain }
 
 // How long the years wait for a finger that has stopped moving.
 const longest_hold = 5.0
+
+pub const ember_seconds = 7.0
+
+// A place on the edge that was burned `age` seconds ago, and is still alight.
+pub data Ember { at: Point, outward: Point, seed: u32, age: F64 = 0.0 }
 
 pub table Pace | label: Str | years_a_second: F64 {
   paused       | "Pause"    | 0.0
@@ -18,6 +24,7 @@ pub type Exhibit {
   pub readonly tree: Tree,
   pub readonly ripeness: F64 = 1.0,
   pub readonly seconds: F64 = 0.0,
+  pub readonly embers: List<Ember> = [],
   pub rain: Rain = 50,
   pub pace: Pace = :steady,
   held_until: F64 = 0.0,
@@ -33,8 +40,13 @@ pub fn Exhibit.replant(edit self) { self = Exhibit(@tree.seed +% 37, 1) }
 
 pub fn Exhibit.step(edit self, seconds: F64) {
   @seconds += seconds
-  if @seconds < @held_until { return }
-  @ripeness += seconds * @pace.years_a_second
+  for edit ember in @embers { ember.age += seconds }
+  @embers.retain(ember => ember.age < ember_seconds)
+  if @seconds >= @held_until { @pass_years(seconds * @pace.years_a_second) }
+}
+
+fn Exhibit.pass_years(edit self, years: F64) {
+  @ripeness += years
   while @ripeness > 1.0 and @tree.is_growing() {
     @add_ring()
     @ripeness -= 1.0
@@ -51,6 +63,22 @@ pub fn Exhibit.hold_time(edit self) { (@held_until, @ripeness) = (@seconds + lon
 
 pub fn Exhibit.release_time(edit self) { @held_until = 0.0 }
 
-pub fn Exhibit.scorch(edit self, toward: Point) { @tree.scorch(toward) }
+pub fn Exhibit.scorch(edit self, toward: Point) {
+  before = copy @tree.nodes
+  @tree.scorch(toward)
+
+  // An old trunk has many more nodes, but needs no more flames.
+  spacing = before.size / 200 + 1
+  for i, node in @tree.nodes {
+    if i % spacing == 0 and node.health != before[i].health {
+      @embers.push(Ember {
+        at: node.at,
+        outward: edge.shape_at(before, i).outward,
+        seed: node.seed,
+      })
+    }
+  }
+}
+
 pub fn Exhibit.push(edit self, lean: Point) { @tree.push(lean) }
 pub fn Exhibit.press_post(edit self, toward: Point) { @tree.press_post(toward) }

@@ -16,7 +16,12 @@ data Rim { at: Vec2, rind: Vec2 }
 data Stave { first: Rim, second: Rim }
 
 // `foot` is where the stump meets the ground, as seen from the cut. It shifts as the tree leans.
-pub type Stump { staves: gpu.Buffer<Stave>, shade: gpu.Buffer<Vec2>, foot: Vec2, radius: F32 }
+pub type Stump {
+  staves: gpu.Buffer<Stave>,
+  shade: gpu.Buffer<Vec2>,
+  foot: Vec2,
+  pub readonly radius: F32,
+}
 
 pub fn Stump.new(nodes: [Node], ripeness: F64, lean: Point) -> Stump {
   shapes = edge.shapes(nodes)

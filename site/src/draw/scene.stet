@@ -10,6 +10,7 @@ import ../hands { Hands }
 import ../rules/plane { Point }
 import ../rules/tree { Tree }
 import ./bark { Stump }
+import ./fire
 import ./lens { Lens }
 import ./posts
 import ./scars { Streak }
@@ -65,6 +66,7 @@ pub fn Scene.draw(
 
   stump = Stump(shown.tree.nodes, shown.ripeness, shown.tree.lean)
   fence = posts.all(shown.tree, touching.holding(:post))
+  flames = fire.puffs(shown.embers, touching.holding(:fire), stump.radius * 0.27 + 12, lens.time)
   frame.render_to_screen(rgb(0.01, 0.02, 0.01), (edit pass) => {
     pass.camera = view
     stump.draw_shadow(edit pass)
@@ -73,6 +75,7 @@ pub fn Scene.draw(
     @draw_rings(edit pass, lens, F32(shown.ripeness))
     draw_pith(edit pass, lens)
     posts.draw(edit pass, fence, lens)
+    fire.draw(edit pass, flames, lens)
   })
 }
 
