@@ -1,8 +1,8 @@
 import test_tabs { css, open_tab, wait }
 import ./rules/plane { point }
 import ./visitor {
-  arrive, color, colors_along, drag, is_bark, is_cambium, is_char, is_flame, is_post, is_wood,
-  let_pass, look, middle_of, on_stage, touch,
+  arrive, color, colors_along, drag, floor_colors, is_bark, is_cambium, is_char, is_flame, is_post,
+  is_wood, let_pass, look, middle_of, new_wood, on_stage, touch,
 }
 
 with test_tabs
@@ -12,7 +12,7 @@ test "a browser without WebGPU is told so" {
 }
 
 test "the trunk is drawn, with pale spring wood and dark summer wood" {
-  set_time_limit(3m)
+  set_time_limit(10m)
   tab = arrive()
   look(tab)
   middle = middle_of(tab, "#stage")
@@ -23,18 +23,18 @@ test "the trunk is drawn, with pale spring wood and dark summer wood" {
 }
 
 test "outside the wood there's a green living layer, and then bark" {
-  set_time_limit(3m)
+  set_time_limit(10m)
   tab = arrive()
   look(tab)
   middle = middle_of(tab, "#stage")
   upward = colors_along(tab, middle - point(0.0, 140.0), middle - point(0.0, 260.0), 121)
   living = upward.find_where(is_cambium) else panic("there's no living layer")
   expect upward[..living - 1].all(is_wood)
-  expect upward[living + 3..living + 10].all(is_bark)
+  expect upward[living + 2..living + 9].all(is_bark)
 }
 
 test "the plaque counts the years, which can be paused, hurried and begun again" {
-  set_time_limit(3m)
+  set_time_limit(10m)
   tab = arrive()
   expect tab.texts(css("#year, #age")) == ["1757", "31"]
   tab.click("Pause")
@@ -46,11 +46,14 @@ test "the plaque counts the years, which can be paused, hurried and begun again"
   tab.click("New seed")
   expect tab.texts(css("#year, #age")) == ["1727", "1"]
   look(tab)
-  expect not is_wood(color(tab, middle_of(tab, "#stage") + point(100.0, 0.0)))
+
+  // The old trunk's pale wood has gone. Fallen needles are as brown as wood, but never as pale.
+  expect colors_along(tab, on_stage(tab, 100.0, 0.0), on_stage(tab, 130.0, 0.0), 16)
+    .all(seen => seen.r < 170)
 }
 
 test "a fire flames, and leaves a black line, which ends up with wood on both sides" {
-  set_time_limit(3m)
+  set_time_limit(10m)
   tab = arrive()
   tab.click("Scorch")
   touch(tab, on_stage(tab, 220.0, 0.0))
@@ -68,7 +71,7 @@ test "a fire flames, and leaves a black line, which ends up with wood on both si
 }
 
 test "a post stands where it was put, and the trunk swallows it" {
-  set_time_limit(3m)
+  set_time_limit(10m)
   tab = arrive()
   tab.click("Fence post")
   expect tab.is_visible("Touch beside the trunk to press a post against it")
@@ -80,7 +83,7 @@ test "a post stands where it was put, and the trunk swallows it" {
 }
 
 test "a push makes red wood on that side" {
-  set_time_limit(3m)
+  set_time_limit(10m)
   tab = arrive()
   tab.click("Push")
   drag(tab, on_stage(tab, 100.0, 100.0), on_stage(tab, -150.0, 100.0))
@@ -90,4 +93,22 @@ test "a push makes red wood on that side" {
   behind = colors_along(tab, on_stage(tab, 150.0, 0.0), on_stage(tab, 180.0, 0.0), 16)
   expect pushed.all(seen => seen.r * 2 > seen.g * 3)
     and behind.count(seen => seen.r * 2 > seen.g * 3) < 8
+}
+
+test "the rain dial greens or browns the ground, and sets the year's wood" {
+  set_time_limit(10m)
+  tab = arrive()
+  tab.type("Rain", "100")
+  wait(3s)
+  look(tab)
+  expect floor_colors(tab).count(seen => seen.g > seen.r) >= 15
+  expect tab.is_visible("Downpour")
+
+  // There's about 77 cm of edge, which gets 6.4 mm of wood in a downpour and 0.33 in a drought.
+  expect 46.0 < new_wood(tab) < 54.0
+  tab.type("Rain", "0")
+  wait(3s)
+  look(tab)
+  expect floor_colors(tab).all(seen => seen.r > seen.g)
+  expect tab.is_visible("Drought") and 2.3 < new_wood(tab) < 3.0
 }

@@ -19,12 +19,14 @@ pub table Pace | label: Str | years_a_second: F64 {
 }
 
 // `ripeness` is how much of the newest ring is showing, from 0 to 1. The ring is already whole in
-// the tree, and only its picture grows.
+// the tree, and only its picture grows. `moisture` is the ground's, from 0 to 1, and trails the
+// rain dial.
 pub type Exhibit {
   pub readonly tree: Tree,
   pub readonly ripeness: F64 = 1.0,
   pub readonly seconds: F64 = 0.0,
   pub readonly embers: List<Ember> = [],
+  pub readonly moisture: F64 = 0.5,
   pub rain: Rain = 50,
   pub pace: Pace = :steady,
   held_until: F64 = 0.0,
@@ -40,6 +42,7 @@ pub fn Exhibit.replant(edit self) { self = Exhibit(@tree.seed +% 37, 1) }
 
 pub fn Exhibit.step(edit self, seconds: F64) {
   @seconds += seconds
+  @moisture += (F64(@rain) / 100.0 - @moisture) * (1.0 - (seconds * -1.2).exp())
   for edit ember in @embers { ember.age += seconds }
   @embers.retain(ember => ember.age < ember_seconds)
   if @seconds >= @held_until { @pass_years(seconds * @pace.years_a_second) }

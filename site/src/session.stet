@@ -4,7 +4,7 @@ import gpu
 import graphics
 import page
 import ./camera { Area, Camera }
-import ./draw/scene { Scene }
+import ./draw/scene { Layout, Scene }
 import ./exhibit { Exhibit, Pace }
 import ./hands { Hands, Tool }
 import ./rules/plane { Point, point }
@@ -67,7 +67,7 @@ task play {
     @shown.step(seconds)
     @eye.follow(@shown.tree.nodes, area_of("#stage"), seconds)
     graphics.resize_to_display(canvas)
-    picture.draw(canvas, @shown, @touching, @eye, area_of("canvas").size)
+    picture.draw(canvas, @shown, @touching, @eye, Layout { window_size: area_of("canvas").size })
   }
 }
 

@@ -7,16 +7,16 @@ pub fn arrive(width: Int = 1000, height: Int = 640) -> BrowserTab {
   tab = open_blank_tab()
   tab.add_gpu()
   tab.resize(width, height)
-  tab.visit("/")
   tab.set_frame_rate(4)
   tab.set_gpu_drawing(false)
+  tab.visit("/")
   wait(500ms)
   tab
 }
 
 pub fn look(tab: BrowserTab) {
   tab.set_gpu_drawing(true)
-  wait(500ms)
+  wait(250ms)
   tab.set_gpu_drawing(false)
 }
 
@@ -63,4 +63,13 @@ pub fn let_pass(tab: BrowserTab, years: Int) {
   wait(1s * (years / 6))
   tab.click("Pause")
   wait(2s)
+}
+
+// A row of the forest floor, well clear of a young trunk.
+pub fn floor_colors(tab: BrowserTab) -> List<TestColor> {
+  colors_along(tab, point(200.0, 20.0), point(800.0, 20.0), 20)
+}
+
+pub fn new_wood(tab: BrowserTab) -> F64 {
+  tab.texts(css("#wood"))[0].strip_suffix(" cm²")?.to_float() else panic("it isn't an area")
 }
