@@ -6,8 +6,9 @@ import ../exhibit { Ember, ember_seconds }
 import ../rules/plane { Point }
 import ./lens { Lens }
 
-// `color` is premultiplied, so smoke hides what's behind it while a flame mostly adds light.
-pub data Puff { at: Vec2, radius: F32, color: Rgba, seed: F32 }
+// `color` is premultiplied, so smoke hides what's behind it while a flame mostly adds light. `span`
+// reaches from a puff's center to its tip, and `taper` is 1 for a pointed tongue and 0 for a ball.
+pub data Puff { at: Vec2, span: Vec2, color: Rgba, seed: F32, taper: F32 = 0 }
 
 // `reach` is how far the flames lick, in millimeters. A torch is a finger that holds the fire.
 pub fn puffs(embers: [Ember], torches: [Point], reach: F32, time: F32) -> gpu.Buffer<Puff> {
@@ -23,7 +24,7 @@ pub fn puffs(embers: [Ember], torches: [Point], reach: F32, time: F32) -> gpu.Bu
   }
 
   for at in torches {
-    torch = Ember { at, outward: plane.point(0.0, -0.5), seed: 0, age: 0.5 }
+    torch = Ember { at, outward: plane.point(0.0, -0.4), seed: 0, age: 0.5 }
     for k in 0..14 { found.push(flame(torch, k, reach, time)) }
   }
 
@@ -39,17 +40,21 @@ fn blaze(ember: Ember) -> F32 {
 
 // Where the kth puff from an ember is, once it has drifted this far.
 fn drifted(ember: Ember, k: Int, distance: F32) -> Vec2 {
-  heading =
-    ember.outward.to_f32().rotate(shading.direction(luck(ember, k + 20) - 0.5)) + vec2(0, -0.45)
-  ember.at.to_f32() + heading * distance
+  ember.at.to_f32() + heading(ember, k) * distance
+}
+
+fn heading(ember: Ember, k: Int) -> Vec2 {
+  ember.outward.to_f32().rotate(shading.direction((luck(ember, k + 20) - 0.5) * 0.6))
+    + vec2(0, -0.35)
 }
 
 fn flame(ember: Ember, k: Int, reach: F32, time: F32) -> Puff {
   life = fract(time * (1.1 + luck(ember, k + 40) * 0.6) + luck(ember, k))
-  heat = rgb(1, 0.42, 0.05).mix(rgb(0.8, 0.06, 0.005), smoothstep(0, 0.7, life))
+  heat = rgb(1.1, 0.6, 0.1).mix(rgb(0.9, 0.07, 0.005), smoothstep(0, 0.7, life))
   Puff {
-    at: drifted(ember, k, (0.08 + life) * reach * blaze(ember)),
-    radius: reach * (0.34 - life * 0.22) * blaze(ember),
+    at: drifted(ember, k, (0.2 + life * 0.6) * reach * blaze(ember)),
+    span: heading(ember, k) * (reach * (0.3 + life * (1 - life) * 1.3) * blaze(ember)),
+    taper: 1,
     color: heat.with_alpha(0.25) * (smoothstep(0, 0.1, life) * smoothstep(1, 0.5, life) * 0.6),
     seed: luck(ember, k),
   }
@@ -59,7 +64,12 @@ fn spark(ember: Ember, k: Int, reach: F32, time: F32) -> Puff {
   life = fract(time * 0.6 + luck(ember, k))
   swirl = shading.direction(life * 7 + luck(ember, k) * 50) * (life * reach * 0.2)
   color = rgb(4, 1.4, 0.2).with_alpha(0) * (blaze(ember) * (1 - life))
-  Puff { at: drifted(ember, k, life * reach * 2.8) + swirl, radius: reach * 0.03, color, seed: 0 }
+  Puff {
+    at: drifted(ember, k, life * reach * 2.8) + swirl,
+    span: vec2(reach * 0.03, 0),
+    color,
+    seed: 0,
+  }
 }
 
 fn smoke(ember: Ember, k: Int, reach: F32) -> Puff {
@@ -67,7 +77,7 @@ fn smoke(ember: Ember, k: Int, reach: F32) -> Puff {
   color = rgb(0.2, 0.19, 0.18).opaque() * (smoothstep(0, 0.15, life) * (1 - life).powi(2) * 0.16)
   Puff {
     at: drifted(ember, k, reach * (0.6 + life * 4)),
-    radius: reach * (0.4 + life),
+    span: vec2(reach * (0.4 + life), 0),
     color,
     seed: luck(ember, k),
   }
@@ -76,17 +86,30 @@ fn smoke(ember: Ember, k: Int, reach: F32) -> Puff {
 fn glow(ember: Ember, reach: F32, time: F32) -> Puff {
   flicker = noise(vec2(time * 2.5, luck(ember, 0) * 90))
   color = rgb(2.4, 0.3, 0.01).with_alpha(0) * (flicker * F32(1.0 - ember.age / ember_seconds))
-  Puff { at: drifted(ember, 0, reach * 0.03), radius: reach * 0.11, color, seed: luck(ember, 1) }
+  Puff {
+    at: drifted(ember, 0, reach * 0.03),
+    span: vec2(reach * 0.09, 0),
+    color,
+    seed: luck(ember, 1),
+  }
 }
 
 pub fn draw(edit pass: g.RenderPass, all: gpu.Buffer<Puff>, lens: Lens) {
   pass.draw_quads(
     all,
     :premultiplied,
-    puff => Quad.square(puff.at, puff.radius),
-    (pixel, puff) => {
-      ragged = noise(pixel.uv * 3.5 + vec2(puff.seed * 70, lens.time * 2)) * 0.2
-      puff.color * smoothstep(0.5, 0.2, (pixel.uv - 0.5).length() + ragged)
+    puff => Quad {
+      center: puff.at,
+      across: puff.span,
+      down: puff.span.perpendicular() * (1 - puff.taper * 0.5),
     },
+    (pixel, puff) => puff.color_at(pixel.uv, lens.time),
   )
+}
+
+fn Puff.color_at(self, uv: Vec2, time: F32) -> Rgba {
+  ragged = noise(uv * vec2(3, 4) + vec2(time * -5, @seed * 70))
+  waver = shading.sin(uv.x * 7 - time * 9 + @seed * 50) * uv.x * 0.2 * @taper
+  across = (uv.y - 0.5 + waver) / (1 - @taper * uv.x * 0.95)
+  @color * smoothstep(0.5, 0.2 + @taper * 0.15, vec2(uv.x - 0.5, across).length() + ragged * 0.15)
 }

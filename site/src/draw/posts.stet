@@ -58,10 +58,10 @@ fn Post.wire_color(self, offset: Vec2, lens: Lens) -> Rgba {
 fn Post.face_color(self, offset: Vec2, lens: Lens) -> Rgba {
   from_heart = offset - vec2(4, -3).rotate(@at.normalize_or_zero())
   bearing = from_heart.normalize_or_zero() + @at * 0.01
-  rings = sin(from_heart.length() * 2.1 + noise(bearing * 2) * 3) * smoothstep(1.6, 0.5, lens.pixel)
+  rings = sin(from_heart.length() * 1.3 + noise(bearing * 2) * 3) * smoothstep(2.6, 1, lens.pixel)
   crack = smoothstep(0.82, 0.92, noise(bearing * 9) * smoothstep(0, 22, from_heart.length()))
   rim = lens.coverage(offset.length() - post_radius + 1.2)
-  cedar = rgb(0.3, 0.31, 0.32) * (1 + rings * 0.22 + lens.speckle(offset, 1) * 0.4)
+  cedar = rgb(0.3, 0.31, 0.32) * (1 + rings * 0.3 + lens.speckle(offset, 1) * 0.4)
   (cedar * (1 - max(crack, rim) * 0.9)).with_alpha(
     lens.coverage(post_radius + 1 - offset.length()) * @opacity
   )

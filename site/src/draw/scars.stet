@@ -25,7 +25,9 @@ pub fn draw(edit pass: g.RenderPass, marks: gpu.Buffer<Streak>, lens: Lens) {
 }
 
 // Char is kept a pixel or two wide from far away, so that an old tree still shows its fires.
-fn Streak.radius(self, lens: Lens) -> F32 { 0.7 + @charring * (2.2 + lens.pixel * 1.3) }
+fn Streak.radius(self, lens: Lens) -> F32 {
+  0.7 + lens.pixel * 0.4 + @charring * (2.2 + lens.pixel * 1.2)
+}
 
 fn Streak.color_at(self, at: Vec2, lens: Lens) -> Rgba {
   along = saturate((at - @from).dot(@to - @from) / max((@to - @from).length_squared(), 0.0001))

@@ -134,3 +134,10 @@ test "a seedling whose last living tip twists isn't mistaken for that tip" {
   seedling.scorch(point(1.0, 0.0))
   grow_soundly(edit seedling, 35)
 }
+
+test "an old tree has time to close a fire scar too" {
+  var burned = aged(1, 210)
+  burned.scorch(point(0.0, 1.0))
+  grow_for(edit burned, 90)
+  expect burned.events.map(event => event.happening) == [:fire, :healed]
+}

@@ -7,8 +7,10 @@ pub const post_radius = 30.0
 // A post is driven through the bark, and bruises this much further in.
 const bruise = 4.0
 
-// A flame reaches this far to either side of where it's held, as the cosine of the angle.
-const flame_spread = 0.93
+// A flame reaches this far to either side of where it's held: as the cosine of an angle on a young
+// trunk, and in millimeters on an old one, which would never close a wound that wide.
+const flame_spread = 0.92
+const flame_reach = 75.0
 
 // Kills the side of the trunk that faces `toward`.
 pub fn burned(nodes: [Node], toward: Point) -> List<Node> {
@@ -16,7 +18,8 @@ pub fn burned(nodes: [Node], toward: Point) -> List<Node> {
 
   side = toward.normalize_or_zero()
   nodes.map(node => {
-    if node.at.normalize_or_zero().dot(side) > flame_spread { killed(node, :burned) } else { node }
+    is_facing = node.at.normalize_or_zero().dot(side) > flame_spread
+    if is_facing and node.at.cross(side).abs() < flame_reach { killed(node, :burned) } else { node }
   })
 }
 
