@@ -1,0 +1,102 @@
+// What a straight line from the pith passes through.
+import ./edge { Node }
+import ./plane { Point, Segment }
+import ./ring { Grain, Ring }
+
+// Anything thinner than this, in millimeters, is a rounding error and not wood.
+const thinnest = 0.0001
+
+// A stretch of the line that lies in one year's wood. `from` and `to` are distances from the pith.
+// The seasons are how far through that year's growth each end is, from 0 to 1. They run backward
+// under the curl of a lip, where the line meets the newest wood first.
+pub data Piece { year: Size, from: F64, to: F64, from_season: F64, to_season: F64, grain: Grain }
+
+// How far from the pith a line with this heading crosses a segment. It's negative if that's behind
+// the pith. A corner that's exactly on the line counts for just one of the segments that share it.
+pub fn crossing(heading: Point, side: Segment) -> F64? {
+  side.from.mix(side.to, try share_before(heading, side)).dot(heading)
+}
+
+fn share_before(heading: Point, side: Segment) -> F64? {
+  (start, end) = (heading.cross(side.from), heading.cross(side.to))
+  if (start > 0.0) == (end > 0.0) { none } else { start / (start - end) }
+}
+
+// Where the line leaves the wood for the last time, and how thick the bark is there.
+pub fn way_out(nodes: [Node], heading: Point) -> (F64, F64) {
+  var farthest = (0.0, 0.0)
+  for i, node in nodes {
+    reach = crossing(heading, edge.stretch(nodes, i)) else continue
+    if reach > farthest.0 { farthest = (reach, node.bark) }
+  }
+
+  farthest
+}
+
+// The wood along the line, from the pith outward. Where a lip has pressed into earlier wood, it's
+// the earlier wood that's there, as it is in the picture.
+pub fn pieces(rings: [Ring], heading: Point, length: F64) -> List<Piece> {
+  claim every piece in result { piece.year < rings.size }
+
+  var found = List<Piece>(), gaps: List<(F64, F64)> = [(0.0, length)]
+  for year, laid in rings {
+    for whole in through_ring(laid, heading) {
+      for (from, to) in gaps {
+        if whole.between(from, to) is some(part) { found.push(Piece { ..part, year }) }
+      }
+
+      gaps = without(gaps, whole)
+    }
+  }
+
+  found.sorted_by(piece => piece.from)
+}
+
+fn without(gaps: [(F64, F64)], taken: Piece) -> List<(F64, F64)> {
+  var left = List<(F64, F64)>()
+  for (from, to) in gaps { left.extend([(from, min(to, taken.from)), (max(from, taken.to), to)]) }
+  left.filter(((from, to)) => to - from > thinnest)
+}
+
+fn Piece.between(self, low: F64, high: F64) -> Piece? {
+  (from, to) = (max(@from, low), min(@to, high))
+  if to - from <= thinnest { return none }
+  Piece { ..self, from, to, from_season: @season_at(from), to_season: @season_at(to) }
+}
+
+fn Piece.season_at(self, reach: F64) -> F64 {
+  @from_season + (@to_season - @from_season) * (reach - @from) / (@to - @from)
+}
+
+// A ring is a chain of four-sided patches, one between each grain and the next.
+fn through_ring(laid: Ring, heading: Point) -> List<Piece> {
+  var found = List<Piece>()
+  for i, grain in laid.grains {
+    neighbor = laid.grains[edge.next(i, laid.grains.size)]
+    if (grain.wood == 0 and neighbor.wood == 0) or is_aside(grain, neighbor, heading) { continue }
+    for pair in crossings(grain, neighbor, heading).chunks(2) {
+      ((from, from_season), (to, to_season)) = (pair[0], pair[1])
+      found.push(Piece { year: 0, from, to, from_season, to_season, grain })
+    }
+  }
+
+  found
+}
+
+fn is_aside(a: Grain, b: Grain, heading: Point) -> Bool {
+  side = heading.cross(a.inner) > 0.0
+  [a.outer, b.inner, b.outer].all(corner => (heading.cross(corner) > 0.0) == side)
+}
+
+// Each place where the line enters or leaves a patch, in order, with the season there.
+fn crossings(a: Grain, b: Grain, heading: Point) -> List<(F64, F64)> {
+  corners = [(a.inner, 0.0), (a.outer, 1.0), (b.outer, 1.0), (b.inner, 0.0)]
+  var found = List<(F64, F64)>()
+  for k, (from, from_season) in corners {
+    (to, to_season) = corners[(k + 1) % 4]
+    part = share_before(heading, Segment { from, to }) else continue
+    found.push((from.mix(to, part).dot(heading), from_season + (to_season - from_season) * part))
+  }
+
+  found.sorted_by(((reach, _)) => reach)
+}

@@ -1,0 +1,76 @@
+// A core sample: the wood along a line from the pith, and the years that it holds.
+import ./bore { Piece }
+import ./plane { Point }
+import ./tree { Event, Tree }
+import ./weather { Rain }
+
+pub data Year { number: Size, rain: Rain, is_missing: Bool }
+
+// A core `is_whole` if it goes all the way out of the trunk.
+pub type Core {
+  pub readonly heading: Point,
+  pub readonly length: F64,
+  pub readonly is_whole: Bool,
+  pub readonly pieces: List<Piece>,
+  pub readonly years: List<Year>,
+  pub readonly events: List<Event>,
+}
+  // The years run on from the first, with none skipped or repeated.
+  claim every i in 0..@years.size { @years[i].number == i }
+  // Every year that the core crosses is listed.
+  claim every piece in @pieces { piece.year < @years.size }
+  // A year is marked as missing exactly when the core has none of its wood.
+  claim every year in @years {
+    year.is_missing == not @pieces.any(piece => piece.year == year.number)
+  }
+
+// Bores from the pith to `tip`, or to the outside of the bark if that comes first.
+pub fn Core.new(grown: Tree, tip: Point) -> Core {
+  claim identical(result.pieces, bore.pieces(grown.rings, result.heading, result.length))
+
+  // A whole core answers for every year of the tree's life. A shorter one stops at the latest year
+  // that it crosses, since it can't tell which of the later ones are missing.
+  claim if result.is_whole {
+    result.years.size == grown.rings.size
+  } else {
+    result.years.last()?.is_missing != true
+  }
+
+  heading = tip.normalize() else plane.point(1.0, 0.0)
+  (wood_ends, bark) = bore.way_out(grown.nodes, heading)
+  (length, is_whole) = (min(tip.length(), wood_ends + bark), tip.length() >= wood_ends)
+  pieces = bore.pieces(grown.rings, heading, length)
+  count = if is_whole { grown.age() } else { years_spanned(pieces) }
+  years = List.filled_by(count, number => Year {
+    number,
+    rain: grown.rings[number].rain,
+    is_missing: not pieces.any(piece => piece.year == number),
+  })
+
+  events = grown.events.filter(event => event.year < count)
+  Core { heading, length, is_whole, pieces, years, events }
+}
+
+fn years_spanned(pieces: [Piece]) -> Size {
+  latest = pieces.max_by(piece => piece.year) else return 0
+  latest.year + 1
+}
+
+pub fn Core.missing_years(self) -> List<Size> {
+  @years.filter(year => year.is_missing).map(year => year.number)
+}
+
+// How many millimeters of the core are one year's wood.
+pub fn Core.width_of(self, year: Int) -> F64 {
+  var width = 0.0
+  for piece in @pieces {
+    if piece.year == year { width += piece.to - piece.from }
+  }
+
+  width
+}
+
+// How far along the core the wood of this year and all before it comes to an end.
+pub fn Core.end_of(self, year: Int) -> F64 {
+  @pieces.last_where(piece => piece.year <= year)?.to else tree.pith_radius
+}
