@@ -53,7 +53,7 @@ h1 { font-size: 1.3rem; font-weight: 400; color: var(--amber); }
 /* The controls */
 
 .controls { grid-area: controls; align-self: center; display: grid; gap: 0.9rem; padding: 0.7rem; }
-.controls button { min-width: 0; height: 3rem; padding: 0 0.7rem; border: 0; font-size: 1rem; color: inherit; background: rgb(255 235 200 / 0.08); }
+.controls button, #tray > header button { min-width: 0; height: 3rem; padding: 0 0.7rem; border: 0; font-size: 1rem; color: inherit; background: rgb(255 235 200 / 0.08); }
 .controls button[aria-pressed="true"] { color: #24170a; background: var(--amber); }
 .controls svg { flex: none; width: 1.3rem; height: 1.3rem; }
 .tools { display: grid; gap: 0.3rem; }
@@ -61,3 +61,21 @@ h1 { font-size: 1.3rem; font-weight: 400; color: var(--amber); }
 .paces { display: grid; grid-auto-flow: column; gap: 0.3rem; }
 .rain { display: grid; grid-template-columns: auto 1fr auto; align-items: center; text-align: center; }
 .rain input { grid-column: 1 / -1; width: 100%; height: 2.4rem; accent-color: #79b8dd; }
+
+/* The handle at the pith */
+
+#pith, .reading { position: fixed; margin: 0; pointer-events: none; }
+#pith { width: 40px; height: 40px; translate: -50% -50%; border: 2px solid #daf9ff; border-radius: 50%; box-shadow: 0 0 0 1.5px #1a3445, inset 0 0 0 1px #1a3445; }
+#pith::after { content: ""; position: absolute; inset: -2px; border: inherit; border-radius: inherit; animation: beckon 2.6s ease-out infinite; }
+.reading { translate: -50% -3.6rem; z-index: 1; padding: 0.2rem 0.8rem; border-radius: 1rem; white-space: nowrap; background: #14100b; }
+
+@keyframes beckon { 60%, 100% { scale: 1.8; opacity: 0; } }
+
+/* The tray */
+
+#tray { grid-area: 2 / 1 / 3 / -1; position: relative; height: 11.6rem; margin-top: 0.8rem; padding: 0.5rem 0.5rem 0 1rem; }
+#tray > header { display: flex; align-items: center; gap: 0.4rem; }
+#tray > header button { height: 2.4rem; flex: none; }
+#tray h2 { margin: 0 0.6rem 0 0; font-size: 1.3rem; font-weight: 400; color: var(--amber); }
+#summary { flex: 1; margin: 0; }
+#slot { position: absolute; inset: 6rem 1.6rem auto; height: 2.3rem; }

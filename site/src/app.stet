@@ -2,7 +2,12 @@
 import browser
 import ./session
 import ./views/controls { Controls }
+import ./views/handle { Handle }
 import ./views/plaque { Plaque }
+import ./views/tray { Tray }
+
+live sample = session.shown.sample
+live sampled_at = session.shown.sampled_at
 
 view Page() {
   <main class="dark">
@@ -16,6 +21,7 @@ view Page() {
       on.pointercancel={session.cancel(event)}
       on.contextmenu={event.prevent_default()}
     ></canvas>
+    if session.has_gpu == true { <Handle/> }
     <Plaque/>
     <div id="stage">
       if session.has_gpu == false {
@@ -25,5 +31,6 @@ view Page() {
       }
     </div>
     <Controls/>
+    if @sample is some(taken) { <Tray key="{@sampled_at}" taken={taken}/> }
   </main>
 }

@@ -1,8 +1,8 @@
 import test_tabs { css, open_tab, wait }
 import ./rules/plane { point }
 import ./visitor {
-  arrive, color, colors_along, drag, floor_colors, is_bark, is_cambium, is_char, is_flame, is_post,
-  is_wood, let_pass, look, middle_of, new_wood, on_stage, touch,
+  along_slot, arrive, color, colors_along, drag, floor_colors, is_bark, is_cambium, is_char,
+  is_flame, is_post, is_wood, let_pass, look, middle_of, new_wood, on_stage, touch,
 }
 
 with test_tabs
@@ -111,4 +111,28 @@ test "the rain dial greens or browns the ground, and sets the year's wood" {
   look(tab)
   expect floor_colors(tab).all(seen => seen.r > seen.g)
   expect tab.is_visible("Drought") and 2.3 < new_wood(tab) < 3.0
+}
+
+test "a line from the pith pulls a core into the tray, whichever tool is chosen" {
+  set_time_limit(10m)
+  tab = arrive()
+  tab.click("Pause")
+  tab.click("Scorch")
+  drag(tab, middle_of(tab, "#pith"), on_stage(tab, 280.0, 0.0))
+  expect tab.texts(css("#summary")) == ["1727–1757 · 31 rings"]
+  expect tab.has_text(css("#story"), "Pale wood in spring")
+  wait(2s)
+  look(tab)
+  rod = colors_along(tab, along_slot(tab, 0.05), along_slot(tab, 0.85), 40)
+  expect rod.all(is_wood) and rod.any(seen => seen.r > 205) and rod.any(seen => seen.r < 175)
+  expect is_bark(color(tab, along_slot(tab, 0.98)))
+
+  // The borer's pale blue line stays on the trunk, and the handle is over the dark pith.
+  pith = middle_of(tab, "#pith")
+  expect colors_along(tab, pith + point(80.0, -15.0), pith + point(80.0, 15.0), 31)
+    .any(seen => seen.b > 200)
+  expect is_bark(color(tab, pith))
+
+  tab.click("Put the core away")
+  expect tab.count(css("#tray")) == 0
 }

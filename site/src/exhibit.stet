@@ -1,4 +1,5 @@
 // The tree on the table, and the passing of its years.
+import ./rules/core { Core }
 import ./rules/edge
 import ./rules/plane { Point }
 import ./rules/tree { Tree }
@@ -27,6 +28,8 @@ pub type Exhibit {
   pub readonly seconds: F64 = 0.0,
   pub readonly embers: List<Ember> = [],
   pub readonly moisture: F64 = 0.5,
+  pub readonly sample: Core? = none,
+  pub readonly sampled_at: F64 = 0.0,
   pub rain: Rain = 50,
   pub pace: Pace = :steady,
   held_until: F64 = 0.0,
@@ -45,7 +48,7 @@ pub fn Exhibit.step(edit self, seconds: F64) {
   @moisture += (F64(@rain) / 100.0 - @moisture) * (1.0 - (seconds * -1.2).exp())
   for edit ember in @embers { ember.age += seconds }
   @embers.retain(ember => ember.age < ember_seconds)
-  if @seconds >= @held_until { @pass_years(seconds * @pace.years_a_second) }
+  if not @is_held() { @pass_years(seconds * @pace.years_a_second) }
 }
 
 fn Exhibit.pass_years(edit self, years: F64) {
@@ -63,6 +66,8 @@ fn Exhibit.add_ring(edit self) { @tree.grow(weather.rainfall(@rain, @tree.seed, 
 // The years wait while a visitor is at work, so that one gesture happens in one year. The newest
 // ring is shown whole, since that's what the gesture acts on.
 pub fn Exhibit.hold_time(edit self) { (@held_until, @ripeness) = (@seconds + longest_hold, 1.0) }
+
+pub fn Exhibit.is_held(self) -> Bool { @seconds < @held_until }
 
 pub fn Exhibit.release_time(edit self) { @held_until = 0.0 }
 
@@ -85,3 +90,10 @@ pub fn Exhibit.scorch(edit self, toward: Point) {
 
 pub fn Exhibit.push(edit self, lean: Point) { @tree.push(lean) }
 pub fn Exhibit.press_post(edit self, toward: Point) { @tree.press_post(toward) }
+
+pub fn Exhibit.pull_core(edit self, tip: Point) {
+  taken = Core(@tree, tip)
+  if not taken.years.is_empty() { (@sample, @sampled_at) = (some(taken), @seconds) }
+}
+
+pub fn Exhibit.put_core_away(edit self) { @sample = none }

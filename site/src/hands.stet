@@ -5,6 +5,7 @@ import ./rules/edge
 import ./rules/plane { Point }
 
 pub table Tool | label: Str   | hint: Str {
+  core         | "Core"       | "Drag a line from the center to pull out a core"
   fire         | "Scorch"     | "Touch the bark to scorch that side"
   lean         | "Push"       | "Drag the trunk to push the tree into a lean"
   post         | "Fence post" | "Touch beside the trunk to press a post against it"
@@ -37,14 +38,20 @@ pub fn Hands.slide(edit self, edit shown: Exhibit, id: Int, at: Point) {
     :lean => if at != finger.at {
       shown.push(shown.tree.lean + (at - finger.at) / (radius + 30.0) * 1.5)
     }
-    :post => {}
+    :core | :post => {}
   }
 
   @fingers[id] = Finger { ..finger, at }
 }
 
 pub fn Hands.lift(edit self, edit shown: Exhibit, id: Int) {
-  if @fingers.get(id) is some(finger) and finger.tool == :post { shown.press_post(finger.at) }
+  finger = @fingers.get(id) else return
+  match finger.tool {
+    :core => shown.pull_core(finger.at)
+    :post => shown.press_post(finger.at)
+    else => {}
+  }
+
   @forget(edit shown, id)
 }
 

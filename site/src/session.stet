@@ -13,10 +13,13 @@ import ./rules/weather { Rain }
 // The first tree has a head start, so that there are rings to look at from the first moment.
 const head_start = 30
 
+// A touch within this many pixels of the pith starts a core, whichever tool is chosen.
+const handle_radius = 24.0
+
 pub var shown = Exhibit(1, head_start)
-pub var tool = Tool.fire
+pub var tool = Tool.core
 pub var eye = Camera.framing([], Area { center: plane.pith, size: plane.pith })
-var touching = Hands()
+pub var touching = Hands()
 pub var has_gpu: Bool? = none
 var screen: HTMLCanvasElement? = none
 
@@ -25,14 +28,15 @@ pub fn attach(canvas: HTMLCanvasElement) { @screen = canvas }
 pub fn set_rain(rain: Rain) { @shown.rain = rain }
 pub fn set_pace(pace: Pace) { @shown.pace = pace }
 pub fn plant() { @shown.replant() }
+pub fn put_core_away() { @shown.put_core_away() }
 pub fn choose(chosen: Tool) { @tool = chosen }
 
 fn place_of(event: PointerEvent) -> Point { @eye.to_face(point(event.x, event.y)) }
 
 pub fn press(event: PointerEvent) {
-  if event.button == 0 {
-    @touching.press(edit @shown, event.id, @tool, place_of(event))
-  }
+  if event.button != 0 { return }
+  is_on_handle = place_of(event).length() * @eye.scale() < handle_radius
+  @touching.press(edit @shown, event.id, if is_on_handle { :core } else { @tool }, place_of(event))
 }
 
 pub fn slide(event: PointerEvent) { @touching.slide(edit @shown, event.id, place_of(event)) }
@@ -65,13 +69,19 @@ task play {
     seconds = ((now - last_frame) / 1000.0).clamp(0.0, 0.25)
     last_frame = now
     @shown.step(seconds)
-    @eye.follow(@shown.tree.nodes, area_of("#stage"), seconds)
+
+    // The face holds still under a finger.
+    if not @shown.is_held() { @eye.follow(@shown.tree.nodes, area_of("#stage"), seconds) }
     graphics.resize_to_display(canvas)
-    picture.draw(canvas, @shown, @touching, @eye, Layout { window_size: area_of("canvas").size })
+    picture.draw(canvas, @shown, @touching, @eye, layout())
   }
 }
 
 // The style sheet lays the page out, and the GPU draws wherever it has left room.
+fn layout() -> Layout {
+  Layout { window_size: area_of("canvas").size, tray: area_of("#tray"), slot: area_of("#slot") }
+}
+
 fn area_of(selector: Str) -> Area {
   box = page.rect(selector) else page.Rect { x: 0.0, y: 0.0, width: 0.0, height: 0.0 }
   size = point(box.width, box.height)

@@ -1,4 +1,5 @@
 // The words that go with the tree.
+import ./rules/core { Core }
 import ./rules/edge
 import ./rules/tree { Tree }
 import ./rules/weather
@@ -13,6 +14,21 @@ pub fn width(grown: Tree) -> Text { "{(edge.radius(grown.nodes) / 5.0).to_fixed(
 pub fn newest_wood(grown: Tree) -> Text {
   units = grown.rings.last()?.wood else 0
   "{(F64(units) / weather.units_per_square_mm / 100.0).to_fixed(1)} cm²"
+}
+
+pub fn year_span(first: Int, last: Int) -> Text {
+  if first == last {
+    "{calendar_year(first)}"
+  } else {
+    "{calendar_year(first)}–{calendar_year(last)}"
+  }
+}
+
+pub fn summary(taken: Core) -> Text {
+  if taken.years.is_empty() { return "Drag outward" }
+  missing = taken.missing_years().size
+  counted = "{year_span(0, taken.years.size - 1)} · {(taken.years.size - missing).with_noun("ring", "rings")}"
+  if missing == 0 { counted } else { "{counted} · {missing} missing" }
 }
 
 pub table Chapter | caption: Str {

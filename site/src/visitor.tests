@@ -73,3 +73,9 @@ pub fn floor_colors(tab: BrowserTab) -> List<TestColor> {
 pub fn new_wood(tab: BrowserTab) -> F64 {
   tab.texts(css("#wood"))[0].strip_suffix(" cm²")?.to_float() else panic("it isn't an area")
 }
+
+// A place on the core in the tray, from 0 at its pith to 1 at its other end.
+pub fn along_slot(tab: BrowserTab, share: F64) -> Point {
+  box = tab.bounding_box(css("#slot"))
+  point(box.x + box.width * share, box.y + box.height / 2.0)
+}

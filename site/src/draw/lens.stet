@@ -2,7 +2,8 @@
 import shading { Camera2d, Vec2, noise, saturate, vec2 }
 
 // `view` is the part of the face that the window shows, and `pixel` is the width of one of the
-// screen's pixels. Both are in millimeters.
+// screen's pixels. Both are in millimeters, except for the lens that is called `screen`, whose
+// units are CSS pixels.
 pub data Lens { view: Camera2d, pixel: F32, time: F32 }
 
 // How much of a pixel a shape covers, given how far inside the shape the pixel's center is.

@@ -4,7 +4,7 @@ import browser
 import gpu
 import graphics as g
 import shading { Camera2d, Vec2 }
-import ../camera { Camera }
+import ../camera { Area, Camera }
 import ../exhibit { Exhibit }
 import ../hands { Hands }
 import ../rules/plane { Point }
@@ -15,6 +15,7 @@ import ./ground { Litter }
 import ./lens { Lens }
 import ./posts
 import ./rain { Drop }
+import ./sample
 import ./wood
 
 pub type Scene {
@@ -29,7 +30,7 @@ pub fn Scene.new() -> Scene {
 }
 
 // Where the style sheet has left room for each part of the picture, in CSS pixels.
-pub data Layout { window_size: Point }
+pub data Layout { window_size: Point, tray: Area, slot: Area }
 
 pub fn Scene.draw(
   edit self,
@@ -41,21 +42,27 @@ pub fn Scene.draw(
 ) {
   @face.catch_up(shown.tree)
   var frame = g.Frame.new(canvas)
-  view = Camera2d {
-    top_left: eye.to_face(plane.point(0.0, 0.0)).to_f32(),
-    size: (layout.window_size / eye.scale()).to_f32(),
-  }
 
   // An F32 is too coarse for a clock that runs all day, so the shaders' starts again each hour.
   time = F32(shown.seconds.floor_mod(3600.0))
-  lens = Lens { view, pixel: view.size.y / F32(frame.height), time }
+  corner = plane.point(0.0, 0.0)
+  lens = lens_on(eye.to_face(corner), layout.window_size / eye.scale(), frame, time)
+  screen = lens_on(corner, layout.window_size, frame, time)
   floor = @draw_floor(edit frame, lens, F32(shown.moisture))
   frame.render_to_screen(shading.black, (edit pass) => {
-    pass.camera = view
+    pass.camera = lens.view
     pass.fill(pixel => pixel.sample(floor, pixel.uv).rgb())
     @draw_trunk(edit pass, shown, touching, lens)
     rain.draw(edit pass, @drops, lens, F32(shown.moisture))
+    pass.camera = screen.view
+    @draw_core(edit pass, shown, eye, layout, screen)
+    sample.draw_lines(edit pass, touching.holding(:core), eye, screen)
   })
+}
+
+fn lens_on(top_left: Point, size: Point, frame: g.Frame, time: F32) -> Lens {
+  view = Camera2d { top_left: top_left.to_f32(), size: size.to_f32() }
+  Lens { view, pixel: view.size.y / F32(frame.height), time }
 }
 
 // The floor is many layers deep, so it gets fewer pixels, and looks a little out of focus.
@@ -81,4 +88,19 @@ fn Scene.draw_trunk(self, edit pass: g.RenderPass, shown: Exhibit, touching: Han
   @face.draw(edit pass, @square, lens, F32(shown.ripeness))
   posts.draw(edit pass, fence, lens)
   fire.draw(edit pass, flames, lens)
+}
+
+fn Scene.draw_core(
+  self,
+  edit pass: g.RenderPass,
+  shown: Exhibit,
+  eye: Camera,
+  layout: Layout,
+  screen: Lens,
+) {
+  taken = shown.sample else return
+  sample.draw_lines(edit pass, [taken.heading * taken.length], eye, screen)
+  sample.draw_tray(edit pass, layout.tray, screen)
+  seconds = F32(shown.seconds - shown.sampled_at)
+  sample.draw_rod(edit pass, @square, taken, seconds, eye, layout.slot, screen)
 }

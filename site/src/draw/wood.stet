@@ -51,6 +51,8 @@ pub fn tone(year: Int, rain: weather.Rain) -> Rgb {
   sapwood.mix(heartwood, youth * 0.5 + hardship * 0.6) * (1 - hardship * 0.25)
 }
 
+pub fn soaked(spring: Rgb, resin: F32) -> Rgb { spring.mix(pitch, resin * 0.8) }
+
 // A square of two triangles, which a vertex shader stretches over each patch.
 pub fn unit_square() -> g.Mesh<Vec2> {
   g.Mesh {
@@ -95,8 +97,8 @@ fn Patch.color_at(self, pixel: g.Fragment, lens: Lens, spring: Rgb) -> Rgb {
   // A ray runs outward through every ring that its node lays down.
   ray = lens.line((around - 0.2 - @seed * 0.6) * length, 0.03 + @seed * @seed * 0.12)
   pores = cells(vec2(around * floor(length * 3.5 + 1), depth), width, lens)
-  soaked = spring.mix(pitch, pixel.extra.w * 0.8)
-  season_color(depth, width, strain, soaked, lens.pixel) * (sawn(at, lens) - ray * 0.22 - pores)
+  early = soaked(spring, pixel.extra.w)
+  season_color(depth, width, strain, early, lens.pixel) * (sawn(at, lens) - ray * 0.22 - pores)
 }
 
 // The color at `depth` into a ring, averaged over a pixel so that narrow rings don't shimmer.

@@ -54,7 +54,10 @@ pub fn pieces(rings: [Ring], heading: Point, length: F64) -> List<Piece> {
 
 fn without(gaps: [(F64, F64)], taken: Piece) -> List<(F64, F64)> {
   var left = List<(F64, F64)>()
-  for (from, to) in gaps { left.extend([(from, min(to, taken.from)), (max(from, taken.to), to)]) }
+  for (from, to) in gaps {
+    left.extend([(from, min(to, taken.from)), (max(from, taken.to), to)])
+  }
+
   left.filter(((from, to)) => to - from > thinnest)
 }
 

@@ -3,8 +3,16 @@ import ./bore { Piece }
 import ./plane { Point }
 import ./tree { Event, Tree }
 import ./weather { Rain }
+import ./wounds
+
+const char_depth = 1.2
 
 pub data Year { number: Size, rain: Rain, is_missing: Bool }
+
+pub type Stuff = pith | char | post | bark
+
+// A stretch of the core that isn't any year's wood.
+pub data Inclusion { stuff: Stuff, from: F64, to: F64 }
 
 // A core `is_whole` if it goes all the way out of the trunk.
 pub type Core {
@@ -14,6 +22,7 @@ pub type Core {
   pub readonly pieces: List<Piece>,
   pub readonly years: List<Year>,
   pub readonly events: List<Event>,
+  pub readonly inclusions: List<Inclusion>,
 }
   // The years run on from the first, with none skipped or repeated.
   claim every i in 0..@years.size { @years[i].number == i }
@@ -48,7 +57,30 @@ pub fn Core.new(grown: Tree, tip: Point) -> Core {
   })
 
   events = grown.events.filter(event => event.year < count)
-  Core { heading, length, is_whole, pieces, years, events }
+  inclusions = inclusions_along(grown, heading, wood_ends)
+    .filter(found => 0.0 <= found.from < length)
+    .map(found => Inclusion { ..found, to: min(found.to, length) })
+  Core { heading, length, is_whole, pieces, years, events, inclusions }
+}
+
+fn inclusions_along(grown: Tree, heading: Point, wood_ends: F64) -> List<Inclusion> {
+  var found: List<Inclusion> = [
+    Inclusion { stuff: :pith, from: 0.0, to: tree.pith_radius },
+    Inclusion { stuff: :bark, from: wood_ends, to: F64.infinity() },
+  ]
+
+  for scar in grown.scars {
+    if scar.is_char and bore.crossing(heading, scar.along) is some(reach) {
+      found.push(Inclusion { stuff: :char, from: reach - char_depth, to: reach + char_depth })
+    }
+  }
+
+  for post in grown.posts {
+    to = wounds.first_touch(heading, post) else continue
+    found.push(Inclusion { stuff: :post, from: 2.0 * post.dot(heading) - to, to })
+  }
+
+  found
 }
 
 fn years_spanned(pieces: [Piece]) -> Size {

@@ -31,8 +31,8 @@ pub fn resting_place(nodes: [Node], posts: [Point], toward: Point) -> Point? {
   if posts.any(post => distance(post, place) < 2.0 * post_radius) { none } else { place }
 }
 
-// How far from the pith a sliding post is when it reaches a point, unless it passes that by.
-fn first_touch(side: Point, at: Point) -> F64? {
+// The farthest place along a line from the pith that's within a post's radius of a point.
+pub fn first_touch(side: Point, at: Point) -> F64? {
   overlap = post_radius.powi(2) - at.cross(side).powi(2)
   if overlap > 0.0 { at.dot(side) + overlap.sqrt() } else { none }
 }

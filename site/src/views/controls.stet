@@ -9,6 +9,7 @@ live rain = session.shown.rain
 live pace = session.shown.pace
 
 table tool_icon(choice: Tool) -> icons.Drawing {
+  :core => icons.drill
   :fire => icons.flame
   :lean => icons.hand
   :post => icons.fence
