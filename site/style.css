@@ -79,3 +79,27 @@ h1 { font-size: 1.3rem; font-weight: 400; color: var(--amber); }
 #tray h2 { margin: 0 0.6rem 0 0; font-size: 1.3rem; font-weight: 400; color: var(--amber); }
 #summary { flex: 1; margin: 0; }
 #slot { position: absolute; inset: 6rem 1.6rem auto; height: 2.3rem; }
+#slot > * { animation: appear 0.4s 0.8s backwards; }
+#slot ul { margin: 0; padding: 0; list-style: none; }
+.tick { position: absolute; top: 100%; translate: -50%; padding-top: 0.3rem; font-size: 0.72rem; color: var(--faded); background: linear-gradient(currentColor 0 0) top / 1px 0.3rem no-repeat; }
+
+@keyframes appear { from { opacity: 0; } }
+
+/* A flag is a bracket on the core (i), a stem, and the words (b). */
+
+.flag { --rise: 0.6rem; }
+.flag.raised { --rise: 1.85rem; }
+.flag i { position: absolute; bottom: 100%; min-width: 2px; height: 0.3rem; background: currentColor; }
+.flag:has(b) i::after { content: ""; position: absolute; left: calc(50% - 0.5px); bottom: 0; width: 1px; height: var(--rise); background: currentColor; }
+.flag b { position: absolute; z-index: 1; bottom: calc(100% + var(--rise)); translate: -50%; padding: 0 0.2rem; font-size: 0.85rem; font-weight: 500; line-height: 1.15rem; white-space: nowrap; background: #15120c; }
+.flag.below i { top: 0; height: calc(100% + 0.3rem); background: repeating-linear-gradient(currentColor 0 4px, #15120c 4px 7px); }
+.flag.below:has(b) i::after { top: 100%; height: 1.2rem; }
+.flag.below b { top: calc(100% + 1.5rem); bottom: auto; }
+
+.fire { color: #ff8a4c; }
+.post { color: #cfd4da; }
+.lean { color: #d9a3f0; }
+.drought { color: #f2d264; }
+.healed { color: #a9dc72; }
+.downpour { color: #84c8f2; }
+.missing { color: #ff7f96; }

@@ -136,3 +136,19 @@ test "a line from the pith pulls a core into the tray, whichever tool is chosen"
   tab.click("Put the core away")
   expect tab.count(css("#tray")) == 0
 }
+
+test "a core through a scar is labeled with the fire, and with the years that are missing" {
+  set_time_limit(10m)
+  tab = arrive()
+  tab.click("Pause")
+  tab.click("Scorch")
+  touch(tab, on_stage(tab, 220.0, 0.0))
+  tab.type("Rain", "0")
+  let_pass(tab, 6)
+  drag(tab, middle_of(tab, "#pith"), on_stage(tab, 280.0, 0.0))
+  wait(2s)
+  expect tab.texts(css("#summary")) == ["1727–1763 · 31 rings · 6 missing"]
+  expect tab.texts(css(".flag")) == ["Fire 1757", "Drought 1758–1763", "Missing 1758–1763"]
+  expect tab.texts(css(".tick")) == ["1730", "1740", "1750"]
+  expect middle_of(tab, ".fire i").x.is_near(along_slot(tab, 1.0).x, 3.0)
+}

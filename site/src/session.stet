@@ -23,6 +23,9 @@ pub var touching = Hands()
 pub var has_gpu: Bool? = none
 var screen: HTMLCanvasElement? = none
 
+// The length of the core in the tray, over its thickness.
+pub var slot_shape = 30.0
+
 pub fn attach(canvas: HTMLCanvasElement) { @screen = canvas }
 
 pub fn set_rain(rain: Rain) { @shown.rain = rain }
@@ -73,7 +76,9 @@ task play {
     // The face holds still under a finger.
     if not @shown.is_held() { @eye.follow(@shown.tree.nodes, area_of("#stage"), seconds) }
     graphics.resize_to_display(canvas)
-    picture.draw(canvas, @shown, @touching, @eye, layout())
+    room = layout()
+    if room.slot.size.y > 0.0 { @slot_shape = max(room.slot.size.x / room.slot.size.y, 1.0) }
+    picture.draw(canvas, @shown, @touching, @eye, room)
   }
 }
 

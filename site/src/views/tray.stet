@@ -1,10 +1,16 @@
 // The tray that a core lands in. The GPU draws the tray and the core, and this adds the words.
 import icons { Icon }
+import ../labels { Placed }
 import ../rules/core { Core }
 import ../session
 import ../story
 
+// The style sheet makes the core about five letters thick.
+const letters_thick = 5.0
+
 pub view Tray(taken: Core) {
+  live letter = 1.0 / (session.slot_shape * letters_thick)
+
   <section id="tray" aria-label="Core sample">
     <header>
       <h2>"Core sample"</h2>
@@ -13,6 +19,32 @@ pub view Tray(taken: Core) {
         <Icon name={icons.x}/>
       </button>
     </header>
-    <div id="slot"></div>
+    <div id="slot">
+      for tick in labels.ticks(taken, @letter) {
+        <span class="tick" style.left="{tick.at * 100.0}%">{tick.year}</span>
+      }
+      <ul aria-label="Events">
+        for i, placed in labels.arranged(labels.all(taken), @letter) key i {
+          <Flag placed={placed}/>
+        }
+      </ul>
+    </div>
   </section>
+}
+
+view Flag(placed: Placed) {
+  label = placed.label
+
+  <li
+    class="flag {label.topic.name}"
+    class.below={label.topic.is_below}
+    class.raised={placed.spot?.row == 1}
+  >
+    <i style.left="{label.from * 100.0}%" style.width="{(label.to - label.from) * 100.0}%"></i>
+    if placed.spot is some(spot) {
+      <b style.left="{(spot.left + spot.right) * 50.0}%">{label.text()}</b>
+    } else {
+      <span class="sr-only">{label.text()}</span>
+    }
+  </li>
 }

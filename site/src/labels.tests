@@ -1,0 +1,57 @@
+import ./rules/plane { point }
+import ./rules/specimens { Deed, aged, grow_for }
+import ./rules/tree { Tree }
+
+fn eventful() -> Tree {
+  var grown = aged(1, 20)
+  grow_for(edit grown, 3, rain: 15)
+  grow_for(edit grown, 1, rain: 90)
+  grown.push(point(0.0, 0.5))
+  grow_for(edit grown, 6)
+  grown.scorch(point(1.0, 0.0))
+  grow_for(edit grown, 4)
+  grown
+}
+
+test "a core is labeled with the events of its years" {
+  found = all(Core(eventful(), point(900.0, 0.0)))
+  expect found.map(label => label.text())
+    == ["Lean 1750", "Fire 1756", "Drought 1747–1749", "Downpour 1750", "Missing 1757–1760"]
+
+  // The drought's narrow rings are followed by one wide one, and the core ends at the fire.
+  (fire, drought, downpour) = (found[1], found[2], found[3])
+  expect drought.to == downpour.from and drought.to - drought.from < downpour.to - downpour.from
+  expect fire.from.is_near(1.0, 0.001)
+}
+
+test "a short core has no labels for later years" {
+  expect all(Core(eventful(), point(50.0, 0.0))).is_empty()
+}
+
+test "a missing year gets no tick, and nor does a crowded one" {
+  taken = Core(eventful(), point(900.0, 0.0))
+  expect ticks(taken, 0.01).map(tick => tick.year) == [1730, 1740, 1750]
+  expect ticks(taken, 0.08).map(tick => tick.year) == [1730, 1750]
+}
+
+test "no label is dropped, covers another or hangs off the core" (deeds: [Deed; 10]) {
+  set_time_limit(5m)
+  var grown = aged(1, 5)
+  for deed in deeds {
+    deed.act_on(edit grown)
+    grow_for(edit grown, deed.years, rain: deed.rain)
+  }
+
+  found = all(Core(grown, point(900.0, 0.0)))
+  placed = arranged(found, 0.008)
+  expect placed.size == found.size
+  for i, one in placed {
+    spot = one.spot else continue
+    expect 0.0 <= spot.left and spot.right <= 1.0001
+    for other in placed[..i] {
+      if other.spot is some(near) and other.label.topic.is_below == one.label.topic.is_below {
+        expect near.row != spot.row or max(near.left, spot.left) >= min(near.right, spot.right)
+      }
+    }
+  }
+}
