@@ -76,7 +76,7 @@ h1 { font-size: 1.3rem; font-weight: 400; color: var(--amber); }
 #tray { grid-area: 2 / 1 / 3 / -1; position: relative; height: 11.6rem; margin-top: 0.8rem; padding: 0.5rem 0.5rem 0 1rem; }
 #tray > header { display: flex; align-items: center; gap: 0.4rem; }
 #tray > header button { height: 2.4rem; flex: none; }
-#tray h2 { margin: 0 0.6rem 0 0; font-size: 1.3rem; font-weight: 400; color: var(--amber); }
+#tray h2 { margin: 0 0.6rem 0 0; font: 1.3rem var(--font-heading); color: var(--amber); }
 #summary { flex: 1; margin: 0; }
 #slot { position: absolute; inset: 6rem 1.6rem auto; height: 2.3rem; }
 #slot > * { animation: appear 0.4s 0.8s backwards; }

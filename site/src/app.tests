@@ -152,3 +152,26 @@ test "a core through a scar is labeled with the fire, and with the years that ar
   expect tab.texts(css(".tick")) == ["1730", "1740", "1750"]
   expect middle_of(tab, ".fire i").x.is_near(along_slot(tab, 1.0).x, 3.0)
 }
+
+test "a core's years can be read one by one" {
+  set_time_limit(10m)
+  tab = arrive()
+  tab.click("New seed")
+  tab.type("Rain", "100")
+  wait(3s)
+  tab.click("Scorch")
+  touch(tab, on_stage(tab, 200.0, 0.0))
+  wait(2s)
+  drag(tab, middle_of(tab, "#pith"), on_stage(tab, 280.0, 0.0))
+  tab.click("Year by year")
+  expect tab.texts(css("tbody tr")) == [
+    "1727 2.0 mm Dry",
+    "1728 5.0 mm Downpour",
+    "1729 6.1 mm Downpour",
+    "1730 6.9 mm Downpour Fire",
+    "1731 Missing Downpour",
+    "1732 Missing Downpour",
+  ]
+  tab.click("Close")
+  expect tab.count(css("dialog")) == 0
+}

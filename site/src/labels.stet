@@ -16,7 +16,7 @@ pub table Topic | words: Str   | is_below: Bool {
   missing       | "Missing"    | true
 }
 
-table topic_of(happening: Happening) -> Topic {
+pub table topic_of(happening: Happening) -> Topic {
   :fire   => :fire
   :post   => :post
   :lean   => :lean

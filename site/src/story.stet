@@ -16,6 +16,11 @@ pub fn newest_wood(grown: Tree) -> Text {
   "{(F64(units) / weather.units_per_square_mm / 100.0).to_fixed(1)} cm²"
 }
 
+// A ring that's there at all is never given as 0.0 mm.
+pub fn millimeters(length: F64) -> Text {
+  if length < 0.1 { "under 0.1 mm" } else { "{length.to_fixed(1)} mm" }
+}
+
 pub fn year_span(first: Int, last: Int) -> Text {
   if first == last {
     "{calendar_year(first)}"

@@ -25,3 +25,6 @@ test "sizes are given in centimeters" {
   expect newest_wood(aged(1, 1)) == "0.7 cm²"
   expect width(aged(1, 1)) == "1 cm"
 }
+
+expect millimeters(0.02) == "under 0.1 mm"
+expect millimeters(3.26) == "3.3 mm"

@@ -4,17 +4,20 @@ import ../labels { Placed }
 import ../rules/core { Core }
 import ../session
 import ../story
+import ./year_list { YearList }
 
 // The style sheet makes the core about five letters thick.
 const letters_thick = 5.0
 
 pub view Tray(taken: Core) {
+  var is_listing = false
   live letter = 1.0 / (session.slot_shape * letters_thick)
 
   <section id="tray" aria-label="Core sample">
     <header>
       <h2>"Core sample"</h2>
       <p id="summary">{story.summary(taken)}</p>
+      <button on.click={@is_listing = true}><Icon name={icons.list}/>"Year by year"</button>
       <button aria-label="Put the core away" on.click={session.put_core_away()}>
         <Icon name={icons.x}/>
       </button>
@@ -30,6 +33,7 @@ pub view Tray(taken: Core) {
       </ul>
     </div>
   </section>
+  if @is_listing { <YearList taken={taken} on.close={@is_listing = false}/> }
 }
 
 view Flag(placed: Placed) {
