@@ -29,13 +29,14 @@ main {
 canvas { position: fixed; inset: 0; width: 100%; height: 100%; touch-action: none; }
 #stage { grid-area: stage; position: relative; display: grid; place-items: center; pointer-events: none; }
 
+#stage button { pointer-events: auto; }
 #hint { position: absolute; bottom: -0.4rem; margin: 0; padding: 0.3rem 1rem; border-radius: 1rem; text-align: center; background: rgb(20 16 11 / 0.8); }
 
 .panel {
   position: relative;
   padding: 1rem;
   border-radius: 1rem;
-  background: rgb(20 16 11 / 0.88);
+  background: rgb(20 16 11 / 0.95);
 }
 
 /* The plaque */

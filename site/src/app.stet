@@ -1,11 +1,14 @@
 // The page: one canvas for the whole picture, with the words and controls laid over it.
 import browser
+import extra/zoomable/buttons
 import ./session
 import ./views/controls { Controls }
 import ./views/handle { Handle }
 import ./views/plaque { Plaque }
 import ./views/tray { Tray }
 
+live can_zoom_in = session.eye.can_zoom_in()
+live is_zoomed = session.eye.is_zoomed()
 live sample = session.shown.sample
 live sampled_at = session.shown.sampled_at
 
@@ -19,6 +22,7 @@ view Page() {
       on.pointermove={session.slide(event)}
       on.pointerup={session.lift(event)}
       on.pointercancel={session.cancel(event)}
+      on.wheel.prevent={session.turn_wheel(event)}
       on.contextmenu={event.prevent_default()}
     ></canvas>
     if session.has_gpu == true { <Handle/> }
@@ -28,6 +32,11 @@ view Page() {
         <p class="alert">"This exhibit needs a browser with WebGPU."</p>
       } else {
         <p id="hint">{session.tool.hint}</p>
+        <buttons.Buttons
+          can_zoom_in={@can_zoom_in}
+          can_zoom_out={@is_zoomed}
+          on.zoom={session.zoom_by(value)}
+        />
       }
     </div>
     <Controls/>

@@ -175,3 +175,21 @@ test "a core's years can be read one by one" {
   tab.click("Close")
   expect tab.count(css("dialog")) == 0
 }
+
+test "two fingers zoom in on the wood, and the buttons zoom out again" {
+  set_time_limit(10m)
+  tab = arrive()
+  tab.click("Pause")
+  tab.click("Look closer")
+  (start, corner) = (on_stage(tab, 0.0, 60.0), on_stage(tab, 250.0, 250.0))
+  tab.finger_down(css("canvas"), start.x - 20.0, start.y, finger: 1)
+  tab.finger_down(css("canvas"), start.x + 20.0, start.y, finger: 2)
+  tab.finger_move(css("canvas"), start.x + 100.0, start.y, finger: 2)
+  for finger in [1, 2] { tab.finger_up(finger) }
+  look(tab)
+  expect colors_along(tab, start, corner, 20).all(is_wood)
+  tab.click("Zoom out")
+  tab.click("Zoom out")
+  look(tab)
+  expect not is_wood(color(tab, corner))
+}

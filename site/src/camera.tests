@@ -18,3 +18,19 @@ test "a touch lands on the place that's drawn under it" (x: i8, y: i8) {
   at = point(F64(x), F64(y))
   expect plane.distance(camera.to_face(camera.to_screen(at)), at) < 0.0001
 }
+
+test "a pinch keeps its place under the fingers" {
+  var camera = Camera.framing(aged(1, 40).nodes, stage)
+  held = camera.to_face(point(560.0, 340.0))
+  camera.pinch(point(560.0, 340.0), point(520.0, 350.0), 3.0)
+  expect plane.distance(camera.to_screen(held), point(520.0, 350.0)) < 0.001
+}
+
+test "the trunk can't be dragged away, and zooming out shows all of it again" {
+  start = Camera.framing(aged(1, 40).nodes, stage)
+  var camera = copy start
+  camera.pinch(stage.center, point(90_000.0, 300.0), 1000.0)
+  expect camera.scale().is_near(40.0, 0.001) and camera.to_face(stage.center).length() < 250.0
+  camera.zoom_by(0.0)
+  expect camera == start
+}

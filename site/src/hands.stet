@@ -4,11 +4,12 @@ import ./exhibit { Exhibit }
 import ./rules/edge
 import ./rules/plane { Point }
 
-pub table Tool | label: Str   | hint: Str {
-  core         | "Core"       | "Drag a line from the center to pull out a core"
-  fire         | "Scorch"     | "Touch the bark to scorch that side"
-  lean         | "Push"       | "Drag the trunk to push the tree into a lean"
-  post         | "Fence post" | "Touch beside the trunk to press a post against it"
+pub table Tool | label: Str    | hint: Str {
+  core         | "Core"        | "Drag a line from the center to pull out a core"
+  fire         | "Scorch"      | "Touch the bark to scorch that side"
+  lean         | "Push"        | "Drag the trunk to push the tree into a lean"
+  post         | "Fence post"  | "Touch beside the trunk to press a post against it"
+  look         | "Look closer" | "Tap or pinch to zoom in, and drag to move"
 }
 
 // `at` is a place on the sawn face.
@@ -38,7 +39,7 @@ pub fn Hands.slide(edit self, edit shown: Exhibit, id: Int, at: Point) {
     :lean => if at != finger.at {
       shown.push(shown.tree.lean + (at - finger.at) / (radius + 30.0) * 1.5)
     }
-    :core | :post => {}
+    :core | :post | :look => {}
   }
 
   @fingers[id] = Finger { ..finger, at }

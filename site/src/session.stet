@@ -3,6 +3,7 @@ import browser
 import gpu
 import graphics
 import page
+import extra/gestures
 import ./camera { Area, Camera }
 import ./draw/scene { Layout, Scene }
 import ./exhibit { Exhibit, Pace }
@@ -20,6 +21,7 @@ pub var shown = Exhibit(1, head_start)
 pub var tool = Tool.core
 pub var eye = Camera.framing([], Area { center: plane.pith, size: plane.pith })
 pub var touching = Hands()
+var looking = gestures.Pointers.new()
 pub var has_gpu: Bool? = none
 var screen: HTMLCanvasElement? = none
 
@@ -30,21 +32,53 @@ pub fn attach(canvas: HTMLCanvasElement) { @screen = canvas }
 
 pub fn set_rain(rain: Rain) { @shown.rain = rain }
 pub fn set_pace(pace: Pace) { @shown.pace = pace }
-pub fn plant() { @shown.replant() }
+pub fn zoom_by(factor: F64) { @eye.zoom_by(factor) }
 pub fn put_core_away() { @shown.put_core_away() }
 pub fn choose(chosen: Tool) { @tool = chosen }
+
+pub fn plant() {
+  @shown.replant()
+  zoom_by(0.0)
+}
 
 fn place_of(event: PointerEvent) -> Point { @eye.to_face(point(event.x, event.y)) }
 
 pub fn press(event: PointerEvent) {
   if event.button != 0 { return }
   is_on_handle = place_of(event).length() * @eye.scale() < handle_radius
-  @touching.press(edit @shown, event.id, if is_on_handle { :core } else { @tool }, place_of(event))
+  held: Tool = if is_on_handle and @looking.count() == 0 { :core } else { @tool }
+  if held == :look {
+    @looking.press(event)
+  } else {
+    @touching.press(edit @shown, event.id, held, place_of(event))
+  }
 }
 
-pub fn slide(event: PointerEvent) { @touching.slide(edit @shown, event.id, place_of(event)) }
-pub fn lift(event: PointerEvent) { @touching.lift(edit @shown, event.id) }
-pub fn cancel(event: PointerEvent) { @touching.forget(edit @shown, event.id) }
+pub fn slide(event: PointerEvent) {
+  if @looking.move(event) is some(motion) { move_camera(motion) }
+  @touching.slide(edit @shown, event.id, place_of(event))
+}
+
+pub fn lift(event: PointerEvent) {
+  was_tap = @looking.lift(event)
+  if was_tap {
+    move_camera(gestures.Motion { x: event.x, y: event.y, scale: 2.0 })
+  }
+
+  @touching.lift(edit @shown, event.id)
+}
+
+pub fn cancel(event: PointerEvent) {
+  @looking.cancel(event)
+  @touching.forget(edit @shown, event.id)
+}
+
+pub fn turn_wheel(event: PointerEvent) { move_camera(gestures.wheel(event, always_zooms: true)) }
+
+fn move_camera(motion: gestures.Motion) {
+  to = point(motion.x, motion.y)
+  @eye.pinch(to - point(motion.dx, motion.dy), to, motion.scale)
+}
 
 // A browser may take its GPU away, as after a long sleep, and then have none for a while.
 task find_gpu {

@@ -32,7 +32,7 @@ fn Streak.radius(self, lens: Lens) -> F32 {
 fn Streak.color_at(self, at: Vec2, lens: Lens) -> Rgba {
   along = saturate((at - @from).dot(@to - @from) / max((@to - @from).length_squared(), 0.0001))
   away = (at - @from.mix(@to, along)).length()
-  crust = noise(at * 0.7)
+  crust = saturate(noise(at * 0.7) + lens.speckle(at, 0.3) * 0.4 + lens.speckle(at, 0.09) * 0.3)
   color = rgb(0.09, 0.03, 0.012).mix(rgb(0.012, 0.01, 0.01) * (0.3 + crust * crust * 2), @charring)
   color.with_alpha(lens.coverage(@radius(lens) * (0.6 + 0.4 * crust) - away))
 }

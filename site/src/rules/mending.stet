@@ -81,7 +81,7 @@ fn are_face_to_face(a: Segment, b: Segment) -> Bool { (a.to - a.from).dot(b.to -
 
 // A seam runs down to the bottom of the cleft that the buried nodes made a year ago.
 fn seam(mouth: Point, buried: [Node]) -> Segment {
-  Segment { from: buried.max_by(node => distance(node.was, mouth))?.was else mouth, to: mouth }
+  Segment { from: buried.min_by(node => node.was.length())?.was else mouth, to: mouth }
 }
 
 fn offspring(a: Node, b: Node) -> u32 { (a.seed *% 747796405) ^ ((b.seed >> 7) *% 277803737 +% 1) }

@@ -13,6 +13,7 @@ table tool_icon(choice: Tool) -> icons.Drawing {
   :fire => icons.flame
   :lean => icons.hand
   :post => icons.fence
+  :look => icons.search
 }
 
 table pace_icon(choice: Pace) -> icons.Drawing {
