@@ -43,12 +43,14 @@ canvas { position: fixed; inset: 0; width: 100%; height: 100%; touch-action: non
 
 .plaque { grid-area: plaque; display: flex; flex-direction: column; gap: 0.6rem; pointer-events: none; }
 h1 { font-size: 1.3rem; font-weight: 400; color: var(--amber); }
+.plaque > * { pointer-events: auto; }
 .plaque p { margin: 0; }
 #year { font: 3.4rem/1.15 var(--font-heading); font-variant-numeric: lining-nums tabular-nums; }
 .plaque dl { display: grid; grid-template-columns: 3fr 4fr 4.4fr; gap: 0; margin: 0.2rem 0 0.7rem; }
 .plaque dl > div { display: block; white-space: nowrap; }
 .plaque dt { font-size: 0.75rem; color: var(--faded); }
 .plaque dd { margin: 0; font-variant-numeric: tabular-nums; }
+#portrait { position: relative; flex: 1; min-height: 0; max-height: 19rem; }
 #story { min-height: 4.3em; font-size: 0.92rem; line-height: 1.42; }
 
 /* The controls */

@@ -1,8 +1,9 @@
 import test_tabs { css, open_tab, wait }
 import ./rules/plane { point }
 import ./visitor {
-  along_slot, arrive, color, colors_along, drag, floor_colors, is_bark, is_cambium, is_char,
-  is_flame, is_post, is_wood, let_pass, look, middle_of, new_wood, on_stage, touch,
+  along_slot, arrive, color, colors_along, drag, floor_colors, in_portrait, is_bark, is_foliage,
+  is_cambium, is_char, is_flame, is_post, is_wood, let_pass, look, middle_of, new_wood, on_stage,
+  touch,
 }
 
 with test_tabs
@@ -192,4 +193,18 @@ test "two fingers zoom in on the wood, and the buttons zoom out again" {
   tab.click("Zoom out")
   look(tab)
   expect not is_wood(color(tab, corner))
+}
+
+test "the portrait shows the whole tree, which tips when it's pushed" {
+  set_time_limit(10m)
+  tab = arrive()
+  (left, right) = (in_portrait(tab, -0.15, 0.3), in_portrait(tab, 0.15, 0.3))
+  look(tab)
+  upright = colors_along(tab, left, right, 31)
+  expect upright[13..18].any(is_foliage) and not upright[21..].any(is_foliage)
+  tab.click("Push")
+  drag(tab, on_stage(tab, -150.0, 100.0), on_stage(tab, 150.0, 100.0))
+  look(tab)
+  tipped = colors_along(tab, left, right, 31)
+  expect not tipped[..18].any(is_foliage) and tipped[21..].any(is_foliage)
 }

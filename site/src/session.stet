@@ -118,7 +118,12 @@ task play {
 
 // The style sheet lays the page out, and the GPU draws wherever it has left room.
 fn layout() -> Layout {
-  Layout { window_size: area_of("canvas").size, tray: area_of("#tray"), slot: area_of("#slot") }
+  Layout {
+    window_size: area_of("canvas").size,
+    portrait: area_of("#portrait"),
+    tray: area_of("#tray"),
+    slot: area_of("#slot"),
+  }
 }
 
 fn area_of(selector: Str) -> Area {

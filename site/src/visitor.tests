@@ -79,3 +79,10 @@ pub fn along_slot(tab: BrowserTab, share: F64) -> Point {
   box = tab.bounding_box(css("#slot"))
   point(box.x + box.width * share, box.y + box.height / 2.0)
 }
+
+// A place in the portrait, measured from the foot of the tree in heights of the portrait.
+pub fn in_portrait(tab: BrowserTab, right: F64, up: F64) -> Point {
+  middle_of(tab, "#portrait") + point(right, 0.38 - up) * tab.bounding_box(css("#portrait")).height
+}
+
+pub fn is_foliage(seen: TestColor) -> Bool { seen.g > seen.r + 20 and seen.g > seen.b + 20 }

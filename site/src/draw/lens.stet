@@ -14,6 +14,16 @@ pub fn Lens.line(self, off_center: F32, width: F32) -> F32 {
   @coverage(width / 2 - off_center) - @coverage(-width / 2 - off_center)
 }
 
+// How much of a pixel a box with round corners covers, given the pixel's offset from its center.
+pub fn Lens.rounded_box(self, offset: Vec2, size: Vec2, rounding: F32) -> F32 {
+  @coverage(rounding - (offset.abs() - size / 2 + rounding).max(Vec2.zero()).length())
+}
+
+// The way to a point from the nearest place on a line that has ends.
+pub fn offset_from_line(at: Vec2, from: Vec2, to: Vec2) -> Vec2 {
+  at - from.mix(to, saturate((at - from).dot(to - from) / max((to - from).length_squared(), 1e-9)))
+}
+
 // Noise around 0, with bumps `size` apart. It fades out as they get too small to see.
 pub fn Lens.speckle(self, at: Vec2, size: F32) -> F32 {
   (noise(at.rotate(vec2(0.8, 0.6)) / size) - 0.5) * saturate(size / @pixel - 0.8)

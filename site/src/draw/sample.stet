@@ -6,7 +6,7 @@ import shading { Quad, Rgb, Rgba, Vec2, Vec3, Vertex, abs, mix, rgb, saturate, s
 import ../camera { Area, Camera }
 import ../rules/core { Core, Inclusion }
 import ../rules/plane { Point }
-import ./lens { Lens }
+import ./lens { Lens, offset_from_line }
 import ./wood
 
 const flight_seconds = 0.9
@@ -115,15 +115,14 @@ fn Slice.color_at(self, pixel: g.Fragment, close_up: Lens) -> Rgb {
 
 // The tray is drawn here and not by the style sheet, since the rod has to lie on top of it.
 pub fn draw_tray(edit pass: g.RenderPass, tray: Area, screen: Lens) {
-  half = tray.size.to_f32() / 2
-  rounding = half.y * 0.17
+  size = tray.size.to_f32()
   pass.draw_quads(
     gpu.Buffer.of([tray.center.to_f32()]),
     :alpha,
-    center => Quad.rectangle(center, half * 2, 0),
+    center => Quad.rectangle(center, size, 0),
     (pixel, center) => {
-      beyond = ((pixel.position_2d() - center).abs() - half + rounding).max(Vec2.zero())
-      rgb(0.007, 0.0055, 0.0035).with_alpha(screen.coverage(rounding - beyond.length()) * 0.97)
+      covered = screen.rounded_box(pixel.position_2d() - center, size, size.y * 0.085)
+      rgb(0.007, 0.0055, 0.0035).with_alpha(covered * 0.995)
     },
   )
 }
@@ -141,7 +140,7 @@ pub fn draw_lines(edit pass: g.RenderPass, tips: [Point], eye: Camera, screen: L
 
 // It's a hollow tube, so that the rings still show inside it.
 fn line_color(at: Vec2, tip: Vec2, screen: Lens) -> Rgba {
-  away = (at - tip * saturate(at.dot(tip) / max(tip.length_squared(), 1))).length()
+  away = offset_from_line(at, Vec2.zero(), tip).length()
   shine = screen.line(abs(away - 5.5), 1.6)
   rgb(0.01, 0.035, 0.06).mix(rgb(0.7, 0.95, 1), shine).with_alpha(screen.line(away - 6, 4))
 }

@@ -3,7 +3,7 @@ import gpu
 import graphics as g
 import shading { Quad, Rgba, Vec2, noise, rgb, saturate }
 import ../rules/tree { Scar }
-import ./lens { Lens }
+import ./lens { Lens, offset_from_line }
 
 pub data Streak { from: Vec2, to: Vec2, charring: F32 }
 
@@ -30,8 +30,7 @@ fn Streak.radius(self, lens: Lens) -> F32 {
 }
 
 fn Streak.color_at(self, at: Vec2, lens: Lens) -> Rgba {
-  along = saturate((at - @from).dot(@to - @from) / max((@to - @from).length_squared(), 0.0001))
-  away = (at - @from.mix(@to, along)).length()
+  away = offset_from_line(at, @from, @to).length()
   crust = saturate(noise(at * 0.7) + lens.speckle(at, 0.3) * 0.4 + lens.speckle(at, 0.09) * 0.3)
   color = rgb(0.09, 0.03, 0.012).mix(rgb(0.012, 0.01, 0.01) * (0.3 + crust * crust * 2), @charring)
   color.with_alpha(lens.coverage(@radius(lens) * (0.6 + 0.4 * crust) - away))

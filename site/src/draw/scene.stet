@@ -13,6 +13,7 @@ import ./face { Face }
 import ./fire
 import ./ground { Litter }
 import ./lens { Lens }
+import ./portrait
 import ./posts
 import ./rain { Drop }
 import ./sample
@@ -30,7 +31,7 @@ pub fn Scene.new() -> Scene {
 }
 
 // Where the style sheet has left room for each part of the picture, in CSS pixels.
-pub data Layout { window_size: Point, tray: Area, slot: Area }
+pub data Layout { window_size: Point, portrait: Area, tray: Area, slot: Area }
 
 pub fn Scene.draw(
   edit self,
@@ -55,6 +56,7 @@ pub fn Scene.draw(
     @draw_trunk(edit pass, shown, touching, lens)
     rain.draw(edit pass, @drops, lens, F32(shown.moisture))
     pass.camera = screen.view
+    portrait.draw(edit pass, shown, layout.portrait, screen)
     @draw_core(edit pass, shown, eye, layout, screen)
     sample.draw_lines(edit pass, touching.holding(:core), eye, screen)
   })

@@ -19,5 +19,6 @@ pub view Plaque() {
       </dl>
       <p id="story" role="status">{@chapter.caption}</p>
     </div>
+    <div id="portrait" role="img" aria-label="The whole tree, seen from the side"></div>
   </header>
 }
