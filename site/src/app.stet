@@ -13,7 +13,13 @@ live sample = session.shown.sample
 live sampled_at = session.shown.sampled_at
 
 view Page() {
-  <main class="dark">
+  <main
+    class="dark"
+    on.pointerdown={session.notice_visitor()}
+    on.keydown={session.notice_visitor()}
+    on.input={session.notice_visitor()}
+    on.wheel={session.notice_visitor()}
+  >
     <canvas
       role="img"
       aria-label="A sawn pine trunk, seen from above."

@@ -1,4 +1,5 @@
 // The tree on the table, and the passing of its years.
+import ./fate
 import ./rules/core { Core }
 import ./rules/edge
 import ./rules/plane { Point }
@@ -7,6 +8,14 @@ import ./rules/weather { Rain }
 
 // How long the years wait for a finger that has stopped moving.
 const longest_hold = 5.0
+
+// After this many seconds with no visitor, fate takes over the tree. Later still, the table tidies
+// itself for the next person.
+const fate_waits = 45.0
+const tidying_waits = 150.0
+
+// How long a finished tree is left on show, at the least.
+const farewell_seconds = 20.0
 
 pub const ember_seconds = 7.0
 
@@ -33,6 +42,8 @@ pub type Exhibit {
   pub rain: Rain = 50,
   pub pace: Pace = :steady,
   held_until: F64 = 0.0,
+  seconds_alone: F64 = tidying_waits,
+  seconds_finished: F64 = 0.0,
 }
 
 pub fn Exhibit.new(seed: u16, age: Size) -> Exhibit {
@@ -41,7 +52,9 @@ pub fn Exhibit.new(seed: u16, age: Size) -> Exhibit {
   exhibit
 }
 
-pub fn Exhibit.replant(edit self) { self = Exhibit(@tree.seed +% 37, 1) }
+pub fn Exhibit.replant(edit self) {
+  self = Exhibit { ..Exhibit(@tree.seed +% 37, 1), seconds_alone: @seconds_alone }
+}
 
 pub fn Exhibit.step(edit self, seconds: F64) {
   @seconds += seconds
@@ -49,11 +62,38 @@ pub fn Exhibit.step(edit self, seconds: F64) {
   for edit ember in @embers { ember.age += seconds }
   @embers.retain(ember => ember.age < ember_seconds)
   if not @is_held() { @pass_years(seconds * @pace.years_a_second) }
+
+  @seconds_alone += seconds
+  if not @tree.is_growing() { @seconds_finished += seconds }
+  if @is_deserted() { @tidy() }
+}
+
+pub fn Exhibit.notice_visitor(edit self) { @seconds_alone = 0.0 }
+
+pub fn Exhibit.is_deserted(self) -> Bool { @seconds_alone >= tidying_waits }
+
+fn Exhibit.tidy(edit self) {
+  @pace = :steady
+  @put_core_away()
+  if @seconds_finished > farewell_seconds { @replant() }
+}
+
+// Fate never wounds a tree that has a wound open, so it never kills one.
+fn Exhibit.meet_fate(edit self) {
+  is_whole = @tree.nodes.all(node => node.is_living())
+  turn = fate.turn(@tree.seed, @tree.age()) else return
+  match turn {
+    :fire(side) => if is_whole { @scorch(side) }
+    :fence(side) => if is_whole { @press_post(side) }
+    :gale(lean) => @push(lean)
+    :rain(setting) => @rain = setting
+  }
 }
 
 fn Exhibit.pass_years(edit self, years: F64) {
   @ripeness += years
   while @ripeness > 1.0 and @tree.is_growing() {
+    if @seconds_alone >= fate_waits { @meet_fate() }
     @add_ring()
     @ripeness -= 1.0
   }
@@ -65,7 +105,10 @@ fn Exhibit.add_ring(edit self) { @tree.grow(weather.rainfall(@rain, @tree.seed, 
 
 // The years wait while a visitor is at work, so that one gesture happens in one year. The newest
 // ring is shown whole, since that's what the gesture acts on.
-pub fn Exhibit.hold_time(edit self) { (@held_until, @ripeness) = (@seconds + longest_hold, 1.0) }
+pub fn Exhibit.hold_time(edit self) {
+  @notice_visitor()
+  (@held_until, @ripeness) = (@seconds + longest_hold, 1.0)
+}
 
 pub fn Exhibit.is_held(self) -> Bool { @seconds < @held_until }
 

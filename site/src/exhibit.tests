@@ -5,6 +5,7 @@ fn run(edit shown: Exhibit, seconds: Int) {
 test "years pass at the chosen pace" {
   (pace, years) = each((Pace.paused, 0), (Pace.steady, 4), (Pace.fast, 24))
   var shown = Exhibit(1, 10)
+  shown.notice_visitor()
   shown.pace = pace
   run(edit shown, 4)
   expect shown.tree.age() == 10 + years
@@ -16,4 +17,39 @@ test "a new seed is a different tree, in fair weather" {
   shown.replant()
   expect shown.tree.age() == 1 and shown.tree.seed != 1
   expect shown.rain == 50 and shown.pace == :steady
+}
+
+test "left alone, a tree has an eventful life to its end, and then a new one begins" {
+  var shown = Exhibit(u16(each(1..10)), 1)
+  run(edit shown, 305)
+  expect shown.tree.age() == 300
+  for happening in tree.Happening.all {
+    expect shown.tree.events.any(event => event.happening == happening)
+  }
+
+  expect shown.tree.rings.any(laid => weather.spell(laid.rain) == :drought)
+  run(edit shown, 20)
+  expect shown.tree.age() < 10
+}
+
+test "fate keeps out of it while someone is at the table" {
+  var shown = Exhibit(1, 30)
+  shown.rain = 70
+  for _ in 0..10 {
+    shown.notice_visitor()
+    run(edit shown, 40)
+  }
+
+  expect shown.tree.age() == 300 and shown.tree.events.is_empty() and shown.rain == 70
+}
+
+test "a deserted table puts its core away and starts the years again" {
+  var shown = Exhibit(1, 30)
+  shown.notice_visitor()
+  shown.pace = :paused
+  shown.pull_core(plane.point(50.0, 0.0))
+  run(edit shown, 149)
+  expect shown.pace == :paused and shown.sample is not none
+  run(edit shown, 2)
+  expect shown.pace == :steady and shown.sample is none
 }

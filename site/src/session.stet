@@ -30,6 +30,7 @@ pub var slot_shape = 30.0
 
 pub fn attach(canvas: HTMLCanvasElement) { @screen = canvas }
 
+pub fn notice_visitor() { @shown.notice_visitor() }
 pub fn set_rain(rain: Rain) { @shown.rain = rain }
 pub fn set_pace(pace: Pace) { @shown.pace = pace }
 pub fn zoom_by(factor: F64) { @eye.zoom_by(factor) }
@@ -106,6 +107,7 @@ task play {
     seconds = ((now - last_frame) / 1000.0).clamp(0.0, 0.25)
     last_frame = now
     @shown.step(seconds)
+    if @shown.is_deserted() { zoom_by(0.0) }
 
     // The face holds still under a finger.
     if not @shown.is_held() { @eye.follow(@shown.tree.nodes, area_of("#stage"), seconds) }
