@@ -80,6 +80,7 @@ h1 { font-size: 1.3rem; font-weight: 400; color: var(--amber); }
 #tray > header { display: flex; align-items: center; gap: 0.4rem; }
 #tray > header button { height: 2.4rem; flex: none; }
 #tray h2 { margin: 0 0.6rem 0 0; font: 1.3rem var(--font-heading); color: var(--amber); }
+dialog { width: min(36rem, 100vw); max-width: 100vw; }
 #summary { flex: 1; margin: 0; }
 #slot { position: absolute; inset: 6rem 1.6rem auto; height: 2.3rem; }
 #slot > * { animation: appear 0.4s 0.8s backwards; }
@@ -106,3 +107,30 @@ h1 { font-size: 1.3rem; font-weight: 400; color: var(--amber); }
 .healed { color: #a9dc72; }
 .downpour { color: #84c8f2; }
 .missing { color: #ff7f96; }
+
+/* An upright screen has the plaque on top and the controls at the bottom. */
+
+@media (max-aspect-ratio: 1) {
+  :root { font-size: max(12px, min(2.4vw, 1.4vh)); }
+  main { grid-template: "plaque" auto "stage" minmax(0, 1fr) "tray" auto "controls" auto / minmax(0, 1fr); padding: 0.6rem; }
+  .plaque { flex-direction: row; }
+  .plaque .panel { flex: 1; padding: 0.7rem 0.9rem; }
+  #year { font-size: 2.4rem; }
+  #portrait { flex: 0 0 11rem; }
+  #hint { top: 0.5rem; bottom: auto; }
+  #tray { grid-area: tray; margin: 0 0 0.6rem; }
+  #tray h2 { display: none; }
+  .controls { grid-template-columns: minmax(0, 1fr) auto auto; gap: 0.6rem; align-items: center; }
+  .tools { grid-column: 1 / -1; grid-template-columns: repeat(5, 1fr); }
+  .tools button { flex-direction: column; justify-content: center; gap: 0.2rem; height: 4rem; padding: 0; font-size: 0.9rem; }
+}
+
+/* A phone on its side has no room for the usual smallest text. */
+
+@media (min-aspect-ratio: 1) and (max-height: 580px) {
+  :root { font-size: 2.24vh; }
+}
+
+@media (prefers-reduced-motion: reduce) {
+  #pith::after { animation: none; }
+}

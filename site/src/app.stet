@@ -22,7 +22,9 @@ view Page() {
   >
     <canvas
       role="img"
-      aria-label="A sawn pine trunk, seen from above."
+      aria-label="A sawn pine trunk, seen from above. The arrow keys use the chosen tool on each side."
+      tabindex="0"
+      on.keydown={session.press_key(event)}
       on.mount={session.attach(element)}
       on.pointerdown={session.press(event)}
       on.pointermove={session.slide(event)}

@@ -208,3 +208,55 @@ test "the portrait shows the whole tree, which tips when it's pushed" {
   tipped = colors_along(tab, left, right, 31)
   expect not tipped[..18].any(is_foliage) and tipped[21..].any(is_foliage)
 }
+
+test "the arrow keys use the chosen tool" {
+  set_time_limit(10m)
+  tab = arrive()
+  tab.click("Pause")
+  tab.click("Scorch")
+  tab.press_in(css("canvas"), "up")
+  let_pass(tab, 6)
+  tab.click("Core")
+  tab.press_in(css("canvas"), "down")
+  expect tab.texts(css("#summary")) == ["1727–1763 · 37 rings"]
+  drag(tab, middle_of(tab, "#pith"), middle_of(tab, "#pith") - point(0.0, 250.0))
+  expect tab.texts(css("#summary")) == ["1727–1763 · 31 rings · 6 missing"]
+}
+
+test "one visitor can draw a core while another holds a post" {
+  set_time_limit(10m)
+  tab = arrive()
+  tab.click("Fence post")
+  (pith, beside) = (middle_of(tab, "#pith"), on_stage(tab, -260.0, 0.0))
+  tab.finger_down(css("canvas"), beside.x, beside.y, finger: 1)
+  tab.finger_down(css("canvas"), pith.x, pith.y, finger: 2)
+  tab.finger_move(css("canvas"), pith.x + 270.0, pith.y, finger: 2)
+  wait(2s)
+  expect tab.texts(css(".reading")) == ["1727–1757 · 31 rings"]
+  for finger in [1, 2] { tab.finger_up(finger) }
+  wait(2s)
+  expect tab.texts(css(".flag")) == ["Fence post 1757"]
+}
+
+test "the tree is drawn again after the GPU has been lost" {
+  set_time_limit(10m)
+  tab = arrive()
+  tab.click("Pause")
+  tab.lose_gpu(missing_for: 1s)
+  wait(3s)
+  look(tab)
+  expect tab.texts(css("#age")) == ["31"] and is_wood(color(tab, on_stage(tab, 100.0, 50.0)))
+}
+
+test "on a phone, the parts of the page keep clear of each other" {
+  set_time_limit(10m)
+  (width, height) = each((390, 800), (800, 390))
+  tab = arrive(width: width, height: height)
+  tab.press_in(css("canvas"), "right")
+  boxes = tab.bounding_boxes(css(".plaque .panel, #portrait, #stage, #tray, .controls"))
+  for i, box in boxes {
+    expect box.x >= 0.0 and box.x + box.width <= F64(width)
+    expect box.y >= 0.0 and box.y + box.height <= F64(height)
+    expect not boxes[..i].any(other => other.overlaps(box))
+  }
+}

@@ -61,3 +61,17 @@ pub fn Hands.forget(edit self, edit shown: Exhibit, id: Int) {
   _ = @fingers.swap_remove(id)
   if @fingers.is_empty() { shown.release_time() }
 }
+
+// A whole gesture at once, on one side of the trunk, for someone who has a keyboard.
+pub fn use_on_side(edit shown: Exhibit, tool: Tool, side: Point) {
+  shown.hold_time()
+  match tool {
+    :core => shown.pull_core(side * 100_000.0)
+    :fire => shown.scorch(side)
+    :lean => shown.push(shown.tree.lean + side * 0.35)
+    :post => shown.press_post(side)
+    :look => {}
+  }
+
+  shown.release_time()
+}

@@ -76,6 +76,23 @@ pub fn cancel(event: PointerEvent) {
 
 pub fn turn_wheel(event: PointerEvent) { move_camera(gestures.wheel(event, always_zooms: true)) }
 
+table side_for(key: Str) -> Point? {
+  "ArrowLeft"  => point(-1.0, 0.0)
+  "ArrowRight" => point(1.0, 0.0)
+  "ArrowUp"    => point(0.0, -1.0)
+  "ArrowDown"  => point(0.0, 1.0)
+  else         => none
+}
+
+pub fn press_key(event: KeyEvent) {
+  side = side_for(event.key) else return
+  if @tool == :look {
+    @eye.pinch(side * 80.0, plane.pith, 1.0)
+  } else {
+    hands.use_on_side(edit @shown, @tool, side)
+  }
+}
+
 fn move_camera(motion: gestures.Motion) {
   to = point(motion.x, motion.y)
   @eye.pinch(to - point(motion.dx, motion.dy), to, motion.scale)

@@ -24,10 +24,10 @@ fn rows(taken: Core) -> List<Row> {
 
 pub view YearList(taken: Core, on.close) {
   live columns = [
-    data_table.column("year", "Year"),
-    data_table.column("wood", "Wood in the core", sortable: false),
-    data_table.column("rain", "Rain", sortable: false),
-    data_table.column("events", "Events", sortable: false),
+    data_table.column("year", "Year", width: 72),
+    data_table.column("wood", "Wood", sortable: false, width: 96),
+    data_table.column("rain", "Rain", sortable: false, width: 84),
+    data_table.column("events", "Events", sortable: false, width: 84),
   ]
   live years = data_table.table(rows(taken), row => row.year, @columns, is_paged: false)
 
