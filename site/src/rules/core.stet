@@ -76,8 +76,8 @@ fn inclusions_along(grown: Tree, heading: Point, wood_ends: F64) -> List<Inclusi
   }
 
   for post in grown.posts {
-    to = wounds.first_touch(heading, post) else continue
-    found.push(Inclusion { stuff: :post, from: 2.0 * post.dot(heading) - to, to })
+    (from, to) = wounds.through_post(heading, post) else continue
+    found.push(Inclusion { stuff: :post, from, to })
   }
 
   found

@@ -4,7 +4,9 @@ fn chain(corners: [(F64, F64)]) -> List<Node> {
   corners.map(((x, y)) => Node { at: point(x, y), was: point(x, y) })
 }
 
-fn corners_of(nodes: [Node]) -> List<(F64, F64)> { nodes.map(node => (node.at.x, node.at.y)) }
+fn corners_of(nodes: [Node]) -> List<(F64, F64)> {
+  nodes.map(node => (node.at.x.round_to(4), node.at.y.round_to(4)))
+}
 
 // A square whose right side crosses itself at (8, 0).
 fn crossed_lips() -> List<Node> {
@@ -32,7 +34,7 @@ test "where a lip lands on dead wood, the rest of that wood stays dead" {
   nodes[dead].health = :burned
   nodes[dead + 1].health = :burned
   mended = untangled(nodes).nodes
-  expect mended[3].at == point(8.0, 0.0) and mended[3].health == :burned
+  expect corners_of(mended)[3] == (8.0, 0.0) and mended[3].health == :burned
 }
 
 test "long stretches are split, unless they're dead" {

@@ -31,7 +31,9 @@ pub fn Segment.length(self) -> F64 { distance(@from, @to) }
 pub fn Segment.crossing(self, other: Segment) -> F64? {
   (mine, theirs, between) = (@to - @from, other.to - other.from, other.from - @from)
   slant = mine.cross(theirs)
-  if slant == 0.0 { return none }
+
+  // Two parts of one line are seldom exactly parallel, once they've been rounded.
+  if slant.abs() < 1e-10 { return none }
   (along_mine, along_theirs) = (between.cross(theirs) / slant, between.cross(mine) / slant)
   if 0.0 <= along_mine <= 1.0 and 0.0 <= along_theirs <= 1.0 { along_mine } else { none }
 }

@@ -28,7 +28,8 @@ pub fn Ring.new(nodes: [Node], wood: Size, season: Season, posts: [Point] = []) 
   var grains = List<Grain>()
   for i, given in shares {
     inner = nodes[i].at
-    outer = if given == 0 { inner } else { wounds.held_back(relaxed(pushed, i, inner), posts) }
+    path = plane.Segment { from: inner, to: relaxed(pushed, i, inner) }
+    outer = if given == 0 { inner } else { wounds.held_back(path, posts) }
     strain = appetite.strain(inner, season)
     resin = plane.ease(45.0, 0.0, from_wounds[i])
     grains.push(Grain { inner, outer, wood: given, strain, resin, seed: nodes[i].seed })

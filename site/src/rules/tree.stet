@@ -77,13 +77,14 @@ pub fn Tree.grow(edit self, rain: Rain) {
 fn Tree.move_edge(edit self, moved: [Node]) {
   claim identical(@rings, old @rings)
 
-  mended = mending.untangled(moved)
+  // Dropping a node can tangle the edge too, so untangling comes last.
+  mended = mending.untangled(mending.respaced(moved))
   for along in mended.seams {
     @scars.push(Scar { year: @rings.size - 2, along, is_char: false })
   }
 
   if wounds.has_closed(@nodes, mended.nodes) { @record(:healed) }
-  @nodes = mending.respaced(mended.nodes)
+  @nodes = mended.nodes
 }
 
 // However long a visitor keeps at something, it's one event for that year.

@@ -1,3 +1,4 @@
+import random
 import ./plane { point }
 import ./specimens { Deed, aged, grow_for, reach }
 
@@ -91,6 +92,13 @@ fn crosses_itself(nodes: [Node]) -> Bool {
   false
 }
 
+// Where the edge touches itself, a junction may stand in for a node, give or take some rounding.
+fn is_on_edge(nodes: [Node], at: Point) -> Bool {
+  List.filled_by(nodes.size, i => edge.stretch(nodes, i)).any(side => {
+    plane.distance(side.from, at) + plane.distance(at, side.to) < side.length() + 1e-6
+  })
+}
+
 // Grows one ring, and checks the shape of what comes of it.
 fn grow_soundly(edit grown: Tree, rain: Rain) {
   if not grown.is_growing() { return }
@@ -102,10 +110,23 @@ fn grow_soundly(edit grown: Tree, rain: Rain) {
     expect not node.is_living() or not dead.any(corpse => corpse.at == node.at)
   }
 
+  // A dead node that has left the edge has been grown over.
+  outline = grown.nodes.map(node => node.at)
+  for corpse in dead {
+    expect outline.has(corpse.at)
+      or specimens.encloses(outline, corpse.at)
+      or is_on_edge(grown.nodes, corpse.at)
+  }
+
   for grain in grown.rings[grown.age() - 1].grains {
     expect plane.distance(grain.inner, grain.outer) < 45.0
     expect grown.posts.all(post => plane.distance(post, grain.outer) > wounds.post_radius - 2.0)
   }
+}
+
+fn suffer(edit grown: Tree, deed: Deed) {
+  deed.act_on(edit grown)
+  for _ in 0..deed.years { grow_soundly(edit grown, deed.rain) }
 }
 
 test "whatever visitors do, the edge stays one loop, grows outward and keeps out of posts" (
@@ -114,10 +135,7 @@ test "whatever visitors do, the edge stays one loop, grows outward and keeps out
 ) {
   set_time_limit(5m)
   var grown = aged(seed, 1)
-  for deed in deeds {
-    deed.act_on(edit grown)
-    for _ in 0..deed.years { grow_soundly(edit grown, deed.rain) }
-  }
+  for deed in deeds { suffer(edit grown, deed) }
 
   expect not crosses_itself(grown.nodes)
 }
@@ -140,4 +158,54 @@ test "an old tree has time to close a fire scar too" {
   burned.scorch(point(0.0, 1.0))
   grow_for(edit burned, 90)
   expect burned.events.map(event => event.happening) == [:fire, :healed]
+}
+
+test "a tree that's tormented all its life stays sound" {
+  set_time_limit(10m)
+  seed = each(0..12)
+  var dice = random.new(seed), grown = aged(u16(seed), 10)
+  while grown.is_growing() {
+    deed = Deed {
+      act: specimens.Act.all[dice.below(3)],
+      side: u8(dice.below(256)),
+      years: dice.below(9),
+      rain: dice.below(101),
+    }
+
+    suffer(edit grown, deed)
+  }
+
+  expect not crosses_itself(grown.nodes)
+}
+
+test "a twisted lip that dips into dead wood doesn't uncover it" {
+  var grown = aged(31788, 1)
+  deeds: List<(specimens.Act, u8, Int, Int)> = [
+    (:scorch, 164, 2, 41), (:scorch, 108, 0, 0), (:push, 248, 8, 51), (:scorch, 227, 7, 0),
+    (:scorch, 16, 1, 18), (:push, 0, 0, 0), (:press_post, 178, 6, 60), (:scorch, 119, 7, 16),
+    (:scorch, 172, 1, 37),
+  ]
+  for (act, side, years, rain) in deeds { suffer(edit grown, Deed { act, side, years, rain }) }
+}
+
+test "nor does a lip that's squeezed through a crevice beside a post" {
+  var grown = aged(41280, 1)
+  suffer(edit grown, Deed { act: :scorch, side: 131, years: 3, rain: 72 })
+  suffer(edit grown, Deed { act: :scorch, side: 202, years: 2, rain: 61 })
+  suffer(edit grown, Deed { act: :press_post, side: 248, years: 7, rain: 3 })
+  suffer(edit grown, Deed { act: :push, side: 92, years: 4, rain: 96 })
+
+  grown = aged(3, 1)
+  suffer(edit grown, Deed { act: :press_post, side: 214, years: 8, rain: 99 })
+  suffer(edit grown, Deed { act: :scorch, side: 128, years: 7, rain: 98 })
+  suffer(edit grown, Deed { act: :press_post, side: 128, years: 2, rain: 98 })
+}
+
+test "a twist that stands still through a drought doesn't lead the walk astray" {
+  var grown = aged(4, 1)
+  suffer(edit grown, Deed { act: :push, side: 131, years: 5, rain: 0 })
+  suffer(edit grown, Deed { act: :push, side: 82, years: 2, rain: 76 })
+  suffer(edit grown, Deed { act: :scorch, side: 27, years: 5, rain: 2 })
+  suffer(edit grown, Deed { act: :scorch, side: 88, years: 2, rain: 89 })
+  suffer(edit grown, Deed { act: :scorch, side: 80, years: 5, rain: 3 })
 }

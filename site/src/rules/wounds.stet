@@ -1,6 +1,6 @@
 // What kills part of the edge.
 import ./edge { Health, Node }
-import ./plane { Point, distance }
+import ./plane { Point, Segment, distance }
 
 pub const post_radius = 30.0
 
@@ -27,14 +27,16 @@ pub fn burned(nodes: [Node], toward: Point) -> List<Node> {
 // if an earlier post is in the way.
 pub fn resting_place(nodes: [Node], posts: [Point], toward: Point) -> Point? {
   side = try toward.normalize()
-  place = side * try nodes.filter_map(node => first_touch(side, node.at)).max()
+  place =
+    side * try nodes.filter_map(node => through_post(side, node.at).map(((_, far)) => far)).max()
   if posts.any(post => distance(post, place) < 2.0 * post_radius) { none } else { place }
 }
 
-// The farthest place along a line from the pith that's within a post's radius of a point.
-pub fn first_touch(side: Point, at: Point) -> F64? {
-  overlap = post_radius.powi(2) - at.cross(side).powi(2)
-  if overlap > 0.0 { at.dot(side) + overlap.sqrt() } else { none }
+// How far a line from the origin has gone when it enters a post, and when it leaves it.
+pub fn through_post(heading: Point, center: Point) -> (F64, F64)? {
+  overlap = post_radius.powi(2) - center.cross(heading).powi(2)
+  if overlap <= 0.0 { return none }
+  (center.dot(heading) - overlap.sqrt(), center.dot(heading) + overlap.sqrt())
 }
 
 // Kills the edge where a post has just been pressed against it.
@@ -48,10 +50,16 @@ pub fn bruised(nodes: [Node], post: Point) -> List<Node> {
   })
 }
 
-// Wood can't grow into a post. A node that tries to is held at the post's surface.
-pub fn held_back(at: Point, posts: [Point]) -> Point {
-  post = posts.first_where(center => distance(center, at) < post_radius) else return at
-  post + (at - post).normalize_or_zero() * post_radius
+// Wood can't grow into a post, so a node's path ends where it meets one.
+pub fn held_back(path: Segment, posts: [Point]) -> Point {
+  heading = (path.to - path.from).normalize() else return path.to
+  var length = path.length()
+  for post in posts {
+    (enters, leaves) = through_post(heading, post - path.from) else continue
+    if leaves > 0.0 { length = min(length, max(enters, 0.0)) }
+  }
+
+  path.from + heading * length
 }
 
 // A node that has grown up against a post is crushed there.
