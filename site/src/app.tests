@@ -3,7 +3,7 @@ import ./rules/plane { point }
 import ./visitor {
   along_slot, arrive, color, colors_along, drag, floor_colors, in_portrait, is_bark, is_foliage,
   is_cambium, is_char, is_flame, is_post, is_wood, let_pass, look, middle_of, new_wood, on_stage,
-  touch,
+  shows_raindrops, touch,
 }
 
 with test_tabs
@@ -102,7 +102,7 @@ test "the rain dial greens or browns the ground, and sets the year's wood" {
   tab.type("Rain", "100")
   wait(3s)
   look(tab)
-  expect floor_colors(tab).count(seen => seen.g > seen.r) >= 15
+  expect floor_colors(tab).count(seen => seen.g > seen.r) >= 15 and shows_raindrops(tab)
   expect tab.is_visible("Downpour")
 
   // There's about 77 cm of edge, which gets 6.4 mm of wood in a downpour and 0.33 in a drought.
@@ -110,7 +110,7 @@ test "the rain dial greens or browns the ground, and sets the year's wood" {
   tab.type("Rain", "0")
   wait(3s)
   look(tab)
-  expect floor_colors(tab).all(seen => seen.r > seen.g)
+  expect floor_colors(tab).all(seen => seen.r > seen.g) and not shows_raindrops(tab)
   expect tab.is_visible("Drought") and 2.3 < new_wood(tab) < 3.0
 }
 
@@ -151,7 +151,13 @@ test "a core through a scar is labeled with the fire, and with the years that ar
   expect tab.texts(css("#summary")) == ["1727–1763 · 31 rings · 6 missing"]
   expect tab.texts(css(".flag")) == ["Fire 1757", "Drought 1758–1763", "Missing 1758–1763"]
   expect tab.texts(css(".tick")) == ["1730", "1740", "1750"]
-  expect middle_of(tab, ".fire i").x.is_near(along_slot(tab, 1.0).x, 3.0)
+
+  // The fire's mark stands where the wood ends and 2 mm of char begins.
+  mark = point(middle_of(tab, ".fire i").x, along_slot(tab, 1.0).y)
+  expect mark.x.is_near(along_slot(tab, 0.984).x, 3.0)
+  look(tab)
+  expect is_wood(color(tab, mark - point(10.0, 0.0)))
+    and is_char(color(tab, mark + point(6.0, 0.0)))
 }
 
 test "a core's years can be read one by one" {

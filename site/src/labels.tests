@@ -14,14 +14,15 @@ fn eventful() -> Tree {
 }
 
 test "a core is labeled with the events of its years" {
-  found = all(Core(eventful(), point(900.0, 0.0)))
+  taken = Core(eventful(), point(900.0, 0.0))
+  found = all(taken)
   expect found.map(label => label.text())
     == ["Lean 1750", "Fire 1756", "Drought 1747–1749", "Downpour 1750", "Missing 1757–1760"]
 
-  // The drought's narrow rings are followed by one wide one, and the core ends at the fire.
+  // The drought's narrow rings are followed by one wide one, and only char follows the fire.
   (fire, drought, downpour) = (found[1], found[2], found[3])
   expect drought.to == downpour.from and drought.to - drought.from < downpour.to - downpour.from
-  expect fire.from.is_near(1.0, 0.001)
+  expect ((1.0 - fire.from) * taken.length).is_near(2.0, 0.001)
 }
 
 test "a short core has no labels for later years" {

@@ -86,3 +86,12 @@ pub fn in_portrait(tab: BrowserTab, right: F64, up: F64) -> Point {
 }
 
 pub fn is_foliage(seen: TestColor) -> Bool { seen.g > seen.r + 20 and seen.g > seen.b + 20 }
+
+// Wood is never as blue as it is under a raindrop.
+pub fn shows_raindrops(tab: BrowserTab) -> Bool {
+  middle = middle_of(tab, "#stage")
+  [-100.0, -60.0, -20.0, 20.0, 60.0, 100.0].any(y => {
+    row = colors_along(tab, middle + point(-140.0, y), middle + point(140.0, y), 140)
+    row.any(seen => seen.b * 3 > seen.r * 2)
+  })
+}

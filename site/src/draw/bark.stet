@@ -53,7 +53,7 @@ pub fn Stump.draw_shadow(self, edit pass: g.RenderPass) {
   )
 }
 
-pub fn Stump.draw(self, edit pass: g.RenderPass, square: g.Mesh<Vec2>, lens: Lens) {
+pub fn Stump.draw_side(self, edit pass: g.RenderPass, square: g.Mesh<Vec2>, lens: Lens) {
   foot = @foot
 
   // Darkness under the whole face, which shows through any pocket that the lips have left.
@@ -71,6 +71,10 @@ pub fn Stump.draw(self, edit pass: g.RenderPass, square: g.Mesh<Vec2>, lens: Len
     (corner, stave) => stave.rim(corner).vertex(0.7, foot * corner.y, corner.y, lens),
     (pixel, _) => side_color(pixel),
   )
+}
+
+// The bark starts a little way under the wood, so that no crack shows between them.
+pub fn Stump.draw_bark(self, edit pass: g.RenderPass, square: g.Mesh<Vec2>, lens: Lens) {
   pass.draw_triangles(
     square,
     @staves,

@@ -85,8 +85,9 @@ fn Scene.draw_trunk(self, edit pass: g.RenderPass, shown: Exhibit, touching: Han
   fence = posts.all(shown.tree, touching.holding(:post))
   flames = fire.puffs(shown.embers, touching.holding(:fire), stump.radius * 0.27 + 12, lens.time)
   stump.draw_shadow(edit pass)
+  stump.draw_side(edit pass, @square, lens)
   posts.draw_wires(edit pass, fence, lens)
-  stump.draw(edit pass, @square, lens)
+  stump.draw_bark(edit pass, @square, lens)
   @face.draw(edit pass, @square, lens, F32(shown.ripeness))
   posts.draw(edit pass, fence, lens)
   fire.draw(edit pass, flames, lens)

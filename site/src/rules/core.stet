@@ -5,7 +5,7 @@ import ./tree { Event, Tree }
 import ./weather { Rain }
 import ./wounds
 
-const char_depth = 1.2
+const char_depth = 2.0
 
 pub data Year { number: Size, rain: Rain, is_missing: Bool }
 
@@ -47,7 +47,8 @@ pub fn Core.new(grown: Tree, tip: Point) -> Core {
 
   heading = tip.normalize() else plane.point(1.0, 0.0)
   (wood_ends, bark) = bore.way_out(grown.nodes, heading)
-  (length, is_whole) = (min(tip.length(), wood_ends + bark), tip.length() >= wood_ends)
+  (length, is_whole) =
+    (min(tip.length(), wood_ends + max(bark, char_depth)), tip.length() >= wood_ends)
   pieces = bore.pieces(grown.rings, heading, length)
   count = if is_whole { grown.age() } else { years_spanned(pieces) }
   years = List.filled_by(count, number => Year {
@@ -71,7 +72,7 @@ fn inclusions_along(grown: Tree, heading: Point, wood_ends: F64) -> List<Inclusi
 
   for scar in grown.scars {
     if scar.is_char and bore.crossing(heading, scar.along) is some(reach) {
-      found.push(Inclusion { stuff: :char, from: reach - char_depth, to: reach + char_depth })
+      found.push(Inclusion { stuff: :char, from: reach, to: reach + char_depth })
     }
   }
 
