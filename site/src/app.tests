@@ -34,10 +34,26 @@ test "outside the wood there's a green living layer, and then bark" {
   expect upward[living + 2..living + 9].all(is_bark)
 }
 
+test "the newest ring widens through its year" {
+  set_time_limit(10m)
+  tab = arrive()
+  tab.click("Pause")
+  wait(3s)
+  look(tab)
+  (inside, outside) = (on_stage(tab, 0.0, -180.0), on_stage(tab, 0.0, -230.0))
+  in_summer = colors_along(tab, inside, outside, 51).find_where(is_cambium) else panic("no edge")
+
+  // A finger on the table shows the ring whole, and holds the camera still.
+  tab.finger_down(css("canvas"), inside.x, inside.y + 300.0)
+  look(tab)
+  in_winter = colors_along(tab, inside, outside, 51).find_where(is_cambium) else panic("no edge")
+  expect 2 <= in_winter - in_summer <= 8
+}
+
 test "the plaque counts the years, which can be paused, hurried and begun again" {
   set_time_limit(10m)
   tab = arrive()
-  expect tab.texts(css("#year, #age")) == ["1757", "31"]
+  expect tab.texts(css("#year, .plaque dd")) == ["1757", "31", "23 cm", "32.3 cm²"]
   tab.click("Pause")
   wait(2s)
   expect tab.texts(css("#year, #age")) == ["1757", "31"]
@@ -81,6 +97,10 @@ test "a post stands where it was put, and the trunk swallows it" {
   look(tab)
   upward = colors_along(tab, on_stage(tab, 8.0, -40.0), on_stage(tab, 8.0, -200.0), 33)
   expect is_wood(upward[0]) and upward.count(is_post) >= 5 and is_wood(upward[32])
+
+  // Its wire comes out of the bark, up and to the right.
+  expect colors_along(tab, on_stage(tab, 50.0, -295.0), on_stage(tab, 110.0, -295.0), 61)
+    .any(seen => seen.r > 110)
 }
 
 test "a push makes red wood on that side" {
@@ -239,6 +259,12 @@ test "one visitor can draw a core while another holds a post" {
   tab.finger_move(css("canvas"), pith.x + 270.0, pith.y, finger: 2)
   wait(2s)
   expect tab.texts(css(".reading")) == ["1727–1757 · 31 rings"]
+
+  // The borer's line follows one finger, and a faint gray post waits under the other.
+  look(tab)
+  expect colors_along(tab, pith + point(250.0, -10.0), pith + point(250.0, 10.0), 21)
+    .any(seen => seen.b > 200)
+  expect color(tab, point(beside.x, pith.y)).b > 80
   for finger in [1, 2] { tab.finger_up(finger) }
   wait(2s)
   expect tab.texts(css(".flag")) == ["Fence post 1757"]
