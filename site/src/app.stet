@@ -1,11 +1,16 @@
 // The page: one canvas for the whole picture, with the words and controls laid over it.
 import browser
 import extra/zoomable/buttons
+import ./exhibit { Exhibit }
+import ./rules/tree { Tree }
 import ./session
 import ./views/controls { Controls }
 import ./views/handle { Handle }
 import ./views/plaque { Plaque }
 import ./views/tray { Tray }
+
+// After the first, a tree is started only by "New seed", or by a frame that tidies the table.
+claim never uses Tree.new except [session.first_exhibit, session.plant, Exhibit.step]
 
 live can_zoom_in = session.eye.can_zoom_in()
 live is_zoomed = session.eye.is_zoomed()

@@ -45,6 +45,10 @@ pub type Exhibit {
   seconds_alone: F64 = tidying_waits,
   seconds_finished: F64 = 0.0,
 }
+  // The tree keeps its history until it's replanted. `step` says when tidying may do that.
+  claim every method except [replant, step, tidy] { tree.keeps_history(old @tree, @tree) }
+  // Only a tree that has died or lived its life is on its way out.
+  claim @seconds_finished == 0.0 or not @tree.is_growing()
 
 pub fn Exhibit.new(seed: u16, age: Size) -> Exhibit {
   var exhibit = Exhibit { tree: Tree(seed) }
@@ -53,10 +57,19 @@ pub fn Exhibit.new(seed: u16, age: Size) -> Exhibit {
 }
 
 pub fn Exhibit.replant(edit self) {
+  // The drawing tells a new tree from the old one by its seed.
+  claim @tree.seed != old @tree.seed
+
   self = Exhibit { ..Exhibit(@tree.seed +% 37, 1), seconds_alone: @seconds_alone }
 }
 
 pub fn Exhibit.step(edit self, seconds: F64) {
+  // A frame takes a tree away only if nobody is at the table, and it had already stopped growing.
+  // A step that's as long as the farewell could do both at once, but the page never takes one.
+  claim tree.keeps_history(old @tree, @tree)
+    or (old @seconds_alone + seconds >= tidying_waits
+      and (seconds > farewell_seconds or not old @tree.is_growing()))
+
   @seconds += seconds
   @moisture += (F64(@rain) / 100.0 - @moisture) * (1.0 - (seconds * -1.2).exp())
   for edit ember in @embers { ember.age += seconds }

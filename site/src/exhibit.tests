@@ -53,3 +53,16 @@ test "a deserted table puts its core away and starts the years again" {
   run(edit shown, 2)
   expect shown.pace == :steady and shown.sample is none
 }
+
+test "a dead tree stays for as long as anyone is there, and then for two and a half minutes" {
+  var shown = Exhibit(1, 10)
+  for step in 0..13 { shown.scorch(plane.heading(F64(step) * 0.5)) }
+  for _ in 0..3 {
+    shown.notice_visitor()
+    run(edit shown, 149)
+  }
+
+  expect shown.tree.seed == 1 and shown.tree.age() == 10
+  run(edit shown, 1)
+  expect shown.tree.is_alive() and shown.tree.age() == 1
+}

@@ -3,6 +3,7 @@
 import ./exhibit { Exhibit }
 import ./rules/edge
 import ./rules/plane { Point }
+import ./rules/tree
 
 pub table Tool | label: Str    | hint: Str {
   core         | "Core"        | "Drag a line from the center to pull out a core"
@@ -25,11 +26,15 @@ pub fn Hands.holding(self, tool: Tool) -> List<Point> {
 }
 
 pub fn Hands.press(edit self, edit shown: Exhibit, id: Int, tool: Tool, at: Point) {
+  claim tree.keeps_history(old shown.tree, shown.tree)
+
   @fingers[id] = Finger { tool, at }
   @slide(edit shown, id, at)
 }
 
 pub fn Hands.slide(edit self, edit shown: Exhibit, id: Int, at: Point) {
+  claim tree.keeps_history(old shown.tree, shown.tree)
+
   finger = @fingers.get(id) else return
   radius = edge.radius(shown.tree.nodes)
   shown.hold_time()
@@ -46,6 +51,8 @@ pub fn Hands.slide(edit self, edit shown: Exhibit, id: Int, at: Point) {
 }
 
 pub fn Hands.lift(edit self, edit shown: Exhibit, id: Int) {
+  claim tree.keeps_history(old shown.tree, shown.tree)
+
   finger = @fingers.get(id) else return
   match finger.tool {
     :core => shown.pull_core(finger.at)
@@ -58,12 +65,16 @@ pub fn Hands.lift(edit self, edit shown: Exhibit, id: Int) {
 
 // For a touch that the browser has taken over, which shouldn't leave a post behind.
 pub fn Hands.forget(edit self, edit shown: Exhibit, id: Int) {
+  claim tree.keeps_history(old shown.tree, shown.tree)
+
   _ = @fingers.swap_remove(id)
   if @fingers.is_empty() { shown.release_time() }
 }
 
 // A whole gesture at once, on one side of the trunk, for someone who has a keyboard.
 pub fn use_on_side(edit shown: Exhibit, tool: Tool, side: Point) {
+  claim tree.keeps_history(old shown.tree, shown.tree)
+
   shown.hold_time()
   match tool {
     :core => shown.pull_core(side * 100_000.0)

@@ -32,3 +32,25 @@ test "a canceled touch, a hovering mouse and a flame at the pith all do nothing"
   touching.press(edit shown, 2, :fire, point(5.0, 5.0))
   expect shown.tree.events.is_empty()
 }
+
+type Gesture = press(Tool) | slide | lift | forget | wait
+type FingerId = Int where 1 <= it <= 3
+data Touch { gesture: Gesture, id: FingerId, x: i8, y: i8 }
+
+// The proofs are about calls that return, so this looks for one that doesn't.
+test "any jumble of fingers and frames leaves the first rings as they were" (touches: [Touch; 40]) {
+  set_time_limit(2m)
+  first = Exhibit(1, 3)
+  var shown = copy first, touching = Hands()
+  for Touch { gesture, id, x, y } in touches {
+    match gesture {
+      :press(tool) => touching.press(edit shown, id, tool, point(F64(x), F64(y)))
+      :slide => touching.slide(edit shown, id, point(F64(x), F64(y)))
+      :lift => touching.lift(edit shown, id)
+      :forget => touching.forget(edit shown, id)
+      :wait => for _ in 0..24 { shown.step(0.25) }
+    }
+  }
+
+  expect shown.tree.rings[..3] == first.tree.rings
+}

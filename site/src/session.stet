@@ -17,7 +17,7 @@ const head_start = 30
 // A touch within this many pixels of the pith starts a core, whichever tool is chosen.
 const handle_radius = 24.0
 
-pub var shown = Exhibit(1, head_start)
+pub var shown = first_exhibit()
 pub var tool = Tool.core
 pub var eye = Camera.framing([], Area { center: plane.pith, size: plane.pith })
 pub var touching = Hands()
@@ -27,6 +27,8 @@ var screen: HTMLCanvasElement? = none
 
 // The length of the core in the tray, over its thickness.
 pub var slot_shape = 30.0
+
+fn first_exhibit() -> Exhibit { Exhibit(1, head_start) }
 
 pub fn attach(canvas: HTMLCanvasElement) { @screen = canvas }
 

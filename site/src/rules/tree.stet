@@ -36,12 +36,19 @@ pub type Tree {
   pub readonly scars: List<Scar> = [],
 }
   claim @rings.size <= lifespan
-  // Earlier rings never change, whatever is done to the tree.
-  claim every method { keeps_rings(old self, self) }
+  // Earlier rings never change, whatever is done to the tree. Nor does the rest of its record.
+  claim every method { keeps_history(old self, self) }
 
-pub spec fn keeps_rings(before: Tree, after: Tree) -> Bool {
-  before.rings.size <= after.rings.size
-    and every year in 0..before.rings.size { identical(after.rings[year], before.rings[year]) }
+pub spec fn keeps_history(before: Tree, after: Tree) -> Bool {
+  after.seed == before.seed
+    and only_adds(before.rings, after.rings)
+    and only_adds(before.scars, after.scars)
+    and only_adds(before.posts, after.posts)
+    and only_adds(before.events, after.events)
+}
+
+spec fn only_adds<T>(before: [T], after: [T]) -> Bool {
+  before.size <= after.size and every i in 0..before.size { identical(after[i], before[i]) }
 }
 
 pub fn Tree.new(seed: u16) -> Tree { Tree { seed, nodes: edge.circle(pith_radius, 16) } }
