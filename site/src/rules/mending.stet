@@ -26,10 +26,16 @@ pub data Untangled { nodes: List<Node>, seams: List<Segment> }
 //
 // The outside is found by walking around it, and taking the outward turn at every crossing.
 pub fn untangled(nodes: [Node]) -> Untangled {
+  claim is_untangling(nodes, result.nodes)
+
   reach = (List.filled_by(nodes.size, i => edge.stretch(nodes, i).length()).max() else 0.0) + 0.001
   (start, first_leg) = outermost(nodes)
   var kept: List<Node> = [nodes[start]], seams = List<Segment>(), leg = first_leg
   for _ in 0..4 * nodes.size {
+    invariant 0 <= leg.stretch < nodes.size
+    invariant every node in kept { is_among(nodes, node) or is_junction(nodes, node) }
+    invariant has_junction(nodes, kept) or has_skipped_none(nodes, kept, start, leg)
+
     end = leg.end(nodes.size)
     ahead = Segment { from: kept[kept.size - 1].at, to: nodes[end].at }
     if first_crossing(nodes, leg, ahead, reach) is some((onto, at)) {
@@ -48,6 +54,50 @@ pub fn untangled(nodes: [Node]) -> Untangled {
 
   // Only rounding could lead the walk astray. Next year's edge will cross in other places.
   Untangled { nodes, seams: [] }
+}
+
+// Untangling changes no node and adds only junctions. Without a junction, it drops no node either.
+pub spec fn is_untangling(before: [Node], after: [Node]) -> Bool {
+  (every node in after { is_among(before, node) or is_junction(before, node) })
+    and (has_junction(before, after) or every node in before { is_among(after, node) })
+}
+
+spec fn has_junction(nodes: [Node], kept: [Node]) -> Bool {
+  any node in kept { is_junction(nodes, node) }
+}
+
+// The walk has kept every node from the start up to this leg.
+spec fn has_skipped_none(nodes: [Node], kept: [Node], start: Int, leg: Leg) -> Bool {
+  (first, last) = if leg.is_forward {
+    (start, leg.stretch)
+  } else {
+    (if leg.stretch + 1 == nodes.size { 0 } else { leg.stretch + 1 }, start)
+  }
+
+  every i in 0..nodes.size {
+    if first <= i <= last or last < first <= i or i <= last < first { is_among(kept, nodes[i]) }
+  }
+}
+
+spec fn is_among(nodes: [Node], node: Node) -> Bool {
+  any other in nodes { identical(other, node) }
+}
+
+// A junction is born of two stretches, and is alive only if both of them are.
+spec fn is_junction(nodes: [Node], node: Node) -> Bool {
+  any i in 0..nodes.size {
+    any j in 0..nodes.size {
+      i != j
+        and node.seed == offspring(nodes[i], nodes[j])
+        and node.is_living() == (has_living_end(nodes, i) and has_living_end(nodes, j))
+    }
+  }
+}
+
+spec fn has_living_end(nodes: [Node], i: Int) -> Bool {
+  require 0 <= i < nodes.size
+
+  nodes[i].is_living() or nodes[(i + 1) % nodes.size].is_living()
 }
 
 // One stretch of the walk. It goes backward around a loop that has been twisted inside out.
@@ -71,6 +121,9 @@ fn Leg.leaving(node: Int, is_forward: Bool, count: Int) -> Leg {
 
 // The node that's farthest from the pith is sure to be on the outside, so the walk starts there.
 fn outermost(nodes: [Node]) -> (Int, Leg) {
+  claim 0 <= result.0 < nodes.size
+  claim result.1 == Leg.leaving(result.0, result.1.is_forward, nodes.size)
+
   var start = 0
   for i, node in nodes {
     if node.at.length_squared() > nodes[start].at.length_squared() { start = i }
@@ -82,6 +135,10 @@ fn outermost(nodes: [Node]) -> (Int, Leg) {
 // Finds the first stretch that crosses `ahead`, which is the rest of this leg, and the place where
 // it does. No stretch is longer than `reach`.
 fn first_crossing(nodes: [Node], leg: Leg, ahead: Segment, reach: F64) -> (Leg, Point)? {
+  claim if result is some((onto, _)) {
+    0 <= onto.stretch < nodes.size and onto.stretch != leg.stretch
+  }
+
   var first: (Leg, Point)? = none, nearest = 1.0 - touching, j = 0
   while j < nodes.size {
     other = edge.stretch(nodes, j)
@@ -100,6 +157,8 @@ fn first_crossing(nodes: [Node], leg: Leg, ahead: Segment, reach: F64) -> (Leg, 
 
 // The node where stretches i and j cross. Touching living wood doesn't bring dead wood to life.
 fn junction(nodes: [Node], i: Int, j: Int, at: Point) -> Node {
+  claim if i != j { is_junction(nodes, result) }
+
   (first, second) = (edge.stretch_health(nodes, i), edge.stretch_health(nodes, j))
   health = if first == :living { second } else { first }
   bark = if health == :living { min(nodes[i].bark, nodes[j].bark) } else { 0.0 }
@@ -121,16 +180,30 @@ fn offspring(a: Node, b: Node) -> u32 { (a.seed *% 747796405) ^ ((b.seed >> 7) *
 
 // Adds living nodes where the edge has stretched, and drops them where it's crowded.
 pub fn respaced(nodes: [Node]) -> List<Node> {
-  // Every dead node stays just as it was, and there are no new ones.
-  claim identical(dead_of(result), dead_of(nodes))
+  claim is_respacing(nodes, result)
 
   filled_in(thinned(nodes))
+}
+
+// Every dead node stays just as it was, and a new node has a living parent.
+pub spec fn is_respacing(before: [Node], after: [Node]) -> Bool {
+  identical(dead_of(after), dead_of(before))
+    and every node in after { is_among(before, node) or is_midway(before, node) }
+}
+
+spec fn is_midway(nodes: [Node], node: Node) -> Bool {
+  any a in nodes {
+    any b in nodes {
+      (a.is_living() or b.is_living()) and identical(node.at, a.at.mix(b.at, 0.5))
+    }
+  }
 }
 
 spec fn dead_of(nodes: [Node]) -> [Node] { nodes.filter(node => not node.is_living()) }
 
 fn thinned(nodes: [Node]) -> List<Node> {
   claim identical(dead_of(result), dead_of(nodes))
+  claim every node in result { is_among(nodes, node) }
 
   var kept = List<Node>()
   for i, node in nodes {
@@ -150,6 +223,7 @@ fn is_crowded(nodes: [Node], i: Int, before: Node) -> Bool {
 
 fn filled_in(nodes: [Node]) -> List<Node> {
   claim identical(dead_of(result), dead_of(nodes))
+  claim every node in result { is_among(nodes, node) or is_midway(nodes, node) }
 
   var filled = List<Node>()
   for i, node in nodes {

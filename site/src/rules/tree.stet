@@ -71,6 +71,7 @@ pub fn Tree.grow(edit self, rain: Rain) {
   }
 
   claim if grows { @rings[year].lies_on(old @nodes) }
+  claim if grows { follows(old @nodes, @rings[year], @nodes) } else { identical(self, old self) }
 
   if not @is_growing() { return }
   season = Season { seed: @seed, age: u16(@age()), rain, lean: @lean }
@@ -81,8 +82,28 @@ pub fn Tree.grow(edit self, rain: Rain) {
   @lean *= lean_kept
 }
 
+// The edge is carried to the outside of its ring, respaced and untangled. None of the three brings
+// a dead node to life.
+spec fn follows(before: [Node], laid: Ring, after: [Node]) -> Bool {
+  any moved: List<Node> { is_carried(before, laid, moved) and is_mending(moved, after) }
+}
+
+spec fn is_mending(moved: [Node], after: [Node]) -> Bool {
+  any spaced: List<Node> {
+    mending.is_respacing(moved, spaced) and mending.is_untangling(spaced, after)
+  }
+}
+
+spec fn is_carried(before: [Node], laid: Ring, after: [Node]) -> Bool {
+  after.size == before.size and after.size == laid.grains.size and every i in 0..before.size {
+    identical(after[i].at, laid.grains[i].outer)
+      and (before[i].is_living() or after[i].health == before[i].health)
+  }
+}
+
 fn Tree.move_edge(edit self, moved: [Node]) {
   claim identical(@rings, old @rings)
+  claim is_mending(moved, @nodes)
 
   // Dropping a node can tangle the edge too, so untangling comes last.
   mended = mending.untangled(mending.respaced(moved))
@@ -122,6 +143,8 @@ fn outside_of(laid: Ring, nodes: [Node]) -> List<Node> {
 
 // Tips the tree, which then slowly rights itself.
 pub fn Tree.push(edit self, lean: Point) {
+  claim identical(self, Tree { ..old self, lean: @lean, events: @events })
+
   if not @is_growing() { return }
   @lean = plane.limited(lean, 1.0)
   if @lean.length() > slight_lean { @record(:lean) }
