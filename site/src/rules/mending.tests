@@ -1,4 +1,6 @@
+import random
 import ./plane { point }
+import ./specimens { crosses_itself }
 
 fn chain(corners: [(F64, F64)]) -> List<Node> {
   corners.map(((x, y)) => Node { at: point(x, y), was: point(x, y) })
@@ -23,9 +25,16 @@ test "an edge that doesn't cross itself keeps all of its nodes" {
 
 test "two lips that have crossed are joined, and leave a seam" {
   mended = untangled(crossed_lips())
+  expect crosses_itself(crossed_lips()) and not crosses_itself(mended.nodes)
   expect corners_of(mended.nodes[2..5]) == [(12.0, -4.0), (8.0, 0.0), (12.0, 4.0)]
   expect mended.nodes.size == 7 and mended.nodes.all(node => node.is_living())
   expect mended.seams.map(line => (line.from.x, line.to)) == [(4.0, point(8.0, 0.0))]
+}
+
+test "an edge that's far more tangled than any tree's comes out as one loop" (seed: u16) {
+  var dice = random.new(seed), nodes = edge.circle(100.0, 200)
+  for edit node in nodes { node.at += point(dice.float(), dice.float()) * 12.0 }
+  expect crosses_itself(nodes) and not crosses_itself(untangled(nodes).nodes)
 }
 
 test "where a lip lands on dead wood, the rest of that wood stays dead" {

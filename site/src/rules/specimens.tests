@@ -1,6 +1,6 @@
 // Trees for the other tests to look at.
 import ./edge { Node }
-import ./plane { Point }
+import ./plane { Point, Segment, point }
 import ./tree { Tree }
 import ./weather { Rain }
 
@@ -25,9 +25,12 @@ pub type Pause = Int where 0 <= it <= 8
 // Something that a visitor does on one side, and the years that then pass.
 pub data Deed { act: Act, side: u8, years: Pause, rain: Rain }
 
-pub fn Deed.act_on(self, edit grown: Tree) {
-  toward = plane.heading(F64(@side) * 0.4)
-  match @act {
+pub fn Deed.act_on(self, edit grown: Tree) { @act.apply(edit grown, plane.heading(F64(@side) * 0.4)) }
+
+pub const arrows = [point(1.0, 0.0), point(0.0, 1.0), point(-1.0, 0.0), point(0.0, -1.0)]
+
+pub fn Act.apply(self, edit grown: Tree, toward: Point) {
+  match self {
     :push => grown.push(toward)
     :scorch => grown.scorch(toward)
     :press_post => grown.press_post(toward)
@@ -55,4 +58,42 @@ pub fn wound_count(nodes: [Node]) -> Int {
   }
 
   count
+}
+
+pub fn stretches(nodes: [Node]) -> List<Segment> { List.filled_by(nodes.size, i => edge.stretch(nodes, i)) }
+
+pub fn dead_stretches(nodes: [Node]) -> List<Segment> {
+  var found = List<Segment>()
+  for i, side in stretches(nodes) {
+    if not nodes[i].is_living() and not nodes[(i + 1) % nodes.size].is_living() { found.push(side) }
+  }
+
+  found
+}
+
+pub fn distance_to(side: Segment, at: Point) -> F64 {
+  run = side.to - side.from
+  if run.dot(at - side.from) > 0.0 and run.dot(at - side.to) < 0.0 {
+    run.cross(at - side.from).abs() / run.length()
+  } else {
+    min(plane.distance(side.from, at), plane.distance(side.to, at))
+  }
+}
+
+// It compares only the stretches that overlap from left to right, so it's quick enough for each year.
+pub fn crosses_itself(nodes: [Node]) -> Bool {
+  sides = stretches(nodes).sorted_by(side => min(side.from.x, side.to.x))
+  for i, a in sides {
+    for b in sides[i + 1..] {
+      if min(b.from.x, b.to.x) > max(a.from.x, a.to.x) { break }
+      if straddles(a, b) and straddles(b, a) { return true }
+    }
+  }
+
+  false
+}
+
+fn straddles(side: Segment, line: Segment) -> Bool {
+  run = line.to - line.from
+  run.cross(side.from - line.from) * run.cross(side.to - line.from) < 0.0
 }

@@ -1,6 +1,6 @@
 import random
 import ./plane { point }
-import ./specimens { Deed, aged, grow_for, reach }
+import ./specimens { Deed, aged, crosses_itself, grow_for, reach }
 
 test "a tree gets one ring a year until its life is over" {
   var grown = aged(1, 299)
@@ -81,17 +81,6 @@ test "the trunk grows around a post, and swallows it" {
   expect specimens.encloses(fenced.nodes.map(node => node.at), fenced.posts[0])
 }
 
-fn crosses_itself(nodes: [Node]) -> Bool {
-  for i in 0..nodes.size {
-    for j in i + 2..nodes.size {
-      along = edge.stretch(nodes, i).crossing(edge.stretch(nodes, j)) else continue
-      if 0.001 < along < 0.999 { return true }
-    }
-  }
-
-  false
-}
-
 // Where the edge touches itself, a junction may stand in for a node, give or take some rounding.
 fn is_on_edge(nodes: [Node], at: Point) -> Bool {
   List.filled_by(nodes.size, i => edge.stretch(nodes, i)).any(side => {
@@ -102,8 +91,10 @@ fn is_on_edge(nodes: [Node], at: Point) -> Bool {
 // Grows one ring, and checks the shape of what comes of it.
 fn grow_soundly(edit grown: Tree, rain: Rain) {
   if not grown.is_growing() { return }
-  (area, dead) = (edge.area(grown.nodes), grown.nodes.filter(node => not node.is_living()))
+  before = copy grown.nodes
+  (area, dead) = (edge.area(before), before.filter(node => not node.is_living()))
   grown.grow(rain)
+  expect not crosses_itself(grown.nodes)
   expect edge.area(grown.nodes) > area * 0.99
   expect grown.nodes.size < 4000
   for node in grown.nodes {
@@ -116,6 +107,14 @@ fn grow_soundly(edit grown: Tree, rain: Rain) {
     expect outline.has(corpse.at)
       or specimens.encloses(outline, corpse.at)
       or is_on_edge(grown.nodes, corpse.at)
+  }
+
+  // The same goes for the wood between two dead nodes: it's still dead, or it has been covered.
+  still_dead = specimens.dead_stretches(grown.nodes)
+  for side in specimens.dead_stretches(before) {
+    middle = side.from.mix(side.to, 0.5)
+    expect still_dead.any(other => specimens.distance_to(other, middle) < 0.001)
+      or specimens.encloses(outline, middle)
   }
 
   for grain in grown.rings[grown.age() - 1].grains {
@@ -136,8 +135,17 @@ test "whatever visitors do, the edge stays one loop, grows outward and keeps out
   set_time_limit(5m)
   var grown = aged(seed, 1)
   for deed in deeds { suffer(edit grown, deed) }
+}
 
-  expect not crosses_itself(grown.nodes)
+// These aim exactly at a seedling's nodes, so they make the ties that random sides never do.
+test "the edge stays sound whichever two things the arrow keys do to a seedling" {
+  var seedling = aged(1, 1)
+  rain = each(0, 100)
+  for years in [each(0, 2), 10] {
+    act = each(specimens.Act.all)
+    act.apply(edit seedling, each(specimens.arrows))
+    for _ in 0..years { grow_soundly(edit seedling, rain) }
+  }
 }
 
 test "a seedling whose last living tip twists isn't mistaken for that tip" {
@@ -174,8 +182,6 @@ test "a tree that's tormented all its life stays sound" {
 
     suffer(edit grown, deed)
   }
-
-  expect not crosses_itself(grown.nodes)
 }
 
 test "a twisted lip that dips into dead wood doesn't uncover it" {
