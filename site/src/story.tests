@@ -28,3 +28,16 @@ test "sizes are given in centimeters" {
 
 expect millimeters(0.02) == "under 0.1 mm"
 expect millimeters(3.26) == "3.3 mm"
+
+test "the lips are said to have met when one of two burns closes, and then the other is told of" {
+  var grown = aged(1, 5)
+  for angle in [0.0, 1.3, 1.9] { grown.scorch(plane.heading(angle)) }
+  while specimens.wound_count(grown.nodes) == 2 {
+    expect chapter(grown) == :burned
+    grown.grow(50)
+  }
+
+  expect specimens.wound_count(grown.nodes) == 1 and chapter(grown) == :healed
+  grow_for(edit grown, 7, rain: 0)
+  expect chapter(grown) == :burned
+}

@@ -27,6 +27,12 @@ pub data Segment { from: Point, to: Point }
 
 pub fn Segment.length(self) -> F64 { distance(@from, @to) }
 
+pub fn Segment.distance_to(self, at: Point) -> F64 {
+  run = @to - @from
+  along = (at - @from).dot(run) / max(run.length_squared(), 1e-20)
+  distance(at, @from + run * along.clamp(0.0, 1.0))
+}
+
 // How far along this segment the other one crosses it, from 0 to 1.
 pub fn Segment.crossing(self, other: Segment) -> F64? {
   (mine, theirs, between) = (@to - @from, other.to - other.from, other.from - @from)

@@ -73,10 +73,17 @@ pub fn Tree.grow(edit self, rain: Rain) {
   claim if grows { @rings[year].lies_on(old @nodes) }
   claim if grows { follows(old @nodes, @rings[year], @nodes) } else { identical(self, old self) }
 
+  // A tree that had no wound records nothing, and one whose last wound closes records that.
+  claim if wounds.is_unhurt(old @nodes) { identical(@events, old @events) }
+  claim if wounds.is_unhurt(@nodes) and not wounds.is_unhurt(old @nodes) {
+    @events.has(Event { year, happening: :healed })
+  }
+
   if not @is_growing() { return }
   season = Season { seed: @seed, age: u16(@age()), rain, lean: @lean }
   laid = Ring(@nodes, @wood_for(rain), season, posts: @posts)
   moved = outside_of(laid, @nodes).map(node => wounds.pinched(node, @posts))
+  prove is_carried(@nodes, laid, moved)
   @rings.push(laid)
   @move_edge(moved)
   @lean *= lean_kept
@@ -104,6 +111,10 @@ spec fn is_carried(before: [Node], laid: Ring, after: [Node]) -> Bool {
 fn Tree.move_edge(edit self, moved: [Node]) {
   claim identical(@rings, old @rings)
   claim is_mending(moved, @nodes)
+  claim if wounds.is_unhurt(old @nodes) { identical(@events, old @events) }
+  claim if wounds.is_unhurt(@nodes) and not wounds.is_unhurt(old @nodes) {
+    @events.has(Event { year: @rings.size - 1, happening: :healed })
+  }
 
   // Dropping a node can tangle the edge too, so untangling comes last.
   mended = mending.untangled(mending.respaced(moved))
@@ -111,7 +122,7 @@ fn Tree.move_edge(edit self, moved: [Node]) {
     @scars.push(Scar { year: @rings.size - 2, along, is_char: false })
   }
 
-  if wounds.has_closed(@nodes, mended.nodes) { @record(:healed) }
+  if wounds.has_closed(@nodes, mended.nodes, @posts) { @record(:healed) }
   @nodes = mended.nodes
 }
 

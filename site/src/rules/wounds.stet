@@ -12,6 +12,9 @@ const bruise = 4.0
 const flame_spread = 0.92
 const flame_reach = 75.0
 
+// Where a lip lands on dead wood, their junction is nearer to that wood than this.
+const hairline = 0.001
+
 // Kills the side of the trunk that faces `toward`.
 pub fn burned(nodes: [Node], toward: Point) -> List<Node> {
   claim only_kills(nodes, result)
@@ -71,12 +74,52 @@ pub fn pinched(node: Node, posts: [Point]) -> Node {
   }
 }
 
-// A wound has closed if there was dead wood in some place, and now there's none near it.
-pub fn has_closed(before: [Node], after: [Node]) -> Bool {
+// A wound has closed when none of it is left on the edge, however near another one may be.
+pub fn has_closed(before: [Node], after: [Node], posts: [Point]) -> Bool {
+  claim if is_unhurt(before) { not result }
+  claim if is_unhurt(after) and not is_unhurt(before) { result }
+
   still_dead = after.filter(node => not node.is_living())
-  before.any(
-    node => not node.is_living() and still_dead.all(dead => distance(dead.at, node.at) > 40.0)
-  )
+  open_wounds(before).any(wound => not still_dead.any(node => is_part_of(wound, node, posts)))
+}
+
+pub spec fn is_unhurt(nodes: [Node]) -> Bool {
+  every node in nodes { node.is_living() }
+}
+
+// Each wound is an unbroken run of dead nodes.
+fn open_wounds(nodes: [Node]) -> List<List<Node>> {
+  claim result.is_empty() == is_unhurt(nodes)
+
+  var found = List<List<Node>>()
+  for i, node in nodes {
+    if node.is_living() { continue }
+    if i == 0 or nodes[i - 1].is_living() { found.push([]) }
+    found[found.size - 1].push(node)
+  }
+
+  // One wound may lie across the ends of the list.
+  if found.size > 1 and not nodes[0].is_living() and not nodes[nodes.size - 1].is_living() {
+    rest = found.remove(0)
+    found[found.size - 1].append(rest)
+  }
+
+  found
+}
+
+// Dead wood never moves, so what's left of a wound lies along it. But a wound spreads around a
+// post, so all the wood that one post crushes belongs together.
+fn is_part_of(wound: [Node], dead: Node, posts: [Point]) -> Bool {
+  for i, node in wound {
+    along = Segment { from: wound[max(i - 1, 0)].at, to: node.at }
+    if along.distance_to(dead.at) < hairline { return true }
+  }
+
+  posts.any(post => is_crushed_by(dead, post) and wound.any(node => is_crushed_by(node, post)))
+}
+
+fn is_crushed_by(node: Node, post: Point) -> Bool {
+  node.health == :crushed and distance(node.at, post) < post_radius + bruise
 }
 
 fn killed(node: Node, cause: Health) -> Node {
