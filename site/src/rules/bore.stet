@@ -2,6 +2,7 @@
 import ./edge { Node }
 import ./plane { Point, Segment }
 import ./ring { Grain, Ring }
+import ./wounds
 
 // Anything thinner than this, in millimeters, is a rounding error and not wood.
 const thinnest = 0.0001
@@ -33,31 +34,33 @@ pub fn way_out(nodes: [Node], heading: Point) -> (F64, F64) {
   farthest
 }
 
-// The wood along the line, from the pith outward. Where a lip has pressed into earlier wood, it's
-// the earlier wood that's there, as it is in the picture.
-pub fn pieces(rings: [Ring], heading: Point, length: F64) -> List<Piece> {
+// The wood along the line, from the pith outward. Where a lip has pressed into earlier wood or a
+// post, it's the earlier wood or the post that's there, as it is in the picture.
+pub fn pieces(rings: [Ring], posts: [Point], heading: Point, length: F64) -> List<Piece> {
   claim every piece in result { piece.year < rings.size }
 
   var found = List<Piece>(), gaps: List<(F64, F64)> = [(0.0, length)]
+  for post in posts {
+    (enters, leaves) = wounds.through_post(heading, post) else continue
+    gaps = without(gaps, enters, leaves)
+  }
+
   for year, laid in rings {
     for whole in through_ring(laid, heading) {
       for (from, to) in gaps {
         if whole.between(from, to) is some(part) { found.push(Piece { ..part, year }) }
       }
 
-      gaps = without(gaps, whole)
+      gaps = without(gaps, whole.from, whole.to)
     }
   }
 
   found.sorted_by(piece => piece.from)
 }
 
-fn without(gaps: [(F64, F64)], taken: Piece) -> List<(F64, F64)> {
+fn without(gaps: [(F64, F64)], low: F64, high: F64) -> List<(F64, F64)> {
   var left = List<(F64, F64)>()
-  for (from, to) in gaps {
-    left.extend([(from, min(to, taken.from)), (max(from, taken.to), to)])
-  }
-
+  for (from, to) in gaps { left.extend([(from, min(to, low)), (max(from, high), to)]) }
   left.filter(((from, to)) => to - from > thinnest)
 }
 

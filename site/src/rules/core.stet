@@ -35,7 +35,10 @@ pub type Core {
 
 // Bores from the pith to `tip`, or to the outside of the bark if that comes first.
 pub fn Core.new(grown: Tree, tip: Point) -> Core {
-  claim identical(result.pieces, bore.pieces(grown.rings, result.heading, result.length))
+  claim identical(
+    result.pieces,
+    bore.pieces(grown.rings, grown.posts, result.heading, result.length),
+  )
 
   // A whole core answers for every year of the tree's life. A shorter one stops at the latest year
   // that it crosses, since it can't tell which of the later ones are missing.
@@ -49,7 +52,7 @@ pub fn Core.new(grown: Tree, tip: Point) -> Core {
   (wood_ends, bark) = bore.way_out(grown.nodes, heading)
   (length, is_whole) =
     (min(tip.length(), wood_ends + max(bark, char_depth)), tip.length() >= wood_ends)
-  pieces = bore.pieces(grown.rings, heading, length)
+  pieces = bore.pieces(grown.rings, grown.posts, heading, length)
   count = if is_whole { grown.age() } else { years_spanned(pieces) }
   years = List.filled_by(count, number => Year {
     number,

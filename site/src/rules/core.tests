@@ -1,5 +1,6 @@
 import ./plane { point }
 import ./specimens { Deed, aged, grow_for }
+import ./survey
 
 const far_right = point(5000.0, 0.0)
 const far_left = point(-5000.0, 0.0)
@@ -48,35 +49,67 @@ test "a drought's ring is missing on some sides only" {
   expect 0 < found.count(missing => missing == [30]) < 30
 }
 
-// The slow and obvious way to find the year at a point: try every patch, from the oldest on.
-fn year_at(grown: Tree, at: Point) -> Size? {
-  for year, laid in grown.rings {
-    for i, a in laid.grains {
-      b = laid.grains[(i + 1) % laid.grains.size]
-      if specimens.encloses([a.inner, a.outer, b.outer, b.inner], at) { return year }
-    }
-  }
-
-  none
-}
-
-test "a core agrees with a search of the whole face" (seed: u16, deeds: [Deed; 6], side: u8) {
-  set_time_limit(5m)
+// A tree of eight, after these deeds.
+fn treated(seed: u16, deeds: [Deed]) -> Tree {
   var grown = aged(seed, 8)
   for deed in deeds {
     deed.act_on(edit grown)
     grow_for(edit grown, deed.years, rain: deed.rain)
   }
 
+  grown
+}
+
+test "a core agrees with a search of the whole face" (seed: u16, deeds: [Deed; 6], side: u8) {
+  set_time_limit(5m)
+
   // The core is aimed near the first deed, where the rings are hardest to read.
-  sample = Core(grown, plane.heading(F64(deeds[0].side) * 0.4 + F64(side) / 500.0 + 0.001) * 900.0)
-  for piece in sample.pieces {
-    expect year_at(grown, sample.heading * ((piece.from + piece.to) / 2.0)) == piece.year
+  heading = plane.heading(F64(deeds[0].side) * 0.4 + F64(side) / 500.0 + 0.001)
+  survey.check_cores(treated(seed, deeds), heading)
+}
+
+test "so does one of a full-grown tree, through its old scars and its open one" {
+  set_time_limit(10m)
+  var grown = aged(1, 20)
+  for act in [specimens.Act.scorch, :press_post, :push, :scorch] {
+    act.apply(edit grown, far_right)
+    grow_for(edit grown, 6, rain: 0)
+    grow_for(edit grown, 80)
   }
 
+  expect grown.age() == 300 and specimens.wound_count(grown.nodes) == 1
+  for angle in [0.001, 0.07, 0.15, 3.0] { survey.check_cores(grown, plane.heading(angle)) }
+}
+
+test "a core that stops under a lip isn't whole, and has none of the lip's years" {
+  var burned = aged(1, 30)
+  burned.scorch(far_right)
+  grow_for(edit burned, 12)
+  var tried = 0
   for step in 0..100 {
-    reach = (F64(step) + 0.37) / 100.0 * sample.length
-    listed = sample.pieces.first_where(piece => piece.from <= reach <= piece.to)?.year
-    expect listed == year_at(grown, sample.heading * reach)
+    whole = Core(burned, plane.heading(F64(step) * 0.004) * 900.0)
+    lip = whole.pieces.first_where(piece => piece.year >= 30) else continue
+    if lip.from < whole.end_of(29) + 0.2 { continue }
+    short = Core(burned, whole.heading * (lip.from - 0.1))
+    expect not short.is_whole and short.years.size == 30 and short.missing_years().is_empty()
+    tried += 1
   }
+
+  expect tried > 0
+}
+
+test "a post neither hides the ring that it rests on, nor has any wood in it" {
+  var fenced = aged(1, 30)
+  fenced.grow(10)
+  heading = plane.heading(F64(each(0..12)) * 0.01 + 0.001)
+  width = Core(fenced, heading * 900.0).width_of(30)
+  fenced.press_post(heading)
+  grow_for(edit fenced, 45)
+  short = Core(fenced, fenced.posts[0] + heading * 29.99)
+  expect not short.is_whole and short.width_of(30).is_near(width, 1e-6)
+
+  // A lip may creep into the crevice in front of the post, but no farther.
+  expect short.pieces.all(piece => piece.to < fenced.posts[0].length() - 29.9999)
+  expect short.inclusions.map(found => found.stuff) == [:pith, :post]
+  survey.check_cores(fenced, heading)
 }

@@ -25,7 +25,9 @@ pub type Pause = Int where 0 <= it <= 8
 // Something that a visitor does on one side, and the years that then pass.
 pub data Deed { act: Act, side: u8, years: Pause, rain: Rain }
 
-pub fn Deed.act_on(self, edit grown: Tree) { @act.apply(edit grown, plane.heading(F64(@side) * 0.4)) }
+pub fn Deed.act_on(self, edit grown: Tree) {
+  @act.apply(edit grown, plane.heading(F64(@side) * 0.4))
+}
 
 pub const arrows = [point(1.0, 0.0), point(0.0, 1.0), point(-1.0, 0.0), point(0.0, -1.0)]
 
@@ -60,7 +62,9 @@ pub fn wound_count(nodes: [Node]) -> Int {
   count
 }
 
-pub fn stretches(nodes: [Node]) -> List<Segment> { List.filled_by(nodes.size, i => edge.stretch(nodes, i)) }
+pub fn stretches(nodes: [Node]) -> List<Segment> {
+  List.filled_by(nodes.size, i => edge.stretch(nodes, i))
+}
 
 pub fn dead_stretches(nodes: [Node]) -> List<Segment> {
   var found = List<Segment>()
@@ -80,7 +84,8 @@ pub fn distance_to(side: Segment, at: Point) -> F64 {
   }
 }
 
-// It compares only the stretches that overlap from left to right, so it's quick enough for each year.
+// It compares only the stretches that overlap from left to right, so it's quick enough for each
+// year.
 pub fn crosses_itself(nodes: [Node]) -> Bool {
   sides = stretches(nodes).sorted_by(side => min(side.from.x, side.to.x))
   for i, a in sides {

@@ -67,7 +67,8 @@ test "a post rests against the wood, and a second can't stand in the same place"
   fenced.press_post(point(-1.0, 0.0))
   fenced.press_post(point(-1.0, 0.1))
   expect fenced.posts.size == 1 and fenced.posts[0].x < -100.0 and fenced.posts[0].y == 0.0
-  gap = fenced.nodes.map(node => plane.distance(node.at, fenced.posts[0])).min() else 0.0
+  sides = specimens.stretches(fenced.nodes)
+  gap = sides.map(side => specimens.distance_to(side, fenced.posts[0])).min() else 0.0
   expect gap.is_near(wounds.post_radius, 0.001)
   expect specimens.wound_count(fenced.nodes) == 1
 }

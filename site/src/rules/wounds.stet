@@ -1,4 +1,5 @@
 // What kills part of the edge.
+import ./bore
 import ./edge { Health, Node }
 import ./plane { Point, Segment, distance }
 
@@ -30,9 +31,18 @@ pub fn burned(nodes: [Node], toward: Point) -> List<Node> {
 // if an earlier post is in the way.
 pub fn resting_place(nodes: [Node], posts: [Point], toward: Point) -> Point? {
   side = try toward.normalize()
-  place =
-    side * try nodes.filter_map(node => through_post(side, node.at).map(((_, far)) => far)).max()
+  at_nodes = nodes.filter_map(node => through_post(side, node.at).map(((_, far)) => far))
+  stretches = List.filled_by(nodes.size, i => edge.stretch(nodes, i))
+  between_nodes = stretches.filter_map(stretch => bore.crossing(side, beside(stretch)))
+  place = side * try (at_nodes + between_nodes).max()
   if posts.any(post => distance(post, place) < 2.0 * post_radius) { none } else { place }
+}
+
+// Where a post's center can be, when the post lies against the outside of this stretch.
+fn beside(stretch: Segment) -> Segment {
+  along = (stretch.to - stretch.from).normalize_or_zero()
+  offset = plane.point(along.y, -along.x) * post_radius
+  Segment { from: stretch.from + offset, to: stretch.to + offset }
 }
 
 // How far a line from the origin has gone when it enters a post, and when it leaves it.
