@@ -23,8 +23,16 @@ fn share_before(heading: Point, side: Segment) -> F64? {
   if (start > 0.0) == (end > 0.0) { none } else { start / (start - end) }
 }
 
-// Where the line leaves the wood for the last time, and how thick the bark is there.
+// Where the line crosses the edge for the last time, and how thick the bark is there.
 pub fn way_out(nodes: [Node], heading: Point) -> (F64, F64) {
+  claim every i in 0..nodes.size {
+    if crossing(heading, edge.stretch(nodes, i)) is some(reach) { not (reach > result.0) }
+  }
+
+  claim result.0 >= 0.0
+  claim result.0 == 0.0
+    or any i in 0..nodes.size { crossing(heading, edge.stretch(nodes, i)) == result.0 }
+
   var farthest = (0.0, 0.0)
   for i, node in nodes {
     reach = crossing(heading, edge.stretch(nodes, i)) else continue
@@ -36,18 +44,29 @@ pub fn way_out(nodes: [Node], heading: Point) -> (F64, F64) {
 
 // The wood along the line, from the pith outward. Where a lip has pressed into earlier wood or a
 // post, it's the earlier wood or the post that's there, as it is in the picture.
-pub fn pieces(rings: [Ring], posts: [Point], heading: Point, length: F64) -> List<Piece> {
+pub fn pieces(rings: [Ring], posts: [Point], heading: Point) -> List<Piece> {
   claim every piece in result { piece.year < rings.size }
+  claim every piece in result { is_clear(piece.from, piece.to, posts, heading) }
 
-  var found = List<Piece>(), gaps: List<(F64, F64)> = [(0.0, length)]
-  for post in posts {
+  var found = List<Piece>(), gaps: List<(F64, F64)> = [(0.0, F64.infinity())]
+  for at, post in posts {
+    invariant every gap in gaps { is_clear(gap.0, gap.1, posts[..at], heading) }
+
     (enters, leaves) = wounds.through_post(heading, post) else continue
     gaps = without(gaps, enters, leaves)
   }
 
   for year, laid in rings {
+    invariant every gap in gaps { is_clear(gap.0, gap.1, posts, heading) }
+    invariant every piece in found { is_clear(piece.from, piece.to, posts, heading) }
+
     for whole in through_ring(laid, heading) {
+      invariant every gap in gaps { is_clear(gap.0, gap.1, posts, heading) }
+      invariant every piece in found { is_clear(piece.from, piece.to, posts, heading) }
+
       for (from, to) in gaps {
+        invariant every piece in found { is_clear(piece.from, piece.to, posts, heading) }
+
         if whole.between(from, to) is some(part) { found.push(Piece { ..part, year }) }
       }
 
@@ -58,15 +77,50 @@ pub fn pieces(rings: [Ring], posts: [Point], heading: Point, length: F64) -> Lis
   found.sorted_by(piece => piece.from)
 }
 
+// This stretch of the line has some length, is ahead of the pith, and isn't in any post.
+pub spec fn is_clear(from: F64, to: F64, posts: [Point], heading: Point) -> Bool {
+  0.0 <= from < to and every post in posts {
+    if wounds.through_post(heading, post) is some((enters, leaves)) {
+      not (enters < to and from < leaves)
+    }
+  }
+}
+
+// As much of the wood as a line of this length reaches.
+pub fn up_to(wood: [Piece], length: F64) -> List<Piece> {
+  claim every part in result {
+    part.to <= length and any piece in wood {
+      piece.year == part.year and piece.from <= part.from < part.to <= piece.to
+    }
+  }
+
+  wood.filter_map(piece => piece.between(0.0, length))
+}
+
 fn without(gaps: [(F64, F64)], low: F64, high: F64) -> List<(F64, F64)> {
+  claim every part in result {
+    not (low < part.1 and part.0 < high) and any gap in gaps { gap.0 <= part.0 < part.1 <= gap.1 }
+  }
+
   var left = List<(F64, F64)>()
-  for (from, to) in gaps { left.extend([(from, min(to, low)), (max(from, high), to)]) }
-  left.filter(((from, to)) => to - from > thinnest)
+  for (from, to) in gaps {
+    if min(to, low) - from > thinnest { left.push((from, min(to, low))) }
+    if to - max(from, high) > thinnest { left.push((max(from, high), to)) }
+  }
+
+  left
 }
 
 fn Piece.between(self, low: F64, high: F64) -> Piece? {
+  claim if result is some(part) {
+    part.year == @year
+      and @from <= part.from < part.to <= @to
+      and low <= part.from
+      and part.to <= high
+  }
+
   (from, to) = (max(@from, low), min(@to, high))
-  if to - from <= thinnest { return none }
+  if not (to - from > thinnest) { return none }
   Piece { ..self, from, to, from_season: @season_at(from), to_season: @season_at(to) }
 }
 

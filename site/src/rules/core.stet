@@ -35,10 +35,34 @@ pub type Core {
 
 // Bores from the pith to `tip`, or to the outside of the bark if that comes first.
 pub fn Core.new(grown: Tree, tip: Point) -> Core {
-  claim identical(
-    result.pieces,
-    bore.pieces(grown.rings, grown.posts, result.heading, result.length),
-  )
+  // It follows the line that was dragged, and stops short of the tip only if it's whole.
+  claim if tip.normalize() is some(toward) { identical(result.heading, toward) }
+  claim if result.is_whole {
+    not (result.length > tip.length())
+  } else {
+    identical(result.length, tip.length())
+  }
+
+  // It's whole exactly when the tip is past the edge, and past all the wood along that line.
+  claim result.is_whole
+    == (bore.way_out(grown.nodes, result.heading).0 <= tip.length()
+      and every piece in wood_along(grown, result.heading) { piece.to <= tip.length() })
+  claim if result.is_whole {
+    identical(result.pieces, wood_along(grown, result.heading))
+  } else {
+    identical(result.pieces, bore.up_to(wood_along(grown, result.heading), result.length))
+  }
+
+  // None of its wood is beyond its end, behind the pith or in a post.
+  claim every piece in result.pieces {
+    not (piece.to > result.length)
+      and bore.is_clear(piece.from, piece.to, grown.posts, result.heading)
+  }
+
+  // Its rain and its events are the tree's own, for just the years that it lists.
+  claim result.years.size <= grown.rings.size
+  claim every i in 0..result.years.size { result.years[i].rain == grown.rings[i].rain }
+  claim result.events == grown.events.filter(event => event.year < result.years.size)
 
   // A whole core answers for every year of the tree's life. A shorter one stops at the latest year
   // that it crosses, since it can't tell which of the later ones are missing.
@@ -49,10 +73,17 @@ pub fn Core.new(grown: Tree, tip: Point) -> Core {
   }
 
   heading = tip.normalize() else plane.point(1.0, 0.0)
-  (wood_ends, bark) = bore.way_out(grown.nodes, heading)
-  (length, is_whole) =
-    (min(tip.length(), wood_ends + max(bark, char_depth)), tip.length() >= wood_ends)
-  pieces = bore.pieces(grown.rings, grown.posts, heading, length)
+  wood = wood_along(grown, heading)
+  (edge_ends, bark) = bore.way_out(grown.nodes, heading)
+  wood_ends = past_all(wood, edge_ends)
+  is_whole = tip.length() >= wood_ends
+  length = if is_whole {
+    min(tip.length(), wood_ends + max(bark, char_depth))
+  } else {
+    tip.length()
+  }
+
+  pieces = if is_whole { wood } else { bore.up_to(wood, length) }
   count = if is_whole { grown.age() } else { years_spanned(pieces) }
   years = List.filled_by(count, number => Year {
     number,
@@ -65,6 +96,24 @@ pub fn Core.new(grown: Tree, tip: Point) -> Core {
     .filter(found => 0.0 <= found.from < length)
     .map(found => Inclusion { ..found, to: min(found.to, length) })
   Core { heading, length, is_whole, pieces, years, events, inclusions }
+}
+
+fn wood_along(grown: Tree, heading: Point) -> List<Piece> {
+  bore.pieces(grown.rings, grown.posts, heading)
+}
+
+// The edge drops crowded nodes, so the very tip of a lip can stand outside it.
+fn past_all(wood: [Piece], edge_ends: F64) -> F64 {
+  require edge_ends >= 0.0
+  claim result >= edge_ends and every piece in wood { not (piece.to > result) }
+  claim result == edge_ends or any piece in wood { piece.to == result }
+
+  var farthest = edge_ends
+  for piece in wood {
+    if piece.to > farthest { farthest = piece.to }
+  }
+
+  farthest
 }
 
 fn inclusions_along(grown: Tree, heading: Point, wood_ends: F64) -> List<Inclusion> {

@@ -113,3 +113,22 @@ test "a post neither hides the ring that it rests on, nor has any wood in it" {
   expect short.inclusions.map(found => found.stuff) == [:pith, :post]
   survey.check_cores(fenced, heading)
 }
+
+test "a whole core that grazes the tip of a lip has that lip's year" {
+  grown = treated(833, [
+    Deed { act: :scorch, side: 3, years: 6, rain: 79 },
+    Deed { act: :scorch, side: 5, years: 1, rain: 43 },
+    Deed { act: :press_post, side: 4, years: 8, rain: 66 },
+  ])
+  expect not Core(grown, plane.heading(1.265) * 900.0).years[22].is_missing
+  survey.check_cores(grown, plane.heading(1.265))
+}
+
+test "the arrow keys' cores run exactly through nodes, and still have each year once" {
+  grown = aged(u16(each(1..4)), each(1, 25))
+  sample = Core(grown, each(specimens.arrows) * 100_000.0)
+  expect sample.years.size == grown.age() and sample.missing_years().is_empty()
+  for year in 0..grown.age() {
+    expect sample.width_of(year).is_near(sample.end_of(year) - sample.end_of(year - 1), 0.001)
+  }
+}
