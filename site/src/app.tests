@@ -203,6 +203,30 @@ test "a core's years can be read one by one" {
   expect tab.count(css("dialog")) == 0
 }
 
+test "a core through a closed scar tells one story in its summary, its labels and its list" {
+  set_time_limit(10m)
+  tab = arrive()
+  tab.click("New seed")
+  tab.click("Pause")
+  let_pass(tab, 6)
+  tab.click("Scorch")
+  tab.press_in(css("canvas"), "right")
+  let_pass(tab, 12)
+  tab.click("Core")
+  tab.press_in(css("canvas"), "right")
+
+  // The core runs through the middle of the burn, so it has no wood until the lips meet.
+  expect tab.has_text(css("#story"), "The lips have met.")
+  expect tab.texts(css(".flag")) == ["Fire 1733", "Missing 1734–1742", "Healed 1743"]
+  tab.click("Year by year")
+  expect tab.texts(css("#summary, dialog h2")) == ["1727–1745 · 10 rings · 9 missing"; 2]
+  rows = tab.texts(css("tbody tr"))
+  expect rows.size == 19
+  for i, row in rows {
+    expect row.starts_with("{1727 + i} ") and row.contains("Missing") == (1734 <= 1727 + i <= 1742)
+  }
+}
+
 test "two fingers zoom in on the wood, and the buttons zoom out again" {
   set_time_limit(10m)
   tab = arrive()

@@ -1,6 +1,6 @@
 // The labels on a core, and where each goes so that none covers another.
 import ./rules/core { Core, Year }
-import ./rules/tree { Happening }
+import ./rules/tree { Event, Happening }
 import ./rules/weather
 import ./story
 
@@ -30,6 +30,26 @@ pub data Label { topic: Topic, first: Int, last: Int, from: F64, to: F64 }
 pub fn Label.text(self) -> Text { "{@topic.words} {story.year_span(@first, @last)}" }
 
 pub fn all(taken: Core) -> List<Label> {
+  // The "Missing" labels cover just the listed years that the core has no wood of.
+  claim every year in taken.years {
+    covers(result, :missing, year.number)
+      == not taken.pieces.any(piece => piece.year == year.number)
+  }
+
+  claim every label in result {
+    if label.topic == :missing { 0 <= label.first <= label.last < taken.years.size }
+  }
+
+  claim every year in taken.years {
+    covers(result, :drought, year.number) == (weather.spell(year.rain) == :drought)
+      and covers(result, :downpour, year.number) == (weather.spell(year.rain) == :downpour)
+  }
+
+  // An event is labeled exactly if the core has it.
+  claim every event: Event {
+    covers(result, topic_of(event.happening), event.year) == taken.events.has(event)
+  }
+
   events = taken.events.map(event => {
     at = taken.end_of(event.year) / taken.length
     Label {
@@ -47,15 +67,31 @@ pub fn all(taken: Core) -> List<Label> {
     + runs(taken, :missing, year => year.is_missing)
 }
 
+spec fn covers(labels: [Label], topic: Topic, year: Int) -> Bool {
+  any label in labels { label.topic == topic and label.first <= year <= label.last }
+}
+
 // One label for each unbroken run of years that fit.
 fn runs(taken: Core, topic: Topic, fits: fn(Year) -> Bool) -> List<Label> {
+  claim every label in result {
+    label.topic == topic and 0 <= label.first <= label.last < taken.years.size
+  }
+
+  claim every i in 0..taken.years.size { covers(result, topic, i) == fits(taken.years[i]) }
+
   var found = List<Label>(), first = 0
   for number, year in taken.years {
+    invariant 0 <= first <= number and every i in first..number { fits(taken.years[i]) }
+    invariant first == number or (number < taken.years.size and fits(taken.years[number]))
+    invariant every label in found { label.last < first }
+    invariant every i in 0..first { covers(found, topic, i) == fits(taken.years[i]) }
+
     if not fits(year) {
       first = number + 1
     } else if number + 1 == taken.years.size or not fits(taken.years[number + 1]) {
       (from, to) = (taken.end_of(first - 1) / taken.length, taken.end_of(number) / taken.length)
       found.push(Label { topic, first, last: number, from, to })
+      first = number + 1
     }
   }
 
@@ -70,8 +106,13 @@ pub data Placed { label: Label, spot: Spot? }
 
 // `letter` is the width of one letter, as a share of the core's length.
 pub fn arranged(labels: [Label], letter: F64) -> List<Placed> {
+  claim is_permutation(result.map(one => one.label), labels)
+
   var placed = List<Placed>()
-  for label in labels.sorted_by(one => (Int(one.topic), one.first - one.last)) {
+  by_rank = labels.sorted_by(one => (Int(one.topic), one.first - one.last))
+  for at, label in by_rank {
+    invariant identical(placed.map(one => one.label), by_rank[..at])
+
     placed.push(Placed { label, spot: free_spot(label, letter, placed) })
   }
 

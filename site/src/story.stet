@@ -3,6 +3,7 @@ import ./rules/core { Core }
 import ./rules/edge
 import ./rules/tree { Tree }
 import ./rules/weather
+import ./rules/wounds
 
 // A tree that lives its whole life lays its last ring in 2026.
 const sprouting_year = 1727
@@ -30,6 +31,15 @@ pub fn year_span(first: Int, last: Int) -> Text {
 }
 
 pub fn summary(taken: Core) -> Text {
+  // It counts a ring for each year that the core has wood of, and the rest as missing.
+  spec crossed = taken.years.count(year => taken.pieces.any(piece => piece.year == year.number))
+  spec listed = taken.years.size
+  spec rings = crossed.with_noun("ring", "rings")
+  claim if listed > 0 and crossed == listed { result == "{year_span(0, listed - 1)} · {rings}" }
+  claim if crossed < listed {
+    result == "{year_span(0, listed - 1)} · {rings} · {listed - crossed} missing"
+  }
+
   if taken.years.is_empty() { return "Drag outward" }
   missing = taken.missing_years().size
   counted = "{year_span(0, taken.years.size - 1)} · {(taken.years.size - missing).with_noun("ring", "rings")}"
@@ -50,6 +60,10 @@ pub table Chapter | caption: Str {
 
 // The most striking thing about the tree just now.
 pub fn chapter(grown: Tree) -> Chapter {
+  claim if result == :healed { grown.events.last()?.happening == :healed }
+  claim if result is :burned | :crushed { not wounds.is_unhurt(grown.nodes) }
+  claim if result is :drought | :leaning | :downpour | :thriving { wounds.is_unhurt(grown.nodes) }
+
   if not grown.is_alive() { return :dead }
   if not grown.is_growing() { return :full_grown }
   if grown.events.last() is some(event)

@@ -1,5 +1,5 @@
 import ./plane { point }
-import ./specimens { Deed, aged, grow_for }
+import ./specimens { Deed, aged, grow_for, treated }
 import ./survey
 
 const far_right = point(5000.0, 0.0)
@@ -47,17 +47,6 @@ test "a drought's ring is missing on some sides only" {
     List.filled_by(60, k => Core(parched, plane.heading(F64(k) / 9.5) * 900.0).missing_years())
   expect found.all(missing => missing.is_empty() or missing == [30])
   expect 0 < found.count(missing => missing == [30]) < 30
-}
-
-// A tree of eight, after these deeds.
-fn treated(seed: u16, deeds: [Deed]) -> Tree {
-  var grown = aged(seed, 8)
-  for deed in deeds {
-    deed.act_on(edit grown)
-    grow_for(edit grown, deed.years, rain: deed.rain)
-  }
-
-  grown
 }
 
 test "a core agrees with a search of the whole face" (seed: u16, deeds: [Deed; 6], side: u8) {

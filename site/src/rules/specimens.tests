@@ -39,6 +39,17 @@ pub fn Act.apply(self, edit grown: Tree, toward: Point) {
   }
 }
 
+// A tree of eight, after these deeds.
+pub fn treated(seed: u16, deeds: [Deed]) -> Tree {
+  var grown = aged(seed, 8)
+  for deed in deeds {
+    deed.act_on(edit grown)
+    grow_for(edit grown, deed.years, rain: deed.rain)
+  }
+
+  grown
+}
+
 // Whether a point is inside a polygon, by counting the sides to its right.
 pub fn encloses(corners: [Point], at: Point) -> Bool {
   var is_inside = false

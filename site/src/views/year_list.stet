@@ -1,26 +1,9 @@
 // Every year of a core, a row at a time.
-import fields
 import extra/data_table
 import widgets/dialog
-import ../labels
 import ../rules/core { Core }
-import ../rules/weather
 import ../story
-
-pub data Row { year: Text, wood: Text, rain: Text, events: Text }
-pub Row is fields.Fields
-
-fn rows(taken: Core) -> List<Row> {
-  taken.years.map(year => Row {
-    year: "{story.calendar_year(year.number)}",
-    wood: if year.is_missing { "Missing" } else { story.millimeters(taken.width_of(year.number)) },
-    rain: weather.spell(year.rain).label,
-    events: taken.events
-      .filter(event => event.year == year.number)
-      .map(event => labels.topic_of(event.happening).words)
-      .join(", "),
-  })
-}
+import ../year_rows
 
 pub view YearList(taken: Core, on.close) {
   live columns = [
@@ -29,7 +12,7 @@ pub view YearList(taken: Core, on.close) {
     data_table.column("rain", "Rain", sortable: false, width: 84),
     data_table.column("events", "Events", sortable: false, width: 84),
   ]
-  live years = data_table.table(rows(taken), row => row.year, @columns, is_paged: false)
+  live years = data_table.table(year_rows.all(taken), row => row.year, @columns, is_paged: false)
 
   <dialog.Dialog aria-label="Year by year" on.close={on.close()}>
     <h2>{story.summary(taken)}</h2>

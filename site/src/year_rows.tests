@@ -1,0 +1,60 @@
+import ./rules/plane
+import ./rules/specimens { Deed, treated }
+import ./rules/tree { Event, Happening }
+
+// The calendar years that the labels with these words name, as a visitor would read them.
+fn years_labeled(taken: Core, words: Str) -> List<Int> {
+  var years = List<Int>()
+  for placed in labels.arranged(labels.all(taken), 0.008) {
+    text = placed.label.text()
+    span = text.strip_prefix("{words} ") else continue
+    ends = span.split_text("–").map(end => end.to_int() else panic("it isn't a year"))
+    for year in ends[0]..=ends[ends.size - 1] { years.push(year) }
+  }
+
+  years
+}
+
+// The proofs don't cover how a year or a width is spelled, so this reads the words back.
+test "the rows, the labels and the summary all say what the core holds" (
+  seed: u16,
+  deeds: [Deed; 5],
+  reach: u8,
+) {
+  set_time_limit(5m)
+  grown = treated(seed, deeds)
+  taken = Core(grown, plane.heading(F64(deeds[0].side) * 0.4 + 0.1) * (260.0 - F64(reach)))
+  rows = all(taken)
+  var missing = List<Int>()
+  for year, row in rows {
+    expect row.year == "{1727 + year}"
+    var width = 0.0
+    for piece in taken.pieces.filter(one => one.year == year) { width += piece.to - piece.from }
+    if width == 0.0 {
+      missing.push(1727 + year)
+      expect row.wood == "Missing"
+    } else {
+      expect row.wood == if width < 0.1 { "under 0.1 mm" } else { "{width.to_fixed(1)} mm" }
+    }
+  }
+
+  expect years_labeled(taken, "Missing") == missing
+  for (happening, words) in [
+    (Happening.fire, "Fire"),
+    (:post, "Fence post"),
+    (:lean, "Lean"),
+    (:healed, "Healed"),
+  ] {
+    years = grown.events
+      .filter(event => event.happening == happening and event.year < rows.size)
+      .map(event => 1727 + event.year)
+    expect years_labeled(taken, words) == years
+    expect rows.filter(row => row.events.contains(words)).filter_map(row => row.year.to_int())
+      == years
+  }
+
+  span = if rows.size == 1 { "1727" } else { "1727–{1726 + rows.size}" }
+  summary = story.summary(taken)
+  expect summary.starts_with("{span} · {rows.size - missing.size} ring")
+  expect summary.ends_with(" · {missing.size} missing") == not missing.is_empty()
+}
