@@ -36,7 +36,7 @@ pub fn draw(edit pass: g.RenderPass, posts: gpu.Buffer<Post>, lens: Lens) {
   pass.draw_quads(
     posts,
     :alpha,
-    post => Quad.square(post.at, post_radius + 2 + lens.pixel),
+    post => Quad.square(post.at, post_radius + lens.pixel),
     (pixel, post) => post.face_color(pixel.position_2d() - post.at, lens),
   )
 }
@@ -60,9 +60,9 @@ fn Post.face_color(self, offset: Vec2, lens: Lens) -> Rgba {
   bearing = from_heart.normalize_or_zero() + @at * 0.01
   rings = sin(from_heart.length() * 1.3 + noise(bearing * 2) * 3) * smoothstep(2.6, 1, lens.pixel)
   crack = smoothstep(0.82, 0.92, noise(bearing * 9) * smoothstep(0, 22, from_heart.length()))
-  rim = lens.coverage(offset.length() - post_radius + 1.2)
+  rim = lens.coverage(offset.length() - post_radius + 2.2)
   cedar = rgb(0.3, 0.31, 0.32) * (1 + rings * 0.3 + lens.speckle(offset, 1) * 0.4)
   (cedar * (1 - max(crack, rim) * 0.9)).with_alpha(
-    lens.coverage(post_radius + 1 - offset.length()) * @opacity
+    lens.coverage(post_radius - offset.length()) * @opacity
   )
 }

@@ -1,0 +1,113 @@
+import test_tabs { BrowserTab, TestColor, css, wait }
+import ../exhibit { Exhibit }
+import ../rules/plane { Point, point }
+import ../rules/specimens
+import ../visitor { arrive, color, drag, let_pass, look, middle_of, on_stage }
+
+with test_tabs
+
+// Two steps out from the closest view, in pixels for each millimeter.
+const close_scale = 10.0
+
+// Where the right side of the first tree's edge is when a test arrives.
+const watched = point(112.0, 0.0)
+
+// Places all along that side, at each of these depths into the wood.
+fn places_at(depths: [F64]) -> List<Point> {
+  var found = List<Point>()
+  for side in specimens.stretches(Exhibit(1, 31).tree.nodes) {
+    if side.from.x < 0.0 or max(side.from.y.abs(), side.to.y.abs()) > 30.0 { continue }
+    for share in [0.0, 0.25, 0.5, 0.75] {
+      for depth in depths {
+        found.push(side.from.mix(side.to, share) - point(depth, 0.0))
+      }
+    }
+  }
+
+  found
+}
+
+// This reads the handle's style, since its box is rounded to a 64th of a pixel.
+fn pith_on_screen(tab: BrowserTab) -> Point {
+  style = tab.attribute(css("#pith"), "style") else ""
+  point(pixels_after(style, "left: "), pixels_after(style, "top: "))
+}
+
+fn pixels_after(style: Str, name: Str) -> F64 {
+  style.split_text(name)[1].split_text("px")[0].to_float() else panic("it isn't a length")
+}
+
+// The camera backs away as the trunk grows, so this zooms and drags it to the same view each time.
+fn close_up(tab: BrowserTab, places: [Point]) -> List<TestColor> {
+  // The camera comes to rest, and any flames die down.
+  wait(10s)
+  tab.click("Look closer")
+  for button in ["Zoom out", "Zoom in"] {
+    while tab.is_enabled(button) { tab.click(button) }
+  }
+
+  for _ in 0..2 { tab.click("Zoom out") }
+  (grip, pith) = (on_stage(tab, 0.0, 100.0), middle_of(tab, "#stage") - watched * close_scale)
+  for left in reverse 1..=6 {
+    drag(tab, grip, grip + (pith - pith_on_screen(tab)) / F64(left))
+  }
+
+  expect plane.distance(pith_on_screen(tab), pith) < 0.001
+  look(tab)
+  places.map(at => color(tab, pith + at * close_scale))
+}
+
+fn greatest_change(before: [TestColor], after: [TestColor]) -> Int {
+  var greatest = 0
+  for i, was in before {
+    now = after[i]
+    for change in [now.r - was.r, now.g - was.g, now.b - was.b] {
+      greatest = max(greatest, change.abs())
+    }
+  }
+
+  greatest
+}
+
+test "earlier rings look the same after a wound or a push, and after the years that follow" {
+  set_time_limit(20m)
+  tab = arrive()
+  tab.click("Pause")
+  tab.type("Rain", "0")
+
+  // A touch shows the newest ring whole.
+  tab.click("Push")
+  visitor.touch(tab, on_stage(tab, 0.0, 100.0))
+
+  // Most are near the edge, where a wound or later wood would be likeliest to spill over.
+  places = places_at([0.25, 0.6, 1.5, 4.0, 15.0])
+  first = close_up(tab, places)
+  expect places.size > 100 and first.all(visitor.is_wood)
+
+  tab.click(each("Scorch", "Fence post", "Push"))
+  tab.press_in(css("canvas"), "right")
+  expect greatest_change(first, close_up(tab, places)) == 0
+  tab.type("Rain", "100")
+  let_pass(tab, 24)
+  tab.type("Rain", "0")
+
+  // The camera is put back only to a thousandth of a pixel, so a color may round the other way.
+  expect greatest_change(first, close_up(tab, places)) <= 1
+}
+
+test "a fire's char stays through another fire in that year, and under the wood that covers it" {
+  set_time_limit(20m)
+  tab = arrive()
+  tab.click("Pause")
+  tab.click("Scorch")
+  for side in ["right", "left"] {
+    tab.press_in(css("canvas"), side)
+    wait(1s)
+  }
+
+  let_pass(tab, 42)
+  tab.type("Rain", "0")
+  char = places_at([-0.3, -1.0])
+  seen = close_up(tab, char + places_at([-8.0]))
+  expect seen[..char.size].all(visitor.is_char) and seen[char.size..].any(visitor.is_wood)
+}
