@@ -92,7 +92,7 @@ pub fn Core.new(grown: Tree, tip: Point) -> Core {
   })
 
   events = grown.events.filter(event => event.year < count)
-  inclusions = inclusions_along(grown, heading, wood_ends)
+  inclusions = inclusions_along(grown, heading, wood, wood_ends)
     .filter(found => 0.0 <= found.from < length)
     .map(found => Inclusion { ..found, to: min(found.to, length) })
   Core { heading, length, is_whole, pieces, years, events, inclusions }
@@ -116,7 +116,7 @@ fn past_all(wood: [Piece], edge_ends: F64) -> F64 {
   farthest
 }
 
-fn inclusions_along(grown: Tree, heading: Point, wood_ends: F64) -> List<Inclusion> {
+fn inclusions_along(grown: Tree, heading: Point, wood: [Piece], wood_ends: F64) -> List<Inclusion> {
   var found: List<Inclusion> = [
     Inclusion { stuff: :pith, from: 0.0, to: tree.pith_radius },
     Inclusion { stuff: :bark, from: wood_ends, to: F64.infinity() },
@@ -124,7 +124,10 @@ fn inclusions_along(grown: Tree, heading: Point, wood_ends: F64) -> List<Inclusi
 
   for scar in grown.scars {
     if scar.is_char and bore.crossing(heading, scar.along) is some(reach) {
-      found.push(Inclusion { stuff: :char, from: reach, to: reach + char_depth })
+      // Under a lip, the line goes on into wood that was there before the fire.
+      earlier = wood.first_where(piece => piece.year <= scar.year and piece.to > reach + 0.001)
+      to = min(reach + char_depth, earlier?.from else F64.infinity())
+      if to > reach { found.push(Inclusion { stuff: :char, from: reach, to }) }
     }
   }
 

@@ -121,3 +121,20 @@ test "the arrow keys' cores run exactly through nodes, and still have each year 
     expect sample.width_of(year).is_near(sample.end_of(year) - sample.end_of(year - 1), 0.001)
   }
 }
+
+test "the char under a burned lip hides none of the wood that was there before it" {
+  var burned = aged(1, 30)
+  burned.scorch(far_right)
+  grow_for(edit burned, 12)
+  burned.scorch(far_right)
+  for step in 0..60 {
+    sample = Core(burned, plane.heading(F64(step) * 0.005) * 900.0)
+    chars = sample.inclusions.filter(found => found.stuff == :char)
+    expect not chars.is_empty()
+    for char in chars {
+      fire = if char.from < sample.end_of(29) + 0.001 { 29 } else { 41 }
+      earlier = sample.pieces.filter(piece => piece.year <= fire)
+      expect earlier.all(piece => min(piece.to, char.to) - max(piece.from, char.from) < 0.001)
+    }
+  }
+}
