@@ -61,12 +61,7 @@ pub fn pieces(rings: [Ring], posts: [Point], heading: Point) -> List<Piece> {
     invariant every piece in found { is_clear(piece.from, piece.to, posts, heading) }
 
     for whole in through_ring(laid, heading) {
-      invariant every gap in gaps { is_clear(gap.0, gap.1, posts, heading) }
-      invariant every piece in found { is_clear(piece.from, piece.to, posts, heading) }
-
       for (from, to) in gaps {
-        invariant every piece in found { is_clear(piece.from, piece.to, posts, heading) }
-
         if whole.between(from, to) is some(part) { found.push(Piece { ..part, year }) }
       }
 

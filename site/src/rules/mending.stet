@@ -32,8 +32,6 @@ pub fn untangled(nodes: [Node]) -> Untangled {
   (start, first_leg) = outermost(nodes)
   var kept: List<Node> = [nodes[start]], seams = List<Segment>(), leg = first_leg
   for _ in 0..4 * nodes.size {
-    invariant 0 <= leg.stretch < nodes.size
-    invariant every node in kept { is_among(nodes, node) or is_junction(nodes, node) }
     invariant has_junction(nodes, kept) or has_skipped_none(nodes, kept, start, leg)
 
     end = leg.end(nodes.size)

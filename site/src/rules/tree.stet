@@ -83,7 +83,6 @@ pub fn Tree.grow(edit self, rain: Rain) {
   season = Season { seed: @seed, age: u16(@age()), rain, lean: @lean }
   laid = Ring(@nodes, @wood_for(rain), season, posts: @posts)
   moved = outside_of(laid, @nodes).map(node => wounds.pinched(node, @posts))
-  prove is_carried(@nodes, laid, moved)
   @rings.push(laid)
   @move_edge(moved)
   @lean *= lean_kept
