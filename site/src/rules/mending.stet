@@ -13,7 +13,9 @@ const deepest_seam = 40.0
 
 // A junction is set this far outside its crossing. Otherwise a twisted loop would leave two nodes
 // in the very same place, and next year's walk couldn't tell which way to turn there.
-const clearance = 0.00001
+// Where three stretches cross almost at one point, that step can carry the walk over the third, or
+// leave a kink between two junctions. It then starts again, with the next of these.
+const clearances = [1e-5, 1e-7, 2e-4]
 
 // A crossing that's within this share of a stretch's end is only touching it.
 const touching = 1e-9
@@ -23,10 +25,34 @@ pub data Untangled { nodes: List<Node>, seams: List<Segment> }
 
 // Where the edge has grown into itself, only the outside is kept. This one rule makes a lip cover
 // the dead wood that it rolls onto, and makes two lips join when they meet.
-//
-// The outside is found by walking around it, and taking the outward turn at every crossing.
 pub fn untangled(nodes: [Node]) -> Untangled {
   claim is_untangling(nodes, result.nodes)
+
+  var found: Untangled? = none
+  for clearance in clearances {
+    outside = walked_around(nodes, clearance) else continue
+    if not has_kink(outside.nodes) { return outside }
+    found = outside
+  }
+
+  // No edge is known to defeat every walk. If one does, next year's will cross in other places.
+  found else Untangled { nodes, seams: [] }
+}
+
+fn has_kink(nodes: [Node]) -> Bool {
+  for i in 0..nodes.size {
+    if edge.stretch(nodes, i).crossing(edge.stretch(nodes, (i + 2) % nodes.size)) is not none {
+      return true
+    }
+  }
+
+  false
+}
+
+// Finds the outside by taking the outward turn at every crossing. It's none if the walk goes
+// astray.
+fn walked_around(nodes: [Node], clearance: F64) -> Untangled? {
+  claim if result is some(outside) { is_untangling(nodes, outside.nodes) }
 
   reach = (List.filled_by(nodes.size, i => edge.stretch(nodes, i).length()).max() else 0.0) + 0.001
   (start, first_leg) = outermost(nodes)
@@ -50,8 +76,7 @@ pub fn untangled(nodes: [Node]) -> Untangled {
     }
   }
 
-  // Only rounding could lead the walk astray. Next year's edge will cross in other places.
-  Untangled { nodes, seams: [] }
+  none
 }
 
 // Untangling changes no node and adds only junctions. Without a junction, it drops no node either.

@@ -31,10 +31,18 @@ test "two lips that have crossed are joined, and leave a seam" {
   expect mended.seams.map(line => (line.from.x, line.to)) == [(4.0, point(8.0, 0.0))]
 }
 
-test "an edge that's far more tangled than any tree's comes out as one loop" (seed: u16) {
+fn scribble(seed: u16) -> List<Node> {
   var dice = random.new(seed), nodes = edge.circle(100.0, 200)
   for edit node in nodes { node.at += point(dice.float(), dice.float()) * 12.0 }
-  expect crosses_itself(nodes) and not crosses_itself(untangled(nodes).nodes)
+  nodes
+}
+
+test "an edge that's far more tangled than any tree's comes out as one loop" (seed: u16) {
+  expect crosses_itself(scribble(seed)) and not crosses_itself(untangled(scribble(seed)).nodes)
+}
+
+test "so does one in which three stretches cross almost at one point" {
+  expect not crosses_itself(untangled(scribble(each(25223, 44943))).nodes)
 }
 
 test "where a lip lands on dead wood, the rest of that wood stays dead" {
