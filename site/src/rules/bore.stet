@@ -62,7 +62,9 @@ pub fn pieces(rings: [Ring], posts: [Point], heading: Point) -> List<Piece> {
 
     for whole in through_ring(laid, heading) {
       for (from, to) in gaps {
-        if whole.between(from, to) is some(part) { found.push(Piece { ..part, year }) }
+        if whole.between(from, to) is some(part) and part.to - part.from > thinnest {
+          found.push(Piece { ..part, year })
+        }
       }
 
       gaps = without(gaps, whole.from, whole.to)
@@ -86,6 +88,14 @@ pub fn up_to(wood: [Piece], length: F64) -> List<Piece> {
   claim every part in result {
     part.to <= length and any piece in wood {
       piece.year == part.year and piece.from <= part.from < part.to <= piece.to
+    }
+  }
+
+  claim every piece in wood {
+    if 0.0 <= piece.from < piece.to and piece.from < length {
+      any part in result {
+        part.year == piece.year and part.from == piece.from and part.to == min(piece.to, length)
+      }
     }
   }
 
@@ -115,7 +125,7 @@ fn Piece.between(self, low: F64, high: F64) -> Piece? {
   }
 
   (from, to) = (max(@from, low), min(@to, high))
-  if not (to - from > thinnest) { return none }
+  if not (from < to) { return none }
   Piece { ..self, from, to, from_season: @season_at(from), to_season: @season_at(to) }
 }
 

@@ -53,6 +53,13 @@ pub fn Core.new(grown: Tree, tip: Point) -> Core {
     identical(result.pieces, bore.up_to(wood_along(grown, result.heading), result.length))
   }
 
+  // No year that the line reaches before its tip is left out, or marked as missing.
+  claim every piece in wood_along(grown, result.heading) {
+    if piece.from < tip.length() {
+      piece.year < result.years.size and not result.years[piece.year].is_missing
+    }
+  }
+
   // None of its wood is beyond its end, behind the pith or in a post.
   claim every piece in result.pieces {
     not (piece.to > result.length)

@@ -18,6 +18,7 @@ test "a short core stops at the ring that its tip is in" {
   boundary = Core(grown, far_right).end_of(9)
   expect Core(grown, point(boundary - 0.01, 0.0)).years.size == 10
   expect Core(grown, point(boundary + 0.01, 0.0)).years.size == 11
+  expect Core(grown, point(boundary + 0.00005, 0.0)).years.size == 11
   expect Core(grown, plane.pith).years.is_empty()
 }
 
