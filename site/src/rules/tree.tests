@@ -216,3 +216,10 @@ test "a twist that stands still through a drought doesn't lead the walk astray" 
   suffer(edit grown, Deed { act: :scorch, side: 88, years: 2, rain: 89 })
   suffer(edit grown, Deed { act: :scorch, side: 80, years: 5, rain: 3 })
 }
+
+test "a sapling that's pushed in a downpour isn't torn on its lower side" {
+  var leaning = aged(18, 10)
+  leaning.push(point(1.0, 0.0))
+  grow_for(edit leaning, 24, rain: 100)
+  expect leaning.scars.size == 0
+}
