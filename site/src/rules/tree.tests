@@ -223,3 +223,20 @@ test "a sapling that's pushed in a downpour isn't torn on its lower side" {
   grow_for(edit leaning, 24, rain: 100)
   expect leaning.scars.size == 0
 }
+
+// Years of one weather, with the tree pushed as far as it goes toward one side.
+data Gale { side: u8, years: specimens.Pause, dryness: Rain }
+
+test "in any rain and any lean, a tree that's never wounded has clear wood" (
+  seed: u16,
+  gales: [Gale; 6],
+) {
+  set_time_limit(5m)
+  var grown = aged(seed, 1)
+  for Gale { side, years, dryness } in gales {
+    grown.push(plane.heading(F64(side)))
+    grow_for(edit grown, years, rain: 100 - dryness)
+  }
+
+  expect grown.scars.size == 0
+}
