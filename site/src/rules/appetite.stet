@@ -14,7 +14,7 @@ pub fn bids(nodes: [Node], shapes: [Shape], season: Season) -> List<Bid> {
 
   from_wounds = edge.distances_from_wounds(nodes)
   List.filled_by(nodes.size, i => {
-    wanted = vigor(nodes[i].at, season) * (1.0 + 0.8 * strain(nodes[i].at, season))
+    wanted = vigor(nodes[i].at, season) * propping(strain(nodes[i].at, season))
       * healing(nodes[i].at, shapes[i], from_wounds[i]) * filling(shapes[i])
     appetite = (wanted * shapes[i].span * 1000.0).to_int_clamped(0, 1_000_000)
     Bid { is_living: nodes[i].is_living(), appetite: u32(appetite) }
@@ -23,6 +23,9 @@ pub fn bids(nodes: [Node], shapes: [Shape], season: Season) -> List<Bid> {
 
 // A pine props itself up from below, so this is positive on the side that it leans toward.
 pub fn strain(at: Point, season: Season) -> F64 { at.normalize_or_zero().dot(season.lean) }
+
+// How many times the usual wood a place under this strain asks for.
+pub fn propping(strained: F64) -> F64 { 1.0 + 0.8 * strained }
 
 // Roots and branches feed some sides better than others, and that shifts over the years. In a hard
 // drought the worst fed sides get nothing at all, and their ring is missing.

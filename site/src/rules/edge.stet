@@ -56,6 +56,30 @@ pub fn shapes(nodes: [Node]) -> List<Shape> {
   found
 }
 
+// The shapes as a wide ring meets them, each averaged over the living edge for `reach` millimeters
+// to either side. A few nodes aren't enough for that, since they may be very close together.
+pub fn broad_shapes(nodes: [Node], reach: F64) -> List<Shape> {
+  (fine, count) = (shapes(nodes), nodes.size)
+  List.filled_by(count, i => {
+    span = fine[i].span
+    var outward = fine[i].outward * span, turn = fine[i].bend * span, length = span
+    for step in [1, count - 1] {
+      var j = i, gone = 0.0
+      for _ in 0..count / 2 {
+        gone += distance(nodes[j].at, nodes[(j + step) % count].at)
+        j = (j + step) % count
+        if gone >= reach or not nodes[j].is_living() { break }
+        weight = fine[j].span * (1.0 - gone / reach)
+        outward += fine[j].outward * weight
+        turn += fine[j].bend * weight
+        length += weight
+      }
+    }
+
+    Shape { outward: outward.normalize_or_zero(), span, bend: turn / length }
+  })
+}
+
 // The shape at one node, going by its two neighbors alone.
 pub fn shape_at(nodes: [Node], i: Int) -> Shape {
   arriving = nodes[i].at - nodes[previous(i, nodes.size)].at

@@ -20,7 +20,7 @@ pub fn Ring.new(nodes: [Node], wood: Size, season: Season, posts: [Point] = []) 
   claim result.wood == wood and result.rain == season.rain
   claim result.lies_on(nodes)
 
-  shapes = edge.shapes(nodes)
+  shapes = edge.broad_shapes(nodes, widest_wrinkle(nodes, wood, season))
   shares = share.among_living(wood, appetite.bids(nodes, shapes, season))
   pushed =
     List.filled_by(nodes.size, i => nodes[i].at + shapes[i].outward * depth(shares[i], shapes[i]))
@@ -45,6 +45,14 @@ pub spec fn Ring.lies_on(self, nodes: [Node]) -> Bool {
       and (nodes[i].is_living()
         or (@grains[i].wood == 0 and identical(@grains[i].outer, nodes[i].at)))
   }
+}
+
+// A ring has to overlook any wrinkle that's narrow beside its own width. Otherwise it overfills
+// each hollow and leaves a larger bulge, until the edge is in shreds. But it mustn't overlook the
+// whole curve of a seedling.
+fn widest_wrinkle(nodes: [Node], wood: Size, season: Season) -> F64 {
+  width = F64(wood) / weather.units_per_square_mm / max(edge.living_length(nodes), 1.0)
+  min(2.0 * width * appetite.propping(season.lean.length()), 2.0 * edge.radius(nodes))
 }
 
 // How far a node has to move to take in its wood. A bulge fans out as it grows, so needs less.

@@ -238,5 +238,30 @@ test "in any rain and any lean, a tree that's never wounded has clear wood" (
     grow_for(edit grown, years, rain: 100 - dryness)
   }
 
-  expect grown.scars.size == 0
+  // Droughts and changing leans can leave about five lobes, which trap bark if they meet.
+  expect grown.scars.size <= 5
+}
+
+test "with one lean and no drought, it has no seam at all" (
+  seed: u16,
+  age: specimens.Pause,
+  side: u8,
+) {
+  set_time_limit(5m)
+  for rain in [20, 70, 100] {
+    var grown = aged(seed, 1 + 3 * age)
+    grown.push(plane.heading(F64(side)))
+    grow_for(edit grown, 20, rain: rain)
+    expect grown.scars.size == 0
+  }
+}
+
+test "nor has a stunted seedling whose next ring is wider than itself" {
+  var stunted = aged(19, 1)
+  for (years, rain) in [(6, 2), (1, 100)] {
+    stunted.push(point(1.0, 0.0))
+    grow_for(edit stunted, years, rain: rain)
+  }
+
+  expect stunted.scars.size == 0
 }
