@@ -1,3 +1,5 @@
+import ./specimens
+
 const fair = Season { seed: 1, age: 50, rain: 50, lean: plane.pith }
 
 fn outline(ring: Ring) -> List<Node> {
@@ -18,4 +20,11 @@ test "a dead stretch stays where it is, and the rest takes all the wood" {
   expect ring.grains[..30].all(grain => grain.wood == 0 and grain.outer == grain.inner)
   expect ring.grains[30..].all(grain => grain.outer.length() > 100.0)
   expect ring.grains[30..].sum(grain => grain.wood) == 100_003
+}
+
+test "a drought's ring adds as much to the trunk as the plaque says" {
+  var grown = specimens.aged(1, 30)
+  before = edge.area(grown.nodes)
+  grown.grow(0)
+  expect ((edge.area(grown.nodes) - before) * 100.0 / F64(grown.rings[30].wood)).is_near(1.0, 0.03)
 }
