@@ -28,3 +28,22 @@ test "a drought's ring adds as much to the trunk as the plaque says" {
   grown.grow(0)
   expect ((edge.area(grown.nodes) - before) * 100.0 / F64(grown.rings[30].wood)).is_near(1.0, 0.03)
 }
+
+test "so does the next ring of any seedling, in any weather, if no post is in its way" (
+  seed: u16,
+  deeds: [specimens.Deed; 6],
+) {
+  set_time_limit(5m)
+  var grown = specimens.aged(seed, 1)
+  for deed in deeds {
+    deed.act_on(edit grown)
+    for _ in 0..deed.years {
+      if not grown.is_alive() { return }
+      season = Season { seed, age: u16(grown.age()), rain: deed.rain, lean: grown.lean }
+      ring = Ring(grown.nodes, grown.wood_for(deed.rain), season)
+      covered = edge.area(outline(ring)) - edge.area(grown.nodes)
+      expect (covered * 100.0 / F64(ring.wood)).is_near(1.0, 0.03)
+      grown.grow(deed.rain)
+    }
+  }
+}
