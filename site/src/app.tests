@@ -53,7 +53,7 @@ test "the newest ring widens through its year" {
 test "the plaque counts the years, which can be paused, hurried and begun again" {
   set_time_limit(10m)
   tab = arrive()
-  expect tab.texts(css("#year, .plaque dd")) == ["1757", "31", "23 cm", "32.5 cm²"]
+  expect tab.texts(css("#year, .plaque dd")) == ["1757", "31", "24 cm", "33.4 cm²"]
   tab.click("Pause")
   wait(2s)
   expect tab.texts(css("#year, #age")) == ["1757", "31"]
@@ -192,10 +192,10 @@ test "a core's years can be read one by one" {
   drag(tab, middle_of(tab, "#pith"), on_stage(tab, 280.0, 0.0))
   tab.click("Year by year")
   expect tab.texts(css("tbody tr")) == [
-    "1727 2.0 mm Dry",
-    "1728 5.0 mm Downpour",
-    "1729 6.3 mm Downpour",
-    "1730 7.2 mm Downpour Fire",
+    "1727 2.2 mm Dry",
+    "1728 5.7 mm Downpour",
+    "1729 6.7 mm Downpour",
+    "1730 7.4 mm Downpour Fire",
     "1731 Missing Downpour",
     "1732 Missing Downpour",
   ]

@@ -22,13 +22,12 @@ pub fn Ring.new(nodes: [Node], wood: Size, season: Season, posts: [Point] = []) 
 
   shapes = edge.broad_shapes(nodes, widest_wrinkle(nodes, wood, season))
   shares = share.among_living(wood, appetite.bids(nodes, shapes, season))
-  pushed =
-    List.filled_by(nodes.size, i => nodes[i].at + shapes[i].outward * depth(shares[i], shapes[i]))
+  moves = moves_for(nodes, shapes, shares)
   from_wounds = edge.distances_from_wounds(nodes)
   var grains = List<Grain>()
   for i, given in shares {
     inner = nodes[i].at
-    path = plane.Segment { from: inner, to: relaxed(pushed, i, inner) }
+    path = plane.Segment { from: inner, to: inner + moves[i] }
     outer = if given == 0 { inner } else { wounds.held_back(path, posts) }
     strain = appetite.strain(inner, season)
     resin = plane.ease(45.0, 0.0, from_wounds[i])
@@ -53,6 +52,30 @@ pub spec fn Ring.lies_on(self, nodes: [Node]) -> Bool {
 fn widest_wrinkle(nodes: [Node], wood: Size, season: Season) -> F64 {
   width = F64(wood) / weather.units_per_square_mm / max(edge.living_length(nodes), 1.0)
   min(2.0 * width * appetite.propping(season.lean.length()), 2.0 * edge.radius(nodes))
+}
+
+// Each node's way to the outside of its wood. Smoothing takes a little off every bulge, which is
+// much of a thin ring, so they're all scaled together until they take in the whole of the wood.
+fn moves_for(nodes: [Node], shapes: [Shape], shares: [Size]) -> List<Point> {
+  pushed =
+    List.filled_by(nodes.size, i => nodes[i].at + shapes[i].outward * depth(shares[i], shapes[i]))
+  moves = List.filled_by(nodes.size, i => relaxed(pushed, i, nodes[i].at) - nodes[i].at)
+
+  // The area that they sweep is `slope * scale + curve * scale²`.
+  (ahead, behind) = (area_swept(nodes, moves, 1.0), area_swept(nodes, moves, -1.0))
+  (slope, curve) = ((ahead - behind) / 2.0, (ahead + behind) / 2.0)
+  wanted = F64(shares.sum()) / weather.units_per_square_mm
+  room = slope * slope + 4.0 * curve * wanted
+
+  // If only a crevice is left alive, the wood may not fit, and it mustn't shoot out to find room.
+  if slope <= 0.0 or room < 0.0 { return moves }
+  scale = min(2.0 * wanted / (slope + room.sqrt()), 4.0)
+  moves.map(move => move * scale)
+}
+
+fn area_swept(nodes: [Node], moves: [Point], scale: F64) -> F64 {
+  moved = List.filled_by(nodes.size, i => Node { ..nodes[i], at: nodes[i].at + moves[i] * scale })
+  edge.area(moved) - edge.area(nodes)
 }
 
 // How far a node has to move to take in its wood. A bulge fans out as it grows, so needs less.

@@ -42,7 +42,10 @@ test "so does the next ring of any seedling, in any weather, if no post is in it
       season = Season { seed, age: u16(grown.age()), rain: deed.rain, lean: grown.lean }
       ring = Ring(grown.nodes, grown.wood_for(deed.rain), season)
       covered = edge.area(outline(ring)) - edge.area(grown.nodes)
-      expect (covered * 100.0 / F64(ring.wood)).is_near(1.0, 0.03)
+      part = covered * 100.0 / F64(ring.wood)
+
+      // Wood that runs into other wood takes up less room.
+      expect part.is_near(1.0, 0.03) or (part < 1.0 and specimens.crosses_itself(outline(ring)))
       grown.grow(deed.rain)
     }
   }
