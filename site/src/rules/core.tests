@@ -139,3 +139,22 @@ test "the char under a burned lip hides none of the wood that was there before i
     }
   }
 }
+
+// A deed may add to what a core holds, but each earlier year keeps all of its wood.
+fn expect_same_wood(before: Tree, after: Tree, toward: Point) {
+  (first, again) = (Core(before, toward * 5000.0), Core(after, toward * 5000.0))
+  for year in 0..before.age() {
+    expect again.width_of(year).is_near(first.width_of(year), 0.001)
+  }
+}
+
+test "a post takes nothing from the tip of a lip" {
+  grown = treated(1353, [
+    Deed { act: :scorch, side: 15, years: 6, rain: 100 },
+    Deed { act: :press_post, side: 14, years: 2, rain: 100 },
+  ])
+  var fenced = copy grown
+  fenced.press_post(far_right)
+  expect fenced.posts.size == 2
+  for grain in grown.rings[15].grains { expect_same_wood(grown, fenced, grain.outer) }
+}
