@@ -158,3 +158,24 @@ test "a post takes nothing from the tip of a lip" {
   expect fenced.posts.size == 2
   for grain in grown.rings[15].grains { expect_same_wood(grown, fenced, grain.outer) }
 }
+
+test "no deed takes wood from an earlier ring, however it's aimed" (seed: u16, deeds: [Deed; 5]) {
+  set_time_limit(5m)
+  var grown = aged(seed, 1)
+  for deed in deeds {
+    deed.act_on(edit grown)
+    grow_for(edit grown, deed.years, rain: deed.rain)
+
+    // The wood that's most at risk is where the edge has cut a corner.
+    outline = grown.nodes.map(node => node.at)
+    for corner in grown.rings.flat_map(laid => laid.grains.map(grain => grain.outer)) {
+      if outline.has(corner) or specimens.encloses(outline, corner) { continue }
+      for act in specimens.Act.all {
+        var after = copy grown
+        act.apply(edit after, corner)
+        after.grow(deed.rain)
+        expect_same_wood(grown, after, corner)
+      }
+    }
+  }
+}

@@ -179,6 +179,7 @@ pub fn Tree.scorch(edit self, toward: Point) {
 // Sets a fence post against the side that faces `toward`, if there's room for one.
 pub fn Tree.press_post(edit self, toward: Point) {
   claim wounds.only_kills(old @nodes, @nodes)
+  claim every i in (old @posts).size..@posts.size { wounds.stops_short(@posts[i], toward, @rings) }
 
   if not @is_growing() { return }
   post = wounds.resting_place(@nodes, @posts, toward) else return

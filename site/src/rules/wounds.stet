@@ -2,6 +2,7 @@
 import ./bore
 import ./edge { Health, Node }
 import ./plane { Point, Segment, distance }
+import ./ring { Ring }
 
 pub const post_radius = 30.0
 
@@ -36,6 +37,22 @@ pub fn resting_place(nodes: [Node], posts: [Point], toward: Point) -> Point? {
   between_nodes = stretches.filter_map(stretch => bore.crossing(side, beside(stretch)))
   place = side * try (at_nodes + between_nodes).max()
   if posts.any(post => distance(post, place) < 2.0 * post_radius) { none } else { place }
+}
+
+// On its way in from that side, the post hasn't gone past a corner of any ring.
+pub spec fn stops_short(post: Point, toward: Point, rings: [Ring]) -> Bool {
+  side = toward.normalize() else return false
+  any reach: F64 {
+    identical(post, side * reach) and is_beyond(reach, side, rings)
+  }
+}
+
+spec fn is_beyond(reach: F64, side: Point, rings: [Ring]) -> Bool {
+  every laid in rings {
+    every grain in laid.grains {
+      if through_post(side, grain.outer) is some((_, touches)) { not (touches > reach) }
+    }
+  }
 }
 
 // Where a post's center can be, when the post lies against the outside of this stretch.
