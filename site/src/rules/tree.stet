@@ -182,7 +182,7 @@ pub fn Tree.press_post(edit self, toward: Point) {
   claim every i in (old @posts).size..@posts.size { wounds.stops_short(@posts[i], toward, @rings) }
 
   if not @is_growing() { return }
-  post = wounds.resting_place(@nodes, @posts, toward) else return
+  post = wounds.resting_place(@nodes, @rings, @posts, toward) else return
   @nodes = wounds.bruised(@nodes, post)
   @posts.push(post)
   @record(:post)
