@@ -179,3 +179,24 @@ test "no deed takes wood from an earlier ring, however it's aimed" (seed: u16, d
     }
   }
 }
+
+fn has_char(burned: Tree, toward: Point) -> Bool {
+  Core(burned, toward * 5000.0).inclusions.any(found => found.stuff == :char)
+}
+
+test "a seedling is charred where the flame is held" {
+  var burned = aged(27, 1)
+  burned.scorch(plane.heading(11.0))
+  expect has_char(burned, plane.heading(11.0))
+}
+
+test "so is a corner of wood that stands outside the edge" {
+  var burned = aged(1723, 1)
+  for (side, years) in [(4.8, 4), (1.6, 4), (2.4, 8)] {
+    burned.push(plane.heading(side))
+    grow_for(edit burned, years, rain: 0)
+  }
+
+  burned.scorch(plane.heading(3.6))
+  expect has_char(burned, plane.heading(3.6))
+}
