@@ -200,3 +200,20 @@ test "so is a corner of wood that stands outside the edge" {
   burned.scorch(plane.heading(3.6))
   expect has_char(burned, plane.heading(3.6))
 }
+
+test "a fire on any side of an unhurt tree leaves char that a core on that side finds" (
+  seed: u16,
+  deeds: [Deed; 3],
+) {
+  set_time_limit(5m)
+  var grown = aged(seed, 1)
+  for deed in deeds {
+    Deed { ..deed, act: :push }.act_on(edit grown)
+    grow_for(edit grown, deed.years, rain: deed.rain)
+    for step in 0..40 {
+      var burned = copy grown
+      burned.scorch(plane.heading(F64(step)))
+      expect has_char(burned, plane.heading(F64(step)))
+    }
+  }
+}
