@@ -130,7 +130,10 @@ fn inclusions_along(grown: Tree, heading: Point, wood: [Piece], wood_ends: F64) 
   ]
 
   for scar in grown.scars {
-    if scar.is_char and bore.crossing(heading, scar.along) is some(reach) {
+    if scar.is_char and bore.crossing(heading, scar.along) is some(at_edge) {
+      is_way_out = heading.cross(scar.along.to - scar.along.from) > 0.0
+      reach = if is_way_out { surface(wood, scar.year, at_edge) } else { at_edge }
+
       // Under a lip, the line goes on into wood that was there before the fire.
       earlier = wood.first_where(piece => piece.year <= scar.year and piece.to > reach + 0.001)
       to = min(reach + char_depth, earlier?.from else F64.infinity())
@@ -144,6 +147,17 @@ fn inclusions_along(grown: Tree, heading: Point, wood: [Piece], wood_ends: F64) 
   }
 
   found
+}
+
+// Where the line really left the wood in that year, which is a little past the edge if that had
+// cut a corner.
+fn surface(wood: [Piece], year: Int, at_edge: F64) -> F64 {
+  var reach = at_edge
+  for piece in wood {
+    if piece.year <= year and piece.from - 0.001 < reach < piece.to { reach = piece.to }
+  }
+
+  reach
 }
 
 fn years_spanned(pieces: [Piece]) -> Size {

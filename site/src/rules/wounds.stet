@@ -22,9 +22,17 @@ pub fn burned(nodes: [Node], toward: Point) -> List<Node> {
   claim only_kills(nodes, result)
 
   side = toward.normalize_or_zero()
-  nodes.map(node => {
-    is_facing = node.at.normalize_or_zero().dot(side) > flame_spread
-    if is_facing and node.at.cross(side).abs() < flame_reach { killed(node, :burned) } else { node }
+  List.filled_by(nodes.size, i => {
+    if is_in_flame(nodes, i, side) { killed(nodes[i], :burned) } else { nodes[i] }
+  })
+}
+
+// A seedling's nodes are few, so the stretch that the flame points at always burns to both ends.
+fn is_in_flame(nodes: [Node], i: Int, side: Point) -> Bool {
+  at = nodes[i].at
+  is_near = at.normalize_or_zero().dot(side) > flame_spread and at.cross(side).abs() < flame_reach
+  is_near or [edge.previous(i, nodes.size), i].any(j => {
+    bore.crossing(side, edge.stretch(nodes, j)) is some(reach) and reach > 0.0
   })
 }
 
