@@ -316,3 +316,22 @@ test "on a phone, the parts of the page keep clear of each other" {
     expect not boxes[..i].any(other => other.overlaps(box))
   }
 }
+
+test "a dead tree, which takes no post, doesn't show one waiting under a finger" {
+  set_time_limit(10m)
+  tab = arrive()
+  tab.click("Scorch")
+  for step in 0..13 {
+    touch(tab, middle_of(tab, "#pith") + plane.heading(F64(step) * 0.5) * 200.0)
+  }
+
+  expect tab.has_text(css("#story"), "the tree has died")
+  wait(8s)
+  tab.click("Fence post")
+  beside = point(on_stage(tab, -260.0, 0.0).x, middle_of(tab, "#pith").y)
+  look(tab)
+  ground = color(tab, beside)
+  tab.finger_down(css("canvas"), beside.x, beside.y)
+  look(tab)
+  expect (color(tab, beside).b - ground.b).abs() < 10
+}
