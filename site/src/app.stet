@@ -3,6 +3,7 @@ import browser
 import extra/zoomable/buttons
 import ./exhibit { Exhibit }
 import ./rules/tree { Tree }
+import ./rules/wounds
 import ./session
 import ./views/controls { Controls }
 import ./views/handle { Handle }
@@ -11,6 +12,9 @@ import ./views/tray { Tray }
 
 // After the first, a tree is started only by "New seed", or by a frame that tidies the table.
 claim never uses Tree.new except [session.first_exhibit, session.plant, Exhibit.step]
+
+// The tree alone says where a post goes, so one that's shown is one that it would take.
+claim never uses wounds.resting_place except [Tree.place_for_post]
 
 live can_zoom_in = session.eye.can_zoom_in()
 live is_zoomed = session.eye.is_zoomed()

@@ -176,13 +176,22 @@ pub fn Tree.scorch(edit self, toward: Point) {
   @nodes = after
 }
 
+// Where a post that's pressed from this side would stand, if the tree would take it.
+pub fn Tree.place_for_post(self, toward: Point) -> Point? {
+  if @is_growing() { wounds.resting_place(@nodes, @rings, @posts, toward) } else { none }
+}
+
 // Sets a fence post against the side that faces `toward`, if there's room for one.
 pub fn Tree.press_post(edit self, toward: Point) {
   claim wounds.only_kills(old @nodes, @nodes)
   claim every i in (old @posts).size..@posts.size { wounds.stops_short(@posts[i], toward, @rings) }
+  claim if (old self).place_for_post(toward) is some(place) {
+    identical(@posts, old @posts + [place])
+  } else {
+    identical(self, old self)
+  }
 
-  if not @is_growing() { return }
-  post = wounds.resting_place(@nodes, @rings, @posts, toward) else return
+  post = @place_for_post(toward) else return
   @nodes = wounds.bruised(@nodes, post)
   @posts.push(post)
   @record(:post)
