@@ -15,7 +15,7 @@ pub data Post { at: Vec2, opacity: F32 }
 
 // A post that a finger still holds is shown faintly, where it would come to rest.
 pub fn all(grown: Tree, held: [Point]) -> gpu.Buffer<Post> {
-  promised = held.filter_map(toward => wounds.resting_place(grown.nodes, grown.rings, grown.posts, toward))
+  promised = held.filter_map(toward => grown.place_for_post(toward))
   gpu.Buffer.of(
     grown.posts.map(at => Post { at: at.to_f32(), opacity: 1 })
       + promised.map(at => Post { at: at.to_f32(), opacity: 0.45 })
