@@ -54,3 +54,13 @@ test "any jumble of fingers and frames leaves the first rings as they were" (tou
 
   expect shown.tree.rings[..3] == first.tree.rings
 }
+
+test "an arrow key that's held down for two seconds lets two years pass" {
+  var shown = Exhibit(1, 30)
+  for _ in 0..64 {
+    use_on_side(edit shown, :lean, point(1.0, 0.0))
+    shown.step(1.0 / 32.0)
+  }
+
+  expect shown.tree.age() == 32
+}
