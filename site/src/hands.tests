@@ -33,25 +33,35 @@ test "a canceled touch, a hovering mouse and a flame at the pith all do nothing"
   expect shown.tree.events.is_empty()
 }
 
-type Gesture = press(Tool) | slide | lift | forget | wait
+type Gesture = press(Tool) | slide | lift | forget | arrow(Tool) | frame | wait
 type FingerId = Int where 1 <= it <= 3
 data Touch { gesture: Gesture, id: FingerId, x: i8, y: i8 }
+
+// Returns how many seconds went by without the years being held.
+fn Touch.play(self, edit touching: Hands, edit shown: Exhibit) -> F64 {
+  at = point(F64(@x), F64(@y))
+  var free = 0.0
+  match @gesture {
+    :press(tool) => touching.press(edit shown, @id, tool, at)
+    :slide => touching.slide(edit shown, @id, at)
+    :lift => touching.lift(edit shown, @id)
+    :forget => touching.forget(edit shown, @id)
+    :arrow(tool) => use_on_side(edit shown, tool, plane.heading(F64(@x)))
+    :frame | :wait => for _ in 0..(if @gesture == :wait { 24 } else { 1 }) {
+      shown.step(0.25)
+      if not shown.is_held() { free += 0.25 }
+    }
+  }
+
+  free
+}
 
 // The proofs are about calls that return, so this looks for one that doesn't.
 test "any jumble of fingers and frames leaves the first rings as they were" (touches: [Touch; 40]) {
   set_time_limit(2m)
   first = Exhibit(1, 3)
   var shown = copy first, touching = Hands()
-  for Touch { gesture, id, x, y } in touches {
-    match gesture {
-      :press(tool) => touching.press(edit shown, id, tool, point(F64(x), F64(y)))
-      :slide => touching.slide(edit shown, id, point(F64(x), F64(y)))
-      :lift => touching.lift(edit shown, id)
-      :forget => touching.forget(edit shown, id)
-      :wait => for _ in 0..24 { shown.step(0.25) }
-    }
-  }
-
+  for touch in touches { _ = touch.play(edit touching, edit shown) }
   expect shown.tree.rings[..3] == first.tree.rings
 }
 
@@ -63,4 +73,14 @@ test "an arrow key that's held down for two seconds lets two years pass" {
   }
 
   expect shown.tree.age() == 32
+}
+
+test "in any jumble, a ring begins for each second that isn't held" (touches: [Touch; 40]) {
+  set_time_limit(2m)
+  var shown = Exhibit(1, 3), touching = Hands(), seconds = 0.0
+  for touch in touches {
+    seconds += touch.play(edit touching, edit shown)
+    if not shown.tree.is_alive() { return }
+    expect F64(shown.tree.age()) == 3.0 + seconds.ceil()
+  }
 }
