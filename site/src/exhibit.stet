@@ -29,8 +29,9 @@ pub table Pace | label: Str | years_a_second: F64 {
 }
 
 // `ripeness` is how much of the newest ring is showing, from 0 to 1. The ring is already whole in
-// the tree, and only its picture grows. `moisture` is the ground's, from 0 to 1, and trails the
-// rain dial.
+// the tree, and only its picture grows. `year_gone` is how much of that ring's year has passed,
+// which is less if a touch has shown it early. `moisture` is the ground's, from 0 to 1, and trails
+// the rain dial.
 pub type Exhibit {
   pub readonly tree: Tree,
   pub readonly ripeness: F64 = 1.0,
@@ -41,12 +42,17 @@ pub type Exhibit {
   pub readonly sampled_at: F64 = 0.0,
   pub rain: Rain = 50,
   pub pace: Pace = :steady,
+  year_gone: F64 = 1.0,
   held_until: F64 = 0.0,
   seconds_alone: F64 = tidying_waits,
   seconds_finished: F64 = 0.0,
 }
   // The tree keeps its history until it's replanted. `step` says when tidying may do that.
   claim every method except [replant, step, tidy] { tree.keeps_history(old @tree, @tree) }
+  // Only a frame brings the next ring nearer.
+  claim every method except [replant, step, tidy, pass_years] {
+    identical(@year_gone, old @year_gone)
+  }
   // Only a tree that has died or lived its life is on its way out.
   claim @seconds_finished == 0.0 or not @tree.is_growing()
 
@@ -105,10 +111,12 @@ fn Exhibit.meet_fate(edit self) {
 
 fn Exhibit.pass_years(edit self, years: F64) {
   @ripeness += years
-  while @ripeness > 1.0 and @tree.is_growing() {
+  @year_gone += years
+  while @year_gone > 1.0 and @tree.is_growing() {
     if @seconds_alone >= fate_waits { @meet_fate() }
     @add_ring()
-    @ripeness -= 1.0
+    @year_gone -= 1.0
+    @ripeness = @year_gone
   }
 
   @ripeness = min(@ripeness, 1.0)
