@@ -84,3 +84,11 @@ test "in any jumble, a ring begins for each second that isn't held" (touches: [T
     expect F64(shown.tree.age()) == 3.0 + seconds.ceil()
   }
 }
+
+test "an arrow key doesn't start the years under someone else's finger" {
+  var shown = Exhibit(1, 30), touching = Hands()
+  touching.press(edit shown, 1, :post, point(0.0, 200.0))
+  use_on_side(edit shown, :core, point(1.0, 0.0))
+  for _ in 0..12 { shown.step(0.25) }
+  expect shown.tree.age() == 30
+}
