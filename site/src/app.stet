@@ -2,6 +2,7 @@
 import browser
 import extra/zoomable/buttons
 import ./exhibit { Exhibit }
+import ./hands { Hands }
 import ./rules/tree { Tree }
 import ./rules/wounds
 import ./session
@@ -12,6 +13,9 @@ import ./views/tray { Tray }
 
 // After the first, a tree is started only by "New seed", or by a frame that tidies the table.
 claim never uses Tree.new except [session.first_exhibit, session.plant, Exhibit.step]
+
+// Only the lifting of a finger lets go of the years, and the hands see that it's the last one.
+claim never uses Exhibit.release_time except [Hands.forget]
 
 // The tree alone says where a post goes, so one that's shown is one that it would take.
 claim never uses wounds.resting_place except [Tree.place_for_post]

@@ -52,6 +52,7 @@ pub fn Hands.slide(edit self, edit shown: Exhibit, id: Int, at: Point) {
 
 pub fn Hands.lift(edit self, edit shown: Exhibit, id: Int) {
   claim tree.keeps_history(old shown.tree, shown.tree)
+  claim @fingers.is_empty() or shown.is_held() == (old shown).is_held()
 
   finger = @fingers.get(id) else return
   match finger.tool {
@@ -66,6 +67,7 @@ pub fn Hands.lift(edit self, edit shown: Exhibit, id: Int) {
 // For a touch that the browser has taken over, which shouldn't leave a post behind.
 pub fn Hands.forget(edit self, edit shown: Exhibit, id: Int) {
   claim tree.keeps_history(old shown.tree, shown.tree)
+  claim @fingers.is_empty() or shown.is_held() == (old shown).is_held()
 
   _ = @fingers.swap_remove(id)
   if @fingers.is_empty() { shown.release_time() }
@@ -74,6 +76,7 @@ pub fn Hands.forget(edit self, edit shown: Exhibit, id: Int) {
 // A whole gesture at once, on one side of the trunk, for someone who has a keyboard.
 pub fn use_on_side(edit shown: Exhibit, tool: Tool, side: Point) {
   claim tree.keeps_history(old shown.tree, shown.tree)
+  claim shown.is_held() == (old shown).is_held()
 
   shown.hold_time()
   match tool {
