@@ -124,11 +124,16 @@ fn Exhibit.pass_years(edit self, years: F64) {
 
 fn Exhibit.add_ring(edit self) { @tree.grow(weather.rainfall(@rain, @tree.seed, @tree.age())) }
 
-// The years wait while a visitor is at work, so that one gesture happens in one year. The newest
-// ring is shown whole, since that's what the gesture acts on.
+// The years wait while a visitor is at work, so that one gesture happens in one year.
 pub fn Exhibit.hold_time(edit self) {
+  @make_ready()
+  @held_until = @seconds + longest_hold
+}
+
+// The newest ring is shown whole, since that's what a visitor is about to act on.
+pub fn Exhibit.make_ready(edit self) {
   @notice_visitor()
-  (@held_until, @ripeness) = (@seconds + longest_hold, 1.0)
+  @ripeness = 1.0
 }
 
 pub fn Exhibit.is_held(self) -> Bool { @seconds < @held_until }

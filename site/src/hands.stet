@@ -78,7 +78,7 @@ pub fn use_on_side(edit shown: Exhibit, tool: Tool, side: Point) {
   claim tree.keeps_history(old shown.tree, shown.tree)
   claim shown.is_held() == (old shown).is_held()
 
-  shown.hold_time()
+  shown.make_ready()
   match tool {
     :core => shown.pull_core(side * 100_000.0)
     :fire => shown.scorch(side)
@@ -86,6 +86,4 @@ pub fn use_on_side(edit shown: Exhibit, tool: Tool, side: Point) {
     :post => shown.press_post(side)
     :look => {}
   }
-
-  shown.release_time()
 }
