@@ -1,3 +1,4 @@
+import ./rules/bore
 import ./rules/plane { point }
 
 test "three visitors can burn, push and fence the tree at the same time" {
@@ -91,4 +92,16 @@ test "an arrow key doesn't start the years under someone else's finger" {
   use_on_side(edit shown, :core, point(1.0, 0.0))
   for _ in 0..12 { shown.step(0.25) }
   expect shown.tree.age() == 30
+}
+
+test "the thin side of a tree that has always leaned can be scorched" {
+  var shown = Exhibit(1, 1), touching = Hands()
+  for _ in 0..60 {
+    use_on_side(edit shown, :lean, point(1.0, 0.0))
+    shown.step(1.0)
+  }
+
+  (wood, bark) = bore.way_out(shown.tree.nodes, point(-1.0, 0.0))
+  touching.press(edit shown, 1, :fire, point(-wood - bark / 2.0, 0.0))
+  expect shown.tree.nodes.any(node => node.health == :burned)
 }
