@@ -105,3 +105,23 @@ test "the thin side of a tree that has always leaned can be scorched" {
   touching.press(edit shown, 1, :fire, point(-wood - bark / 2.0, 0.0))
   expect shown.tree.nodes.any(node => node.health == :burned)
 }
+
+test "a flame on any living part of the edge burns it, whatever shape the trunk has" (
+  seed: u16,
+  treatments: [(Tool, u8); 4],
+) {
+  set_time_limit(5m)
+  var shown = Exhibit(seed, 1)
+  for (tool, side) in treatments {
+    for _ in 0..4 {
+      use_on_side(edit shown, tool, plane.heading(F64(side)))
+      shown.step(1.0)
+    }
+  }
+
+  for i, node in shown.tree.nodes {
+    var burned = copy shown, touching = Hands()
+    touching.press(edit burned, 1, :fire, node.at)
+    expect not burned.tree.nodes[i].is_living()
+  }
+}
