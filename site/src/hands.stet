@@ -39,8 +39,7 @@ pub fn Hands.slide(edit self, edit shown: Exhibit, id: Int, at: Point) {
   radius = edge.radius(shown.tree.nodes)
   shown.hold_time()
   match finger.tool {
-    // Near the pith, the smallest slip would carry the flame all the way round.
-    :fire => if at.length() > radius / 3.0 { shown.scorch(at) }
+    :fire => if not is_near_pith(shown.tree.nodes, at) { shown.scorch(at) }
     :lean => if at != finger.at {
       shown.push(shown.tree.lean + (at - finger.at) / (radius + 30.0) * 1.5)
     }
@@ -48,6 +47,13 @@ pub fn Hands.slide(edit self, edit shown: Exhibit, id: Int, at: Point) {
   }
 
   @fingers[id] = Finger { ..finger, at }
+}
+
+// Here the smallest slip would carry a flame all the way round. A lopsided trunk's bark may be just
+// as near, and that has to burn.
+fn is_near_pith(nodes: [edge.Node], at: Point) -> Bool {
+  at.length() <= edge.radius(nodes) / 3.0
+    and nodes.all(node => at.length() <= plane.distance(at, node.at))
 }
 
 pub fn Hands.lift(edit self, edit shown: Exhibit, id: Int) {
