@@ -21,3 +21,27 @@ test "one visitor's zoom doesn't turn another's resting finger into a push" {
   move_finger(tab, on_stage(tab, -220.0, 1.0), 1)
   expect tab.has_text(css("#story"), "Pale wood in spring")
 }
+
+type Upset = button | wheel | new_seed | tray | growth
+
+test "however the view moves, a finger acts where it is, and by as much as it has moved" {
+  set_time_limit(10m)
+  tab = arrive()
+  (borer, pusher) = (point(700.0, 150.0), point(300.0, 250.0))
+  put_finger(tab, borer, 1)
+  tab.click("Push")
+  put_finger(tab, pusher, 2)
+  tab.click("Core")
+  match each(Upset.all) {
+    :button => tab.click("Zoom in")
+    :wheel => tab.scroll_by(css("canvas"), 0.0, -400.0)
+    :new_seed => tab.click("New seed")
+    :tray => tab.press_in(css("canvas"), "right")
+    :growth => tab.click("Hurry")
+  }
+
+  wait(9s)
+  expect middle_of(tab, ".reading").x.is_near(borer.x, 1.0)
+  move_finger(tab, pusher + point(0.0, 1.0), 2)
+  expect tab.has_text(css("#story"), "Pale wood in spring")
+}
