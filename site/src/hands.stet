@@ -1,5 +1,6 @@
 // What visitors' fingers do to the exhibit. Several can be on the table at once, and each keeps the
 // tool that it came down with.
+import ./camera { Camera }
 import ./exhibit { Exhibit }
 import ./rules/edge
 import ./rules/plane { Point }
@@ -13,40 +14,41 @@ pub table Tool | label: Str    | hint: Str {
   look         | "Look closer" | "Tap or pinch to zoom in, and drag to move"
 }
 
-// `at` is a place on the sawn face.
-pub data Finger { tool: Tool, at: Point }
+// A finger is on the glass and not on the wood, which may move under it.
+pub data Finger { tool: Tool, pixel: Point }
 
 pub type Hands { pub readonly fingers: Map<Int, Finger> = Map() }
 
 pub fn Hands.new() -> Hands { Hands {} }
 
-// Where the fingers that hold this tool are.
-pub fn Hands.holding(self, tool: Tool) -> List<Point> {
-  @fingers.values().filter(finger => finger.tool == tool).map(finger => finger.at)
+// The places on the sawn face that are under the fingers which hold this tool.
+pub fn Hands.holding(self, tool: Tool, eye: Camera) -> List<Point> {
+  @fingers.values().filter(finger => finger.tool == tool).map(finger => eye.to_face(finger.pixel))
 }
 
-pub fn Hands.press(edit self, edit shown: Exhibit, id: Int, tool: Tool, at: Point) {
+pub fn Hands.press(edit self, edit shown: Exhibit, eye: Camera, id: Int, tool: Tool, pixel: Point) {
   claim tree.keeps_history(old shown.tree, shown.tree)
 
-  @fingers[id] = Finger { tool, at }
-  @slide(edit shown, id, at)
+  @fingers[id] = Finger { tool, pixel }
+  @slide(edit shown, eye, id, pixel)
 }
 
-pub fn Hands.slide(edit self, edit shown: Exhibit, id: Int, at: Point) {
+pub fn Hands.slide(edit self, edit shown: Exhibit, eye: Camera, id: Int, pixel: Point) {
   claim tree.keeps_history(old shown.tree, shown.tree)
 
   finger = @fingers.get(id) else return
+  (from, at) = (eye.to_face(finger.pixel), eye.to_face(pixel))
   radius = edge.radius(shown.tree.nodes)
   shown.hold_time()
   match finger.tool {
     :fire => if not is_near_pith(shown.tree.nodes, at) { shown.scorch(at) }
-    :lean => if at != finger.at {
-      shown.push(shown.tree.lean + (at - finger.at) / (radius + 30.0) * 1.5)
+    :lean => if at != from {
+      shown.push(shown.tree.lean + (at - from) / (radius + 30.0) * 1.5)
     }
     :core | :post | :look => {}
   }
 
-  @fingers[id] = Finger { ..finger, at }
+  @fingers[id] = Finger { ..finger, pixel }
 }
 
 // Here the smallest slip would carry a flame all the way round. A lopsided trunk's bark may be just
@@ -56,14 +58,14 @@ fn is_near_pith(nodes: [edge.Node], at: Point) -> Bool {
     and nodes.all(node => at.length() <= plane.distance(at, node.at))
 }
 
-pub fn Hands.lift(edit self, edit shown: Exhibit, id: Int) {
+pub fn Hands.lift(edit self, edit shown: Exhibit, eye: Camera, id: Int) {
   claim tree.keeps_history(old shown.tree, shown.tree)
   claim @fingers.is_empty() or shown.is_held() == (old shown).is_held()
 
   finger = @fingers.get(id) else return
   match finger.tool {
-    :core => shown.pull_core(finger.at)
-    :post => shown.press_post(finger.at)
+    :core => shown.pull_core(eye.to_face(finger.pixel))
+    :post => shown.press_post(eye.to_face(finger.pixel))
     else => {}
   }
 

@@ -1,15 +1,18 @@
 import ./rules/bore
 import ./rules/plane { point }
 
+// With this camera, a pixel and the place under it have the same numbers.
+const eye = Camera.framing([], camera.Area { center: plane.pith, size: point(150.0, 150.0) })
+
 test "three visitors can burn, push and fence the tree at the same time" {
   var shown = Exhibit(1, 30), touching = Hands()
-  touching.press(edit shown, 1, :post, point(0.0, 200.0))
-  touching.press(edit shown, 2, :lean, point(0.0, 50.0))
-  touching.press(edit shown, 3, :fire, point(130.0, 0.0))
-  touching.slide(edit shown, 1, point(-200.0, 0.0))
-  touching.slide(edit shown, 2, point(0.0, -20.0))
+  touching.press(edit shown, eye, 1, :post, point(0.0, 200.0))
+  touching.press(edit shown, eye, 2, :lean, point(0.0, 50.0))
+  touching.press(edit shown, eye, 3, :fire, point(130.0, 0.0))
+  touching.slide(edit shown, eye, 1, point(-200.0, 0.0))
+  touching.slide(edit shown, eye, 2, point(0.0, -20.0))
   expect shown.tree.posts.is_empty()
-  for id in [2, 1, 3] { touching.lift(edit shown, id) }
+  for id in [2, 1, 3] { touching.lift(edit shown, eye, id) }
   expect shown.tree.events.map(event => event.happening) == [:fire, :lean, :post]
   expect shown.tree.posts[0].x < -100.0
   expect shown.tree.lean.x == 0.0 and shown.tree.lean.y < -0.6
@@ -17,7 +20,7 @@ test "three visitors can burn, push and fence the tree at the same time" {
 
 test "the years wait for a finger, but not for something that's been left on the table" {
   var shown = Exhibit(1, 30), touching = Hands()
-  touching.press(edit shown, 1, :post, point(0.0, 200.0))
+  touching.press(edit shown, eye, 1, :post, point(0.0, 200.0))
   for _ in 0..12 { shown.step(0.25) }
   expect shown.tree.age() == 30
   for _ in 0..20 { shown.step(0.25) }
@@ -26,11 +29,11 @@ test "the years wait for a finger, but not for something that's been left on the
 
 test "a canceled touch, a hovering mouse and a flame at the pith all do nothing" {
   var shown = Exhibit(1, 30), touching = Hands()
-  touching.press(edit shown, 1, :post, point(0.0, 200.0))
+  touching.press(edit shown, eye, 1, :post, point(0.0, 200.0))
   touching.forget(edit shown, 1)
-  touching.slide(edit shown, 1, point(130.0, 0.0))
-  touching.lift(edit shown, 1)
-  touching.press(edit shown, 2, :fire, point(5.0, 5.0))
+  touching.slide(edit shown, eye, 1, point(130.0, 0.0))
+  touching.lift(edit shown, eye, 1)
+  touching.press(edit shown, eye, 2, :fire, point(5.0, 5.0))
   expect shown.tree.events.is_empty()
 }
 
@@ -43,9 +46,9 @@ fn Touch.play(self, edit touching: Hands, edit shown: Exhibit) -> F64 {
   at = point(F64(@x), F64(@y))
   var free = 0.0
   match @gesture {
-    :press(tool) => touching.press(edit shown, @id, tool, at)
-    :slide => touching.slide(edit shown, @id, at)
-    :lift => touching.lift(edit shown, @id)
+    :press(tool) => touching.press(edit shown, eye, @id, tool, at)
+    :slide => touching.slide(edit shown, eye, @id, at)
+    :lift => touching.lift(edit shown, eye, @id)
     :forget => touching.forget(edit shown, @id)
     :arrow(tool) => use_on_side(edit shown, tool, plane.heading(F64(@x)))
     :frame | :wait => for _ in 0..(if @gesture == :wait { 24 } else { 1 }) {
@@ -88,7 +91,7 @@ test "in any jumble, a ring begins for each second that isn't held" (touches: [T
 
 test "an arrow key doesn't start the years under someone else's finger" {
   var shown = Exhibit(1, 30), touching = Hands()
-  touching.press(edit shown, 1, :post, point(0.0, 200.0))
+  touching.press(edit shown, eye, 1, :post, point(0.0, 200.0))
   use_on_side(edit shown, :core, point(1.0, 0.0))
   for _ in 0..12 { shown.step(0.25) }
   expect shown.tree.age() == 30
@@ -102,7 +105,7 @@ test "the thin side of a tree that has always leaned can be scorched" {
   }
 
   (wood, bark) = bore.way_out(shown.tree.nodes, point(-1.0, 0.0))
-  touching.press(edit shown, 1, :fire, point(-wood - bark / 2.0, 0.0))
+  touching.press(edit shown, eye, 1, :fire, point(-wood - bark / 2.0, 0.0))
   expect shown.tree.nodes.any(node => node.health == :burned)
 }
 
@@ -121,7 +124,7 @@ test "a flame on any living part of the edge burns it, whatever shape the trunk 
 
   for i, node in shown.tree.nodes {
     var burned = copy shown, touching = Hands()
-    touching.press(edit burned, 1, :fire, node.at)
+    touching.press(edit burned, eye, 1, :fire, node.at)
     expect not burned.tree.nodes[i].is_living()
   }
 }

@@ -44,22 +44,22 @@ pub fn plant() {
   zoom_by(0.0)
 }
 
-fn place_of(event: PointerEvent) -> Point { @eye.to_face(point(event.x, event.y)) }
+fn pixel_of(event: PointerEvent) -> Point { point(event.x, event.y) }
 
 pub fn press(event: PointerEvent) {
   if event.button != 0 { return }
-  is_on_handle = place_of(event).length() * @eye.scale() < handle_radius
+  is_on_handle = plane.distance(pixel_of(event), @eye.to_screen(plane.pith)) < handle_radius
   held: Tool = if is_on_handle and @looking.count() == 0 { :core } else { @tool }
   if held == :look {
     @looking.press(event)
   } else {
-    @touching.press(edit @shown, event.id, held, place_of(event))
+    @touching.press(edit @shown, @eye, event.id, held, pixel_of(event))
   }
 }
 
 pub fn slide(event: PointerEvent) {
   if @looking.move(event) is some(motion) { move_camera(motion) }
-  @touching.slide(edit @shown, event.id, place_of(event))
+  @touching.slide(edit @shown, @eye, event.id, pixel_of(event))
 }
 
 pub fn lift(event: PointerEvent) {
@@ -68,7 +68,7 @@ pub fn lift(event: PointerEvent) {
     move_camera(gestures.Motion { x: event.x, y: event.y, scale: 2.0 })
   }
 
-  @touching.lift(edit @shown, event.id)
+  @touching.lift(edit @shown, @eye, event.id)
 }
 
 pub fn cancel(event: PointerEvent) {

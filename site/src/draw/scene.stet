@@ -53,12 +53,12 @@ pub fn Scene.draw(
   frame.render_to_screen(shading.black, (edit pass) => {
     pass.camera = lens.view
     pass.fill(pixel => pixel.sample(floor, pixel.uv).rgb())
-    @draw_trunk(edit pass, shown, touching, lens)
+    @draw_trunk(edit pass, shown, touching, eye, lens)
     rain.draw(edit pass, @drops, lens, F32(shown.moisture))
     pass.camera = screen.view
     portrait.draw(edit pass, shown, layout.portrait, screen)
     @draw_core(edit pass, shown, eye, layout, screen)
-    sample.draw_lines(edit pass, touching.holding(:core), eye, screen)
+    sample.draw_lines(edit pass, touching.holding(:core, eye), eye, screen)
   })
 }
 
@@ -80,10 +80,10 @@ fn Scene.draw_floor(self, edit frame: g.Frame, lens: Lens, moisture: F32) -> g.T
   )
 }
 
-fn Scene.draw_trunk(self, edit pass: g.RenderPass, shown: Exhibit, touching: Hands, lens: Lens) {
+fn Scene.draw_trunk(self, edit pass: g.RenderPass, shown: Exhibit, touching: Hands, eye: Camera, lens: Lens) {
   stump = Stump(shown.tree.nodes, shown.ripeness, shown.tree.lean)
-  fence = posts.all(shown.tree, touching.holding(:post))
-  flames = fire.puffs(shown.embers, touching.holding(:fire), stump.radius * 0.27 + 12, lens.time)
+  fence = posts.all(shown.tree, touching.holding(:post, eye))
+  flames = fire.puffs(shown.embers, touching.holding(:fire, eye), stump.radius * 0.27 + 12, lens.time)
   stump.draw_shadow(edit pass)
   stump.draw_side(edit pass, @square, lens)
   posts.draw_wires(edit pass, fence, lens)

@@ -6,7 +6,7 @@ import ../story
 
 pub view Handle() {
   live center = session.eye.to_screen(plane.pith)
-  live tips = session.touching.holding(:core)
+  live tips = session.touching.holding(:core, session.eye)
 
   <div id="pith" style.left="{@center.x}px" style.top="{@center.y}px"></div>
   for i, tip in @tips key i { <Reading tip={tip}/> }
