@@ -45,3 +45,20 @@ test "however the view moves, a finger acts where it is, and by as much as it ha
   move_finger(tab, pusher + point(0.0, 1.0), 2)
   expect tab.has_text(css("#story"), "Pale wood in spring")
 }
+
+fn bore_with(tab: BrowserTab, finger: Int) {
+  pith = middle_of(tab, "#pith")
+  put_finger(tab, pith, finger)
+  move_finger(tab, pith + point(270.0, 0.0), finger)
+  tab.finger_up(finger)
+}
+
+test "a line from the pith doesn't burn the tree while someone else is looking closer" {
+  set_time_limit(10m)
+  tab = arrive()
+  tab.click("Look closer")
+  put_finger(tab, on_stage(tab, -220.0, 0.0), 1)
+  tab.click("Scorch")
+  bore_with(tab, 2)
+  expect tab.has_text(css("#story"), "Pale wood in spring")
+}
