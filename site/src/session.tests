@@ -46,11 +46,8 @@ test "however the view moves, a finger acts where it is, and by as much as it ha
   expect tab.has_text(css("#story"), "Pale wood in spring")
 }
 
-fn bore_with(tab: BrowserTab, finger: Int) {
-  pith = middle_of(tab, "#pith")
-  put_finger(tab, pith, finger)
-  move_finger(tab, pith + point(270.0, 0.0), finger)
-  tab.finger_up(finger)
+fn bore(tab: BrowserTab) {
+  visitor.drag(tab, middle_of(tab, "#pith"), on_stage(tab, 280.0, 0.0))
 }
 
 test "a line from the pith doesn't burn the tree while someone else is looking closer" {
@@ -59,6 +56,23 @@ test "a line from the pith doesn't burn the tree while someone else is looking c
   tab.click("Look closer")
   put_finger(tab, on_stage(tab, -220.0, 0.0), 1)
   tab.click("Scorch")
-  bore_with(tab, 2)
+  bore(tab)
   expect tab.has_text(css("#story"), "Pale wood in spring")
+}
+
+test "a line from the pith pulls a core, whatever another finger holds and whichever tool is chosen" {
+  set_time_limit(10m)
+  tab = arrive()
+  tab.click("Pause")
+  other = each(Tool.all)
+  tab.click(other.label)
+  put_finger(tab, on_stage(tab, -220.0, 0.0), 1)
+  for chosen in Tool.all {
+    // Two fingers that both look closer are a pinch.
+    if other == :look and chosen == :look { continue }
+    tab.click(chosen.label)
+    bore(tab)
+    expect tab.texts(css("#summary")) == ["1727–1757 · 31 rings"]
+    tab.click("Put the core away")
+  }
 }
