@@ -49,7 +49,8 @@ fn pixel_of(event: PointerEvent) -> Point { point(event.x, event.y) }
 pub fn press(event: PointerEvent) {
   if event.button != 0 { return }
   is_on_handle = plane.distance(pixel_of(event), @eye.to_screen(plane.pith)) < handle_radius
-  held: Tool = if is_on_handle and @looking.count() == 0 { :core } else { @tool }
+  joins_pinch = @tool == :look and @looking.count() > 0
+  held: Tool = if is_on_handle and not joins_pinch { :core } else { @tool }
   if held == :look {
     @looking.press(event)
   } else {
