@@ -76,3 +76,17 @@ test "a line from the pith pulls a core, whatever another finger holds and which
     tab.click("Put the core away")
   }
 }
+
+test "the list of years stays open for someone who's reading it by keyboard" {
+  set_time_limit(10m)
+  tab = arrive()
+  tab.click("Pause")
+  tab.press_in(css("canvas"), "right")
+  tab.press_in("Year by year", "enter")
+  for _ in 0..8 {
+    tab.press("down")
+    wait(20s)
+  }
+
+  expect tab.count(css("dialog")) == 1
+}
