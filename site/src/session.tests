@@ -90,3 +90,35 @@ test "the list of years stays open for someone who's reading it by keyboard" {
 
   expect tab.count(css("dialog")) == 1
 }
+
+// A screen reader presses a button with a bare click, and no pointer or key.
+type Sign = bare_click | key_in_list | key_on_button | dial | wheel | touch | long_look
+
+test "any sign of a visitor keeps the table from being tidied" {
+  set_time_limit(20m)
+  tab = arrive()
+  tab.click("Pause")
+  tab.press_in(css("canvas"), "right")
+  tab.click("Look closer")
+  put_finger(tab, on_stage(tab, -220.0, 0.0), 1)
+
+  // Tidying takes two of these waits with nothing noticed between them.
+  wait(80s)
+  for sign in Sign.all {
+    match sign {
+      :bare_click => tab.fire_event("Year by year", "click")
+      :key_in_list => tab.press("escape")
+      :key_on_button => tab.press_in("Pause", "tab")
+      :dial => tab.type("Rain", "40")
+      :wheel => tab.scroll_by(css("canvas"), 0.0, -100.0)
+      :touch => tab.click(css("h1"))
+      :long_look => move_finger(tab, on_stage(tab, -100.0, 0.0), 1)
+    }
+
+    wait(80s)
+    expect (sign, tab.count(css("#tray"))) == (sign, 1)
+  }
+
+  wait(80s)
+  expect tab.count(css("#tray")) == 0
+}
