@@ -28,8 +28,7 @@ live sampled_at = session.shown.sampled_at
 view Page() {
   <main
     class="dark"
-    on.pointerdown={session.notice_visitor()}
-    on.keydown={session.notice_visitor()}
+    on.click={session.notice_visitor()}
     on.input={session.notice_visitor()}
     on.wheel={session.notice_visitor()}
   >

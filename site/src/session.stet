@@ -97,8 +97,17 @@ pub fn press_key(event: KeyEvent) {
 }
 
 fn move_camera(motion: gestures.Motion) {
+  notice_visitor()
   to = point(motion.x, motion.y)
   @eye.pinch(to - point(motion.dx, motion.dy), to, motion.scale)
+}
+
+// A handler on the page wouldn't hear a key that's pressed in a dialog.
+task listen_for_visitors {
+  loop {
+    _ = await Window.wait_for_input(false)
+    notice_visitor()
+  }
 }
 
 // A browser may take its GPU away, as after a long sleep, and then have none for a while.
