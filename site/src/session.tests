@@ -122,3 +122,16 @@ test "any sign of a visitor keeps the table from being tidied" {
   wait(80s)
   expect tab.count(css("#tray")) == 0
 }
+
+fn tap_with(tab: BrowserTab, button: Str, finger: Int) {
+  tab.finger_down(button, 10.0, 10.0, finger: finger)
+  tab.finger_up(finger)
+}
+
+test "a tool can be chosen while someone else's finger is on the trunk" {
+  set_time_limit(10m)
+  tab = arrive()
+  put_finger(tab, on_stage(tab, -100.0, 0.0), 1)
+  tap_with(tab, "Scorch", 2)
+  expect tab.texts(css("#hint")) == ["Touch the bark to scorch that side"]
+}
