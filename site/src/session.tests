@@ -135,3 +135,36 @@ test "a tool can be chosen while someone else's finger is on the trunk" {
   tap_with(tab, "Scorch", 2)
   expect tab.texts(css("#hint")) == ["Touch the bark to scorch that side"]
 }
+
+test "each kind of button takes a tap just once, with or without another finger on the table" {
+  set_time_limit(10m)
+  tab = arrive()
+  tab.press_in(css("canvas"), "right")
+  if each(false, true) { tab.finger_down(css("h1"), 5.0, 5.0, finger: 1) }
+  for button in ["Pause", "Push"] {
+    tap_with(tab, button, 2)
+    expect tab.attribute(button, "aria-pressed") == "true"
+  }
+
+  // One step out undoes just one step in.
+  tap_with(tab, "Zoom in", 2)
+  tab.press_in("Zoom out", "enter")
+  expect tab.is_disabled("Zoom out")
+
+  for (button, selector, count) in [
+    ("Year by year", "dialog", 1),
+    ("Close", "dialog", 0),
+    ("Put the core away", "#tray", 0),
+  ] {
+    tap_with(tab, button, 2)
+    expect tab.count(css(selector)) == count
+  }
+
+  // A finger that slides off a button has changed its mind.
+  tab.finger_down("New seed", 10.0, 10.0, finger: 2)
+  tab.finger_move("New seed", -60.0, 10.0, finger: 2)
+  tab.finger_up(2)
+  expect tab.texts(css("#age")) == ["31"]
+  tap_with(tab, "New seed", 2)
+  expect tab.texts(css("#age")) == ["1"]
+}
