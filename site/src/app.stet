@@ -6,6 +6,7 @@ import ./hands { Hands }
 import ./rules/tree { Tree }
 import ./rules/wounds
 import ./session
+import ./taps
 import ./views/controls { Controls }
 import ./views/handle { Handle }
 import ./views/plaque { Plaque }
@@ -28,6 +29,7 @@ live sampled_at = session.shown.sampled_at
 view Page() {
   <main
     class="dark"
+    on.mount={taps.press_buttons_in(element)}
     on.click={session.notice_visitor()}
     on.input={session.notice_visitor()}
     on.wheel={session.notice_visitor()}

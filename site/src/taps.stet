@@ -1,0 +1,28 @@
+// A browser makes a tap into a click only if it's the one touch on the screen. At a table it seldom
+// is, so the page presses its own buttons.
+import browser
+
+pub fn press_buttons_in(part: HTMLElement) { part.on_touchend(event => hear(event)) }
+
+fn hear(event: TouchEvent) {
+  button = button_at(event.target else return) else return
+  box = button.get_bounding_client_rect()
+  has_stayed = event.changed_touches.any(touch => {
+    box.left <= touch.client_x <= box.right and box.top <= touch.client_y <= box.bottom
+  })
+
+  // A touch that has scrolled something can't be canceled, and isn't a tap.
+  if not has_stayed or not event.cancelable { return }
+
+  // This stops the browser's own click, in case it was going to send one.
+  event.prevent_default()
+  press(button)
+}
+
+fn button_at(target: EventTarget) -> HTMLButtonElement? { target.as<Element>()?.closest("button") }
+
+action press(button: HTMLButtonElement) {
+  overlap if running
+
+  await button.click()
+}
