@@ -335,3 +335,14 @@ test "a dead tree, which takes no post, doesn't show one waiting under a finger"
   look(tab)
   expect (color(tab, beside).b - ground.b).abs() < 10
 }
+
+test "someone who tabs to the trunk is shown that the arrow keys now act on it" {
+  set_time_limit(10m)
+  tab = arrive()
+  tab.press("tab")
+  expect tab.is_focused(css("canvas")) and tab.has_text(css("#stage"), "arrow keys")
+  tab.press("tab")
+  expect not tab.has_text(css("#stage"), "arrow keys")
+  touch(tab, on_stage(tab, 100.0, 0.0))
+  expect not tab.has_text(css("#stage"), "arrow keys")
+}
