@@ -30,7 +30,11 @@ canvas { position: fixed; inset: 0; width: 100%; height: 100%; touch-action: non
 #stage { grid-area: stage; position: relative; display: grid; place-items: center; pointer-events: none; }
 
 #stage button { pointer-events: auto; }
-#hint { position: absolute; bottom: -0.4rem; margin: 0; padding: 0.3rem 1rem; border-radius: 1rem; text-align: center; background: rgb(20 16 11 / 0.8); }
+#hint, #keys { position: absolute; bottom: -0.4rem; margin: 0; padding: 0.3rem 1rem; border-radius: 1rem; text-align: center; background: rgb(20 16 11 / 0.8); }
+
+/* The canvas fills the window, so its focus ring has to go inside it. */
+canvas:focus-visible { outline: 3px solid var(--amber); outline-offset: -3px; }
+canvas:focus-visible ~ #stage #hint, canvas:not(:focus-visible) ~ #stage #keys { display: none; }
 
 .panel {
   position: relative;
@@ -117,7 +121,7 @@ dialog { width: min(36rem, 100vw); max-width: 100vw; }
   .plaque .panel { flex: 1; padding: 0.7rem 0.9rem; }
   #year { font-size: 2.4rem; }
   #portrait { flex: 0 0 11rem; }
-  #hint { top: 0.5rem; bottom: auto; }
+  #hint, #keys { top: 0.5rem; bottom: auto; }
   #tray { grid-area: tray; margin: 0 0 0.6rem; }
   #tray h2 { display: none; }
   .controls { grid-template-columns: minmax(0, 1fr) auto auto; gap: 0.6rem; align-items: center; }

@@ -54,6 +54,7 @@ view Page() {
         <p class="alert">"This exhibit needs a browser with WebGPU."</p>
       } else {
         <p id="hint">{session.tool.hint}</p>
+        <p id="keys">"The arrow keys use this tool on each side"</p>
         <buttons.Buttons
           can_zoom_in={@can_zoom_in}
           can_zoom_out={@is_zoomed}
