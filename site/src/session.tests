@@ -134,6 +134,13 @@ test "a tool can be chosen while someone else's finger is on the trunk" {
   put_finger(tab, on_stage(tab, -100.0, 0.0), 1)
   tap_with(tab, "Scorch", 2)
   expect tab.texts(css("#hint")) == ["Touch the bark to scorch that side"]
+
+  // The other finger may be on the move, too.
+  move_finger(tab, on_stage(tab, -100.0, 80.0), 1)
+  tab.finger_down("Push", 10.0, 10.0, finger: 2)
+  move_finger(tab, on_stage(tab, -100.0, 160.0), 1)
+  tab.finger_up(2)
+  expect tab.attribute("Push", "aria-pressed") == "true"
 }
 
 test "each kind of button takes a tap just once, with or without another finger on the table" {

@@ -11,11 +11,10 @@ fn hear(event: TouchEvent) {
     box.left <= touch.client_x <= box.right and box.top <= touch.client_y <= box.bottom
   })
 
-  // A touch that has scrolled something can't be canceled, and isn't a tap.
-  if not has_stayed or not event.cancelable { return }
+  if not has_stayed { return }
 
   // This stops the browser's own click, in case it was going to send one.
-  event.prevent_default()
+  if event.cancelable { event.prevent_default() }
   press(button)
 }
 
