@@ -30,7 +30,6 @@ view Page() {
   <main
     class="dark"
     on.mount={taps.press_buttons_in(element)}
-    on.click={session.notice_visitor()}
     on.input={session.notice_visitor()}
     on.wheel={session.notice_visitor()}
   >

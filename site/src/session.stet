@@ -102,8 +102,11 @@ fn move_camera(motion: gestures.Motion) {
   @eye.pinch(to - point(motion.dx, motion.dy), to, motion.scale)
 }
 
-// A handler on the page wouldn't hear a key that's pressed in a dialog.
 task listen_for_visitors {
+  // A screen reader presses a button with a click alone.
+  document.on_click(_ => notice_visitor())
+
+  // A handler on the page wouldn't hear a key that's pressed in a dialog.
   loop {
     _ = await Window.wait_for_input(false)
     notice_visitor()
