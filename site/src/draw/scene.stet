@@ -80,10 +80,18 @@ fn Scene.draw_floor(self, edit frame: g.Frame, lens: Lens, moisture: F32) -> g.T
   )
 }
 
-fn Scene.draw_trunk(self, edit pass: g.RenderPass, shown: Exhibit, touching: Hands, eye: Camera, lens: Lens) {
+fn Scene.draw_trunk(
+  self,
+  edit pass: g.RenderPass,
+  shown: Exhibit,
+  touching: Hands,
+  eye: Camera,
+  lens: Lens,
+) {
   stump = Stump(shown.tree.nodes, shown.ripeness, shown.tree.lean)
   fence = posts.all(shown.tree, touching.holding(:post, eye))
-  flames = fire.puffs(shown.embers, touching.holding(:fire, eye), stump.radius * 0.27 + 12, lens.time)
+  flames =
+    fire.puffs(shown.embers, touching.holding(:fire, eye), stump.radius * 0.27 + 12, lens.time)
   stump.draw_shadow(edit pass)
   stump.draw_side(edit pass, @square, lens)
   posts.draw_wires(edit pass, fence, lens)
