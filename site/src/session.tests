@@ -1,16 +1,8 @@
 // Several people at the table at once.
-import test_tabs { BrowserTab, css, wait }
-import ./visitor { arrive, middle_of, on_stage }
+import test_tabs { css, wait }
+import ./visitor { arrive, bore, middle_of, move_finger, on_stage, put_finger, tap_with }
 
 with test_tabs
-
-fn put_finger(tab: BrowserTab, at: Point, finger: Int) {
-  tab.finger_down(css("canvas"), at.x, at.y, finger: finger)
-}
-
-fn move_finger(tab: BrowserTab, to: Point, finger: Int) {
-  tab.finger_move(css("canvas"), to.x, to.y, finger: finger)
-}
 
 test "one visitor's zoom doesn't turn another's resting finger into a push" {
   set_time_limit(10m)
@@ -44,10 +36,6 @@ test "however the view moves, a finger acts where it is, and by as much as it ha
   expect middle_of(tab, ".reading").x.is_near(borer.x, 1.0)
   move_finger(tab, pusher + point(0.0, 1.0), 2)
   expect tab.has_text(css("#story"), "Pale wood in spring")
-}
-
-fn bore(tab: BrowserTab) {
-  visitor.drag(tab, middle_of(tab, "#pith"), on_stage(tab, 280.0, 0.0))
 }
 
 test "a line from the pith doesn't burn the tree while someone else is looking closer" {
@@ -121,11 +109,6 @@ test "any sign of a visitor keeps the table from being tidied" {
 
   wait(80s)
   expect tab.count(css("#tray")) == 0
-}
-
-fn tap_with(tab: BrowserTab, button: Str, finger: Int) {
-  tab.finger_down(button, 10.0, 10.0, finger: finger)
-  tab.finger_up(finger)
 }
 
 test "a tool can be chosen while someone else's finger is on the trunk" {

@@ -57,6 +57,24 @@ pub fn drag(tab: BrowserTab, from: Point, to: Point) {
 
 pub fn touch(tab: BrowserTab, at: Point) { drag(tab, at, at) }
 
+pub fn put_finger(tab: BrowserTab, at: Point, finger: Int) {
+  tab.finger_down(css("canvas"), at.x, at.y, finger: finger)
+}
+
+pub fn move_finger(tab: BrowserTab, to: Point, finger: Int) {
+  tab.finger_move(css("canvas"), to.x, to.y, finger: finger)
+}
+
+pub fn tap_with(tab: BrowserTab, button: Str, finger: Int) {
+  tab.finger_down(button, 10.0, 10.0, finger: finger)
+  tab.finger_up(finger)
+}
+
+// Drags a whole core from the pith to the right, in a window of the usual size.
+pub fn bore(tab: BrowserTab) {
+  drag(tab, middle_of(tab, "#pith"), on_stage(tab, 280.0, 0.0))
+}
+
 // Lets a multiple of six years go by, and then pauses until the camera has caught up.
 pub fn let_pass(tab: BrowserTab, years: Int) {
   tab.click("Hurry")
