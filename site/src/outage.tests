@@ -1,6 +1,8 @@
 // The table while it has no GPU, and so no picture of the trunk.
-import test_tabs { css, wait }
-import ./visitor { arrive, bore, on_stage, put_finger, touch }
+import test_tabs { BrowserTab, css, open_tab, wait }
+import ./hands { Tool }
+import ./rules/plane
+import ./visitor { arrive, bore, middle_of, move_finger, on_stage, put_finger, touch }
 
 with test_tabs
 
@@ -31,4 +33,59 @@ test "a post that's let go while the GPU is lost is never set, and doesn't hold 
   expect tab.texts(css("#age")) == ["33"]
   bore(tab)
   expect tab.texts(css("#summary, .flag")) == ["1727–1759 · 33 rings"]
+}
+
+type Stage = before | during | after
+
+// Each way for a finger to meet an outage: when it lands, and when it lifts.
+const stays: List<(Stage, Stage)> = [
+  (:before, :during), (:before, :after), (:during, :during), (:during, :after),
+]
+
+// The fingers land too near the pith to burn anything, and move only once the picture has gone.
+fn use_fingers(tab: BrowserTab, pith: plane.Point, now: Stage) {
+  for i, (lands, lifts) in stays {
+    side = plane.heading(F64(i) * 1.5)
+    if now == lands { put_finger(tab, pith + side * 45.0, i + 1) }
+    if now != :before and Int(now) <= Int(lifts) {
+      move_finger(tab, pith + side * (100.0 + F64(Int(now)) * 80.0), i + 1)
+    }
+
+    if now == lifts { tab.finger_up(i + 1) }
+  }
+}
+
+test "no finger or key that meets an outage does anything, and the next ones do" {
+  set_time_limit(10m)
+  tab = arrive()
+  tab.click("Pause")
+  tool = each(Tool.all)
+  tab.click(tool.label)
+  (pith, untouched) = (middle_of(tab, "#pith"), tab.screen())
+  use_fingers(tab, pith, :before)
+  tab.lose_gpu(missing_for: 1s)
+  use_fingers(tab, pith, :during)
+  tab.focus(css("canvas"))
+  tab.key_down("left")
+  wait(3s)
+  use_fingers(tab, pith, :after)
+  tab.key_repeat("left")
+  tab.key_up("left")
+  tab.click(tool.label)
+  expect tab.screen() == untouched
+
+  if tool == :lean {
+    visitor.drag(tab, on_stage(tab, 100.0, 0.0), on_stage(tab, 220.0, 0.0))
+  }
+
+  touch(tab, on_stage(tab, 220.0, 0.0))
+  expect tab.screen() != untouched
+}
+
+test "nor does a key do anything in a browser that has no GPU at all" {
+  tab = open_tab("/")
+  tab.click(each(Tool.all).label)
+  untouched = tab.screen()
+  tab.press_in(css("canvas"), "left")
+  expect tab.screen() == untouched
 }
