@@ -15,8 +15,15 @@ import ./views/tray { Tray }
 // After the first, a tree is started only by "New seed", or by a frame that tidies the table.
 claim never uses Tree.new except [session.first_exhibit, session.plant, Exhibit.step]
 
-// Only the lifting of a finger lets go of the years, and the hands see that it's the last one.
-claim never uses Exhibit.release_time except [Hands.forget]
+// Only the lifting of a finger lets go of the years, and the hands see that it's the last one. An
+// outage lifts them all.
+claim never uses Exhibit.release_time except [Hands.forget, Hands.lose_sight]
+
+// Visitors reach the tree only through the hands, which do nothing while it can't be seen.
+claim never uses Tree.scorch except [Hands.slide, Hands.press_key, Exhibit.step]
+claim never uses Tree.push except [Hands.slide, Hands.press_key, Exhibit.step]
+claim never uses Tree.press_post except [Hands.lift, Hands.press_key, Exhibit.step]
+claim never uses Exhibit.pull_core except [Hands.lift, Hands.press_key]
 
 // The tree alone says where a post goes, so one that's shown is one that it would take.
 claim never uses wounds.resting_place except [Tree.place_for_post]

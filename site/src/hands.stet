@@ -17,9 +17,26 @@ pub table Tool | label: Str    | hint: Str {
 // A finger is on the glass and not on the wood, which may move under it.
 pub data Finger { tool: Tool, pixel: Point }
 
-pub type Hands { pub readonly fingers: Map<Int, Finger> = Map() }
+// `is_key_stale` is true if an arrow key may have been held since the trunk was out of sight.
+pub type Hands {
+  pub readonly fingers: Map<Int, Finger> = Map(),
+  pub readonly can_see: Bool,
+  is_key_stale: Bool = false,
+}
+  // No finger is kept through an outage, so none can act when it's over.
+  claim @can_see or @fingers.is_empty()
+  claim every method except [lose_sight, gain_sight] { @can_see == old @can_see }
 
-pub fn Hands.new() -> Hands { Hands {} }
+pub fn Hands.new(can_see: Bool = true) -> Hands { Hands { can_see, is_key_stale: not can_see } }
+
+pub fn Hands.lose_sight(edit self, edit shown: Exhibit) {
+  claim not @can_see and identical(shown.tree, old shown.tree)
+
+  self = Hands(can_see: false)
+  shown.release_time()
+}
+
+pub fn Hands.gain_sight(edit self) { @can_see = true }
 
 // The places on the sawn face that are under the fingers which hold this tool.
 pub fn Hands.holding(self, tool: Tool, eye: Camera) -> List<Point> {
@@ -28,13 +45,16 @@ pub fn Hands.holding(self, tool: Tool, eye: Camera) -> List<Point> {
 
 pub fn Hands.press(edit self, edit shown: Exhibit, eye: Camera, id: Int, tool: Tool, pixel: Point) {
   claim tree.keeps_history(old shown.tree, shown.tree)
+  claim @can_see or identical(shown, old shown)
 
+  if not @can_see { return }
   @fingers[id] = Finger { tool, pixel }
   @slide(edit shown, eye, id, pixel)
 }
 
 pub fn Hands.slide(edit self, edit shown: Exhibit, eye: Camera, id: Int, pixel: Point) {
   claim tree.keeps_history(old shown.tree, shown.tree)
+  claim (old @fingers).has(id) or (identical(shown, old shown) and identical(self, old self))
 
   finger = @fingers.get(id) else return
   (from, at) = (eye.to_face(finger.pixel), eye.to_face(pixel))
@@ -61,6 +81,7 @@ fn is_near_pith(nodes: [edge.Node], at: Point) -> Bool {
 pub fn Hands.lift(edit self, edit shown: Exhibit, eye: Camera, id: Int) {
   claim tree.keeps_history(old shown.tree, shown.tree)
   claim @fingers.is_empty() or shown.is_held() == (old shown).is_held()
+  claim (old @fingers).has(id) or identical(shown, old shown)
 
   finger = @fingers.get(id) else return
   match finger.tool {
@@ -81,8 +102,17 @@ pub fn Hands.forget(edit self, edit shown: Exhibit, id: Int) {
   if @fingers.is_empty() { shown.release_time() }
 }
 
+pub fn Hands.press_key(edit self, edit shown: Exhibit, tool: Tool, side: Point, is_repeat: Bool) {
+  claim tree.keeps_history(old shown.tree, shown.tree)
+  claim @can_see or identical(shown, old shown)
+
+  if not @can_see or (is_repeat and @is_key_stale) { return }
+  @is_key_stale = false
+  use_on_side(edit shown, tool, side)
+}
+
 // A whole gesture at once, on one side of the trunk, for someone who has a keyboard.
-pub fn use_on_side(edit shown: Exhibit, tool: Tool, side: Point) {
+fn use_on_side(edit shown: Exhibit, tool: Tool, side: Point) {
   claim tree.keeps_history(old shown.tree, shown.tree)
   claim shown.is_held() == (old shown).is_held()
 

@@ -55,13 +55,16 @@ fn use_fingers(tab: BrowserTab, pith: plane.Point, now: Stage) {
   }
 }
 
+// The page's words, and whether it's zoomed out.
+fn state_of(tab: BrowserTab) -> (Text, Bool) { (tab.screen(), tab.is_disabled("Zoom out")) }
+
 test "no finger or key that meets an outage does anything, and the next ones do" {
   set_time_limit(10m)
   tab = arrive()
   tab.click("Pause")
   tool = each(Tool.all)
   tab.click(tool.label)
-  (pith, untouched) = (middle_of(tab, "#pith"), tab.screen())
+  (pith, untouched) = (middle_of(tab, "#pith"), state_of(tab))
   use_fingers(tab, pith, :before)
   tab.lose_gpu(missing_for: 1s)
   use_fingers(tab, pith, :during)
@@ -72,14 +75,14 @@ test "no finger or key that meets an outage does anything, and the next ones do"
   tab.key_repeat("left")
   tab.key_up("left")
   tab.click(tool.label)
-  expect tab.screen() == untouched
+  expect state_of(tab) == untouched
 
   if tool == :lean {
     visitor.drag(tab, on_stage(tab, 100.0, 0.0), on_stage(tab, 220.0, 0.0))
   }
 
   touch(tab, on_stage(tab, 220.0, 0.0))
-  expect tab.screen() != untouched
+  expect state_of(tab) != untouched
 }
 
 test "nor does a key do anything in a browser that has no GPU at all" {

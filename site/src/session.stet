@@ -20,7 +20,7 @@ const handle_radius = 24.0
 pub var shown = first_exhibit()
 pub var tool = Tool.core
 pub var eye = Camera.framing([], Area { center: plane.pith, size: plane.pith })
-pub var touching = Hands()
+pub var touching = Hands(can_see: false)
 var looking = gestures.Pointers.new()
 pub var has_gpu: Bool? = none
 var screen: HTMLCanvasElement? = none
@@ -47,7 +47,7 @@ pub fn plant() {
 fn pixel_of(event: PointerEvent) -> Point { point(event.x, event.y) }
 
 pub fn press(event: PointerEvent) {
-  if event.button != 0 { return }
+  if event.button != 0 or not @touching.can_see { return }
   is_on_handle = plane.distance(pixel_of(event), @eye.to_screen(plane.pith)) < handle_radius
   joins_pinch = @tool == :look and @looking.count() > 0
   held: Tool = if is_on_handle and not joins_pinch { :core } else { @tool }
@@ -89,10 +89,10 @@ table side_for(key: Str) -> Point? {
 
 pub fn press_key(event: KeyEvent) {
   side = side_for(event.key) else return
-  if @tool == :look {
+  if @tool != :look {
+    @touching.press_key(edit @shown, @tool, side, event.repeat)
+  } else if @touching.can_see {
     @eye.pinch(side * 80.0, plane.pith, 1.0)
-  } else {
-    hands.use_on_side(edit @shown, @tool, side)
   }
 }
 
@@ -120,6 +120,8 @@ task find_gpu {
     if @has_gpu == true {
       await gpu.lost()
       @has_gpu = none
+      @touching.lose_sight(edit @shown)
+      @looking = gestures.Pointers.new()
     }
 
     await sleep(2s)
@@ -133,7 +135,14 @@ task play {
   var last_frame = await Window.next_frame()
   @eye = Camera.framing(@shown.tree.nodes, area_of("#stage"))
   loop {
+    graphics.resize_to_display(canvas)
+    room = layout()
+    if room.slot.size.y > 0.0 { @slot_shape = max(room.slot.size.x / room.slot.size.y, 1.0) }
+    picture.draw(canvas, @shown, @touching, @eye, room)
     now = await Window.next_frame()
+
+    // The first picture waits for its shaders, so it isn't on the screen until the next frame.
+    if not @touching.can_see { @touching.gain_sight() }
 
     // A hidden tab gets no frames, so the gap is limited.
     seconds = ((now - last_frame) / 1000.0).clamp(0.0, 0.25)
@@ -143,10 +152,6 @@ task play {
 
     // The face holds still under a finger.
     if not @shown.is_held() { @eye.follow(@shown.tree.nodes, area_of("#stage"), seconds) }
-    graphics.resize_to_display(canvas)
-    room = layout()
-    if room.slot.size.y > 0.0 { @slot_shape = max(room.slot.size.x / room.slot.size.y, 1.0) }
-    picture.draw(canvas, @shown, @touching, @eye, room)
   }
 }
 
