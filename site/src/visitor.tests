@@ -1,5 +1,5 @@
 // What the page's tests do at the table, and how they tell one thing from another in the picture.
-import test_tabs { BrowserTab, TestColor, css, open_blank_tab, wait }
+import test_tabs { BoundingBox, BrowserTab, TestColor, css, open_blank_tab, wait }
 import ./rules/plane { Point, point }
 
 // A GPU in software is slow, so there are few frames, and they're drawn only for `look`.
@@ -12,6 +12,14 @@ pub fn arrive(width: Int = 1000, height: Int = 640) -> BrowserTab {
   tab.visit("/")
   wait(500ms)
   tab
+}
+
+pub const tables: List<(Int, Int)> = [(1440, 900), (1920, 1080), (1024, 768), (1080, 1920)]
+pub const screens = tables + [(1000, 640), (390, 800), (320, 640), (800, 390)]
+
+pub fn is_in_window(box: BoundingBox, width: Int, height: Int) -> Bool {
+  box.x >= 0.0 and box.x + box.width <= F64(width)
+    and box.y >= 0.0 and box.y + box.height <= F64(height)
 }
 
 pub fn look(tab: BrowserTab) {
