@@ -85,6 +85,7 @@ h1 { font-size: 1.3rem; font-weight: 400; color: var(--amber); }
 #tray > header button { height: 2.4rem; flex: none; }
 #tray h2 { margin: 0 0.6rem 0 0; font: 1.3rem var(--font-heading); color: var(--amber); }
 dialog { width: min(36rem, 100vw); max-width: 100vw; }
+.data-table .wrap { min-width: 0; }
 #summary { flex: 1; margin: 0; }
 #slot { position: absolute; inset: 6rem 1.6rem auto; height: 2.3rem; }
 #slot > * { animation: appear 0.4s 0.8s backwards; }

@@ -2,17 +2,22 @@
 import extra/data_table
 import widgets/dialog
 import ../rules/core { Core }
+import ../rules/tree
 import ../story
 import ../year_rows
 
 pub view YearList(taken: Core, on.close) {
   live columns = [
-    data_table.column("year", "Year", width: 72),
-    data_table.column("wood", "Wood", sortable: false, width: 96),
-    data_table.column("rain", "Rain", sortable: false, width: 84),
-    data_table.column("events", "Events", sortable: false, width: 84),
+    data_table.column("year", "Year"),
+    data_table.column("wood", "Wood", sortable: false, cell_class: "wrap"),
+    data_table.column("rain", "Rain", sortable: false),
+    data_table.column("events", "Events", sortable: false, cell_class: "wrap"),
   ]
-  live years = data_table.table(year_rows.all(taken), row => row.year, @columns, is_paged: false)
+
+  // One page has all the years, so that each column can be as wide as its longest words.
+  var query = data_table.Query { page_size: tree.lifespan }
+  live rows = year_rows.all(taken)
+  live years = data_table.table(@rows, row => row.year, @columns, @query, on.query: @query = value)
 
   <dialog.Dialog aria-label="Year by year" on.close={on.close()}>
     <h2>{story.summary(taken)}</h2>

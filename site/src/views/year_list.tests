@@ -23,7 +23,7 @@ test "on a phone, three events in one year can all be read" {
   tab.click("Year by year")
   tab.scroll_by(css("thead"), 0.0, 5000.0)
   expect tab.texts(css("tbody tr")).last() == "1757 4.4 mm Wet Fire, Fence post, Lean"
-  expect not tab.overflows_horizontally(css("td"))
+  expect not tab.overflows_horizontally(css(".data-table, td"))
 }
 
 test "the longest words of every column can be read in full, on any screen" {
