@@ -148,11 +148,17 @@ task play {
     seconds = ((now - last_frame) / 1000.0).clamp(0.0, 0.25)
     last_frame = now
     @shown.step(seconds)
-    if @shown.is_deserted() { zoom_by(0.0) }
+    if @shown.is_deserted() { tidy() }
 
     // The face holds still under a finger.
     if not @shown.is_held() { @eye.follow(@shown.tree.nodes, area_of("#stage"), seconds) }
   }
+}
+
+// The exhibit tidies itself, and this does the rest. A newcomer's first touch mustn't do harm.
+fn tidy() {
+  zoom_by(0.0)
+  choose(:core)
 }
 
 // The style sheet lays the page out, and the GPU draws wherever it has left room.

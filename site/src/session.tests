@@ -111,6 +111,24 @@ test "any sign of a visitor keeps the table from being tidied" {
   expect tab.count(css("#tray")) == 0
 }
 
+test "tidying puts the tool back to Core, so a newcomer's first touch makes no fire" {
+  set_time_limit(10m)
+  tab = arrive()
+  tab.click("Pause")
+  tab.click("Scorch")
+  wait(149s)
+  expect tab.texts(css(".tools [aria-pressed=true]")) == ["Scorch"]
+  wait(2s)
+  expect tab.texts(css(".tools [aria-pressed=true]")) == ["Core"]
+  visitor.touch(tab, on_stage(tab, 220.0, 0.0))
+  expect tab.count(css("#tray")) == 1 and tab.count(css(".flag.fire")) == 0
+
+  // The newcomer's own choice stays.
+  tap_with(tab, "Push", 1)
+  wait(1s)
+  expect tab.texts(css(".tools [aria-pressed=true]")) == ["Push"]
+}
+
 test "a tool can be chosen while someone else's finger is on the trunk" {
   set_time_limit(10m)
   tab = arrive()
