@@ -59,7 +59,9 @@ h1 { font-size: 1.3rem; font-weight: 400; color: var(--amber); }
 
 /* The controls */
 
-.controls { grid-area: controls; align-self: center; display: grid; gap: 0.9rem; padding: 0.7rem; }
+/* They start at the top, so that the tray can't move "Start over" to where "New seed" was. */
+#side { grid-area: controls; align-self: start; position: relative; display: flex; flex-direction: column; gap: 0.4rem; }
+.controls { display: grid; gap: 0.9rem; padding: 0.7rem; }
 .controls button, #tray > header button { min-width: 0; height: 3rem; padding: 0 0.7rem; border: 0; font-size: 1rem; color: inherit; background: rgb(255 235 200 / 0.08); }
 .controls button[aria-pressed="true"] { color: #24170a; background: var(--amber); }
 .controls svg { flex: none; width: 1.3rem; height: 1.3rem; }
@@ -68,6 +70,10 @@ h1 { font-size: 1.3rem; font-weight: 400; color: var(--amber); }
 .paces { display: grid; grid-auto-flow: column; gap: 0.3rem; }
 .rain { display: grid; grid-template-columns: auto 1fr auto; align-items: center; text-align: center; }
 .rain input { grid-column: 1 / -1; width: 100%; height: 2.4rem; accent-color: #79b8dd; }
+
+#question { display: grid; grid-template-columns: 1fr 1fr; gap: 0.3rem; padding: 0.45rem 0.5rem; }
+#question p { grid-column: 1 / -1; margin: 0; font-size: 0.8rem; line-height: 1.1rem; text-align: center; }
+#question button { min-width: 0; height: 2.6rem; padding: 0 0.3rem; font-size: 0.9rem; line-height: 1.1; white-space: normal; }
 
 /* The handle at the pith */
 
@@ -125,9 +131,19 @@ dialog { width: min(36rem, 100vw); max-width: 100vw; }
   #hint, #keys { top: 0.5rem; bottom: auto; }
   #tray { grid-area: tray; margin: 0 0 0.6rem; }
   #tray h2 { display: none; }
+  #side { flex-direction: column-reverse; }
+  #question { grid-template-columns: 1fr 2fr 1fr; align-items: center; }
+  #question .danger { order: -1; }
+  #question p { grid-column: auto; font-size: 1rem; }
   .controls { grid-template-columns: minmax(0, 1fr) auto auto; gap: 0.6rem; align-items: center; }
   .tools { grid-column: 1 / -1; grid-template-columns: repeat(5, 1fr); }
   .tools button { flex-direction: column; justify-content: center; gap: 0.2rem; height: 4rem; padding: 0; font-size: 0.9rem; }
+}
+
+/* A low window has no room for the question between the controls and the tray. */
+
+@media (min-aspect-ratio: 1) and (max-height: 639px) {
+  #question { position: absolute; right: calc(100% + 0.4rem); width: 100%; }
 }
 
 /* A phone on its side has no room for the usual smallest text. */

@@ -9,11 +9,12 @@ import ./session
 import ./taps
 import ./views/controls { Controls }
 import ./views/handle { Handle }
+import ./views/new_seed
 import ./views/plaque { Plaque }
 import ./views/tray { Tray }
 
-// After the first, a tree is started only by "New seed", or by a frame that tidies the table.
-claim never uses Tree.new except [session.first_exhibit, session.plant, Exhibit.step]
+// After the first, a tree is started only by "Start over", or by a frame that tidies the table.
+claim never uses Tree.new except [session.first_exhibit, new_seed.start_over, Exhibit.step]
 
 // Only the lifting of a finger lets go of the years, and the hands see that it's the last one. An
 // outage lifts them all.
@@ -68,7 +69,10 @@ view Page() {
         />
       }
     </div>
-    <Controls/>
+    <div id="side">
+      <Controls/>
+      <new_seed.Question/>
+    </div>
     if @sample is some(taken) { <Tray key="{@sampled_at}" taken={taken}/> }
   </main>
 }

@@ -3,7 +3,7 @@ import ./rules/plane { point }
 import ./visitor {
   along_slot, arrive, color, colors_along, drag, floor_colors, in_portrait, is_bark, is_foliage,
   is_cambium, is_char, is_flame, is_post, is_wood, let_pass, look, middle_of, new_wood, on_stage,
-  shows_raindrops, touch,
+  shows_raindrops, start_over, touch,
 }
 
 with test_tabs
@@ -60,7 +60,7 @@ test "the plaque counts the years, which can be paused, hurried and begun again"
   tab.click("Hurry")
   wait(2s)
   expect tab.texts(css("#year, #age")) == ["1769", "43"]
-  tab.click("New seed")
+  start_over(tab)
   expect tab.texts(css("#year, #age")) == ["1727", "1"]
   look(tab)
 
@@ -183,7 +183,7 @@ test "a core through a scar is labeled with the fire, and with the years that ar
 test "a core's years can be read one by one" {
   set_time_limit(10m)
   tab = arrive()
-  tab.click("New seed")
+  start_over(tab)
   tab.type("Rain", "100")
   wait(3s)
   tab.click("Scorch")
@@ -206,7 +206,7 @@ test "a core's years can be read one by one" {
 test "a core through a closed scar tells one story in its summary, its labels and its list" {
   set_time_limit(10m)
   tab = arrive()
-  tab.click("New seed")
+  start_over(tab)
   tab.click("Pause")
   let_pass(tab, 6)
   tab.click("Scorch")

@@ -27,7 +27,7 @@ test "however the view moves, a finger acts where it is, and by as much as it ha
   match each(Upset.all) {
     :button => tab.click("Zoom in")
     :wheel => tab.scroll_by(css("canvas"), 0.0, -400.0)
-    :new_seed => tab.click("New seed")
+    :new_seed => visitor.start_over(tab)
     :tray => tab.press_in(css("canvas"), "right")
     :growth => tab.click("Hurry")
   }
@@ -169,10 +169,11 @@ test "each kind of button takes a tap just once, with or without another finger 
   }
 
   // A finger that slides off a button has changed its mind.
-  tab.finger_down("New seed", 10.0, 10.0, finger: 2)
-  tab.finger_move("New seed", -60.0, 10.0, finger: 2)
+  tap_with(tab, "New seed", 2)
+  tab.finger_down("Start over", 10.0, 10.0, finger: 2)
+  tab.finger_move("Start over", -60.0, 10.0, finger: 2)
   tab.finger_up(2)
   expect tab.texts(css("#age")) == ["31"]
-  tap_with(tab, "New seed", 2)
+  tap_with(tab, "Start over", 2)
   expect tab.texts(css("#age")) == ["1"]
 }

@@ -83,6 +83,11 @@ pub fn bore(tab: BrowserTab) {
   drag(tab, middle_of(tab, "#pith"), on_stage(tab, 280.0, 0.0))
 }
 
+pub fn start_over(tab: BrowserTab) {
+  tab.click("New seed")
+  tab.click("Start over")
+}
+
 // Lets a multiple of six years go by, and then pauses until the camera has caught up.
 pub fn let_pass(tab: BrowserTab, years: Int) {
   tab.click("Hurry")

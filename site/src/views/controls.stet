@@ -4,6 +4,7 @@ import ../exhibit { Pace }
 import ../hands { Tool }
 import ../rules/weather
 import ../session
+import ./new_seed { NewSeed }
 
 live rain = session.shown.rain
 live pace = session.shown.pace
@@ -44,7 +45,7 @@ pub view Controls() {
         </button>
       }
     </div>
-    <button on.click={session.plant()}><Icon name={icons.sprout}/>"New seed"</button>
+    <NewSeed/>
   </aside>
 }
 

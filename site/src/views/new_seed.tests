@@ -1,0 +1,101 @@
+import test_tabs { BrowserTab, css, wait }
+import ../rules/plane { Point }
+import ../visitor { arrive, middle_of, on_stage, put_finger, tap_with }
+
+with test_tabs
+
+fn is_asking(tab: BrowserTab) -> Bool {
+  expect tab.is_visible("Start over") == tab.is_visible("Keep this tree")
+  tab.is_visible("Start over")
+}
+
+// Taps whatever is at this place on the screen.
+fn tap_at(tab: BrowserTab, at: Point) {
+  tab.finger_down(css("main"), at.x, at.y, finger: 2)
+  tab.finger_up(2)
+}
+
+test "only Start over replants, and the question goes when it's answered or after eight seconds" {
+  set_time_limit(10m)
+  tab = arrive()
+  tab.click("Pause")
+  spot = middle_of(tab, "#new-seed")
+  for _ in 0..2 { tap_at(tab, spot) }
+  expect is_asking(tab) and tab.texts(css("#age")) == ["31"]
+  tap_with(tab, "Keep this tree", 2)
+  expect not is_asking(tab) and tab.texts(css("#age")) == ["31"]
+
+  // The earlier questions' time doesn't count against this one.
+  wait(4s)
+  tap_at(tab, spot)
+  wait(7900ms)
+  expect is_asking(tab)
+  wait(200ms)
+  expect not is_asking(tab) and tab.texts(css("#age")) == ["31"]
+
+  put_finger(tab, on_stage(tab, -100.0, 0.0), 1)
+  tap_at(tab, spot)
+  tap_with(tab, "Start over", 2)
+  expect not is_asking(tab) and tab.texts(css("#year, #age")) == ["1727", "1"]
+
+  // It asks about a seedling too.
+  tap_at(tab, spot)
+  expect is_asking(tab)
+}
+
+test "the question can be answered by keyboard, and a held Enter keeps the tree" {
+  set_time_limit(10m)
+  tab = arrive()
+  tab.click("Pause")
+  tab.focus("New seed")
+  tab.key_down("enter")
+  for _ in 0..5 { tab.key_repeat("enter") }
+  tab.key_up("enter")
+  for key in [some("enter"), some("escape"), none] {
+    tab.press_in("New seed", "enter")
+    expect tab.is_focused("Keep this tree")
+    if key is some(name) { tab.press(name) } else { wait(9s) }
+    expect not is_asking(tab) and tab.is_focused("New seed") and tab.texts(css("#age")) == ["31"]
+  }
+
+  for key in ["enter", "shift+tab", "enter"] { tab.press(key) }
+  expect tab.is_focused("New seed") and tab.texts(css("#age")) == ["1"]
+}
+
+test "while the question stands, the years pass, and the trunk, its keys and the controls work" {
+  set_time_limit(10m)
+  tab = arrive()
+  tab.press("tab")
+  tap_with(tab, "New seed", 2)
+  wait(2s)
+  tap_with(tab, "Scorch", 2)
+  tab.press("left")
+  visitor.bore(tab)
+  expect is_asking(tab)
+  expect tab.texts(css("#summary, .flag")) == ["1727–1759 · 33 rings", "Fire 1759"]
+}
+
+// Another visitor may pull a core or put one away between the two halves of a double tap.
+test "on any screen, the question is clear of wherever a control is or has been" {
+  set_time_limit(10m)
+  tab = arrive()
+  tab.click("Pause")
+  for (width, height) in visitor.screens {
+    tab.resize(width, height)
+    var spots = tab.bounding_boxes(css(".controls, #stage button"))
+    tab.press_in(css("canvas"), "right")
+    spots.extend(tab.bounding_boxes(css(".controls, #stage button, #tray button")))
+    tab.click("New seed")
+    for has_core in [true, false] {
+      expect (width, spots.any(spot => spot.overlaps(tab.bounding_box("Start over"))))
+        == (width, false)
+      question = tab.bounding_box(css("#question"))
+      expect visitor.is_in_window(question, width, height)
+      expect not tab.overflows_horizontally(css("#question, #question *"))
+      stage = if visitor.tables.has((width, height)) { "#stage" } else { "#stage button" }
+      others = tab.bounding_boxes(css("{stage}, .controls, #tray, #year"))
+      expect (width, others.any(box => box.overlaps(question))) == (width, false)
+      tab.click(if has_core { "Put the core away" } else { "Keep this tree" })
+    }
+  }
+}
