@@ -62,7 +62,7 @@ h1 { font-size: 1.3rem; font-weight: 400; color: var(--amber); }
 /* They start at the top, so that the tray can't move "Start over" to where "New seed" was. */
 #side { grid-area: controls; align-self: start; position: relative; display: flex; flex-direction: column; gap: 0.4rem; }
 .controls { display: grid; gap: 0.9rem; padding: 0.7rem; }
-.controls button, #tray > header button { min-width: 0; height: 3rem; padding: 0 0.7rem; border: 0; font-size: 1rem; color: inherit; background: rgb(255 235 200 / 0.08); }
+.controls button, #tray > header button, #years > header button { min-width: 0; height: 3rem; padding: 0 0.7rem; border: 0; font-size: 1rem; color: inherit; background: rgb(255 235 200 / 0.08); }
 .controls button[aria-pressed="true"] { color: #24170a; background: var(--amber); }
 .controls svg { flex: none; width: 1.3rem; height: 1.3rem; }
 .tools { display: grid; gap: 0.3rem; }
@@ -90,8 +90,6 @@ h1 { font-size: 1.3rem; font-weight: 400; color: var(--amber); }
 #tray > header { display: flex; align-items: center; gap: 0.4rem; }
 #tray > header button { height: 2.4rem; flex: none; }
 #tray h2 { margin: 0 0.6rem 0 0; font: 1.3rem var(--font-heading); color: var(--amber); }
-dialog { width: min(36rem, 100vw); max-width: 100vw; }
-.data-table .wrap { min-width: 0; }
 #summary { flex: 1; margin: 0; }
 #slot { position: absolute; inset: 6rem 1.6rem auto; height: 2.3rem; }
 #slot > * { animation: appear 0.4s 0.8s backwards; }
@@ -119,6 +117,18 @@ dialog { width: min(36rem, 100vw); max-width: 100vw; }
 .downpour { color: #84c8f2; }
 .missing { color: #ff7f96; }
 
+/* The list of years takes the portrait's place, under the plaque. */
+
+#years { grid-area: plaque; contain: size; display: grid; grid-template: auto minmax(0, 1fr) / minmax(0, 1fr); margin-top: 15.9rem; padding: 0.5rem 0.4rem; font-size: 0.8rem; background: #14100b; }
+#years > header { display: flex; align-items: center; gap: 0.4rem; }
+#years > header button { height: 2.4rem; flex: none; }
+#years h2 { flex: 1; margin: 0 0 0 0.25rem; font-size: 1em; color: var(--amber); }
+#rows { margin: 0; padding: 0; font-size: inherit; scrollbar-width: thin; --row-background: #14100b; }
+#years :is(th, td) { min-width: 0; height: auto; padding: 0.4em 0.25em; font-size: inherit; }
+#years th button { margin-inline: 0; padding-inline: 0; }
+#years td:nth-child(2) { min-width: 4.2em; }
+#years td:last-child { overflow-wrap: anywhere; }
+
 /* An upright screen has the plaque on top and the controls at the bottom. */
 
 @media (max-aspect-ratio: 1) {
@@ -131,6 +141,7 @@ dialog { width: min(36rem, 100vw); max-width: 100vw; }
   #hint, #keys { top: 0.5rem; bottom: auto; }
   #tray { grid-area: tray; margin: 0 0 0.6rem; }
   #tray h2 { display: none; }
+  #years { justify-self: end; width: 20rem; margin: 0; }
   #side { flex-direction: column-reverse; }
   #question { grid-template-columns: 1fr 2fr 1fr; align-items: center; }
   #question .danger { order: -1; }
@@ -138,6 +149,10 @@ dialog { width: min(36rem, 100vw); max-width: 100vw; }
   .controls { grid-template-columns: minmax(0, 1fr) auto auto; gap: 0.6rem; align-items: center; }
   .tools { grid-column: 1 / -1; grid-template-columns: repeat(5, 1fr); }
   .tools button { flex-direction: column; justify-content: center; gap: 0.2rem; height: 4rem; padding: 0; font-size: 0.9rem; }
+}
+
+@media (max-aspect-ratio: 1) and (min-width: 581px) {
+  main:has(#years) #portrait { flex-basis: 20rem; }
 }
 
 /* A low window has no room for the question between the controls and the tray. */
@@ -150,6 +165,13 @@ dialog { width: min(36rem, 100vw); max-width: 100vw; }
 
 @media (min-aspect-ratio: 1) and (max-height: 580px) {
   :root { font-size: 2.24vh; }
+}
+
+/* On a phone, either way up, the list is readable only if it covers the trunk. */
+
+@media (max-width: 580px), (max-height: 580px) {
+  #years { grid-area: stage; z-index: 1; justify-self: start; width: min(100%, 30em); margin: 0.4rem 0; font-size: 13px; }
+  main:has(#years) #stage > * { visibility: hidden; }
 }
 
 @media (prefers-reduced-motion: reduce) {

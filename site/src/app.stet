@@ -73,6 +73,6 @@ view Page() {
       <Controls/>
       <new_seed.Question/>
     </div>
-    if @sample is some(taken) { <Tray key="{@sampled_at}" taken={taken}/> }
+    if @sample is some(taken) { <Tray taken={taken} sampled_at={@sampled_at}/> }
   </main>
 }

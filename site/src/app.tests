@@ -200,7 +200,7 @@ test "a core's years can be read one by one" {
     "1732 Missing Downpour",
   ]
   tab.click("Close")
-  expect tab.count(css("dialog")) == 0
+  expect tab.count(css("#years")) == 0
 }
 
 test "a core through a closed scar tells one story in its summary, its labels and its list" {
@@ -219,7 +219,7 @@ test "a core through a closed scar tells one story in its summary, its labels an
   expect tab.has_text(css("#story"), "The lips have met.")
   expect tab.texts(css(".flag")) == ["Fire 1733", "Missing 1734–1742", "Healed 1743"]
   tab.click("Year by year")
-  expect tab.texts(css("#summary, dialog h2")) == ["1727–1745 · 10 rings · 9 missing"; 2]
+  expect tab.texts(css("#summary, #years h2")) == ["1727–1745 · 10 rings · 9 missing"; 2]
   rows = tab.texts(css("tbody tr"))
   expect rows.size == 19
   for i, row in rows {

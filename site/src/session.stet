@@ -106,7 +106,7 @@ task listen_for_visitors {
   // A screen reader presses a button with a click alone.
   document.on_click(_ => notice_visitor())
 
-  // A handler on the page wouldn't hear a key that's pressed in a dialog.
+  // This hears a press, a key or a scroll anywhere, even one that doesn't bubble.
   loop {
     _ = await Window.wait_for_input(false)
     notice_visitor()

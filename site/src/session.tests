@@ -76,7 +76,7 @@ test "the list of years stays open for someone who's reading it by keyboard" {
     wait(20s)
   }
 
-  expect tab.count(css("dialog")) == 1
+  expect tab.count(css("#years")) == 1
 }
 
 // A screen reader presses a button with a bare click, and no pointer or key.
@@ -160,8 +160,8 @@ test "each kind of button takes a tap just once, with or without another finger 
   expect tab.is_disabled("Zoom out")
 
   for (button, selector, count) in [
-    ("Year by year", "dialog", 1),
-    ("Close", "dialog", 0),
+    ("Year by year", "#years", 1),
+    ("Close", "#years", 0),
     ("Put the core away", "#tray", 0),
   ] {
     tap_with(tab, button, 2)

@@ -4,25 +4,40 @@ import ../labels { Placed }
 import ../rules/core { Core }
 import ../session
 import ../story
+import ./focus
 import ./year_list { YearList }
 
 // The style sheet makes the core about five letters thick.
 const letters_thick = 5.0
 
-pub view Tray(taken: Core) {
+pub view Tray(taken: Core, sampled_at: F64) {
   var is_listing = false
   live letter = 1.0 / (session.slot_shape * letters_thick)
+
+  fn open_list() {
+    @is_listing = true
+    focus.enter("rows", "year-by-year")
+  }
+
+  fn close_list() {
+    focus.leave("years", "year-by-year")
+    @is_listing = false
+  }
 
   <section id="tray" aria-label="Core sample">
     <header>
       <h2>"Core sample"</h2>
       <p id="summary">{story.summary(taken)}</p>
-      <button on.click={@is_listing = true}><Icon name={icons.list}/>"Year by year"</button>
+      <button id="year-by-year" aria-expanded={@is_listing} on.click={open_list()}>
+        <Icon name={icons.list}/>
+        "Year by year"
+      </button>
       <button aria-label="Put the core away" on.click={session.put_core_away()}>
         <Icon name={icons.x}/>
       </button>
     </header>
-    <div id="slot">
+    // Each new core's labels wait for it to land.
+    <div id="slot" key="{sampled_at}">
       for tick in labels.ticks(taken, @letter) {
         <span class="tick" style.left="{tick.at * 100.0}%">{tick.year}</span>
       }
@@ -33,7 +48,7 @@ pub view Tray(taken: Core) {
       </ul>
     </div>
   </section>
-  if @is_listing { <YearList taken={taken} on.close={@is_listing = false}/> }
+  if @is_listing { <YearList taken={taken} on.close={close_list()}/> }
 }
 
 view Flag(placed: Placed) {

@@ -1,6 +1,5 @@
-// Every year of a core, a row at a time.
+// Every year of a core, a row at a time. The rest of the table works while it's open.
 import extra/data_table
-import widgets/dialog
 import ../rules/core { Core }
 import ../rules/tree
 import ../story
@@ -19,14 +18,16 @@ pub view YearList(taken: Core, on.close) {
   live rows = year_rows.all(taken)
   live years = data_table.table(@rows, row => row.year, @columns, @query, on.query: @query = value)
 
-  <dialog.Dialog aria-label="Year by year" on.close={on.close()}>
-    <h2>{story.summary(taken)}</h2>
-    <data_table.Table table={@years} label="Years" cards={false} style.max-height="60vh">
+  <section id="years" class="panel" aria-label="The core’s years" on.keydown.escape={on.close()}>
+    <header>
+      <h2>{story.summary(taken)}</h2>
+      <button on.click={on.close()}>"Close"</button>
+    </header>
+    <data_table.Table id="rows" tabindex="0" table={@years} label="Years" cards={false}>
       view cell(row, field) {
         text = @years.cell_text(row, field)
         <span class.missing={text == "Missing"}>{text}</span>
       }
     </data_table.Table>
-    <footer><button type="button" on.click={on.close()}>"Close"</button></footer>
-  </dialog.Dialog>
+  </section>
 }

@@ -1,5 +1,6 @@
-import test_tabs { BrowserTab, becomes_true, css }
-import ../visitor { arrive, let_pass }
+import test_tabs { BrowserTab, becomes_true, css, wait }
+import ../rules/plane { point }
+import ../visitor { arrive, let_pass, middle_of, move_finger, on_stage, put_finger, tap_with }
 
 with test_tabs
 
@@ -53,5 +54,58 @@ test "the longest words of every column can be read in full, on any screen" {
     events = tab.bounding_box(css("td span", text: "Healed, Fire, Fence post, Lean"))
     expect list.y <= events.y and events.y + events.height <= list.y + list.height
     expect visitor.is_in_window(list, width, height)
+  }
+}
+
+test "the list stops nobody, shows whichever core is in the tray, and goes with it" {
+  set_time_limit(10m)
+  tab = arrive(width: 1440, height: 900)
+  tab.click("Pause")
+  use_key(tab, "Core", "down")
+  tab.click("Year by year")
+  expect tab.count(css("tbody tr")) == 31 and not tab.has_text(css("#years"), "Fire")
+  wait(2s)
+  tab.click("Scorch")
+  visitor.touch(tab, on_stage(tab, 250.0, 0.0))
+  visitor.drag(tab, middle_of(tab, "#pith"), on_stage(tab, 420.0, 0.0))
+  rows = tab.texts(css("tbody tr"))
+  expect rows.size == 31 and rows[30].starts_with("1757 ") and rows[30].ends_with(" Fire")
+  tab.click("Put the core away")
+  expect tab.count(css("#years")) == 0
+  use_key(tab, "Core", "down")
+  expect tab.count(css("#tray")) == 1 and tab.count(css("#years")) == 0
+}
+
+test "the list can be read and closed by keyboard, and a tap doesn't take the keys from the trunk" {
+  set_time_limit(10m)
+  tab = arrive()
+  tab.click("Pause")
+  use_key(tab, "Core", "down")
+  tab.press_in("Year by year", "enter")
+  expect tab.is_focused(css("#rows"))
+  tab.press("escape")
+  expect tab.count(css("#years")) == 0 and tab.is_focused("Year by year")
+
+  tab.press_in(css("canvas"), "left")
+  tap_with(tab, "Year by year", 1)
+  tab.press("escape")
+  expect tab.count(css("#years")) == 1
+  tap_with(tab, "Close", 1)
+  expect tab.count(css("#years")) == 0 and tab.is_focused(css("canvas"))
+}
+
+test "the list covers nothing that anyone else needs, except a phone's trunk" {
+  set_time_limit(10m)
+  tab = arrive()
+  tab.click("Pause")
+  use_key(tab, "Core", "down")
+  tab.click("Year by year")
+  tab.click("New seed")
+  for (width, height) in visitor.screens {
+    tab.resize(width, height)
+    list = tab.bounding_box(css("#years"))
+    var others = tab.bounding_boxes(css(".controls, #question, #tray, #year"))
+    if visitor.tables.has((width, height)) { others.push(tab.bounding_box(css("#stage"))) }
+    expect (width, others.any(box => box.overlaps(list))) == (width, false)
   }
 }
