@@ -123,7 +123,7 @@ h1 { font-size: 1.3rem; font-weight: 400; color: var(--amber); }
 #years > header { display: flex; align-items: center; gap: 0.4rem; }
 #years > header button { height: 2.4rem; flex: none; }
 #years h2 { flex: 1; margin: 0 0 0 0.25rem; font-size: 1em; color: var(--amber); }
-#rows { margin: 0; padding: 0; font-size: inherit; scrollbar-width: thin; --row-background: #14100b; }
+#rows { margin: 0; padding: 0; font-size: inherit; scrollbar-width: thin; touch-action: none; --row-background: #14100b; }
 #years :is(th, td) { min-width: 0; height: auto; padding: 0.4em 0.25em; font-size: inherit; }
 #years th button { margin-inline: 0; padding-inline: 0; }
 #years td:nth-child(2) { min-width: 4.2em; }

@@ -4,6 +4,7 @@ import ../rules/core { Core }
 import ../rules/tree
 import ../story
 import ../year_rows
+import ./scrolling
 
 pub view YearList(taken: Core, on.close) {
   live columns = [
@@ -23,7 +24,18 @@ pub view YearList(taken: Core, on.close) {
       <h2>{story.summary(taken)}</h2>
       <button on.click={on.close()}>"Close"</button>
     </header>
-    <data_table.Table id="rows" tabindex="0" table={@years} label="Years" cards={false}>
+    <data_table.Table
+      id="rows"
+      tabindex="0"
+      table={@years}
+      label="Years"
+      cards={false}
+      on.mount={scrolling.reset()}
+      on.pointerdown={scrolling.press(event)}
+      on.pointermove={scrolling.slide(event)}
+      on.pointerup={scrolling.lift(event)}
+      on.pointercancel={scrolling.lift(event)}
+    >
       view cell(row, field) {
         text = @years.cell_text(row, field)
         <span class.missing={text == "Missing"}>{text}</span>

@@ -109,3 +109,47 @@ test "the list covers nothing that anyone else needs, except a phone's trunk" {
     expect (width, others.any(box => box.overlaps(list))) == (width, false)
   }
 }
+
+test "one visitor can scroll the list while another draws a core, whoever began first" {
+  set_time_limit(10m)
+  tab = arrive()
+  tab.click("Pause")
+  use_key(tab, "Core", "down")
+  tab.click("Year by year")
+  wait(2s)
+  (grip, pith) = (middle_of(tab, "#rows") + point(0.0, 60.0), middle_of(tab, "#pith"))
+  top = tab.bounding_box(css("tbody")).y
+  is_borer_first = each(false, true)
+  if is_borer_first { put_finger(tab, pith, 1) }
+  tab.finger_down(css("main"), grip.x, grip.y, finger: 2)
+  for up in [30.0, 60.0] { tab.finger_move(css("main"), grip.x, grip.y - up, finger: 2) }
+  if not is_borer_first { put_finger(tab, pith, 1) }
+  move_finger(tab, pith + point(60.0, 0.0), 1)
+  tab.finger_move(css("main"), grip.x, grip.y - 100.0, finger: 2)
+  expect (top - tab.bounding_box(css("tbody")).y).is_near(100.0, 2.0)
+  tab.finger_up(1)
+  expect 1 < tab.count(css("tbody tr")) < 31
+}
+
+test "a flicked list coasts, and its heading still takes a tap or a click" {
+  set_time_limit(10m)
+  tab = arrive()
+  tab.click("Pause")
+  use_key(tab, "Core", "down")
+  tab.click("Year by year")
+  tap_with(tab, "Year", 1)
+  tab.click("Year")
+  expect tab.texts(css("td"))[0] == "1757"
+
+  grip = middle_of(tab, "#rows")
+  tab.finger_down(css("main"), grip.x, grip.y)
+  for step in 1..=4 {
+    wait(16ms)
+    tab.finger_move(css("main"), grip.x, grip.y - F64(step) * 15.0)
+  }
+
+  tab.finger_up()
+  top = tab.bounding_box(css("tbody")).y
+  wait(2s)
+  expect top - tab.bounding_box(css("tbody")).y > 100.0
+}
