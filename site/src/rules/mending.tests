@@ -1,4 +1,5 @@
 import random
+import ./edge { Health }
 import ./plane { point }
 import ./specimens { crosses_itself }
 
@@ -52,6 +53,57 @@ test "where a lip lands on dead wood, the rest of that wood stays dead" {
   nodes[dead + 1].health = :burned
   mended = untangled(nodes).nodes
   expect corners_of(mended)[3] == (8.0, 0.0) and mended[3].health == :burned
+}
+
+// Edges that trees once grew, kept to the last digit so that no change to growth can untangle them.
+const tangles = embed "tangles/"
+
+fn tangle(name: Str) -> List<Node> {
+  (_, bytes) = tangles.first_where(((file, _)) => file == "{name}.txt") else panic("no such tangle")
+  bytes.utf8_lossy().lines()[1..].map(line => node_from(line) else panic("it isn't a node"))
+}
+
+fn node_from(line: Str) -> Node? {
+  [x, y, health] = line.split_text(" ") else return none
+  at = point(try x.to_float(), try y.to_float())
+  Node { at, was: at, health: try Health.from_name(health) }
+}
+
+fn expect_to_untangle(name: Str) {
+  var nodes = tangle(name)
+  expect crosses_itself(nodes) and not specimens.dead_stretches(nodes).is_empty()
+
+  // The second time is for next year's walk, if a drought leaves the edge where it is.
+  for _ in 0..2 {
+    mended = untangled(nodes).nodes
+    expect not crosses_itself(mended)
+    specimens.expect_no_dead_wood_uncovered(nodes, mended)
+
+    // The loop that's kept is the outside, and passes through no place twice.
+    outline = mended.map(node => node.at)
+    expect nodes.all(node => {
+      specimens.encloses(outline, node.at) or specimens.is_on_edge(mended, node.at)
+    })
+
+    expect outline.all(at => outline.count(other => other == at) == 1)
+    nodes = mended
+  }
+}
+
+test "a seedling whose last living tip twists isn't mistaken for that tip" {
+  expect_to_untangle("tip")
+}
+
+test "a twisted lip that dips into dead wood doesn't uncover it" {
+  expect_to_untangle(each("lip_9", "lip_33"))
+}
+
+test "nor does a lip that's squeezed through a crevice beside a post" {
+  expect_to_untangle(each("crevice_17", "crevice_18"))
+}
+
+test "a twist that stands still through a drought doesn't lead the walk astray" {
+  expect_to_untangle(each("twist_14", "twist_15"))
 }
 
 test "long stretches are split, unless they're dead" {

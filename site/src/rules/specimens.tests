@@ -113,3 +113,28 @@ fn straddles(side: Segment, line: Segment) -> Bool {
   run = line.to - line.from
   run.cross(side.from - line.from) * run.cross(side.to - line.from) < 0.0
 }
+
+// Where the edge touches itself, a junction may stand in for a node, give or take some rounding.
+pub fn is_on_edge(nodes: [Node], at: Point) -> Bool {
+  List.filled_by(nodes.size, i => edge.stretch(nodes, i)).any(side => {
+    plane.distance(side.from, at) + plane.distance(at, side.to) < side.length() + 1e-6
+  })
+}
+
+pub fn expect_no_dead_wood_uncovered(before: [Node], after: [Node]) {
+  // A dead node that has left the edge has been grown over.
+  outline = after.map(node => node.at)
+  for corpse in before.filter(node => not node.is_living()) {
+    expect outline.has(corpse.at)
+      or encloses(outline, corpse.at)
+      or is_on_edge(after, corpse.at)
+  }
+
+  // The same goes for the wood between two dead nodes: it's still dead, or it has been covered.
+  still_dead = dead_stretches(after)
+  for side in dead_stretches(before) {
+    middle = side.from.mix(side.to, 0.5)
+    expect still_dead.any(other => distance_to(other, middle) < 0.001)
+      or encloses(outline, middle)
+  }
+}

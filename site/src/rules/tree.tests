@@ -82,13 +82,6 @@ test "the trunk grows around a post, and swallows it" {
   expect specimens.encloses(fenced.nodes.map(node => node.at), fenced.posts[0])
 }
 
-// Where the edge touches itself, a junction may stand in for a node, give or take some rounding.
-fn is_on_edge(nodes: [Node], at: Point) -> Bool {
-  List.filled_by(nodes.size, i => edge.stretch(nodes, i)).any(side => {
-    plane.distance(side.from, at) + plane.distance(at, side.to) < side.length() + 1e-6
-  })
-}
-
 // Grows one ring, and checks the shape of what comes of it.
 fn grow_soundly(edit grown: Tree, rain: Rain) {
   if not grown.is_growing() { return }
@@ -102,22 +95,7 @@ fn grow_soundly(edit grown: Tree, rain: Rain) {
     expect not node.is_living() or not dead.any(corpse => corpse.at == node.at)
   }
 
-  // A dead node that has left the edge has been grown over.
-  outline = grown.nodes.map(node => node.at)
-  for corpse in dead {
-    expect outline.has(corpse.at)
-      or specimens.encloses(outline, corpse.at)
-      or is_on_edge(grown.nodes, corpse.at)
-  }
-
-  // The same goes for the wood between two dead nodes: it's still dead, or it has been covered.
-  still_dead = specimens.dead_stretches(grown.nodes)
-  for side in specimens.dead_stretches(before) {
-    middle = side.from.mix(side.to, 0.5)
-    expect still_dead.any(other => specimens.distance_to(other, middle) < 0.001)
-      or specimens.encloses(outline, middle)
-  }
-
+  specimens.expect_no_dead_wood_uncovered(before, grown.nodes)
   for grain in grown.rings[grown.age() - 1].grains {
     expect plane.distance(grain.inner, grain.outer) < 45.0
     expect grown.posts.all(post => plane.distance(post, grain.outer) > wounds.post_radius - 2.0)
@@ -149,7 +127,7 @@ test "the edge stays sound whichever two things the arrow keys do to a seedling"
   }
 }
 
-test "a seedling whose last living tip twists isn't mistaken for that tip" {
+test "a seedling that's fenced, pushed and burned through a drought stays sound" {
   var seedling = aged(0, 1)
   seedling.press_post(point(1.0, 0.0))
   seedling.push(point(1.0, 0.0))
@@ -185,7 +163,8 @@ test "a tree that's tormented all its life stays sound" {
   }
 }
 
-test "a twisted lip that dips into dead wood doesn't uncover it" {
+// These lives needn't tangle as they once did. mending.tests has the very edges that they made.
+test "a sapling that's burned six times stays sound" {
   var grown = aged(31788, 1)
   deeds: List<(specimens.Act, u8, Int, Int)> = [
     (:scorch, 164, 2, 41), (:scorch, 108, 0, 0), (:push, 248, 8, 51), (:scorch, 227, 7, 0),
@@ -195,7 +174,7 @@ test "a twisted lip that dips into dead wood doesn't uncover it" {
   for (act, side, years, rain) in deeds { suffer(edit grown, Deed { act, side, years, rain }) }
 }
 
-test "nor does a lip that's squeezed through a crevice beside a post" {
+test "so do saplings that are burned beside a post" {
   var grown = aged(41280, 1)
   suffer(edit grown, Deed { act: :scorch, side: 131, years: 3, rain: 72 })
   suffer(edit grown, Deed { act: :scorch, side: 202, years: 2, rain: 61 })
@@ -208,7 +187,7 @@ test "nor does a lip that's squeezed through a crevice beside a post" {
   suffer(edit grown, Deed { act: :press_post, side: 128, years: 2, rain: 98 })
 }
 
-test "a twist that stands still through a drought doesn't lead the walk astray" {
+test "so does one that's pushed and burned between droughts" {
   var grown = aged(4, 1)
   suffer(edit grown, Deed { act: :push, side: 131, years: 5, rain: 0 })
   suffer(edit grown, Deed { act: :push, side: 82, years: 2, rain: 76 })
