@@ -36,6 +36,10 @@ pub type Tree {
   pub readonly scars: List<Scar> = [],
 }
   claim @rings.size <= lifespan
+  // Posts never overlap.
+  claim every later in 0..@posts.size {
+    every earlier in 0..later { not wounds.are_overlapping(@posts[earlier], @posts[later]) }
+  }
   // Earlier rings never change, whatever is done to the tree. Nor does the rest of its record.
   claim every method { keeps_history(old self, self) }
 
@@ -71,7 +75,11 @@ pub fn Tree.grow(edit self, rain: Rain) {
   }
 
   claim if grows { @rings[year].lies_on(old @nodes) }
-  claim if grows { follows(old @nodes, @rings[year], @nodes) } else { identical(self, old self) }
+  claim if grows {
+    follows(old @nodes, @rings[year], @posts, @nodes)
+  } else {
+    identical(self, old self)
+  }
 
   // A tree that had no wound records nothing, and one whose last wound closes records that.
   claim if wounds.is_unhurt(old @nodes) { identical(@events, old @events) }
@@ -89,9 +97,11 @@ pub fn Tree.grow(edit self, rain: Rain) {
 }
 
 // The edge is carried to the outside of its ring, respaced and untangled. None of the three brings
-// a dead node to life.
-spec fn follows(before: [Node], laid: Ring, after: [Node]) -> Bool {
-  any moved: List<Node> { is_carried(before, laid, moved) and is_mending(moved, after) }
+// a dead node to life, and a node that's carried up against a post dies there.
+spec fn follows(before: [Node], laid: Ring, posts: [Point], after: [Node]) -> Bool {
+  any moved: List<Node> {
+    is_carried(before, laid, posts, moved) and is_mending(moved, after)
+  }
 }
 
 spec fn is_mending(moved: [Node], after: [Node]) -> Bool {
@@ -100,10 +110,11 @@ spec fn is_mending(moved: [Node], after: [Node]) -> Bool {
   }
 }
 
-spec fn is_carried(before: [Node], laid: Ring, after: [Node]) -> Bool {
+spec fn is_carried(before: [Node], laid: Ring, posts: [Point], after: [Node]) -> Bool {
   after.size == before.size and after.size == laid.grains.size and every i in 0..before.size {
     identical(after[i].at, laid.grains[i].outer)
       and (before[i].is_living() or after[i].health == before[i].health)
+      and not wounds.lives_against(after[i], posts)
   }
 }
 

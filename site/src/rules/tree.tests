@@ -73,6 +73,15 @@ test "a post rests against the wood, and a second can't stand in the same place"
   expect specimens.wound_count(fenced.nodes) == 1
 }
 
+test "a second post is refused where it would overlap the first, and taken just beside it" {
+  var fenced = aged(1, 30)
+  for down in [0.0, 0.3] { fenced.press_post(point(-1.0, down)) }
+  expect fenced.posts.size == 1
+  fenced.press_post(point(-1.0, 0.45))
+  expect fenced.posts.size == 2
+  expect plane.distance(fenced.posts[0], fenced.posts[1]).is_near(61.0, 0.5)
+}
+
 test "the trunk grows around a post, and swallows it" {
   var fenced = aged(u16(each(1..4)), each(1, 30, 150))
   fenced.press_post(point(-1.0, 0.4))
@@ -80,6 +89,24 @@ test "the trunk grows around a post, and swallows it" {
   expect fenced.nodes.all(node => node.is_living())
   expect fenced.events.map(event => event.happening) == [:post, :healed]
   expect specimens.encloses(fenced.nodes.map(node => node.at), fenced.posts[0])
+}
+
+fn touches_a_post(grown: Tree, at: Point) -> Bool {
+  grown.posts.any(post => plane.distance(post, at) < wounds.post_radius + 0.001)
+}
+
+test "wood that grows up against a post dies there, so the rest of the ring keeps its area" {
+  var fenced = aged(1, 30)
+  fenced.press_post(point(1.0, 0.0))
+  for year in 30..90 {
+    before = edge.area(fenced.nodes)
+    fenced.grow(50)
+    expect not fenced.nodes.any(node => node.is_living() and touches_a_post(fenced, node.at))
+    expect (edge.area(fenced.nodes) - before) * 100.0 >= F64(fenced.rings[year].wood) * 0.97
+  }
+
+  expect fenced.events.map(event => (1727 + event.year, event.happening))
+    == [(1756, :post), (1783, :healed)]
 }
 
 // Grows one ring, and checks the shape of what comes of it.
@@ -99,6 +126,11 @@ fn grow_soundly(edit grown: Tree, rain: Rain) {
   for grain in grown.rings[grown.age() - 1].grains {
     expect plane.distance(grain.inner, grain.outer) < 45.0
     expect grown.posts.all(post => plane.distance(post, grain.outer) > wounds.post_radius - 2.0)
+
+    // This goes by the ring, since respacing may put a new node on a post, to die there next year.
+    if touches_a_post(grown, grain.outer) {
+      expect not grown.nodes.any(node => node.at == grain.outer and node.is_living())
+    }
   }
 }
 

@@ -40,6 +40,7 @@ fn is_in_flame(nodes: [Node], i: Int, side: Point) -> Bool {
 // if an earlier post is in the way.
 pub fn resting_place(nodes: [Node], rings: [Ring], posts: [Point], toward: Point) -> Point? {
   claim if result is some(post) { stops_short(post, toward, rings) }
+  claim if result is some(post) { every other in posts { not are_overlapping(other, post) } }
 
   side = try toward.normalize()
   var reach = 0.0
@@ -49,6 +50,10 @@ pub fn resting_place(nodes: [Node], rings: [Ring], posts: [Point], toward: Point
 
   place = side * past_rings(reach, side, rings)
   if posts.any(post => distance(post, place) < 2.0 * post_radius) { none } else { place }
+}
+
+pub spec fn are_overlapping(post: Point, other: Point) -> Bool {
+  distance(post, other) < post_radius + post_radius
 }
 
 // The edge drops crowded nodes, so a sliver of a ring can stand outside it.
@@ -144,11 +149,19 @@ pub fn held_back(path: Segment, posts: [Point]) -> Point {
 
 // A node that has grown up against a post is crushed there.
 pub fn pinched(node: Node, posts: [Point]) -> Node {
+  claim identical(result.at, node.at)
+  claim not lives_against(result, posts)
+
   if posts.any(post => distance(post, node.at) < post_radius + 0.01) {
     killed(node, :crushed)
   } else {
     node
   }
+}
+
+// A node that's held back ends up on the post's surface, give or take some rounding.
+pub spec fn lives_against(node: Node, posts: [Point]) -> Bool {
+  node.is_living() and any post in posts { distance(post, node.at) <= post_radius + 0.001 }
 }
 
 // A wound has closed when none of it is left on the edge, however near another one may be.
