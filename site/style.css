@@ -157,7 +157,7 @@ h1 { font-size: 1.3rem; font-weight: 400; color: var(--amber); }
 
 /* A low window has no room for the question between the controls and the tray. */
 
-@media (min-aspect-ratio: 1) and (max-height: 639px) {
+@media (orientation: landscape) and (max-height: 639px) {
   #question { position: absolute; right: calc(100% + 0.4rem); width: 100%; }
 }
 
@@ -167,11 +167,15 @@ h1 { font-size: 1.3rem; font-weight: 400; color: var(--amber); }
   :root { font-size: 2.24vh; }
 }
 
-/* On a phone, either way up, the list is readable only if it covers the trunk. */
+/* On a phone, either way up, the list is readable only if it covers the trunk. It leaves room for the question. */
 
 @media (max-width: 580px), (max-height: 580px) {
   #years { grid-area: stage; z-index: 1; justify-self: start; width: min(100%, 30em); margin: 0.4rem 0; font-size: 13px; }
-  main:has(#years) #stage > * { visibility: hidden; }
+  main:has(#years) :is(#hint, #keys) { visibility: hidden; }
+}
+
+@media (orientation: landscape) and (max-height: 580px) {
+  #years { max-width: calc(100% - 12rem); }
 }
 
 @media (prefers-reduced-motion: reduce) {

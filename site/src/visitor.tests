@@ -15,7 +15,7 @@ pub fn arrive(width: Int = 1000, height: Int = 640) -> BrowserTab {
 }
 
 pub const tables: List<(Int, Int)> = [(1440, 900), (1920, 1080), (1024, 768), (1080, 1920)]
-pub const screens = tables + [(1000, 640), (390, 800), (320, 640), (800, 390)]
+pub const screens = tables + [(1000, 640), (390, 800), (320, 640), (800, 390), (667, 375)]
 
 pub fn is_in_window(box: BoundingBox, width: Int, height: Int) -> Bool {
   box.x >= 0.0 and box.x + box.width <= F64(width)
