@@ -18,8 +18,10 @@ pub const tables: List<(Int, Int)> = [(1440, 900), (1920, 1080), (1024, 768), (1
 pub const screens = tables + [(1000, 640), (390, 800), (320, 640), (800, 390), (667, 375)]
 
 pub fn is_in_window(box: BoundingBox, width: Int, height: Int) -> Bool {
-  box.x >= 0.0 and box.x + box.width <= F64(width)
-    and box.y >= 0.0 and box.y + box.height <= F64(height)
+  box.x >= 0.0
+    and box.x + box.width <= F64(width)
+    and box.y >= 0.0
+    and box.y + box.height <= F64(height)
 }
 
 pub fn look(tab: BrowserTab) {

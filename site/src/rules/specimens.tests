@@ -125,16 +125,13 @@ pub fn expect_no_dead_wood_uncovered(before: [Node], after: [Node]) {
   // A dead node that has left the edge has been grown over.
   outline = after.map(node => node.at)
   for corpse in before.filter(node => not node.is_living()) {
-    expect outline.has(corpse.at)
-      or encloses(outline, corpse.at)
-      or is_on_edge(after, corpse.at)
+    expect outline.has(corpse.at) or encloses(outline, corpse.at) or is_on_edge(after, corpse.at)
   }
 
   // The same goes for the wood between two dead nodes: it's still dead, or it has been covered.
   still_dead = dead_stretches(after)
   for side in dead_stretches(before) {
     middle = side.from.mix(side.to, 0.5)
-    expect still_dead.any(other => distance_to(other, middle) < 0.001)
-      or encloses(outline, middle)
+    expect still_dead.any(other => distance_to(other, middle) < 0.001) or encloses(outline, middle)
   }
 }

@@ -40,7 +40,9 @@ fn is_in_flame(nodes: [Node], i: Int, side: Point) -> Bool {
 // if an earlier post is in the way.
 pub fn resting_place(nodes: [Node], rings: [Ring], posts: [Point], toward: Point) -> Point? {
   claim if result is some(post) { stops_short(post, toward, rings) }
-  claim if result is some(post) { every other in posts { not are_overlapping(other, post) } }
+  claim if result is some(post) {
+    every other in posts { not are_overlapping(other, post) }
+  }
 
   side = try toward.normalize()
   var reach = 0.0
