@@ -25,7 +25,17 @@ pub data Event { year: Int, happening: Happening }
 // It lies just outside the ring of its year.
 pub data Scar { year: Int, along: Segment, is_char: Bool }
 
-// `lean` is as in a Season.
+// What a tree was like just before a ring was laid. Its record only gets longer, so it's enough to
+// know how long each part was. A scar's own year won't do, since a seam is made a year after it.
+data Winter {
+  nodes: List<Node>,
+  lean: Point,
+  post_count: Size,
+  event_count: Size,
+  scar_count: Size,
+}
+
+// `lean` is as in a Season. `winters` has the one before each ring.
 pub type Tree {
   pub readonly seed: u16,
   pub readonly rings: List<Ring> = [],
@@ -34,8 +44,10 @@ pub type Tree {
   pub readonly posts: List<Point> = [],
   pub readonly events: List<Event> = [],
   pub readonly scars: List<Scar> = [],
+  winters: List<Winter> = [],
 }
   claim @rings.size <= lifespan
+  claim @winters.size == @rings.size
   // Posts never overlap.
   claim every later in 0..@posts.size {
     every earlier in 0..later { not wounds.are_overlapping(@posts[earlier], @posts[later]) }
@@ -49,6 +61,7 @@ pub spec fn keeps_history(before: Tree, after: Tree) -> Bool {
     and only_adds(before.scars, after.scars)
     and only_adds(before.posts, after.posts)
     and only_adds(before.events, after.events)
+    and only_adds(before.winters, after.winters)
 }
 
 spec fn only_adds<T>(before: [T], after: [T]) -> Bool {
@@ -62,6 +75,23 @@ pub fn Tree.age(self) -> Size { @rings.size }
 pub fn Tree.is_alive(self) -> Bool { @nodes.any(node => node.is_living()) }
 
 pub fn Tree.is_growing(self) -> Bool { @is_alive() and @age() < lifespan }
+
+// The tree as it last stood when it had this many rings, after all that was done to it then.
+pub fn Tree.at_age(self, age: Size) -> Tree {
+  require age < @age()
+
+  winter = @winters[age]
+  Tree {
+    seed: @seed,
+    rings: @rings[..age],
+    nodes: winter.nodes,
+    lean: winter.lean,
+    posts: @posts[..winter.post_count],
+    events: @events[..winter.event_count],
+    scars: @scars[..winter.scar_count],
+    winters: @winters[..age],
+  }
+}
 
 // Adds one year's ring, unless the tree is dead or has lived its life.
 pub fn Tree.grow(edit self, rain: Rain) {
@@ -91,6 +121,14 @@ pub fn Tree.grow(edit self, rain: Rain) {
   season = Season { seed: @seed, age: u16(@age()), rain, lean: @lean }
   laid = Ring(@nodes, @wood_for(rain), season, posts: @posts)
   moved = outside_of(laid, @nodes).map(node => wounds.pinched(node, @posts))
+  @winters.push(Winter {
+    nodes: @nodes,
+    lean: @lean,
+    post_count: @posts.size,
+    event_count: @events.size,
+    scar_count: @scars.size,
+  })
+
   @rings.push(laid)
   @move_edge(moved)
   @lean *= lean_kept

@@ -276,3 +276,33 @@ test "nor has a stunted seedling whose next ring is wider than itself" {
 
   expect stunted.scars.size == 0
 }
+
+test "a tree can be had as it stood at the end of any year, whatever has happened since" (
+  seed: u16,
+  deeds: [Deed; 8],
+) {
+  set_time_limit(5m)
+  var grown = aged(seed, 1), kept = List<Tree>()
+  for deed in deeds {
+    deed.act_on(edit grown)
+    for _ in 0..deed.years {
+      if grown.is_growing() { kept.push(grown) }
+      grown.grow(deed.rain)
+    }
+  }
+
+  for then in kept { expect grown.at_age(then.age()) == then }
+}
+
+test "the year before the lips meet has no seam from their meeting" {
+  var burned = aged(1, 30)
+  burned.scorch(point(1.0, 0.0))
+  var before = copy burned
+  while burned.scars.all(scar => scar.is_char) {
+    before = copy burned
+    burned.grow(50)
+  }
+
+  expect burned.scars.last()?.year == before.age() - 1
+  expect burned.at_age(before.age()).scars == before.scars
+}
