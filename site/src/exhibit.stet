@@ -31,7 +31,10 @@ pub table Pace | label: Str | years_a_second: F64 {
 // `ripeness` is how much of the newest ring is showing, from 0 to 1. The ring is already whole in
 // the tree, and only its picture grows. `year_gone` is how much of that ring's year has passed,
 // which is less if a touch has shown it early. `moisture` is the ground's, from 0 to 1, and trails
-// the rain dial.
+// the rain dial, and `settings` has where the dial stood for each ring.
+//
+// `tree` is always the present one. While someone looks back, `past` is the tree that's on show in
+// its place, and `replayed` is how much of a year has gone by since that changed.
 pub type Exhibit {
   pub readonly tree: Tree,
   pub readonly ripeness: F64 = 1.0,
@@ -42,6 +45,9 @@ pub type Exhibit {
   pub readonly sampled_at: F64 = 0.0,
   pub rain: Rain = 50,
   pub pace: Pace = :steady,
+  past: Tree? = none,
+  replayed: F64 = 0.0,
+  settings: List<Rain> = [],
   year_gone: F64 = 1.0,
   held_until: F64 = 0.0,
   seconds_alone: F64 = tidying_waits,
@@ -80,7 +86,10 @@ pub fn Exhibit.step(edit self, seconds: F64) {
   @moisture += (F64(@rain) / 100.0 - @moisture) * (1.0 - (seconds * -1.2).exp())
   for edit ember in @embers { ember.age += seconds }
   @embers.retain(ember => ember.age < ember_seconds)
-  if not @is_held() { @pass_years(seconds * @pace.years_a_second) }
+  if not @is_held() {
+    years = seconds * @pace.years_a_second
+    if @is_looking_back() { @replay(years) } else { @pass_years(years) }
+  }
 
   @seconds_alone += seconds
   if not @tree.is_growing() { @seconds_finished += seconds }
@@ -93,6 +102,7 @@ pub fn Exhibit.is_deserted(self) -> Bool { @seconds_alone >= tidying_waits }
 
 fn Exhibit.tidy(edit self) {
   @pace = :steady
+  @return_to_present()
   @put_core_away()
   if @seconds_finished > farewell_seconds { @replant() }
 }
@@ -122,7 +132,51 @@ fn Exhibit.pass_years(edit self, years: F64) {
   @ripeness = min(@ripeness, 1.0)
 }
 
-fn Exhibit.add_ring(edit self) { @tree.grow(weather.rainfall(@rain, @tree.seed, @tree.age())) }
+fn Exhibit.add_ring(edit self) {
+  @settings.push(@rain)
+  @tree.grow(weather.rainfall(@rain, @tree.seed, @tree.age()))
+}
+
+pub fn Exhibit.is_looking_back(self) -> Bool { @past is not none }
+
+pub fn Exhibit.on_show(self) -> read Tree {
+  if @past is some(then) { then } else { @tree }
+}
+
+// The number of the newest ring that's on show, counted from 0.
+pub fn Exhibit.year_on_show(self) -> Int { @on_show().age() - 1 }
+
+pub fn Exhibit.moisture_on_show(self) -> F64 {
+  if @is_looking_back() { F64(@settings[@year_on_show()]) / 100.0 } else { @moisture }
+}
+
+// Any flames are on the present edge.
+pub fn Exhibit.embers_on_show(self) -> List<Ember> {
+  if @is_looking_back() { [] } else { @embers }
+}
+
+pub fn Exhibit.choose_year(edit self, year: Size) {
+  @make_ready()
+  @pace = :paused
+  @replayed = 0.0
+  @show_year(year)
+}
+
+pub fn Exhibit.return_to_present(edit self) { @past = none }
+
+// The newest year is the present, and so is any after it.
+fn Exhibit.show_year(edit self, year: Size) {
+  @past = if year < @tree.age() - 1 { @tree.at_age(year + 1) } else { none }
+}
+
+// It goes a whole ring at a time, since a year's char and posts stand on the outside of its ring.
+fn Exhibit.replay(edit self, years: F64) {
+  @replayed += years
+  while @replayed >= 1.0 and @is_looking_back() {
+    @replayed -= 1.0
+    @show_year(@on_show().age())
+  }
+}
 
 // The years wait while a visitor is at work, so that one gesture happens in one year.
 pub fn Exhibit.hold_time(edit self) {
@@ -161,7 +215,7 @@ pub fn Exhibit.push(edit self, lean: Point) { @tree.push(lean) }
 pub fn Exhibit.press_post(edit self, toward: Point) { @tree.press_post(toward) }
 
 pub fn Exhibit.pull_core(edit self, tip: Point) {
-  taken = Core(@tree, tip)
+  taken = Core(@on_show(), tip)
   if not taken.years.is_empty() { (@sample, @sampled_at) = (some(taken), @seconds) }
 }
 

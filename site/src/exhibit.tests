@@ -66,3 +66,45 @@ test "a dead tree stays for as long as anyone is there, and then for two and a h
   run(edit shown, 1)
   expect shown.tree.is_alive() and shown.tree.age() == 1
 }
+
+test "earlier years are replayed at the chosen pace, and then the tree grows on" {
+  (pace, seconds) = each((Pace.steady, 12), (Pace.fast, 2))
+  var shown = Exhibit(1, 30)
+  shown.choose_year(17)
+  run(edit shown, 3)
+  expect shown.pace == :paused and shown.year_on_show() == 17
+  shown.pace = pace
+  run(edit shown, seconds / 2)
+  expect shown.year_on_show() == 23
+  run(edit shown, seconds / 2)
+  expect not shown.is_looking_back() and shown.tree == Exhibit(1, 30).tree
+  run(edit shown, seconds / 2)
+  expect shown.tree == Exhibit(1, 36).tree
+}
+
+test "the forest leaves the tree and the dial alone through a long replay" {
+  // Fate has a turn for a tree of 114.
+  var shown = Exhibit(1, 114)
+  shown.choose_year(0)
+  shown.pace = :steady
+  run(edit shown, 112)
+  expect shown.year_on_show() == 112 and shown.tree == Exhibit(1, 114).tree and shown.rain == 50
+  run(edit shown, 2)
+  expect not shown.tree.events.is_empty() or shown.rain != 50
+}
+
+test "an earlier year has its own weather and no flames, whatever the present has" {
+  var shown = Exhibit(1, 10)
+  shown.rain = 0
+  run(edit shown, 1)
+  shown.rain = 100
+  run(edit shown, 5)
+  shown.scorch(plane.point(1.0, 0.0))
+  for (year, moisture) in [(9, 0.5), (10, 0.0), (11, 1.0)] {
+    shown.choose_year(year)
+    expect shown.moisture_on_show() == moisture and shown.embers_on_show().is_empty()
+  }
+
+  shown.choose_year(15)
+  expect shown.moisture_on_show() == shown.moisture and not shown.embers_on_show().is_empty()
+}

@@ -14,10 +14,13 @@ pub table Tool | label: Str    | hint: Str {
   look         | "Look closer" | "Tap or pinch to zoom in, and drag to move"
 }
 
+pub fn Tool.changes_tree(self) -> Bool { self is :fire | :lean | :post }
+
 // A finger is on the glass and not on the wood, which may move under it.
 pub data Finger { tool: Tool, pixel: Point }
 
-// `is_key_stale` is true if an arrow key may have been held since the trunk was out of sight.
+// `is_key_stale` is true if an arrow key may have been held since the trunk was out of sight, or
+// since an earlier year was on show.
 pub type Hands {
   pub readonly fingers: Map<Int, Finger> = Map(),
   pub readonly can_see: Bool,
@@ -48,6 +51,11 @@ pub fn Hands.press(edit self, edit shown: Exhibit, eye: Camera, id: Int, tool: T
   claim @can_see or identical(shown, old shown)
 
   if not @can_see { return }
+  if tool.changes_tree() and shown.is_looking_back() {
+    shown.return_to_present()
+    return
+  }
+
   @fingers[id] = Finger { tool, pixel }
   @slide(edit shown, eye, id, pixel)
 }
@@ -107,8 +115,18 @@ pub fn Hands.press_key(edit self, edit shown: Exhibit, tool: Tool, side: Point, 
   claim @can_see or identical(shown, old shown)
 
   if not @can_see or (is_repeat and @is_key_stale) { return }
-  @is_key_stale = false
-  use_on_side(edit shown, tool, side)
+  @is_key_stale = tool.changes_tree() and shown.is_looking_back()
+  if @is_key_stale { shown.return_to_present() } else { use_on_side(edit shown, tool, side) }
+}
+
+// Nobody may change the tree unseen, so an earlier year lets go of any finger that could.
+pub fn Hands.choose_year(edit self, edit shown: Exhibit, year: Size) {
+  shown.choose_year(year)
+  if not shown.is_looking_back() { return }
+  @is_key_stale = true
+  for id, finger in copy @fingers {
+    if finger.tool.changes_tree() { @forget(edit shown, id) }
+  }
 }
 
 // A whole gesture at once, on one side of the trunk, for someone who has a keyboard.

@@ -1,4 +1,5 @@
 import ./rules/bore
+import ./rules/core
 import ./rules/plane { point }
 
 // With this camera, a pixel and the place under it have the same numbers.
@@ -126,5 +127,94 @@ test "a flame on any living part of the edge burns it, whatever shape the trunk 
     var burned = copy shown, touching = Hands()
     touching.press(edit burned, eye, 1, :fire, node.at)
     expect not burned.tree.nodes[i].is_living()
+  }
+}
+
+const harmful = [Tool.fire, :lean, :post]
+
+test "a finger that would change an earlier tree only brings back the present" {
+  var shown = Exhibit(1, 30), touching = Hands()
+  tool = each(harmful)
+  touching.choose_year(edit shown, 10)
+  for is_first in [true, false] {
+    touching.press(edit shown, eye, 1, tool, point(130.0, 0.0))
+    expect not shown.is_looking_back()
+    touching.slide(edit shown, eye, 1, point(0.0, 130.0))
+    touching.lift(edit shown, eye, 1)
+    expect (shown.tree == Exhibit(1, 30).tree) == is_first
+  }
+}
+
+test "so does an arrow key, however long it's held" {
+  var shown = Exhibit(1, 30), touching = Hands()
+  tool = each(harmful)
+  touching.choose_year(edit shown, 10)
+  for is_repeat in [false, true, true] {
+    touching.press_key(edit shown, tool, point(1.0, 0.0), is_repeat)
+    expect not shown.is_looking_back() and shown.tree == Exhibit(1, 30).tree
+  }
+
+  touching.press_key(edit shown, tool, point(1.0, 0.0), false)
+  expect shown.tree.events.size == 1
+}
+
+test "an earlier year lets go of such fingers and keys for good, but not of a borer" {
+  var shown = Exhibit(1, 30), touching = Hands()
+  for id, tool in harmful[..] + [Tool.core] {
+    touching.press(edit shown, eye, id, tool, point(5.0, 0.0))
+  }
+
+  touching.press_key(edit shown, :lean, point(1.0, 0.0), false)
+  before = copy shown.tree
+  touching.choose_year(edit shown, 10)
+  is_back = each(false, true)
+  if is_back { touching.choose_year(edit shown, 29) }
+  touching.press_key(edit shown, :lean, point(1.0, 0.0), true)
+  for id in 0..4 {
+    touching.slide(edit shown, eye, id, point(-200.0, 0.0))
+    touching.lift(edit shown, eye, id)
+  }
+
+  expect shown.tree == before and not shown.is_held()
+  expect shown.sample?.years.size == if is_back { 30 } else { 11 }
+}
+
+test "choosing the present lets go of nobody, and an earlier year doesn't leave the years held" {
+  var shown = Exhibit(1, 30), touching = Hands()
+  touching.press(edit shown, eye, 1, :post, point(0.0, 200.0))
+  touching.choose_year(edit shown, 29)
+  expect touching.fingers.size == 1 and shown.is_held()
+  touching.choose_year(edit shown, 28)
+  expect touching.fingers.is_empty() and not shown.is_held()
+}
+
+// One table is looked back at between all that's done to it, and the other never is.
+test "looking back shows each year as it was, and the tree grows on as though nobody had" (
+  steps: [(Tool, u8, u8); 12],
+) {
+  set_time_limit(5m)
+  var looked_at = Exhibit(1, 1), left_alone = Exhibit(1, 1), touching = Hands()
+  var kept = List<tree.Tree>()
+  for (tool, side, luck) in steps {
+    toward = plane.heading(F64(side))
+    touching.press_key(edit looked_at, tool, toward, false)
+    use_on_side(edit left_alone, tool, toward)
+    if not left_alone.tree.is_alive() { return }
+    kept.push(left_alone.tree)
+    (looked_at.rain, left_alone.rain) = (Int(side) % 101, Int(side) % 101)
+    looked_at.step(1.0)
+    left_alone.step(1.0)
+
+    year = Int(luck) % kept.size
+    touching.choose_year(edit looked_at, year)
+    touching.press_key(edit looked_at, :core, toward, false)
+    expect looked_at.sample == core.Core(kept[year], toward * 100_000.0)
+    (looked_at.rain, looked_at.pace) = (Int(luck) % 101, :steady)
+    for then in kept[year..] {
+      expect looked_at.on_show() == then
+      looked_at.step(1.0)
+    }
+
+    expect looked_at.on_show() == left_alone.tree
   }
 }
