@@ -7,6 +7,7 @@
   --cream: #f6e8cf;
   --faded: #c3b59b;
   --amber: #edb562;
+  --year: #8fe9ff;
 
   /* A touch table is large, so everything grows with the screen. */
   font-size: max(13px, min(1.2vw, 2vh));
@@ -18,7 +19,7 @@ main {
   position: fixed;
   inset: 0;
   display: grid;
-  grid-template: "plaque stage controls" minmax(0, 1fr) / 15.5rem minmax(0, 1fr) 11.5rem;
+  grid-template: "plaque stage controls" minmax(0, 1fr) "plaque timeline controls" auto / 15.5rem minmax(0, 1fr) 11.5rem;
   padding: 1rem;
   color: var(--cream);
   font-size: 1rem;
@@ -49,6 +50,8 @@ canvas:focus-visible ~ #stage #hint, canvas:not(:focus-visible) ~ #stage #keys {
 h1 { font-size: 1.3rem; font-weight: 400; color: var(--amber); }
 .plaque > * { pointer-events: auto; }
 .plaque p { margin: 0; }
+#date { display: flex; align-items: center; gap: 0.6rem; }
+#looking-back { max-width: 6.6em; font-size: 0.9rem; line-height: 1.2; color: var(--year); }
 #year { font: 3.4rem/1.15 var(--font-heading); font-variant-numeric: lining-nums tabular-nums; }
 .plaque dl { display: grid; grid-template-columns: 3fr 4fr 4.4fr; gap: 0; margin: 0.2rem 0 0.7rem; }
 .plaque dl > div { display: block; white-space: nowrap; }
@@ -62,9 +65,9 @@ h1 { font-size: 1.3rem; font-weight: 400; color: var(--amber); }
 /* They start at the top, so that the tray can't move "Start over" to where "New seed" was. */
 #side { grid-area: controls; align-self: start; position: relative; display: flex; flex-direction: column; gap: 0.4rem; }
 .controls { display: grid; gap: 0.9rem; padding: 0.7rem; }
-.controls button, #tray > header button, #years > header button { min-width: 0; height: 3rem; padding: 0 0.7rem; border: 0; font-size: 1rem; color: inherit; background: rgb(255 235 200 / 0.08); }
+.controls button, #timeline button, #tray > header button, #years > header button { min-width: 0; height: 3rem; padding: 0 0.7rem; border: 0; font-size: 1rem; color: inherit; background: rgb(255 235 200 / 0.08); }
 .controls button[aria-pressed="true"] { color: #24170a; background: var(--amber); }
-.controls svg { flex: none; width: 1.3rem; height: 1.3rem; }
+.controls svg, #timeline svg { flex: none; width: 1.3rem; height: 1.3rem; }
 .tools { display: grid; gap: 0.3rem; }
 .tools button { justify-content: start; }
 .paces { display: grid; grid-auto-flow: column; gap: 0.3rem; }
@@ -74,6 +77,23 @@ h1 { font-size: 1.3rem; font-weight: 400; color: var(--amber); }
 #question { display: grid; grid-template-columns: 1fr 1fr; gap: 0.3rem; padding: 0.45rem 0.5rem; }
 #question p { grid-column: 1 / -1; margin: 0; font-size: 0.8rem; line-height: 1.1rem; text-align: center; }
 #question button { min-width: 0; height: 2.6rem; padding: 0 0.3rem; font-size: 0.9rem; line-height: 1.1; white-space: normal; }
+
+/* The slider and its buttons */
+
+#timeline { grid-area: timeline; display: flex; align-items: center; gap: 0.3rem; height: 4rem; margin: 0.6rem 0.6rem 0; padding: 0.5rem; --thumb: 1.3rem; }
+#timeline button { flex: none; gap: 0.2rem; }
+#timeline button[aria-disabled="true"] { opacity: 0.4; }
+#timeline #now[aria-disabled="false"] { color: #06222a; background: var(--year); }
+
+/* The thumb's center runs from one end of the track to the other. The track takes the touches. */
+#track { position: relative; flex: 1; height: 100%; margin: 0 var(--thumb); cursor: pointer; touch-action: none; }
+#track::before { content: ""; position: absolute; inset: -0.5rem calc(var(--thumb) * -1); }
+#track > * { position: absolute; margin: 0; pointer-events: none; }
+#track input { appearance: none; top: 0.75rem; left: calc(var(--thumb) / -2); width: calc(100% + var(--thumb)); max-width: none; height: var(--thumb); min-height: 0; padding: 0; background: linear-gradient(#7d705c 0 0) center / calc(100% - var(--thumb)) 0.25rem no-repeat; }
+#track input::-webkit-slider-thumb { appearance: none; width: var(--thumb); height: var(--thumb); border-radius: 50%; background: var(--year); }
+#track input::-moz-range-thumb { width: var(--thumb); height: var(--thumb); border: 0; border-radius: 50%; background: var(--year); }
+#track i { top: 0; bottom: 1.75rem; width: 0.25rem; translate: -50%; clip-path: inset(calc(var(--lane) * 0.2rem) 0 0); background: currentColor; }
+#track p { inset: auto calc(var(--thumb) / -2) -0.15rem; display: flex; justify-content: space-between; font-size: 0.72rem; color: var(--faded); }
 
 /* The handle at the pith */
 
@@ -86,7 +106,7 @@ h1 { font-size: 1.3rem; font-weight: 400; color: var(--amber); }
 
 /* The tray */
 
-#tray { grid-area: 2 / 1 / 3 / -1; position: relative; height: 11.6rem; margin-top: 0.8rem; padding: 0.5rem 0.5rem 0 1rem; }
+#tray { grid-area: 3 / 1 / 4 / -1; position: relative; height: 11.6rem; margin-top: 0.8rem; padding: 0.5rem 0.5rem 0 1rem; }
 #tray > header { display: flex; align-items: center; gap: 0.4rem; }
 #tray > header button { height: 2.4rem; flex: none; }
 #tray h2 { margin: 0 0.6rem 0 0; font: 1.3rem var(--font-heading); color: var(--amber); }
@@ -133,13 +153,14 @@ h1 { font-size: 1.3rem; font-weight: 400; color: var(--amber); }
 
 @media (max-aspect-ratio: 1) {
   :root { font-size: max(12px, min(2.4vw, 1.4vh)); }
-  main { grid-template: "plaque" auto "stage" minmax(0, 1fr) "tray" auto "controls" auto / minmax(0, 1fr); padding: 0.6rem; }
+  main { grid-template: "plaque" auto "stage" minmax(0, 1fr) "tray" auto "controls" auto "timeline" auto / minmax(0, 1fr); padding: 0.6rem; }
   .plaque { flex-direction: row; }
   .plaque .panel { flex: 1; padding: 0.7rem 0.9rem; }
   #year { font-size: 2.4rem; }
   #portrait { flex: 0 0 11rem; }
   #hint, #keys { top: 0.5rem; bottom: auto; }
   #tray { grid-area: tray; margin: 0 0 0.6rem; }
+  #timeline { margin: 0.4rem 0 0; }
   #tray h2 { display: none; }
   #years { justify-self: end; width: 20rem; margin: 0; }
   #side { flex-direction: column-reverse; }
@@ -149,6 +170,10 @@ h1 { font-size: 1.3rem; font-weight: 400; color: var(--amber); }
   .controls { grid-template-columns: minmax(0, 1fr) auto auto; gap: 0.6rem; align-items: center; }
   .tools { grid-column: 1 / -1; grid-template-columns: repeat(5, 1fr); }
   .tools button { flex-direction: column; justify-content: center; gap: 0.2rem; height: 4rem; padding: 0; font-size: 0.9rem; }
+}
+
+@media (max-width: 580px) {
+  #timeline button span { display: none; }
 }
 
 @media (max-aspect-ratio: 1) and (min-width: 581px) {

@@ -11,6 +11,7 @@ import ./views/controls { Controls }
 import ./views/handle { Handle }
 import ./views/new_seed
 import ./views/plaque { Plaque }
+import ./views/timeline { Timeline }
 import ./views/tray { Tray }
 
 // After the first, a tree is started only by "Start over", or by a frame that tidies the table.
@@ -40,6 +41,8 @@ view Page() {
     on.mount={taps.press_buttons_in(element)}
     on.input={session.notice_visitor()}
     on.wheel={session.notice_visitor()}
+    on.pointerup={session.lift_year(event)}
+    on.pointercancel={session.lift_year(event)}
   >
     <canvas
       role="img"
@@ -69,6 +72,7 @@ view Page() {
         />
       }
     </div>
+    <Timeline/>
     <div id="side">
       <Controls/>
       <new_seed.Question/>

@@ -309,7 +309,7 @@ test "on a phone, the parts of the page keep clear of each other" {
   (width, height) = each((390, 800), (800, 390))
   tab = arrive(width: width, height: height)
   tab.press_in(css("canvas"), "right")
-  boxes = tab.bounding_boxes(css(".plaque .panel, #portrait, #stage, #tray, .controls"))
+  boxes = tab.bounding_boxes(css(".plaque .panel, #portrait, #stage, #tray, .controls, #timeline"))
   for i, box in boxes {
     expect box.x >= 0.0 and box.x + box.width <= F64(width)
     expect box.y >= 0.0 and box.y + box.height <= F64(height)
@@ -320,12 +320,7 @@ test "on a phone, the parts of the page keep clear of each other" {
 test "a dead tree, which takes no post, doesn't show one waiting under a finger" {
   set_time_limit(10m)
   tab = arrive()
-  tab.click("Scorch")
-  for step in 0..13 {
-    touch(tab, middle_of(tab, "#pith") + plane.heading(F64(step) * 0.5) * 200.0)
-  }
-
-  expect tab.has_text(css("#story"), "the tree has died")
+  visitor.burn_all_round(tab)
   wait(8s)
   tab.click("Fence post")
   beside = point(on_stage(tab, -260.0, 0.0).x, middle_of(tab, "#pith").y)

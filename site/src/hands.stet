@@ -21,10 +21,14 @@ pub data Finger { tool: Tool, pixel: Point }
 
 // `is_key_stale` is true if an arrow key may have been held since the trunk was out of sight, or
 // since an earlier year was on show.
+//
+// `year_finger` is the one that's sliding along the slider or the core. It loses its place to
+// anyone who chooses after it, so that a finger that rests there can't keep the table in the past.
 pub type Hands {
   pub readonly fingers: Map<Int, Finger> = Map(),
   pub readonly can_see: Bool,
   is_key_stale: Bool = false,
+  year_finger: Int? = none,
 }
   // No finger is kept through an outage, so none can act when it's over.
   claim @can_see or @fingers.is_empty()
@@ -52,7 +56,7 @@ pub fn Hands.press(edit self, edit shown: Exhibit, eye: Camera, id: Int, tool: T
 
   if not @can_see { return }
   if tool.changes_tree() and shown.is_looking_back() {
-    shown.return_to_present()
+    @return_to_present(edit shown)
     return
   }
 
@@ -116,11 +120,17 @@ pub fn Hands.press_key(edit self, edit shown: Exhibit, tool: Tool, side: Point, 
 
   if not @can_see or (is_repeat and @is_key_stale) { return }
   @is_key_stale = tool.changes_tree() and shown.is_looking_back()
-  if @is_key_stale { shown.return_to_present() } else { use_on_side(edit shown, tool, side) }
+  if @is_key_stale { @return_to_present(edit shown) } else { use_on_side(edit shown, tool, side) }
+}
+
+fn Hands.return_to_present(edit self, edit shown: Exhibit) {
+  @let_go_of_year()
+  shown.return_to_present()
 }
 
 // Nobody may change the tree unseen, so an earlier year lets go of any finger that could.
 pub fn Hands.choose_year(edit self, edit shown: Exhibit, year: Size) {
+  @let_go_of_year()
   shown.choose_year(year)
   if not shown.is_looking_back() { return }
   @is_key_stale = true
@@ -128,6 +138,21 @@ pub fn Hands.choose_year(edit self, edit shown: Exhibit, year: Size) {
     if finger.tool.changes_tree() { @forget(edit shown, id) }
   }
 }
+
+pub fn Hands.press_year(edit self, edit shown: Exhibit, id: Int, year: Size) {
+  @choose_year(edit shown, year)
+  @year_finger = id
+}
+
+pub fn Hands.slide_year(edit self, edit shown: Exhibit, id: Int, year: Size) {
+  if @year_finger == id { @press_year(edit shown, id, year) }
+}
+
+pub fn Hands.lift_year(edit self, id: Int) {
+  if @year_finger == id { @let_go_of_year() }
+}
+
+pub fn Hands.let_go_of_year(edit self) { @year_finger = none }
 
 // A whole gesture at once, on one side of the trunk, for someone who has a keyboard.
 fn use_on_side(edit shown: Exhibit, tool: Tool, side: Point) {

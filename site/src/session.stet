@@ -28,21 +28,42 @@ var screen: HTMLCanvasElement? = none
 // The length of the core in the tray, over its thickness.
 pub var slot_shape = 30.0
 
+pub live year = @shown.year_on_show()
+pub live newest_year = @shown.tree.age() - 1
+pub live is_looking_back = @shown.is_looking_back()
+
 fn first_exhibit() -> Exhibit { Exhibit(1, head_start) }
 
 pub fn attach(canvas: HTMLCanvasElement) { @screen = canvas }
 
 pub fn notice_visitor() { @shown.notice_visitor() }
 pub fn set_rain(rain: Rain) { @shown.rain = rain }
-pub fn set_pace(pace: Pace) { @shown.pace = pace }
 pub fn zoom_by(factor: F64) { @eye.zoom_by(factor) }
 pub fn put_core_away() { @shown.put_core_away() }
 pub fn choose(chosen: Tool) { @tool = chosen }
 
+pub fn set_pace(pace: Pace) {
+  @touching.let_go_of_year()
+  @shown.pace = pace
+}
+
 pub fn plant() {
+  @touching.let_go_of_year()
   @shown.replant()
   zoom_by(0.0)
 }
+
+pub fn choose_year(chosen: Size) { @touching.choose_year(edit @shown, chosen) }
+
+pub fn press_year(event: PointerEvent, under: Size) {
+  if event.button == 0 { @touching.press_year(edit @shown, event.id, under) }
+}
+
+pub fn slide_year(event: PointerEvent, under: Size) {
+  @touching.slide_year(edit @shown, event.id, under)
+}
+
+pub fn lift_year(event: PointerEvent) { @touching.lift_year(event.id) }
 
 fn pixel_of(event: PointerEvent) -> Point { point(event.x, event.y) }
 

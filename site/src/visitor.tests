@@ -3,7 +3,7 @@ import test_tabs { BoundingBox, BrowserTab, TestColor, css, open_blank_tab, wait
 import ./rules/plane { Point, point }
 
 // A GPU in software is slow, so there are few frames, and they're drawn only for `look`.
-pub fn arrive(width: Int = 1000, height: Int = 640) -> BrowserTab {
+pub fn arrive(width: Int = 1000, height: Int = 700) -> BrowserTab {
   tab = open_blank_tab()
   tab.add_gpu()
   tab.resize(width, height)
@@ -97,6 +97,41 @@ pub fn let_pass(tab: BrowserTab, years: Int) {
   tab.click("Pause")
   wait(2s)
 }
+
+pub fn use_key(tab: BrowserTab, tool: Str, side: Str) {
+  tab.click(tool)
+  tab.press_in(css("canvas"), side)
+}
+
+pub fn burn_all_round(tab: BrowserTab) {
+  tab.click("Scorch")
+  for step in 0..13 {
+    touch(tab, middle_of(tab, "#pith") + plane.heading(F64(step) * 0.5) * 120.0)
+  }
+
+  expect tab.has_text(css("#story"), "the tree has died")
+}
+
+// A tree of 1823 that has been burned, fenced, starved of rain and pushed. The table is paused.
+pub fn arrive_in_1823() -> BrowserTab {
+  tab = arrive(width: 1440, height: 900)
+  use_key(tab, "Scorch", "right")
+  let_pass(tab, 12)
+  use_key(tab, "Fence post", "up")
+  let_pass(tab, 12)
+  tab.type("Rain", "0")
+  let_pass(tab, 6)
+  tab.type("Rain", "50")
+  for _ in 0..2 { use_key(tab, "Push", "left") }
+  let_pass(tab, 36)
+  tab.click("Core")
+  tab
+}
+
+// The plaque's year, and the one that it's looking back from.
+pub fn dates(tab: BrowserTab) -> List<Text> { tab.texts(css("#year, #looking-back")) }
+
+pub fn choose_year(tab: BrowserTab, year: Int) { tab.type(css("#track input"), "{year}") }
 
 // A row of the forest floor, well clear of a young trunk.
 pub fn floor_colors(tab: BrowserTab) -> List<TestColor> {

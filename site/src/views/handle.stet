@@ -13,7 +13,7 @@ pub view Handle() {
 }
 
 view Reading(tip: plane.Point) {
-  live summary = story.summary(Core(session.shown.tree, tip))
+  live summary = story.summary(Core(session.shown.on_show(), tip))
   live at = session.eye.to_screen(tip)
 
   <p class="reading" style.left="{@at.x}px" style.top="{@at.y}px">{@summary}</p>

@@ -82,9 +82,9 @@ test "on any screen, the question is clear of wherever a control is or has been"
   tab.click("Pause")
   for (width, height) in visitor.screens {
     tab.resize(width, height)
-    var spots = tab.bounding_boxes(css(".controls, #stage button"))
+    var spots = tab.bounding_boxes(css(".controls, #timeline, #stage button"))
     tab.press_in(css("canvas"), "right")
-    spots.extend(tab.bounding_boxes(css(".controls, #stage button, #tray button")))
+    spots.extend(tab.bounding_boxes(css(".controls, #timeline, #stage button, #tray button")))
     tab.click("New seed")
     for has_core in [true, false] {
       expect (width, spots.any(spot => spot.overlaps(tab.bounding_box("Start over"))))
@@ -93,7 +93,7 @@ test "on any screen, the question is clear of wherever a control is or has been"
       expect visitor.is_in_window(question, width, height)
       expect not tab.overflows_horizontally(css("#question, #question *"))
       stage = if visitor.tables.has((width, height)) { "#stage" } else { "#stage button" }
-      others = tab.bounding_boxes(css("{stage}, .controls, #tray, #year"))
+      others = tab.bounding_boxes(css("{stage}, .controls, #timeline, #tray, #year"))
       expect (width, others.any(box => box.overlaps(question))) == (width, false)
       tab.click(if has_core { "Put the core away" } else { "Keep this tree" })
     }

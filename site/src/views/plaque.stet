@@ -2,16 +2,21 @@
 import ../session
 import ../story
 
-live age = session.shown.tree.age()
-live width = story.width(session.shown.tree)
-live newest_wood = story.newest_wood(session.shown.tree)
-live chapter = story.chapter(session.shown.tree)
+live age = session.shown.on_show().age()
+live width = story.width(session.shown.on_show())
+live newest_wood = story.newest_wood(session.shown.on_show())
+live chapter = story.chapter(session.shown.on_show())
 
 pub view Plaque() {
   <header class="plaque">
     <div class="panel">
       <h1>"One Ring a Year"</h1>
-      <p id="year">{story.calendar_year(@age - 1)}</p>
+      <div id="date">
+        <p id="year">{story.calendar_year(@age - 1)}</p>
+        if session.is_looking_back {
+          <p id="looking-back">"Looking back from {story.calendar_year(session.newest_year)}"</p>
+        }
+      </div>
       <dl>
         <div><dt>"Rings"</dt><dd id="age">{@age}</dd></div>
         <div><dt>"Across"</dt><dd>{@width}</dd></div>

@@ -1,13 +1,8 @@
-import test_tabs { BrowserTab, becomes_true, css, wait }
+import test_tabs { BrowserTab, becomes_true, css, role, wait }
 import ../rules/plane { point }
-import ../visitor { arrive, let_pass, middle_of, move_finger, on_stage, put_finger, tap_with }
+import ../visitor { arrive, let_pass, middle_of, move_finger, on_stage, put_finger, tap_with, use_key }
 
 with test_tabs
-
-fn use_key(tab: BrowserTab, tool: Str, side: Str) {
-  tab.click(tool)
-  tab.press_in(css("canvas"), side)
-}
 
 fn burn_fence_and_push(tab: BrowserTab) {
   use_key(tab, "Scorch", "right")
@@ -104,7 +99,7 @@ test "the list covers nothing that anyone else needs, except a phone's trunk" {
   for (width, height) in visitor.screens {
     tab.resize(width, height)
     list = tab.bounding_box(css("#years"))
-    var others = tab.bounding_boxes(css(".controls, #question, #tray, #year"))
+    var others = tab.bounding_boxes(css(".controls, #timeline, #question, #tray, #year"))
     if visitor.tables.has((width, height)) { others.push(tab.bounding_box(css("#stage"))) }
     expect (width, others.any(box => box.overlaps(list))) == (width, false)
   }
@@ -137,8 +132,8 @@ test "a flicked list coasts, and its heading still takes a tap or a click" {
   tab.click("Pause")
   use_key(tab, "Core", "down")
   tab.click("Year by year")
-  tap_with(tab, "Year", 1)
-  tab.click("Year")
+  tap_with(tab, role(:button, "Year"), 1)
+  tab.click(role(:button, "Year"))
   expect tab.texts(css("td"))[0] == "1757"
 
   grip = middle_of(tab, "#rows")

@@ -1,0 +1,155 @@
+// Looking back at one eventful tree, as a visitor would.
+import test_tabs { BrowserTab, css, wait }
+import ./visitor {
+  arrive_in_1823, choose_year, dates, let_pass, move_finger, on_stage, put_finger, tap_with,
+  use_key,
+}
+
+with test_tabs
+
+// A year, its rings, its width, its new wood, and how its caption begins.
+const plaques: List<(Int, Text, Text, Text, Text)> = [
+  (1780, "54", "39 cm", "45.3 cm²", "The lips have met"),
+  (1727, "1", "1 cm", "0.9 cm²", "Pale wood"),
+  (1787, "61", "40 cm", "3.8 cm²", "Nothing grows"),
+  (1757, "31", "24 cm", "33.4 cm²", "Burned wood"),
+  (1756, "30", "23 cm", "27.6 cm²", "Pale wood"),
+  (1823, "97", "62 cm", "67.2 cm²", "Pale wood"),
+  (1768, "42", "31 cm", "30.0 cm²", "Burned wood"),
+  (1769, "43", "32 cm", "41.5 cm²", "Burned wood"),
+  (1786, "60", "40 cm", "3.8 cm²", "The lips have met"),
+  (1779, "53", "38 cm", "31.1 cm²", "Burned wood"),
+]
+
+fn figures(tab: BrowserTab) -> List<Text> { tab.texts(css(".plaque dd")) }
+
+fn expect_plaques(tab: BrowserTab, present: Int) {
+  for (year, rings, width, wood, caption) in plaques {
+    choose_year(tab, year)
+    expect dates(tab)[0] == "{year}" and figures(tab) == [rings, width, wood]
+    expect dates(tab).get(1)
+      == if year == present { none } else { some("Looking back from {present}") }
+    expect tab.texts(css("#story"))[0].starts_with(caption)
+  }
+}
+
+// Pulls a whole core, and reads its summary and its labels.
+fn core_toward(tab: BrowserTab, side: Str) -> List<Text> {
+  use_key(tab, "Core", side)
+  tab.texts(css("#summary, .flag"))
+}
+
+const core_of_1763: List<Text> = [
+  "1727–1763 · 31 rings · 6 missing",
+  "Fire 1757",
+  "Missing 1758–1763",
+]
+
+test "the plaque is that of whichever year is chosen, and the buttons stop at both ends" {
+  set_time_limit(10m)
+  tab = arrive_in_1823()
+  expect_plaques(tab, 1823)
+  for (year, button) in [(1727, "Earlier"), (1823, "Later")] {
+    choose_year(tab, year)
+    before = tab.screen()
+    tap_with(tab, button, 1)
+    expect tab.screen() == before
+  }
+}
+
+test "a core that's pulled while looking back is of that year, and stays so" {
+  set_time_limit(10m)
+  tab = arrive_in_1823()
+  choose_year(tab, 1763)
+  expect core_toward(tab, "right") == core_of_1763 and dates(tab)[0] == "1763"
+  put_finger(tab, on_stage(tab, 400.0, 0.0), 1)
+  expect tab.texts(css(".reading"))[0].starts_with("1727–1763")
+  tab.cancel_touch()
+  tab.click("Now")
+  expect dates(tab) == ["1823"] and tab.texts(css("#summary, .flag")) == core_of_1763
+}
+
+test "no tool changes the tree while an earlier year is on show" {
+  set_time_limit(10m)
+  tab = arrive_in_1823()
+  choose_year(tab, 1763)
+  tab.click("Scorch")
+  put_finger(tab, on_stage(tab, -280.0, -40.0), 1)
+  move_finger(tab, on_stage(tab, -280.0, 40.0), 1)
+  tab.finger_up(1)
+  expect dates(tab) == ["1823"] and not core_toward(tab, "left").has("Fire 1823")
+  tab.click("Scorch")
+  visitor.touch(tab, on_stage(tab, -280.0, 0.0))
+  expect core_toward(tab, "left").has("Fire 1823")
+  choose_year(tab, 1763)
+  expect core_toward(tab, "right") == core_of_1763
+
+  tab.click("Now")
+  tab.click("Fence post")
+  put_finger(tab, on_stage(tab, 0.0, 250.0), 1)
+  tap_with(tab, "Earlier", 2)
+  tab.finger_up(1)
+  expect dates(tab)[0] == "1822"
+  tab.click("Now")
+  expect not core_toward(tab, "down").has("Fence post 1823")
+}
+
+test "Hurry replays the years, and the tree then grows as though nobody had looked" {
+  set_time_limit(10m)
+  tab = arrive_in_1823()
+  choose_year(tab, 1785)
+  tab.type("Rain", "100")
+  wait(2s)
+  expect visitor.new_wood(tab) == 3.8
+  tab.type("Rain", "50")
+  choose_year(tab, 1760)
+  tab.click("Hurry")
+  wait(3s)
+  expect tab.has_text(css("#story"), "Burned wood")
+  wait(1s)
+  expect tab.has_text(css("#story"), "The lips have met")
+  wait(6250ms)
+  expect dates(tab) == ["1821", "Looking back from 1823"]
+  wait(250ms)
+  expect dates(tab) == ["1823"]
+  wait(2s)
+  choose_year(tab, 1829)
+  expect figures(tab) == ["103", "66 cm", "53.7 cm²"]
+  expect core_toward(tab, "right")[0] == "1727–1829 · 81 rings · 22 missing"
+}
+
+test "tidying and Start over return to the present" {
+  set_time_limit(10m)
+  tab = arrive_in_1823()
+  choose_year(tab, 1763)
+  wait(149s)
+  expect dates(tab) == ["1763", "Looking back from 1823"]
+  wait(2s)
+  expect dates(tab) == ["1824"]
+  choose_year(tab, 1763)
+  expect tab.count(css(".mark")) == 5
+  visitor.start_over(tab)
+  expect dates(tab) == ["1727"] and tab.count(css(".mark")) == 0
+}
+
+test "a tree of 300 has the same early years" {
+  set_time_limit(20m)
+  tab = arrive_in_1823()
+  let_pass(tab, 204)
+  expect core_toward(tab, "left")[0] == "1727–2026 · 300 rings"
+  expect_plaques(tab, 2026)
+}
+
+test "on a phone, a dead tree can be looked back at, and replayed as far as its death" {
+  set_time_limit(10m)
+  tab = visitor.arrive(width: 390, height: 800)
+  tab.click("Pause")
+  visitor.burn_all_round(tab)
+  tab.click("Earlier")
+  expect dates(tab)[0] == "1756" and figures(tab) == ["30", "23 cm", "27.6 cm²"]
+  tab.click("Play")
+  for time in [1s, 10s] {
+    wait(time)
+    expect dates(tab) == ["1757"] and tab.has_text(css("#story"), "No living edge is left")
+  }
+}
