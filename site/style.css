@@ -89,9 +89,9 @@ h1 { font-size: 1.3rem; font-weight: 400; color: var(--amber); }
 #track { position: relative; flex: 1; height: 100%; margin: 0 var(--thumb); cursor: pointer; touch-action: none; }
 #track::before { content: ""; position: absolute; inset: -0.5rem calc(var(--thumb) * -1); }
 #track > * { position: absolute; margin: 0; pointer-events: none; }
-#track input { appearance: none; top: 0.75rem; left: calc(var(--thumb) / -2); width: calc(100% + var(--thumb)); max-width: none; height: var(--thumb); min-height: 0; padding: 0; background: linear-gradient(#7d705c 0 0) center / calc(100% - var(--thumb)) 0.25rem no-repeat; }
-#track input::-webkit-slider-thumb { appearance: none; width: var(--thumb); height: var(--thumb); border-radius: 50%; background: var(--year); }
-#track input::-moz-range-thumb { width: var(--thumb); height: var(--thumb); border: 0; border-radius: 50%; background: var(--year); }
+#track input { top: 0.75rem; left: calc(var(--thumb) / -2); width: calc(100% + var(--thumb)); max-width: none; height: var(--thumb); min-height: 0; }
+#track input::-webkit-slider-thumb { width: var(--thumb); height: var(--thumb); }
+#track input::-moz-range-thumb { width: var(--thumb); height: var(--thumb); }
 #track i { top: 0; bottom: 1.75rem; width: 0.25rem; translate: -50%; clip-path: inset(calc(var(--lane) * 0.2rem) 0 0); background: currentColor; }
 #track p { inset: auto calc(var(--thumb) / -2) -0.15rem; display: flex; justify-content: space-between; font-size: 0.72rem; color: var(--faded); }
 

@@ -29,14 +29,40 @@ pub fn Face.catch_up(edit self, grown: Tree) {
   @scar_count = grown.scars.size
 }
 
-// The newest ring is drawn first, so that neither it nor a scar can cover an earlier one.
-pub fn Face.draw(self, edit pass: g.RenderPass, square: g.Mesh<Vec2>, lens: Lens, ripeness: F32) {
-  for year, band in reverse @bands {
-    if @marks.get(year) is some(marks) { scars.draw(edit pass, marks, lens) }
-    band.draw(edit pass, square, lens, if year == @bands.size - 1 { ripeness } else { 1 })
+// Draws the face as far out as `grown`, which may be the tree of an earlier year. The newest ring
+// is drawn first, so that neither it nor a scar can cover an earlier one.
+pub fn Face.draw(
+  self,
+  edit pass: g.RenderPass,
+  square: g.Mesh<Vec2>,
+  lens: Lens,
+  grown: Tree,
+  ripeness: F32,
+) {
+  newest = grown.age() - 1
+  for year, band in reverse @bands[..grown.age()] {
+    if year == newest and grown.scars.size < @scar_count {
+      // This year's marks include any seam that the next ring made.
+      scars.draw(edit pass, scars.streaks(grown.scars.filter(scar => scar.year == year)), lens)
+    } else if @marks.get(year) is some(marks) {
+      scars.draw(edit pass, marks, lens)
+    }
+
+    band.draw(edit pass, square, lens, if year == newest { ripeness } else { 1 })
   }
 
   draw_pith(edit pass, lens)
+}
+
+// The wood that came after `grown`.
+pub fn Face.draw_ghost(
+  self,
+  edit pass: g.RenderPass,
+  square: g.Mesh<Vec2>,
+  lens: Lens,
+  grown: Tree,
+) {
+  for band in @bands[grown.age()..] { band.draw_ghost(edit pass, square, lens) }
 }
 
 fn draw_pith(edit pass: g.RenderPass, lens: Lens) {

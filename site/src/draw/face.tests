@@ -111,3 +111,16 @@ test "a fire's char stays through another fire in that year, and under the wood 
   seen = close_up(tab, char + places_at([-8.0]))
   expect seen[..char.size].all(visitor.is_char) and seen[char.size..].any(visitor.is_wood)
 }
+
+test "looked back at, an edge has just the colors that it had, with its bark or its char" {
+  set_time_limit(20m)
+  tab = arrive()
+  tab.click("Pause")
+  visitor.use_key(tab, "Scorch", each("left", "right"))
+  places = places_at([-1.0, -0.3, 0.25, 1.5, 15.0])
+  first = close_up(tab, places)
+  let_pass(tab, 6)
+  for tool in ["Scorch", "Fence post", "Push"] { visitor.use_key(tab, tool, "right") }
+  visitor.choose_year(tab, 1757)
+  expect greatest_change(first, close_up(tab, places)) <= 1
+}

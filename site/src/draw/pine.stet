@@ -16,20 +16,22 @@ pub data Stroke { from: Vec2, to: Vec2, radius: F32, color: Rgb, bristly: F32 = 
 data Pine { maturity: F32, tilt: F32, foliage: Rgb? }
 
 pub fn strokes(shown: Exhibit, time: F32) -> List<Stroke> {
-  green = rgb(0.2, 0.13, 0.025).mix(rgb(0.025, 0.13, 0.04), smoothstep(0, 0.4, F32(shown.moisture)))
+  grown = shown.on_show()
+  green = rgb(0.2, 0.13, 0.025)
+    .mix(rgb(0.025, 0.13, 0.04), smoothstep(0, 0.4, F32(shown.moisture_on_show())))
 
   // The viewer stands wherever the lean shows best.
-  lean = shown.tree.lean.length().copysign(shown.tree.lean.x)
+  lean = grown.lean.length().copysign(grown.lean.x)
   pine = Pine {
-    maturity: 1 - exp((F32(shown.tree.age()) + F32(shown.ripeness)) / -65),
+    maturity: 1 - exp((F32(grown.age()) + F32(shown.ripeness)) / -65),
     tilt: F32(lean) * 0.42 + sin(time * 0.8) * 0.012,
-    foliage: if shown.tree.is_alive() { green } else { none },
+    foliage: if grown.is_alive() { green } else { none },
   }
 
   var all = List<Stroke>()
   pine.add_trunk(edit all)
-  for k in 0..bough_count { pine.add_bough(edit all, k, Int(shown.tree.seed) * 100 + k) }
-  if shown.tree.nodes.any(node => node.health == :burned) {
+  for k in 0..bough_count { pine.add_bough(edit all, k, Int(grown.seed) * 100 + k) }
+  if grown.nodes.any(node => node.health == :burned) {
     all.push(Stroke {
       from: pine.spine(0),
       to: pine.spine(0.1),
@@ -38,7 +40,7 @@ pub fn strokes(shown: Exhibit, time: F32) -> List<Stroke> {
     })
   }
 
-  for post in shown.tree.posts { pine.add_fence(edit all, F32(post.x.sign())) }
+  for post in grown.posts { pine.add_fence(edit all, F32(post.x.sign())) }
   all
 }
 

@@ -21,7 +21,7 @@ pub fn draw(edit pass: g.RenderPass, shown: Exhibit, frame: Area, screen: Lens) 
   }
 
   lens = Lens { view, pixel: screen.pixel / height, time: screen.time }
-  (size, moisture) = (frame.size.to_f32() / height, F32(shown.moisture))
+  (size, moisture) = (frame.size.to_f32() / height, F32(shown.moisture_on_show()))
   pass.camera = view
   pass.draw_quads(
     gpu.Buffer.of([size]),
@@ -42,7 +42,7 @@ pub fn draw(edit pass: g.RenderPass, shown: Exhibit, frame: Area, screen: Lens) 
 }
 
 fn embers_at_foot(shown: Exhibit) -> List<Ember> {
-  age = shown.embers.last()?.age else return []
+  age = shown.embers_on_show().last()?.age else return []
   List.filled_by(5, k => Ember {
     at: point(F64(k - 2) * 0.02, 0.01),
     outward: point(0.0, -0.7),

@@ -3,10 +3,12 @@
 import gpu
 import graphics as g
 import shading { Quad, Rgba, Vec2, abs, fract, noise, rgb, sin, smoothstep, vec2 }
+import ../rules/bore
 import ../rules/plane { Point }
 import ../rules/tree { Tree }
 import ../rules/wounds { post_radius }
 import ./lens { Lens }
+import ./wood
 
 const wire_length = 4000
 const barb_spacing = 70
@@ -38,6 +40,22 @@ pub fn draw(edit pass: g.RenderPass, posts: gpu.Buffer<Post>, lens: Lens) {
     :alpha,
     post => Quad.square(post.at, post_radius + lens.pixel),
     (pixel, post) => post.face_color(pixel.position_2d() - post.at, lens),
+  )
+}
+
+// A post that was set after `grown`, and then swallowed, would show as a hole in the ghost.
+pub fn fill_holes(edit pass: g.RenderPass, present: Tree, grown: Tree) {
+  swallowed = present.posts[grown.posts.size..]
+    .filter(at => bore.way_out(present.nodes, at.normalize_or_zero()).0 > at.length())
+  pass.draw_quads(
+    gpu.Buffer.of(swallowed.map(at => at.to_f32())),
+    :alpha,
+    at => Quad.square(at, post_radius),
+    (pixel, at) => if (pixel.position_2d() - at).length() < post_radius {
+      wood.ghost_color(2, 4, 4)
+    } else {
+      none
+    },
   )
 }
 

@@ -49,12 +49,13 @@ pub fn Scene.draw(
   corner = plane.point(0.0, 0.0)
   lens = lens_on(eye.to_face(corner), layout.window_size / eye.scale(), frame, time)
   screen = lens_on(corner, layout.window_size, frame, time)
-  floor = @draw_floor(edit frame, lens, F32(shown.moisture))
+  moisture = F32(shown.moisture_on_show())
+  floor = @draw_floor(edit frame, lens, moisture)
   frame.render_to_screen(shading.black, (edit pass) => {
     pass.camera = lens.view
     pass.fill(pixel => pixel.sample(floor, pixel.uv).rgb())
     @draw_trunk(edit pass, shown, touching, eye, lens)
-    rain.draw(edit pass, @drops, lens, F32(shown.moisture))
+    rain.draw(edit pass, @drops, lens, moisture)
     pass.camera = screen.view
     portrait.draw(edit pass, shown, layout.portrait, screen)
     @draw_core(edit pass, shown, eye, layout, screen)
@@ -88,15 +89,25 @@ fn Scene.draw_trunk(
   eye: Camera,
   lens: Lens,
 ) {
-  stump = Stump(shown.tree.nodes, shown.ripeness, shown.tree.lean)
-  fence = posts.all(shown.tree, touching.holding(:post, eye))
-  flames =
-    fire.puffs(shown.embers, touching.holding(:fire, eye), stump.radius * 0.27 + 12, lens.time)
+  grown = shown.on_show()
+  stump = Stump(grown.nodes, shown.ripeness, grown.lean)
+  fence = posts.all(grown, touching.holding(:post, eye))
+  flames = fire.puffs(
+    shown.embers_on_show(),
+    touching.holding(:fire, eye),
+    stump.radius * 0.27 + 12,
+    lens.time,
+  )
   stump.draw_shadow(edit pass)
+  if shown.is_looking_back() {
+    @face.draw_ghost(edit pass, @square, lens, grown)
+    posts.fill_holes(edit pass, shown.tree, grown)
+  }
+
   stump.draw_side(edit pass, @square, lens)
   posts.draw_wires(edit pass, fence, lens)
   stump.draw_bark(edit pass, @square, lens)
-  @face.draw(edit pass, @square, lens, F32(shown.ripeness))
+  @face.draw(edit pass, @square, lens, grown, F32(shown.ripeness))
   posts.draw(edit pass, fence, lens)
   fire.draw(edit pass, flames, lens)
 }

@@ -11,6 +11,8 @@ const sapwood = rgb(0.9, 0.66, 0.33)
 const heartwood = rgb(0.66, 0.28, 0.08)
 const pitch = rgb(0.6, 0.21, 0.025)
 const compression_wood = rgb(0.46, 0.13, 0.04)
+const ghost = rgb(0.85, 0.82, 0.72)
+const ghost_opacity = 0.11
 
 // Summer's wood is spring's, darkened by this much.
 const latewood_tint = rgb(0.27, 0.15, 0.1)
@@ -70,15 +72,29 @@ pub fn Band.draw(self, edit pass: g.RenderPass, square: g.Mesh<Vec2>, lens: Lens
     square,
     @patches,
     flat,
-    (corner, patch) => patch.corner(corner, lens, ripeness),
+    // A patch starts a little way under the ring before it, so that no crack shows between them.
+    (corner, patch) => patch.corner(corner, lens, mix(-0.15, ripeness, corner.y)),
     (pixel, patch) => patch.color_at(pixel, lens, spring).opaque(),
   )
 }
 
-// A patch starts a little way under the ring before it, so that no crack shows between them.
-fn Patch.corner(self, corner: Vec2, lens: Lens, ripeness: F32) -> Vertex {
+// A ghost has only the ring's shape and seasons, and the ground shows through it.
+pub fn Band.draw_ghost(self, edit pass: g.RenderPass, square: g.Mesh<Vec2>, lens: Lens) {
+  pass.draw_triangles(
+    square,
+    @patches,
+    flat,
+    (corner, patch) => patch.corner(corner, lens, corner.y),
+    (pixel, _) => ghost_color(pixel.uv.y, max(pixel.extra.x, 0.001), lens.pixel),
+  )
+}
+
+pub fn ghost_color(depth: F32, width: F32, pixel: F32) -> shading.Rgba {
+  season_color(depth, width, 0, ghost, pixel).with_alpha(ghost_opacity)
+}
+
+fn Patch.corner(self, corner: Vec2, lens: Lens, season: F32) -> Vertex {
   side = if corner.x < 0.5 { @first } else { @second }
-  season = mix(-0.15, ripeness, corner.y)
   at = side.inner.mix(side.outer, season)
   width = (side.outer - side.inner).length()
   length = (@second.outer - @first.outer).length()

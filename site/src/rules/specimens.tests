@@ -14,6 +14,22 @@ pub fn aged(seed: u16, years: Int) -> Tree {
   grown
 }
 
+// The tree of `visitor.arrive_in_1823`, if it's grown to an age of 97.
+pub fn eventful(age: Int) -> Tree {
+  var grown = Tree(1)
+  for year in 1727..1727 + age {
+    grown.grow(weather.rainfall(if 1782 <= year <= 1787 { 0 } else { 50 }, 1, grown.age()))
+    match year {
+      1757 => grown.scorch(point(1.0, 0.0))
+      1769 => grown.press_post(point(0.0, -1.0))
+      1787 => grown.push(point(-0.7, 0.0))
+      else => {}
+    }
+  }
+
+  grown
+}
+
 // How far the wood extends in one direction.
 pub fn reach(grown: Tree, toward: Point) -> F64 {
   grown.nodes.map(node => node.at.dot(toward)).max() else 0.0

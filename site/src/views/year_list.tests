@@ -1,6 +1,8 @@
 import test_tabs { BrowserTab, becomes_true, css, role, wait }
 import ../rules/plane { point }
-import ../visitor { arrive, let_pass, middle_of, move_finger, on_stage, put_finger, tap_with, use_key }
+import ../visitor {
+  arrive, let_pass, middle_of, move_finger, on_stage, put_finger, tap_with, use_key,
+}
 
 with test_tabs
 
