@@ -32,6 +32,7 @@ claim never uses wounds.resting_place except [Tree.place_for_post]
 
 live can_zoom_in = session.eye.can_zoom_in()
 live is_zoomed = session.eye.is_zoomed()
+live excuse = session.tool.excuse(session.shown)
 live sample = session.shown.sample
 live sampled_at = session.shown.sampled_at
 
@@ -63,8 +64,8 @@ view Page() {
       if session.has_gpu == false {
         <p class="alert">"This exhibit needs a browser with WebGPU."</p>
       } else {
-        <p id="hint">{session.tool.hint}</p>
-        <p id="keys">"The arrow keys use this tool on each side"</p>
+        <p id="hint">{@excuse else session.tool.hint}</p>
+        <p id="keys">{@excuse else "The arrow keys use this tool on each side"}</p>
         <buttons.Buttons
           can_zoom_in={@can_zoom_in}
           can_zoom_out={@is_zoomed}

@@ -23,6 +23,19 @@ const plaques: List<(Int, Text, Text, Text, Text)> = [
 
 fn figures(tab: BrowserTab) -> List<Text> { tab.texts(css(".plaque dd")) }
 
+const harmful: List<Text> = ["Push", "Fence post", "Scorch"]
+
+fn hint(tab: BrowserTab) -> Text { tab.texts(css("#hint, #keys")).join("") }
+
+fn expect_no_invitation_to_harm(tab: BrowserTab) {
+  for tool in harmful {
+    tab.click(tool)
+    expect hint(tab).ends_with("Pull out a core, or look back at its years")
+    tab.press_in(css("canvas"), "left")
+    expect hint(tab).ends_with("Pull out a core, or look back at its years")
+  }
+}
+
 fn expect_plaques(tab: BrowserTab, present: Int) {
   for (year, rings, width, wood, caption) in plaques {
     choose_year(tab, year)
@@ -73,10 +86,16 @@ test "no tool changes the tree while an earlier year is on show" {
   set_time_limit(10m)
   tab = arrive_in_1823()
   choose_year(tab, 1763)
-  tab.click("Scorch")
+  expect hint(tab) == "Drag a line from the center to pull out a core"
+  for tool in harmful {
+    tab.click(tool)
+    expect hint(tab).ends_with("only returns to the present")
+  }
+
   put_finger(tab, on_stage(tab, -280.0, -40.0), 1)
   move_finger(tab, on_stage(tab, -280.0, 40.0), 1)
   tab.finger_up(1)
+  expect hint(tab) == "Touch the bark to scorch that side"
   expect dates(tab) == ["1823"] and not core_toward(tab, "left").has("Fire 1823")
   tab.click("Scorch")
   visitor.touch(tab, on_stage(tab, -280.0, 0.0))
@@ -136,6 +155,7 @@ test "a tree of 300 has the same early years" {
   set_time_limit(20m)
   tab = arrive_in_1823()
   let_pass(tab, 204)
+  expect_no_invitation_to_harm(tab)
   expect core_toward(tab, "left")[0] == "1727–2026 · 300 rings"
   expect_plaques(tab, 2026)
 }
@@ -145,7 +165,9 @@ test "on a phone, a dead tree can be looked back at, and replayed as far as its 
   tab = visitor.arrive(width: 390, height: 800)
   tab.click("Pause")
   visitor.burn_all_round(tab)
+  expect_no_invitation_to_harm(tab)
   tab.click("Earlier")
+  expect hint(tab).ends_with("only returns to the present")
   expect dates(tab)[0] == "1756" and figures(tab) == ["30", "23 cm", "27.6 cm²"]
   tab.click("Play")
   for time in [1s, 10s] {
