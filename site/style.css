@@ -110,11 +110,16 @@ h1 { font-size: 1.3rem; font-weight: 400; color: var(--amber); }
 #tray > header { display: flex; align-items: center; gap: 0.4rem; }
 #tray > header button { height: 2.4rem; flex: none; }
 #tray h2 { margin: 0 0.6rem 0 0; font: 1.3rem var(--font-heading); color: var(--amber); }
-#summary { flex: 1; margin: 0; }
+#findings { flex: 1; display: flex; flex-wrap: wrap; gap: 0 1.2rem; line-height: 1.2; }
+#findings p { margin: 0; }
+#finding { white-space: nowrap; color: var(--year); }
 #slot { position: absolute; inset: 6rem 1.6rem auto; height: 2.3rem; }
 #slot > * { animation: appear 0.4s 0.8s backwards; }
 #slot ul { margin: 0; padding: 0; list-style: none; }
-.tick { position: absolute; top: 100%; translate: -50%; padding-top: 0.3rem; font-size: 0.72rem; color: var(--faded); background: linear-gradient(currentColor 0 0) top / 1px 0.3rem no-repeat; }
+#rod { position: absolute; inset: 0; cursor: pointer; touch-action: none; }
+#rod::before { content: ""; position: absolute; inset: -0.5rem -1rem -1rem; }
+#rod i { position: absolute; z-index: 1; top: -0.15rem; bottom: -0.15rem; min-width: 4px; translate: -50%; border-block: 0.4rem solid var(--year); background: rgb(0 190 255 / 0.4); pointer-events: none; }
+.tick { position: absolute; pointer-events: none; top: 100%; translate: -50%; padding-top: 0.3rem; font-size: 0.72rem; color: var(--faded); background: linear-gradient(currentColor 0 0) top / 1px 0.3rem no-repeat; }
 
 @keyframes appear { from { opacity: 0; } }
 
@@ -122,7 +127,7 @@ h1 { font-size: 1.3rem; font-weight: 400; color: var(--amber); }
 
 .flag { --rise: 0.6rem; }
 .flag.raised { --rise: 1.85rem; }
-.flag i { position: absolute; bottom: 100%; min-width: 2px; height: 0.3rem; background: currentColor; }
+.flag i { position: absolute; pointer-events: none; bottom: 100%; min-width: 2px; height: 0.3rem; background: currentColor; }
 .flag:has(b) i::after { content: ""; position: absolute; left: calc(50% - 0.5px); bottom: 0; width: 1px; height: var(--rise); background: currentColor; }
 .flag b { position: absolute; z-index: 1; bottom: calc(100% + var(--rise)); translate: -50%; padding: 0 0.2rem; font-size: 0.85rem; font-weight: 500; line-height: 1.15rem; white-space: nowrap; background: #15120c; }
 .flag.below i { top: 0; height: calc(100% + 0.3rem); background: repeating-linear-gradient(currentColor 0 4px, #15120c 4px 7px); }

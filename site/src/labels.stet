@@ -134,6 +134,19 @@ fn free_spot(label: Label, letter: F64, placed: [Placed]) -> Spot? {
   none
 }
 
+// Where one year is on the core, in shares of its length: each piece of its wood, or else its gap.
+pub fn stretches_of(taken: Core, year: Int) -> List<(F64, F64)> {
+  listed = taken.years.get(year) else return []
+  if listed.is_missing {
+    gap = taken.end_of(year) / taken.length
+    return [(gap, gap)]
+  }
+
+  taken.pieces
+    .filter(piece => piece.year == year)
+    .map(piece => (piece.from / taken.length, piece.to / taken.length))
+}
+
 pub data Tick { key year: Int, at: F64 }
 
 // The decades that there's room to mark, each at the end of its ring.

@@ -1,3 +1,4 @@
+import math
 import ./rules/plane { point }
 import ./rules/specimens { Deed, aged, grow_for }
 import ./rules/tree { Tree }
@@ -55,4 +56,21 @@ test "no label is dropped, covers another or hangs off the core" (deeds: [Deed; 
       }
     }
   }
+}
+
+test "a year is marked on each piece of its wood, at its gap, or nowhere if it isn't listed" {
+  // This line goes under a lip, and so through some years twice.
+  taken = Core(specimens.eventful(50), plane.heading(0.12) * 900.0)
+  var has_met_twice = false
+  for year in 0..50 {
+    found = stretches_of(taken, year)
+    expect (math.sum_of(found, ((from, to)) => to - from) * taken.length).is_near(
+      taken.width_of(year),
+      1e-6,
+    )
+    expect taken.years[year].is_missing == (found.size == 1 and found[0].0 == found[0].1)
+    has_met_twice = has_met_twice or found[found.size - 1].0 > found[0].1 + 0.02
+  }
+
+  expect has_met_twice and stretches_of(taken, 50).is_empty()
 }

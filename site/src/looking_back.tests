@@ -70,6 +70,35 @@ test "the plaque is that of whichever year is chosen, and the buttons stop at bo
   }
 }
 
+fn finding(tab: BrowserTab) -> List<Text> { tab.texts(css("#year, #finding")) }
+
+test "a finger on the core chooses the year of the wood under it, which the tray marks" {
+  set_time_limit(10m)
+  tab = arrive_in_1823()
+  summary = "1727–1823 · 75 rings · 22 missing"
+  expect core_toward(tab, "right")[0] == summary and finding(tab) == ["1823", "1823: 3.3 mm"]
+  tab.click("Play")
+  start = visitor.along_slot(tab, 0.46)
+  tab.finger_down(css("main"), start.x, start.y)
+  expect finding(tab) == ["1780", "1780: 17.1 mm"]
+  expect tab.attribute("Pause", "aria-pressed") == "true"
+  marks = tab.bounding_boxes(css("#rod i"))
+  expect marks.any(box => box.x < start.x < box.x + box.width)
+  expect marks.all(box => (box.x - start.x).abs() < 60.0)
+  for (share, year, width) in [(0.43, 1757, "4.7"), (0.004, 1727, "3.4"), (0.95, 1823, "3.3")] {
+    at = visitor.along_slot(tab, share)
+    tab.finger_move(css("main"), at.x, at.y)
+    expect finding(tab) == ["{year}", "{year}: {width} mm"]
+    expect dates(tab).size == if year == 1823 { 1 } else { 2 }
+  }
+
+  tab.finger_up()
+  choose_year(tab, 1763)
+  expect finding(tab) == ["1763", "1763: missing"]
+  expect visitor.middle_of(tab, "#rod i").x.is_near(visitor.middle_of(tab, ".missing i").x, 1.5)
+  expect tab.texts(css("#summary")) == [summary]
+}
+
 test "a core that's pulled while looking back is of that year, and stays so" {
   set_time_limit(10m)
   tab = arrive_in_1823()
@@ -78,8 +107,10 @@ test "a core that's pulled while looking back is of that year, and stays so" {
   put_finger(tab, on_stage(tab, 400.0, 0.0), 1)
   expect tab.texts(css(".reading"))[0].starts_with("1727–1763")
   tab.cancel_touch()
+  expect finding(tab) == ["1763", "1763: missing"] and tab.count(css("#rod i")) == 1
   tab.click("Now")
   expect dates(tab) == ["1823"] and tab.texts(css("#summary, .flag")) == core_of_1763
+  expect tab.count(css("#finding, #rod i")) == 0
 }
 
 test "no tool changes the tree while an earlier year is on show" {

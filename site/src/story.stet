@@ -22,6 +22,12 @@ pub fn millimeters(length: F64) -> Text {
   if length < 0.1 { "under 0.1 mm" } else { "{length.to_fixed(1)} mm" }
 }
 
+// What a core has of one year, if it lists that year.
+pub fn finding(taken: Core, year: Int) -> Text? {
+  listed = try taken.years.get(year)
+  "{calendar_year(year)}: {if listed.is_missing { "missing" } else { millimeters(taken.width_of(year)) }}"
+}
+
 pub fn year_span(first: Int, last: Int) -> Text {
   if first == last {
     "{calendar_year(first)}"

@@ -179,6 +179,16 @@ pub fn Core.width_of(self, year: Int) -> F64 {
   width
 }
 
+// The year of the wood that shows this far along the core, or else of the nearest toward the pith.
+pub fn Core.year_at(self, reach: F64) -> Size {
+  // Char is drawn over any later wood, which begins where it does, give or take some rounding.
+  cover = @inclusions.first_where(
+    found => found.stuff is :pith | :char and found.from <= reach <= found.to
+  )
+  seen = if cover is some(found) { found.from - 0.001 } else { reach }
+  @pieces.last_where(piece => piece.from <= seen)?.year else 0
+}
+
 // How far along the core the wood of this year and all before it comes to an end.
 pub fn Core.end_of(self, year: Int) -> F64 {
   @pieces.last_where(piece => piece.year <= year)?.to else tree.pith_radius

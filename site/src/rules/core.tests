@@ -217,3 +217,30 @@ test "a fire on any side of an unhurt tree leaves char that a core on that side 
     }
   }
 }
+
+// Steps toward the pith until there's wood that nothing is drawn over.
+fn year_by_walking(taken: Core, reach: F64) -> Int {
+  var at = reach
+  while at > tree.pith_radius {
+    is_hidden = taken.inclusions.any(found => found.from < at < found.to)
+    if not is_hidden
+        and taken.pieces.first_where(piece => piece.from <= at < piece.to) is some(under) {
+      return under.year
+    }
+
+    at -= 0.002
+  }
+
+  0
+}
+
+test "each place on a core gives its wood's year, or that of the nearest wood toward the pith" {
+  grown = specimens.eventful(each(43, 50, 97))
+
+  // These go through the burn, under each lip, through the post and through clear wood.
+  taken = Core(grown, plane.heading(each(0.0, 0.2, -0.25, -1.57, -1.45, 3.0)) * 900.0)
+  for step in 0..=400 {
+    reach = taken.length * F64(step) / 400.0
+    expect (reach, Int(taken.year_at(reach))) == (reach, year_by_walking(taken, reach))
+  }
+}

@@ -40,7 +40,7 @@ test "the slider and its buttons fit any screen, and take a finger while another
       expect (width, dates(tab)[0], tab.value("Year")) == (width, year, year)
     }
 
-    expect not tab.overflows_horizontally(css("#date, #timeline"))
+    expect not tab.overflows_horizontally(css("#date, #timeline, #tray > header"))
   }
 }
 

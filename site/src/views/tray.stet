@@ -27,7 +27,10 @@ pub view Tray(taken: Core, sampled_at: F64) {
   <section id="tray" aria-label="Core sample">
     <header>
       <h2>"Core sample"</h2>
-      <p id="summary">{story.summary(taken)}</p>
+      <div id="findings">
+        <p id="summary">{story.summary(taken)}</p>
+        <Finding taken={taken}/>
+      </div>
       <button id="year-by-year" aria-expanded={@is_listing} on.click={open_list()}>
         <Icon name={icons.list}/>
         "Year by year"
@@ -38,6 +41,7 @@ pub view Tray(taken: Core, sampled_at: F64) {
     </header>
     // Each new core's labels wait for it to land.
     <div id="slot" key="{sampled_at}">
+      <Rod taken={taken}/>
       for tick in labels.ticks(taken, @letter) {
         <span class="tick" style.left="{tick.at * 100.0}%">{tick.year}</span>
       }
@@ -49,6 +53,25 @@ pub view Tray(taken: Core, sampled_at: F64) {
     </div>
   </section>
   if @is_listing { <YearList taken={taken} on.close={close_list()}/> }
+}
+
+view Finding(taken: Core) {
+  if story.finding(taken, session.year) is some(words) { <p id="finding">{words}</p> }
+}
+
+// This lies over the picture of the core, to take its touches and mark the plaque's year.
+view Rod(taken: Core) {
+  fn year_under(event: PointerEvent) -> Size { taken.year_at(event.x / event.width * taken.length) }
+
+  <div
+    id="rod"
+    on.pointerdown={session.press_year(event, year_under(event))}
+    on.pointermove={session.slide_year(event, year_under(event))}
+  >
+    for i, (from, to) in labels.stretches_of(taken, session.year) key i {
+      <i style.left="{(from + to) * 50.0}%" style.width="{(to - from) * 100.0}%"></i>
+    }
+  </div>
 }
 
 view Flag(placed: Placed) {
