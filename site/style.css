@@ -123,16 +123,16 @@ h1 { font-size: 1.3rem; font-weight: 400; color: var(--amber); }
 
 @keyframes appear { from { opacity: 0; } }
 
-/* A flag is a bracket on the core (i), a stem, and the words (b). */
+/* A flag is a bracket on the core (i), a stem, and the words (button). */
 
 .flag { --rise: 0.6rem; }
 .flag.raised { --rise: 1.85rem; }
 .flag i { position: absolute; pointer-events: none; bottom: 100%; min-width: 2px; height: 0.3rem; background: currentColor; }
-.flag:has(b) i::after { content: ""; position: absolute; left: calc(50% - 0.5px); bottom: 0; width: 1px; height: var(--rise); background: currentColor; }
-.flag b { position: absolute; z-index: 1; bottom: calc(100% + var(--rise)); translate: -50%; padding: 0 0.2rem; font-size: 0.85rem; font-weight: 500; line-height: 1.15rem; white-space: nowrap; background: #15120c; }
+.flag:has(button) i::after { content: ""; position: absolute; left: calc(50% - 0.5px); bottom: 0; width: 1px; height: var(--rise); background: currentColor; }
+.flag button { position: absolute; z-index: 1; bottom: calc(100% + var(--rise)); translate: -50%; padding: 0 0.2rem; font-size: 0.85rem; font-weight: 500; line-height: 1.15rem; white-space: nowrap; background: #15120c; }
 .flag.below i { top: 0; height: calc(100% + 0.3rem); background: repeating-linear-gradient(currentColor 0 4px, #15120c 4px 7px); }
-.flag.below:has(b) i::after { top: 100%; height: 1.2rem; }
-.flag.below b { top: calc(100% + 1.5rem); bottom: auto; }
+.flag.below:has(button) i::after { top: 100%; height: 1.2rem; }
+.flag.below button { top: calc(100% + 1.5rem); bottom: auto; }
 
 .fire { color: #ff8a4c; }
 .post { color: #cfd4da; }
@@ -150,6 +150,8 @@ h1 { font-size: 1.3rem; font-weight: 400; color: var(--amber); }
 #years h2 { flex: 1; margin: 0 0 0 0.25rem; font-size: 1em; color: var(--amber); }
 #rows { margin: 0; padding: 0; font-size: inherit; scrollbar-width: thin; touch-action: none; --row-background: #14100b; }
 #years :is(th, td) { min-width: 0; height: auto; padding: 0.4em 0.25em; font-size: inherit; }
+#years tbody tr { cursor: pointer; }
+#years tr[aria-current="true"] { color: var(--year); }
 #years th button { margin-inline: 0; padding-inline: 0; }
 #years td:nth-child(2) { min-width: 4.2em; }
 #years td:last-child { overflow-wrap: anywhere; }

@@ -99,6 +99,38 @@ test "a finger on the core chooses the year of the wood under it, which the tray
   expect tab.texts(css("#summary")) == [summary]
 }
 
+test "a label or a row chooses its year by a tap or a click, but scrolling chooses nothing" {
+  set_time_limit(10m)
+  tab = arrive_in_1823()
+  summary = core_toward(tab, "right")[0]
+  tab.click("Year by year")
+  for has_company in [false, true] {
+    if has_company { tab.finger_down(css("h1"), 5.0, 5.0, finger: 3) }
+    tap_with(tab, "Missing 1758–1779", 1)
+    expect finding(tab) == ["1758", "1758: missing"]
+
+    // The row stays under the finger, which comes to rest before it lifts.
+    grip = visitor.middle_of(tab, "#rows")
+    tab.finger_down(css("main"), grip.x, grip.y + 60.0)
+    for up in [0.0, 60.0] { tab.finger_move(css("main"), grip.x, grip.y - up) }
+    wait(1s)
+    tab.finger_up()
+    tab.scroll_by(css("thead"), 0.0, 200.0)
+    expect dates(tab)[0] == "1758"
+    tap_with(tab, css("td span", text: "1750"), 1)
+    expect finding(tab) == ["1750", "1750: 3.0 mm"]
+    expect tab.texts(css("tr[aria-current=true] td"))[0] == "1750"
+  }
+
+  tab.finger_up(3)
+  for _ in 0..2 { tab.click(css("th button")) }
+  expect dates(tab)[0] == "1750"
+  tab.click(css("td span", text: "1820"))
+  expect dates(tab)[0] == "1820"
+  tab.press_in("Fire 1757", "enter")
+  expect dates(tab)[0] == "1757" and tab.texts(css("#summary")) == [summary]
+}
+
 test "a core that's pulled while looking back is of that year, and stays so" {
   set_time_limit(10m)
   tab = arrive_in_1823()

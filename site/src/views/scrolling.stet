@@ -1,5 +1,6 @@
 // Scrolling the list of years by finger. A browser won't do that while another finger is down, and
-// once it has begun, it takes every other finger for itself. So the page does it.
+// once it has begun, it takes every other finger for itself. So the page does it, and
+// tells a tap on a row from a scroll.
 import browser
 import extra/gestures
 
@@ -9,6 +10,7 @@ const slowest = 0.05
 
 var fingers = gestures.Pointers.new()
 var flick = gestures.Flick.new()
+var was_coasting = false
 
 // A browser scrolls by whole pixels, and a slow finger moves by less.
 var unscrolled = 0.0
@@ -17,7 +19,8 @@ var unscrolled = 0.0
 pub fn reset() { @fingers = gestures.Pointers.new() }
 
 pub fn press(event: PointerEvent) {
-  if not event.touch and not event.pen { return }
+  if event.button != 0 { return }
+  @was_coasting = coast.running
   coast.stop()
   @flick = gestures.Flick.new()
   @fingers.press(event)
@@ -25,13 +28,16 @@ pub fn press(event: PointerEvent) {
 
 pub fn slide(event: PointerEvent) {
   motion = @fingers.move(event) else return
+  if not event.touch and not event.pen { return }
   @flick.add(motion, event.time_stamp)
   move_rows(motion.dy)
 }
 
-pub fn lift(event: PointerEvent) {
-  @fingers.cancel(event)
+// Returns whether it was a tap, which neither moved the list nor stopped it.
+pub fn lift(event: PointerEvent) -> ignorable Bool {
+  has_stayed = @fingers.lift(event)
   if @flick.speed(event.time_stamp) is some((_, down)) { coast(down) }
+  has_stayed and not @was_coasting
 }
 
 fn move_rows(down: F64) {

@@ -84,7 +84,9 @@ view Flag(placed: Placed) {
   >
     <i style.left="{label.from * 100.0}%" style.width="{(label.to - label.from) * 100.0}%"></i>
     if placed.spot is some(spot) {
-      <b style.left="{(spot.left + spot.right) * 50.0}%">{label.text()}</b>
+      <button class="plain" style.left="{(spot.left + spot.right) * 50.0}%" on.click={session.choose_year(label.first)}>
+        {label.text()}
+      </button>
     } else {
       <span class="sr-only">{label.text()}</span>
     }

@@ -2,6 +2,7 @@
 import extra/data_table
 import ../rules/core { Core }
 import ../rules/tree
+import ../session
 import ../story
 import ../year_rows
 import ./scrolling
@@ -19,6 +20,19 @@ pub view YearList(taken: Core, on.close) {
   live rows = year_rows.all(taken)
   live years = data_table.table(@rows, row => row.year, @columns, @query, on.query: @query = value)
 
+  // The year of the row that was last pressed, until that press ends.
+  var pressed: Size? = none
+
+  fn lift(event: PointerEvent) {
+    was_tap = scrolling.lift(event)
+    if @pressed.take() is some(year) and was_tap { session.choose_year(year) }
+  }
+
+  fn cancel(event: PointerEvent) {
+    @pressed = none
+    scrolling.lift(event)
+  }
+
   <section id="years" class="panel" aria-label="The core’s years" on.keydown.escape={on.close()}>
     <header>
       <h2>{story.summary(taken)}</h2>
@@ -33,12 +47,22 @@ pub view YearList(taken: Core, on.close) {
       on.mount={scrolling.reset()}
       on.pointerdown={scrolling.press(event)}
       on.pointermove={scrolling.slide(event)}
-      on.pointerup={scrolling.lift(event)}
-      on.pointercancel={scrolling.lift(event)}
+      on.pointerup={lift(event)}
+      on.pointercancel={cancel(event)}
     >
-      view cell(row, field) {
-        text = @years.cell_text(row, field)
-        <span class.missing={text == "Missing"}>{text}</span>
+      view row(index, row) {
+        <data_table.TableRow
+          table={@years}
+          index={index}
+          row={row}
+          aria-current={row.record.number == session.year}
+          on.pointerdown={@pressed = row.record.number}
+        >
+          view cell(record, field) {
+            text = @years.cell_text(record, field)
+            <span class.missing={text == "Missing"}>{text}</span>
+          }
+        </data_table.TableRow>
       }
     </data_table.Table>
   </section>

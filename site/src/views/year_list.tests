@@ -150,3 +150,24 @@ test "a flicked list coasts, and its heading still takes a tap or a click" {
   wait(2s)
   expect top - tab.bounding_box(css("tbody")).y > 100.0
 }
+
+test "a touch that stops a coasting list chooses no year, and the next one does" {
+  set_time_limit(10m)
+  tab = arrive()
+  tab.click("Pause")
+  use_key(tab, "Core", "down")
+  tab.click("Year by year")
+  grip = middle_of(tab, "#rows")
+  tab.finger_down(css("main"), grip.x, grip.y)
+  for step in 1..=4 {
+    wait(16ms)
+    tab.finger_move(css("main"), grip.x, grip.y - F64(step) * 8.0)
+  }
+
+  tab.finger_up()
+  for is_chosen in [false, true] {
+    tab.finger_down(css("main"), grip.x, grip.y)
+    tab.finger_up()
+    expect (tab.count(css("#looking-back")) == 1) == is_chosen
+  }
+}
