@@ -89,7 +89,7 @@ h1 { font-size: 1.3rem; font-weight: 400; color: var(--amber); }
 #track { position: relative; flex: 1; height: 100%; margin: 0 var(--thumb); cursor: pointer; touch-action: none; }
 #track::before { content: ""; position: absolute; inset: -0.5rem calc(var(--thumb) * -1); }
 #track > * { position: absolute; margin: 0; pointer-events: none; }
-#track input { top: 0.75rem; left: calc(var(--thumb) / -2); width: calc(100% + var(--thumb)); max-width: none; height: var(--thumb); min-height: 0; }
+#track input { top: 0.4rem; left: calc(var(--thumb) / -2); width: calc(100% + var(--thumb)); max-width: none; height: 2rem; min-height: 0; }
 #track input::-webkit-slider-thumb { width: var(--thumb); height: var(--thumb); }
 #track input::-moz-range-thumb { width: var(--thumb); height: var(--thumb); }
 #track i { top: 0; bottom: 1.75rem; width: 0.25rem; translate: -50%; clip-path: inset(calc(var(--lane) * 0.2rem) 0 0); background: currentColor; }
@@ -106,33 +106,33 @@ h1 { font-size: 1.3rem; font-weight: 400; color: var(--amber); }
 
 /* The tray */
 
-#tray { grid-area: 3 / 1 / 4 / -1; position: relative; height: 11.6rem; margin-top: 0.8rem; padding: 0.5rem 0.5rem 0 1rem; }
+#tray { grid-area: 3 / 1 / 4 / -1; position: relative; height: 11.6rem; margin-top: 0.8rem; padding: 0.35rem 0.5rem 0 1rem; }
 #tray > header { display: flex; align-items: center; gap: 0.4rem; }
 #tray > header button { height: 2.4rem; flex: none; }
 #tray h2 { margin: 0 0.6rem 0 0; font: 1.3rem var(--font-heading); color: var(--amber); }
 #findings { flex: 1; display: flex; flex-wrap: wrap; gap: 0 1.2rem; line-height: 1.2; }
 #findings p { margin: 0; }
 #finding { white-space: nowrap; color: var(--year); }
-#slot { position: absolute; inset: 6rem 1.6rem auto; height: 2.3rem; }
+#slot { position: absolute; inset: 6.6rem 1.6rem auto; height: 2.3rem; }
 #slot > * { animation: appear 0.4s 0.8s backwards; }
 #slot ul { margin: 0; padding: 0; list-style: none; }
 #rod { position: absolute; inset: 0; cursor: pointer; touch-action: none; }
 #rod::before { content: ""; position: absolute; inset: -0.5rem -1rem -1rem; }
 #rod i { position: absolute; z-index: 1; top: -0.15rem; bottom: -0.15rem; min-width: 4px; translate: -50%; border-block: 0.4rem solid var(--year); background: rgb(0 190 255 / 0.4); pointer-events: none; }
-.tick { position: absolute; pointer-events: none; top: 100%; translate: -50%; padding-top: 0.3rem; font-size: 0.72rem; color: var(--faded); background: linear-gradient(currentColor 0 0) top / 1px 0.3rem no-repeat; }
+.tick { position: absolute; pointer-events: none; top: 100%; translate: -50%; padding-top: 0.3rem; font-size: 0.72rem; line-height: 1.25; color: var(--faded); background: linear-gradient(currentColor 0 0) top / 1px 0.3rem no-repeat; }
 
 @keyframes appear { from { opacity: 0; } }
 
-/* A flag is a bracket on the core (i), a stem, and the words (button). */
+/* A flag is a bracket on the core (i), a line (svg), and the words (button). */
 
-.flag { --rise: 0.6rem; }
-.flag.raised { --rise: 1.85rem; }
-.flag i { position: absolute; pointer-events: none; bottom: 100%; min-width: 2px; height: 0.3rem; background: currentColor; }
-.flag:has(button) i::after { content: ""; position: absolute; left: calc(50% - 0.5px); bottom: 0; width: 1px; height: var(--rise); background: currentColor; }
-.flag button { position: absolute; z-index: 1; bottom: calc(100% + var(--rise)); translate: -50%; padding: 0 0.2rem; font-size: 0.85rem; font-weight: 500; line-height: 1.15rem; white-space: nowrap; background: #15120c; }
-.flag.below i { top: 0; height: calc(100% + 0.3rem); background: repeating-linear-gradient(currentColor 0 4px, #15120c 4px 7px); }
-.flag.below:has(button) i::after { top: 100%; height: 1.2rem; }
-.flag.below button { top: calc(100% + 1.5rem); bottom: auto; }
+.flag i { position: absolute; bottom: 100%; min-width: 2px; height: 0.3rem; translate: -50%; background: currentColor; pointer-events: none; }
+.flag svg { position: absolute; left: 0; bottom: 100%; width: 100%; height: 2.55rem; scale: 1 -1; overflow: visible; pointer-events: none; }
+.flag polyline { fill: none; stroke: currentColor; stroke-width: 1.5px; vector-effect: non-scaling-stroke; }
+.flag button { position: absolute; bottom: calc(100% + 1.05rem); display: flex; justify-content: center; align-items: center; width: auto; height: 1.2rem; min-height: 0; padding: 0; border: 1px solid; border-radius: 0.3rem; font-size: 0.85rem; font-weight: 500; line-height: 1; white-space: nowrap; color: inherit; background: #15120c; }
+.flag.raised button { bottom: calc(100% + 2.55rem); }
+.flag.below i { top: 0; height: 100%; background: repeating-linear-gradient(currentColor 0 4px, #15120c 4px 7px); }
+.flag.below svg { top: 100%; scale: none; }
+.flag.below button { top: calc(100% + 1.3rem); bottom: auto; }
 
 .fire { color: #ff8a4c; }
 .post { color: #cfd4da; }
@@ -180,7 +180,8 @@ h1 { font-size: 1.3rem; font-weight: 400; color: var(--amber); }
 }
 
 @media (max-width: 580px) {
-  #timeline button span { display: none; }
+  #timeline button span, #year-by-year svg { display: none; }
+  #findings { font-size: min(1rem, 3vw); }
 }
 
 @media (max-aspect-ratio: 1) and (min-width: 581px) {

@@ -19,7 +19,10 @@ pub fn Tool.changes_tree(self) -> Bool { self is :fire | :lean | :post }
 // What the hint says in place of this tool's own, while the tool can't do its job.
 pub fn Tool.excuse(self, shown: Exhibit) -> Str? {
   if not @changes_tree() { return none }
-  if shown.is_looking_back() { return "Looking back, a touch or an arrow key only returns to the present" }
+  if shown.is_looking_back() {
+    return "Looking back, a touch or an arrow key only returns to the present"
+  }
+
   if shown.tree.is_growing() { return none }
   "This tree grows no more. Pull out a core, or look back at its years"
 }

@@ -1,7 +1,9 @@
 // The labels on a core, and where each goes so that none covers another.
+import math
 import ./rules/core { Core, Year }
 import ./rules/tree { Event, Happening }
 import ./rules/weather
+import ./spacing { Wish }
 import ./story
 
 // What happened to the tree is written above the core, and what's missing is written below it.
@@ -98,8 +100,11 @@ fn runs(taken: Core, topic: Topic, fits: fn(Year) -> Bool) -> List<Label> {
   found
 }
 
-// Where a label's words go. Row 0 is nearest the core.
-pub data Spot { row: Int, left: F64, right: F64 }
+pub fn Label.mark(self) -> F64 { (@from + @to) / 2.0 }
+
+// Where a label's words go. Row 0 is nearest the core. A line runs from the label's mark to `stem`
+// at that row, on between the words there if it's bound for row 1, and ends at `tie`.
+pub data Spot { row: Int, left: F64, right: F64, stem: F64, tie: F64 }
 
 // A label that has no spot still has its mark on the core.
 pub data Placed { label: Label, spot: Spot? }
@@ -108,31 +113,75 @@ pub data Placed { label: Label, spot: Spot? }
 pub fn arranged(labels: [Label], letter: F64) -> List<Placed> {
   claim is_permutation(result.map(one => one.label), labels)
 
-  var placed = List<Placed>()
   by_rank = labels.sorted_by(one => (Int(one.topic), one.first - one.last))
-  for at, label in by_rank {
-    invariant identical(placed.map(one => one.label), by_rank[..at])
-
-    placed.push(Placed { label, spot: free_spot(label, letter, placed) })
-  }
-
-  placed.sorted_by(one => one.label.first)
+  worded = seated(by_rank.filter(one => not one.topic.is_below), 2, letter)
+    + seated(by_rank.filter(one => one.topic.is_below), 1, letter)
+  by_rank
+    .map(label => Placed { label, spot: worded.first_where(one => one.label == label)?.spot })
+    .sorted_by(one => one.label.first)
 }
 
-fn free_spot(label: Label, letter: F64, placed: [Placed]) -> Spot? {
-  width = F64(label.text().char_count() + 2) * letter
-  left = max(min((label.from + label.to - width) / 2.0, 1.0 - width), 0.0)
-  taken = placed
-    .filter(other => other.label.topic.is_below == label.topic.is_below)
-    .filter_map(other => other.spot)
-  for row in 0..(if label.topic.is_below { 1 } else { 2 }) {
-    if taken.all(spot => spot.row != row or spot.right <= left or left + width <= spot.left) {
-      return Spot { row, left, right: left + width }
+data Seat { label: Label, row: Int }
+
+// Each label in turn joins the row that leaves the lines straightest, and the others move over for
+// it. It's left out only if no row has room.
+fn seated(labels: [Label], row_count: Size, letter: F64) -> List<Placed> {
+  var placed = List<Placed>()
+  for label in labels {
+    seats = placed.filter_map(one => Seat { label: one.label, row: try one.spot?.row })
+    choices = List
+      .filled_by(row_count, row => seats + [Seat { label, row }])
+      .filter_map(
+        choice => spread(choice.sorted_by(seat => (seat.label.mark(), seat.label.first)), letter)
+      )
+    if choices.min_by(choice => math.sum_of(choice, one => untidiness(one, letter))) is some(best) {
+      placed = best
     }
   }
 
-  none
+  placed
 }
+
+// Mostly how far its line slants. Other things being equal, words are best near the core.
+fn untidiness(one: Placed, letter: F64) -> F64 {
+  spot = one.spot else return 0.0
+  slant = (spot.stem - one.label.mark()).abs() + 2.0 * (spot.tie - spot.stem).abs()
+  (slant / letter).powi(2) + F64(spot.row) * 4.0
+}
+
+// The seats are in the order of their marks, and keep to it in both rows. So no line crosses
+// another, and row 0 has a gap for each line that passes through it.
+fn spread(seats: [Seat], letter: F64) -> List<Placed>? {
+  near = seats.map(seat => if seat.row == 0 {
+    Wish { at: seat.label.mark(), width: seat.label.width(letter) }
+  } else {
+    Wish { at: seat.label.mark(), width: letter, weight: 10.0 }
+  })
+
+  near_starts = try spacing.starts(near)
+  far = List.filled_by(seats.size, i => if seats[i].row == 0 {
+    none
+  } else {
+    some(Wish { at: near_starts[i] + letter / 2.0, width: seats[i].label.width(letter) })
+  })
+
+  far_starts = try spacing.starts(far.filter_map(wish => wish))
+  List.filled_by(seats.size, i => {
+    Seat { label, row } = seats[i]
+    start = if row == 0 {
+      near_starts[i]
+    } else {
+      far_starts[seats[..i].count(seat => seat.row == 1)]
+    }
+
+    (left, right) = (start + letter / 4.0, start + label.width(letter) - letter / 4.0)
+    tie = (far[i]?.at else label.mark()).clamp(left + letter, right - letter)
+    Placed { label, spot: Spot { row, left, right, stem: far[i]?.at else tie, tie } }
+  })
+}
+
+// This includes its box, and half a letter's gap.
+fn Label.width(self, letter: F64) -> F64 { F64(@text().char_count() + 3) * letter }
 
 // Where one year is on the core, in shares of its length: each piece of its wood, or else its gap.
 pub fn stretches_of(taken: Core, year: Int) -> List<(F64, F64)> {
@@ -150,7 +199,7 @@ pub fn stretches_of(taken: Core, year: Int) -> List<(F64, F64)> {
 pub data Tick { key year: Int, at: F64 }
 
 // The decades that there's room to mark, each at the end of its ring.
-pub fn ticks(taken: Core, letter: F64) -> List<Tick> {
+pub fn ticks(taken: Core, placed: [Placed], letter: F64) -> List<Tick> {
   var found = List<Tick>()
   for year in taken.years {
     tick = Tick {
@@ -159,8 +208,15 @@ pub fn ticks(taken: Core, letter: F64) -> List<Tick> {
     }
 
     has_room = tick.at - (found.last()?.at else -1.0) > 6.0 * letter
-    if tick.year % 10 == 0 and not year.is_missing and has_room { found.push(tick) }
+    if tick.year % 10 != 0 or year.is_missing or not has_room { continue }
+    if not placed.any(one => one.passes_below(tick.at, 2.5 * letter)) { found.push(tick) }
   }
 
   found
+}
+
+// Whether its line comes within `reach` of this place, on its way down through the decades.
+fn Placed.passes_below(self, at: F64, reach: F64) -> Bool {
+  stem = @spot?.stem else return false
+  @label.topic.is_below and min(stem, @label.mark()) - reach < at < max(stem, @label.mark()) + reach
 }

@@ -32,8 +32,8 @@ test "a short core has no labels for later years" {
 
 test "a missing year gets no tick, and nor does a crowded one" {
   taken = Core(eventful(), point(900.0, 0.0))
-  expect ticks(taken, 0.01).map(tick => tick.year) == [1730, 1740, 1750]
-  expect ticks(taken, 0.08).map(tick => tick.year) == [1730, 1750]
+  expect ticks(taken, [], 0.01).map(tick => tick.year) == [1730, 1740, 1750]
+  expect ticks(taken, [], 0.08).map(tick => tick.year) == [1730, 1750]
 }
 
 test "no label is dropped, covers another or hangs off the core" (deeds: [Deed; 10]) {
@@ -56,6 +56,50 @@ test "no label is dropped, covers another or hangs off the core" (deeds: [Deed; 
       }
     }
   }
+
+  expect_clear_lines(placed)
+}
+
+// Each line ends on its own words, and crosses neither another line nor other words.
+fn expect_clear_lines(placed: [Placed]) {
+  for one in placed {
+    spot = one.spot else continue
+    expect spot.left < spot.tie < spot.right
+    for other in placed.filter(other => other.label.topic.is_below == one.label.topic.is_below) {
+      near = other.spot else continue
+      if one.label.mark() < other.label.mark() { expect spot.stem < near.stem }
+      if spot.row == 1 and near.row == 0 { expect not (near.left <= spot.stem <= near.right) }
+      if spot.row == 1 and near.row == 1 { expect (spot.stem < near.stem) == (spot.tie < near.tie) }
+    }
+  }
+}
+
+test "labels keep their words until the rows are nearly full, however close their marks are" (
+  marks: List<(Topic, u8)>,
+) {
+  found = List.filled_by(marks.size, i => {
+    at = F64(marks[i].1) / 255.0
+    Label { topic: marks[i].0, first: i, last: i, from: at, to: at }
+  })
+
+  placed = arranged(found, 0.012)
+  expect_clear_lines(placed)
+  for one in placed.filter(one => one.spot is none) {
+    beside = placed.filter(other => other.label.topic.is_below == one.label.topic.is_below)
+    nearest = beside
+      .filter_map(other => other.spot)
+      .map(spot => if spot.row == 0 { spot.right - spot.left + 0.006 } else { 0.012 })
+    expect math.sum_of(nearest, width => width) + one.label.width(0.012) > 0.999
+  }
+}
+
+test "a decade gets no number where a Missing label's line would cross it" {
+  var grown = aged(1, 24)
+  grown.scorch(point(1.0, 0.0))
+  grow_for(edit grown, 4)
+  taken = Core(grown, point(900.0, 0.0))
+  expect ticks(taken, [], 0.01).map(tick => tick.year) == [1730, 1740, 1750]
+  expect ticks(taken, arranged(all(taken), 0.01), 0.01).map(tick => tick.year) == [1730, 1740]
 }
 
 test "a year is marked on each piece of its wood, at its gap, or nowhere if it isn't listed" {

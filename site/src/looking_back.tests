@@ -1,5 +1,5 @@
 // Looking back at one eventful tree, as a visitor would.
-import test_tabs { BrowserTab, css, wait }
+import test_tabs { BoundingBox, BrowserTab, css, wait }
 import ./visitor {
   arrive_in_1823, choose_year, dates, let_pass, move_finger, on_stage, put_finger, tap_with,
   use_key,
@@ -70,6 +70,30 @@ test "the plaque is that of whichever year is chosen, and the buttons stop at bo
   }
 }
 
+// Each label shows its words, clear of all others, and a short line joins them to its mark.
+fn expect_labels(tab: BrowserTab, words: [Text]) {
+  wait(2s)
+  expect tab.texts(css(".flag button")) == words
+    and not tab.overflows_horizontally(css(".flag button"))
+  boxes = tab.bounding_boxes(css(".flag button"))
+  others = tab.bounding_boxes(css(".tick, #tray > header > *"))
+  (marks, lines) = (tab.bounding_boxes(css(".flag i")), tab.bounding_boxes(css(".flag polyline")))
+  for i, box in boxes {
+    expect not boxes[..i].any(other => other.overlaps(box))
+      and not others.any(other => other.overlaps(box))
+    line = lines[i]
+    reach = BoundingBox {
+      x: line.x - 1.0,
+      y: line.y - 1.0,
+      width: line.width + 2.0,
+      height: line.height + 2.0,
+    }
+
+    expect line.width < 40.0 and reach.overlaps(box) and reach.overlaps(marks[i])
+    expect not others.any(other => other.overlaps(reach))
+  }
+}
+
 fn finding(tab: BrowserTab) -> List<Text> { tab.texts(css("#year, #finding")) }
 
 test "a finger on the core chooses the year of the wood under it, which the tray marks" {
@@ -103,6 +127,10 @@ test "a label or a row chooses its year by a tap or a click, but scrolling choos
   set_time_limit(10m)
   tab = arrive_in_1823()
   summary = core_toward(tab, "right")[0]
+  expect_labels(tab, [
+    "Fire 1757", "Missing 1758–1779", "Fence post 1769", "Healed 1780", "Drought 1782–1787",
+    "Lean 1787", "Healed 1804",
+  ])
   tab.click("Year by year")
   for has_company in [false, true] {
     if has_company { tab.finger_down(css("h1"), 5.0, 5.0, finger: 3) }
@@ -220,6 +248,12 @@ test "a tree of 300 has the same early years" {
   let_pass(tab, 204)
   expect_no_invitation_to_harm(tab)
   expect core_toward(tab, "left")[0] == "1727–2026 · 300 rings"
+  expect_labels(tab, [
+    "Fire 1757", "Fence post 1769", "Healed 1780", "Drought 1782–1787", "Lean 1787", "Healed 1804",
+  ])
+  tab.click("Drought 1782–1787")
+  expect dates(tab) == ["1782", "Looking back from 2026"]
+    and figures(tab) == ["56", "40 cm", "3.7 cm²"]
   expect_plaques(tab, 2026)
 }
 

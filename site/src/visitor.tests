@@ -55,7 +55,9 @@ pub fn is_char(seen: TestColor) -> Bool { seen.r < 50 and seen.g < 45 and seen.b
 pub fn is_flame(seen: TestColor) -> Bool { seen.r > 245 and seen.b < seen.r - 60 }
 
 // It pales the ground, whose red needles still show through it.
-pub fn is_ghost(seen: TestColor) -> Bool { 55 < seen.b < 115 and seen.r < 130 and seen.r < seen.b + 45 }
+pub fn is_ghost(seen: TestColor) -> Bool {
+  55 < seen.b < 115 and seen.r < 130 and seen.r < seen.b + 45
+}
 
 pub fn is_post(seen: TestColor) -> Bool { 110 < seen.r < 190 and 0 <= seen.b - seen.r < 12 }
 

@@ -13,6 +13,7 @@ const letters_thick = 5.0
 pub view Tray(taken: Core, sampled_at: F64) {
   var is_listing = false
   live letter = 1.0 / (session.slot_shape * letters_thick)
+  live flags = labels.arranged(labels.all(taken), @letter)
 
   fn open_list() {
     @is_listing = true
@@ -42,11 +43,11 @@ pub view Tray(taken: Core, sampled_at: F64) {
     // Each new core's labels wait for it to land.
     <div id="slot" key="{sampled_at}">
       <Rod taken={taken}/>
-      for tick in labels.ticks(taken, @letter) {
+      for tick in labels.ticks(taken, @flags, @letter) {
         <span class="tick" style.left="{tick.at * 100.0}%">{tick.year}</span>
       }
       <ul aria-label="Events">
-        for i, placed in labels.arranged(labels.all(taken), @letter) key i {
+        for i, placed in @flags key i {
           <Flag placed={placed}/>
         }
       </ul>
@@ -82,13 +83,28 @@ view Flag(placed: Placed) {
     class.below={label.topic.is_below}
     class.raised={placed.spot?.row == 1}
   >
-    <i style.left="{label.from * 100.0}%" style.width="{(label.to - label.from) * 100.0}%"></i>
+    <i style.left="{label.mark() * 100.0}%" style.width="{(label.to - label.from) * 100.0}%"></i>
     if placed.spot is some(spot) {
-      <button class="plain" style.left="{(spot.left + spot.right) * 50.0}%" on.click={session.choose_year(label.first)}>
+      <svg viewBox="0 0 1 2.55" preserveAspectRatio="none" aria-hidden="true">
+        <polyline points={line_to(spot, label)}/>
+      </svg>
+      <button
+        class="plain"
+        style.left="{spot.left * 100.0}%"
+        style.right="{(1.0 - spot.right) * 100.0}%"
+        on.click={session.choose_year(label.first)}
+      >
         {label.text()}
       </button>
     } else {
       <span class="sr-only">{label.text()}</span>
     }
   </li>
+}
+
+// Its heights are in rem from the core, and go with the style sheet's rows.
+fn line_to(spot: labels.Spot, label: labels.Label) -> Text {
+  if label.topic.is_below { return "{label.mark()},0 {spot.tie},1.3" }
+  near = "{label.mark()},0.3 {spot.stem},1.05"
+  if spot.row == 0 { near } else { "{near} {spot.stem},2.25 {spot.tie},2.55" }
 }
