@@ -148,10 +148,10 @@ test "a line from the pith pulls a core into the tray, whichever tool is chosen"
   expect rod.all(is_wood) and rod.any(seen => seen.r > 205) and rod.any(seen => seen.r < 175)
   expect is_bark(color(tab, along_slot(tab, 0.98)))
 
-  // The borer's pale blue line stays on the trunk, and the handle is over the dark pith.
+  // The borer's slim, pale blue line stays on the trunk, and the handle is over the dark pith.
   pith = middle_of(tab, "#pith")
-  expect colors_along(tab, pith + point(80.0, -15.0), pith + point(80.0, 15.0), 31)
-    .any(seen => seen.b > 200)
+  across = colors_along(tab, pith + point(80.0, -15.0), pith + point(80.0, 15.0), 31)
+  expect across.any(seen => seen.b > 200) and across.count(seen => not is_wood(seen)) <= 4
   expect is_bark(color(tab, pith))
 
   tab.click("Put the core away")

@@ -2,7 +2,7 @@
 // Lengths along the core are in millimeters, and everything else here is in CSS pixels.
 import gpu
 import graphics as g
-import shading { Quad, Rgb, Rgba, Vec2, Vec3, Vertex, abs, mix, rgb, saturate, smoothstep, vec2 }
+import shading { Quad, Rgb, Rgba, Vec2, Vec3, Vertex, mix, rgb, saturate, smoothstep, vec2 }
 import ../camera { Area, Camera }
 import ../rules/core { Core, Inclusion }
 import ../rules/plane { Point }
@@ -133,14 +133,15 @@ pub fn draw_lines(edit pass: g.RenderPass, tips: [Point], eye: Camera, screen: L
   pass.draw_quads(
     gpu.Buffer.of(tips.map(tip => eye.to_screen(tip).to_f32())),
     :alpha,
-    tip => Quad.stroke(start, tip, 10),
+    tip => Quad.stroke(start, tip, 3),
     (pixel, tip) => line_color(pixel.position_2d() - start, tip - start, screen),
   )
 }
 
-// It's a hollow tube, so that the rings still show inside it.
+// A pale thread, with just enough shadow to show on pale wood. It leaves the pith in sight.
 fn line_color(at: Vec2, tip: Vec2, screen: Lens) -> Rgba {
   away = offset_from_line(at, Vec2.zero(), tip).length()
-  shine = screen.line(abs(away - 5.5), 1.6)
-  rgb(0.01, 0.035, 0.06).mix(rgb(0.7, 0.95, 1), shine).with_alpha(screen.line(away - 6, 4))
+  rgb(0.01, 0.035, 0.06)
+    .mix(rgb(0.7, 0.95, 1), screen.line(away, 1.6))
+    .with_alpha(screen.line(away, 2.8) * smoothstep(3, 6, at.length()))
 }
