@@ -148,6 +148,14 @@ test "a line from the pith pulls a core into the tray, whichever tool is chosen"
   expect rod.all(is_wood) and rod.any(seen => seen.r > 205) and rod.any(seen => seen.r < 175)
   expect is_bark(color(tab, along_slot(tab, 0.98)))
 
+  // Like the trunk's, its bark has a green layer on the inside, and then light and dark flakes.
+  rind = colors_along(tab, along_slot(tab, 0.88), along_slot(tab, 0.98), 95)
+  living = rind.find_last_where(is_cambium) else panic("there's no living layer")
+  flakes = rind[living + 20..]
+  expect flakes.all(is_bark)
+    and flakes.any(seen => seen.r > 115)
+    and flakes.any(seen => seen.r < 95)
+
   // The borer's slim, pale blue line stays on the trunk, and the handle is over the dark pith.
   pith = middle_of(tab, "#pith")
   across = colors_along(tab, pith + point(80.0, -15.0), pith + point(80.0, 15.0), 31)

@@ -107,10 +107,21 @@ fn plate_at(bearing: Vec2, wander: F32) -> F32 {
   shading.modulo(even + uneven, plates_around)
 }
 
-// Sawn bark is a stack of corky flakes, split into plates as the trunk swells beneath it.
 fn face_color(pixel: g.Fragment, lens: Lens) -> Rgba {
   (thickness, out, bearing) = (pixel.uv.x, pixel.uv.y, pixel.normal.xy())
-  plate = plate_at(bearing, out * 3)
+  sawn_color(pixel.position.xy(), thickness, out, bearing, plate_at(bearing, out * 3), lens)
+}
+
+// Sawn bark is a stack of corky flakes, split into plates as the trunk swells beneath it. `out`
+// goes from 0 at the wood to 1, and the plate ends a little short of that.
+pub fn sawn_color(
+  at: Vec2,
+  thickness: F32,
+  out: F32,
+  bearing: Vec2,
+  plate: F32,
+  lens: Lens,
+) -> Rgba {
   furrow = abs(fract(plate) * 2 - 1).powi(5)
   flakes =
     out * 7 + noise(bearing * 28 + vec2(0, out * 2)) * 1.6 + furrow + scatter(floor(plate)) * 5
@@ -122,7 +133,7 @@ fn face_color(pixel: g.Fragment, lens: Lens) -> Rgba {
     cork.mix(rgb(0.11, 0.085, 0.065), smoothstep(top - 0.14, top, out)) * (1 - furrow * 0.7)
   bark = rgb(0.2, 0.07, 0.025).mix(weathered, smoothstep(0.12, 0.22, out))
   life = lens.coverage(min(lens.pixel * 1.2 + 0.35, thickness * 0.4) - out * thickness)
-  (bark * (1 + lens.speckle(pixel.position.xy(), 1.1) * 0.6)).mix(cambium, life)
+  (bark * (1 + lens.speckle(at, 1.1) * 0.6)).mix(cambium, life)
     .with_alpha(lens.coverage((top - out) * thickness))
 }
 

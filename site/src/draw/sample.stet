@@ -6,6 +6,7 @@ import shading { Quad, Rgb, Rgba, Vec2, Vec3, Vertex, mix, rgb, saturate, smooth
 import ../camera { Area, Camera }
 import ../rules/core { Core, Inclusion }
 import ../rules/plane { Point }
+import ./bark
 import ./lens { Lens, offset_from_line }
 import ./wood
 
@@ -26,16 +27,18 @@ data Slice {
 data Pose { start: Vec2, angle: F32, scale: F32, radius: F32 }
 Pose is vector
 
-table inclusion_color(stuff: core.Stuff) -> Rgb {
+// Bark has a shader of its own.
+table inclusion_color(stuff: core.Stuff) -> Rgb? {
   :pith => rgb(0.14, 0.05, 0.02)
   :char => rgb(0.004, 0.004, 0.004)
   :post => rgb(0.3, 0.31, 0.32)
-  :bark => rgb(0.15, 0.055, 0.022)
+  :bark => none
 }
 
 // The first slice is the darkness that shows in any gap between the others.
 fn slices(taken: Core) -> List<Slice> {
-  var found: List<Slice> = [Slice { from: 0, to: F32(taken.length), color: rgb(0.05, 0.02, 0.01) }]
+  wood_ends = bark_of(taken)?.from else F32(taken.length)
+  var found: List<Slice> = [Slice { from: 0, to: wood_ends, color: rgb(0.05, 0.02, 0.01) }]
   for piece in taken.pieces {
     found.push(Slice {
       from: F32(piece.from),
@@ -52,10 +55,24 @@ fn slices(taken: Core) -> List<Slice> {
   }
 
   for Inclusion { stuff, from, to } in taken.inclusions {
-    found.push(Slice { from: F32(from), to: F32(to), color: inclusion_color(stuff) })
+    color = inclusion_color(stuff) else continue
+    found.push(Slice { from: F32(from), to: F32(to), color })
   }
 
   found
+}
+
+// Its seasons say how far out through the bark each end is.
+fn bark_of(taken: Core) -> Slice? {
+  Inclusion { from, to, .. } = try taken.inclusions.first_where(found => found.stuff == :bark)
+  thickness = max(taken.bark, 0.01)
+  Slice {
+    from: F32(from),
+    to: F32(to),
+    to_season: F32((to - from) / thickness) * 0.9,
+    width: F32(thickness),
+    color: shading.black,
+  }
 }
 
 // `seconds` is how long ago the core was pulled, and `slot` is where it comes to rest.
@@ -71,6 +88,16 @@ pub fn draw_rod(
   pose = in_trunk(taken, eye)
     + (in_slot(taken, slot) - in_trunk(taken, eye)) * smoothstep(0, flight_seconds, seconds)
   close_up = Lens { ..screen, pixel: screen.pixel / pose.scale }
+  if bark_of(taken) is some(rind) {
+    pass.draw_triangles(
+      square,
+      gpu.Buffer.of([rind]),
+      wood.flat,
+      (corner, slice) => slice.corner(corner, pose, screen),
+      (pixel, slice) => slice.bark_color_at(pixel, close_up),
+    )
+  }
+
   pass.draw_triangles(
     square,
     gpu.Buffer.of(slices(taken)),
@@ -108,10 +135,19 @@ fn Slice.corner(self, corner: Vec2, pose: Pose, screen: Lens) -> Vertex {
 }
 
 fn Slice.color_at(self, pixel: g.Fragment, close_up: Lens) -> Rgb {
-  roundness = 1.08 - (pixel.uv.y + 0.25).powi(2) * 0.42
   wood.season_color(pixel.uv.x * @width, @width, @strain, @color, close_up.pixel)
-    * (wood.sawn(pixel.position.xy(), close_up) * roundness)
+    * (wood.sawn(pixel.position.xy(), close_up) * roundness(pixel))
 }
+
+// The rod goes through the middle of a plate, so that its bark is as long as the core says.
+fn Slice.bark_color_at(self, pixel: g.Fragment, close_up: Lens) -> Rgba {
+  (out, across) = (pixel.uv.x, pixel.uv.y)
+  bearing = shading.direction(across * 0.05)
+  seen = bark.sawn_color(pixel.position.xy(), @width, out, bearing, 3.5 + across * 0.33, close_up)
+  (seen.rgb() * roundness(pixel)).with_alpha(seen.a)
+}
+
+fn roundness(pixel: g.Fragment) -> F32 { 1.08 - (pixel.uv.y + 0.25).powi(2) * 0.42 }
 
 // The tray is drawn here and not by the style sheet, since the rod has to lie on top of it.
 pub fn draw_tray(edit pass: g.RenderPass, tray: Area, screen: Lens) {

@@ -14,11 +14,13 @@ pub type Stuff = pith | char | post | bark
 // A stretch of the core that isn't any year's wood.
 pub data Inclusion { stuff: Stuff, from: F64, to: F64 }
 
-// A core `is_whole` if it goes all the way out of the trunk.
+// A core `is_whole` if it goes all the way out of the trunk. `bark` is how thick that is on its
+// line.
 pub type Core {
   pub readonly heading: Point,
   pub readonly length: F64,
   pub readonly is_whole: Bool,
+  pub readonly bark: F64,
   pub readonly pieces: List<Piece>,
   pub readonly years: List<Year>,
   pub readonly events: List<Event>,
@@ -102,7 +104,7 @@ pub fn Core.new(grown: Tree, tip: Point) -> Core {
   inclusions = inclusions_along(grown, heading, wood, wood_ends)
     .filter(found => 0.0 <= found.from < length)
     .map(found => Inclusion { ..found, to: min(found.to, length) })
-  Core { heading, length, is_whole, pieces, years, events, inclusions }
+  Core { heading, length, is_whole, bark, pieces, years, events, inclusions }
 }
 
 fn wood_along(grown: Tree, heading: Point) -> List<Piece> {
