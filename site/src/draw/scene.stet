@@ -99,12 +99,12 @@ fn Scene.draw_trunk(
     lens.time,
   )
   stump.draw_shadow(edit pass)
+  stump.draw_side(edit pass, @square, lens)
   if shown.is_looking_back() {
     @face.draw_ghost(edit pass, @square, lens, grown)
     posts.fill_holes(edit pass, shown.tree, grown)
   }
 
-  stump.draw_side(edit pass, @square, lens)
   posts.draw_wires(edit pass, fence, lens)
   stump.draw_bark(edit pass, @square, lens)
   @face.draw(edit pass, @square, lens, grown, F32(shown.ripeness))

@@ -60,6 +60,10 @@ test "an earlier year has its own rings, edge and char, inside a ghost of the la
   expect is_wood(burn[0]) and burn[14..20].all(is_char) and not burn.any(is_cambium)
   expect view.across_edge(1757, right * -1.0).any(is_cambium)
 
+  // The side of a leaning stump is below the cut, so the ghost lies over it.
+  view.look_at(1790)
+  expect view.along(point(235.0, 60.0), point(250.0, 60.0)).all(is_ghost)
+
   view.look_at(1823)
   expect view.along(point(-12.0, 0.0), point(-300.0, 0.0)).all(seen => not is_ghost(seen))
   expect view.along(point(-380.0, 0.0), point(-450.0, 0.0)).count(is_ghost) < 3
