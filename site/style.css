@@ -186,6 +186,9 @@ h1 { font-size: 1.3rem; font-weight: 400; color: var(--amber); }
 
 @media (max-aspect-ratio: 1) and (min-width: 581px) {
   main:has(#years) #portrait { flex-basis: 20rem; }
+
+  /* The question's place is kept, or "Start over" could come up under a finger that's meant for a label. */
+  main:not(:has(#question)) #tray { margin-bottom: 4.5rem; }
 }
 
 /* A low window has no room for the question between the controls and the tray. */

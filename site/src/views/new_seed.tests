@@ -85,6 +85,7 @@ test "on any screen, the question is clear of wherever a control is or has been"
     var spots = tab.bounding_boxes(css(".controls, #timeline, #stage button"))
     tab.press_in(css("canvas"), "right")
     spots.extend(tab.bounding_boxes(css(".controls, #timeline, #stage button, #tray button")))
+    if visitor.tables.has((width, height)) { spots.push(tab.bounding_box(css("#tray"))) }
     tab.click("New seed")
     for has_core in [true, false] {
       expect (width, spots.any(spot => spot.overlaps(tab.bounding_box("Start over"))))
