@@ -147,3 +147,19 @@ test "they all work in a browser that has no GPU" {
     expect dates(tab)[0] == year
   }
 }
+
+test "the plaque, the tray and the list follow each move of a finger across 300 years" {
+  set_time_limit(20m)
+  tab = visitor.arrive_in_1823()
+  visitor.let_pass(tab, 204)
+  use_key(tab, "Core", "left")
+  tab.click("Year by year")
+  press_track(tab, 1.0)
+  for step in reverse 0..23 {
+    slide_to(tab, F64(step) / 23.0)
+    wait(250ms)
+    year = "{1727 + step * 13}"
+    expect dates(tab)[0] == year and tab.texts(css("#finding"))[0].starts_with(year)
+    expect tab.texts(css("tr[aria-current=true] td"))[0] == year
+  }
+}
