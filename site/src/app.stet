@@ -18,14 +18,17 @@ import ./views/tray { Tray }
 claim never uses Tree.new except [session.first_exhibit, new_seed.start_over, Exhibit.step]
 
 // Only the lifting of a finger lets go of the years, and the hands see that it's the last one. An
-// outage lifts them all.
-claim never uses Exhibit.release_time except [Hands.forget, Hands.lose_sight]
+// outage lifts them all, and an earlier year lifts those that could change the tree.
+claim never uses Exhibit.release_time except [Hands.forget, Hands.lose_sight, Hands.choose_year]
 
 // Visitors reach the tree only through the hands, which do nothing while it can't be seen.
 claim never uses Tree.scorch except [Hands.slide, Hands.press_key, Exhibit.step]
 claim never uses Tree.push except [Hands.slide, Hands.press_key, Exhibit.step]
 claim never uses Tree.press_post except [Hands.lift, Hands.press_key, Exhibit.step]
 claim never uses Exhibit.pull_core except [Hands.lift, Hands.press_key]
+
+// Only the hands choose a year, so that they can let go of any finger that could change the tree.
+claim never uses Exhibit.choose_year except [Hands.choose_year]
 
 // The tree alone says where a post goes, so one that's shown is one that it would take.
 claim never uses wounds.resting_place except [Tree.place_for_post]

@@ -59,6 +59,12 @@ pub type Exhibit {
   claim every method except [replant, step, tidy, pass_years] {
     identical(@year_gone, old @year_gone)
   }
+  // What's on show in place of the present is always one of the tree's own earlier years.
+  claim if @past is some(then) {
+    then.age() < @tree.age() and identical(then, @tree.at_age(then.age()))
+  }
+  // Nothing but a visitor's choice leaves the present.
+  claim every method except [choose_year, show_year] { old @past is not none or @past is none }
   // Only a tree that has died or lived its life is on its way out.
   claim @seconds_finished == 0.0 or not @tree.is_growing()
 
@@ -81,6 +87,17 @@ pub fn Exhibit.step(edit self, seconds: F64) {
   claim tree.keeps_history(old @tree, @tree)
     or (old @seconds_alone + seconds >= tidying_waits
       and (seconds > farewell_seconds or not old @tree.is_growing()))
+
+  // While anyone looks back, the tree doesn't grow or come nearer to its next ring, and the forest
+  // touches neither it nor the dial. A deserted table always returns to the present.
+  claim if old @is_looking_back() and not @is_deserted() {
+    identical(@tree, old @tree)
+      and identical(@year_gone, old @year_gone)
+      and @rain == old @rain
+      and identical(@sample, old @sample)
+  }
+
+  claim not (@is_deserted() and @is_looking_back())
 
   @seconds += seconds
   @moisture += (F64(@rain) / 100.0 - @moisture) * (1.0 - (seconds * -1.2).exp())
@@ -156,6 +173,10 @@ pub fn Exhibit.embers_on_show(self) -> List<Ember> {
 }
 
 pub fn Exhibit.choose_year(edit self, year: Size) {
+  claim @pace == :paused and @year_on_show() == min(year, @tree.age() - 1)
+  claim @is_looking_back() == (year < @tree.age() - 1)
+  claim identical(@tree, old @tree) and @rain == old @rain and identical(@sample, old @sample)
+
   @make_ready()
   @pace = :paused
   @replayed = 0.0
@@ -215,6 +236,10 @@ pub fn Exhibit.push(edit self, lean: Point) { @tree.push(lean) }
 pub fn Exhibit.press_post(edit self, toward: Point) { @tree.press_post(toward) }
 
 pub fn Exhibit.pull_core(edit self, tip: Point) {
+  // It's a core of the year that's on show.
+  spec bored = Core((old self).on_show(), tip)
+  claim identical(@sample, if bored.years.is_empty() { old @sample } else { some(bored) })
+
   taken = Core(@on_show(), tip)
   if not taken.years.is_empty() { (@sample, @sampled_at) = (some(taken), @seconds) }
 }

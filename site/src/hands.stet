@@ -45,6 +45,19 @@ pub type Hands {
   claim @can_see or @fingers.is_empty()
   claim every method except [lose_sight, gain_sight] { @can_see == old @can_see }
 
+// While an earlier year is on show, no finger holds a tool that could change the tree.
+spec fn is_safe(touching: Hands, shown: Exhibit) -> Bool {
+  not shown.is_looking_back()
+    or every _, finger in touching.fingers { not finger.tool.changes_tree() }
+}
+
+// Hands that were safe still are, and they haven't changed a tree that was being looked back at.
+spec fn spares_past(were: Hands, was: Exhibit, touching: Hands, shown: Exhibit) -> Bool {
+  if is_safe(were, was) {
+    is_safe(touching, shown) and (not was.is_looking_back() or identical(shown.tree, was.tree))
+  }
+}
+
 pub fn Hands.new(can_see: Bool = true) -> Hands { Hands { can_see, is_key_stale: not can_see } }
 
 pub fn Hands.lose_sight(edit self, edit shown: Exhibit) {
@@ -64,6 +77,12 @@ pub fn Hands.holding(self, tool: Tool, eye: Camera) -> List<Point> {
 pub fn Hands.press(edit self, edit shown: Exhibit, eye: Camera, id: Int, tool: Tool, pixel: Point) {
   claim tree.keeps_history(old shown.tree, shown.tree)
   claim @can_see or identical(shown, old shown)
+  claim spares_past(old self, old shown, self, shown)
+
+  // One touch gives anyone the present, and its finger isn't kept.
+  claim if @can_see and tool.changes_tree() and (old shown).is_looking_back() {
+    not shown.is_looking_back() and @year_finger is none and identical(@fingers, old @fingers)
+  }
 
   if not @can_see { return }
   if tool.changes_tree() and shown.is_looking_back() {
@@ -78,6 +97,7 @@ pub fn Hands.press(edit self, edit shown: Exhibit, eye: Camera, id: Int, tool: T
 pub fn Hands.slide(edit self, edit shown: Exhibit, eye: Camera, id: Int, pixel: Point) {
   claim tree.keeps_history(old shown.tree, shown.tree)
   claim (old @fingers).has(id) or (identical(shown, old shown) and identical(self, old self))
+  claim spares_past(old self, old shown, self, shown)
 
   finger = @fingers.get(id) else return
   (from, at) = (eye.to_face(finger.pixel), eye.to_face(pixel))
@@ -105,6 +125,7 @@ pub fn Hands.lift(edit self, edit shown: Exhibit, eye: Camera, id: Int) {
   claim tree.keeps_history(old shown.tree, shown.tree)
   claim @fingers.is_empty() or shown.is_held() == (old shown).is_held()
   claim (old @fingers).has(id) or identical(shown, old shown)
+  claim spares_past(old self, old shown, self, shown)
 
   finger = @fingers.get(id) else return
   match finger.tool {
@@ -120,6 +141,7 @@ pub fn Hands.lift(edit self, edit shown: Exhibit, eye: Camera, id: Int) {
 pub fn Hands.forget(edit self, edit shown: Exhibit, id: Int) {
   claim tree.keeps_history(old shown.tree, shown.tree)
   claim @fingers.is_empty() or shown.is_held() == (old shown).is_held()
+  claim spares_past(old self, old shown, self, shown)
 
   _ = @fingers.swap_remove(id)
   if @fingers.is_empty() { shown.release_time() }
@@ -128,6 +150,7 @@ pub fn Hands.forget(edit self, edit shown: Exhibit, id: Int) {
 pub fn Hands.press_key(edit self, edit shown: Exhibit, tool: Tool, side: Point, is_repeat: Bool) {
   claim tree.keeps_history(old shown.tree, shown.tree)
   claim @can_see or identical(shown, old shown)
+  claim spares_past(old self, old shown, self, shown)
 
   if not @can_see or (is_repeat and @is_key_stale) { return }
   @is_key_stale = tool.changes_tree() and shown.is_looking_back()
@@ -141,13 +164,22 @@ fn Hands.return_to_present(edit self, edit shown: Exhibit) {
 
 // Nobody may change the tree unseen, so an earlier year lets go of any finger that could.
 pub fn Hands.choose_year(edit self, edit shown: Exhibit, year: Size) {
+  claim is_safe(self, shown) and identical(shown.tree, old shown.tree)
+  claim shown.year_on_show() == min(year, shown.tree.age() - 1) and @year_finger is none
+
+  // Nobody else loses a finger, or the hold that it has on the years.
+  claim every id, finger in old @fingers {
+    (finger.tool.changes_tree() and shown.is_looking_back()) or @fingers.has(id)
+  }
+
+  claim @fingers.is_empty() or shown.is_held() == (old shown).is_held()
+
   @let_go_of_year()
   shown.choose_year(year)
   if not shown.is_looking_back() { return }
   @is_key_stale = true
-  for id, finger in copy @fingers {
-    if finger.tool.changes_tree() { @forget(edit shown, id) }
-  }
+  @fingers.retain((_, finger) => not finger.tool.changes_tree())
+  if @fingers.is_empty() { shown.release_time() }
 }
 
 pub fn Hands.press_year(edit self, edit shown: Exhibit, id: Int, year: Size) {
@@ -156,6 +188,8 @@ pub fn Hands.press_year(edit self, edit shown: Exhibit, id: Int, year: Size) {
 }
 
 pub fn Hands.slide_year(edit self, edit shown: Exhibit, id: Int, year: Size) {
+  claim old @year_finger == id or (identical(shown, old shown) and identical(self, old self))
+
   if @year_finger == id { @press_year(edit shown, id, year) }
 }
 

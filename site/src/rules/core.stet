@@ -183,6 +183,8 @@ pub fn Core.width_of(self, year: Int) -> F64 {
 
 // The year of the wood that shows this far along the core, or else of the nearest toward the pith.
 pub fn Core.year_at(self, reach: F64) -> Size {
+  claim result == 0 or (result < @years.size and not @years[result].is_missing)
+
   // Char is drawn over any later wood, which begins where it does, give or take some rounding.
   cover = @inclusions.first_where(
     found => found.stuff is :pith | :char and found.from <= reach <= found.to

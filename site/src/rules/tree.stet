@@ -48,6 +48,18 @@ pub type Tree {
 }
   claim @rings.size <= lifespan
   claim @winters.size == @rings.size
+  claim every winter in @winters {
+    winter.post_count <= @posts.size
+      and winter.event_count <= @events.size
+      and winter.scar_count <= @scars.size
+  }
+  claim every later in 0..@winters.size {
+    every earlier in 0..later {
+      @winters[earlier].post_count <= @winters[later].post_count
+        and @winters[earlier].event_count <= @winters[later].event_count
+        and @winters[earlier].scar_count <= @winters[later].scar_count
+    }
+  }
   // Posts never overlap.
   claim every later in 0..@posts.size {
     every earlier in 0..later { not wounds.are_overlapping(@posts[earlier], @posts[later]) }
@@ -79,6 +91,7 @@ pub fn Tree.is_growing(self) -> Bool { @is_alive() and @age() < lifespan }
 // The tree as it last stood when it had this many rings, after all that was done to it then.
 pub fn Tree.at_age(self, age: Size) -> Tree {
   require age < @age()
+  claim result.age() == age
 
   winter = @winters[age]
   Tree {
@@ -93,11 +106,21 @@ pub fn Tree.at_age(self, age: Size) -> Tree {
   }
 }
 
+// `grow` claims that `at_age` gives the tree that it began with, and this says that nothing which
+// happens later can alter that.
+pub proof fn past_stays(before: Tree, after: Tree, age: Size) {
+  require keeps_history(before, after) and age < before.age()
+  claim identical(after.at_age(age), before.at_age(age))
+}
+
 // Adds one year's ring, unless the tree is dead or has lived its life.
 pub fn Tree.grow(edit self, rain: Rain) {
   spec year = (old @rings).size
   spec grows = year < lifespan and (old @nodes).any(node => node.is_living())
   claim @rings.size == year + (if grows { 1 } else { 0 })
+
+  // The year that has just ended can be had again, exactly as it was left.
+  claim if grows { identical(@at_age(year), old self) }
 
   // All of the year's wood is in the ring, and none of it is on a dead part of the edge.
   claim if grows {
@@ -157,7 +180,7 @@ spec fn is_carried(before: [Node], laid: Ring, posts: [Point], after: [Node]) ->
 }
 
 fn Tree.move_edge(edit self, moved: [Node]) {
-  claim identical(@rings, old @rings)
+  claim identical(@rings, old @rings) and identical(@winters, old @winters)
   claim is_mending(moved, @nodes)
   claim if wounds.is_unhurt(old @nodes) { identical(@events, old @events) }
   claim if wounds.is_unhurt(@nodes) and not wounds.is_unhurt(old @nodes) {
