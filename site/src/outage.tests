@@ -85,6 +85,31 @@ test "no finger or key that meets an outage does anything, and the next ones do"
   expect state_of(tab) != untouched
 }
 
+test "a year can still be chosen by a label, a row, the core or a button, but not left by a tool" {
+  set_time_limit(10m)
+  tab = arrive()
+  visitor.use_key(tab, "Scorch", "right")
+  visitor.let_pass(tab, 6)
+  bore(tab)
+  tab.lose_gpu(missing_for: 60s)
+  wait(3s)
+  tab.click("Year by year")
+  for (target, year) in [
+    (css("#rod"), "1741"),
+    (css("td span", text: "1729"), "1729"),
+    ("Fire 1757", "1757"),
+    ("Later", "1758"),
+  ] {
+    tab.click(target)
+    expect visitor.dates(tab) == [year, "Looking back from 1763"]
+  }
+
+  touch(tab, on_stage(tab, 220.0, 0.0))
+  expect visitor.dates(tab)[0] == "1758"
+  tab.click("Now")
+  expect visitor.dates(tab) == ["1763"]
+}
+
 test "nor does a key do anything in a browser that has no GPU at all" {
   tab = open_tab("/")
   tab.click(each(Tool.all).label)
