@@ -121,6 +121,9 @@ pub fn arranged(labels: [Label], letter: F64) -> List<Placed> {
     .sorted_by(one => one.label.first)
 }
 
+// The width of "Fire 1757" in letters, with its box.
+const shortest_label = 12.0
+
 data Seat { label: Label, row: Int }
 
 // Each label in turn joins the row that leaves the lines straightest, and the others move over for
@@ -131,6 +134,7 @@ fn seated(labels: [Label], row_count: Size, letter: F64) -> List<Placed> {
     seats = placed.filter_map(one => Seat { label: one.label, row: try one.spot?.row })
     choices = List
       .filled_by(row_count, row => seats + [Seat { label, row }])
+      .filter(choice => row_count == 1 or leaves_way_up(choice, letter))
       .filter_map(
         choice => spread(choice.sorted_by(seat => (seat.label.mark(), seat.label.first)), letter)
       )
@@ -140,6 +144,13 @@ fn seated(labels: [Label], row_count: Size, letter: F64) -> List<Placed> {
   }
 
   placed
+}
+
+// Row 0 has to keep a gap for the line of each label that row 1 could still take.
+fn leaves_way_up(seats: [Seat], letter: F64) -> Bool {
+  near = math.sum_of(seats, seat => if seat.row == 0 { seat.label.width(letter) } else { letter })
+  far = math.sum_of(seats, seat => if seat.row == 0 { 0.0 } else { seat.label.width(letter) })
+  near + (1.0 - far) / shortest_label <= 1.0
 }
 
 // Mostly how far its line slants. Other things being equal, words are best near the core.

@@ -89,7 +89,12 @@ test "labels keep their words until the rows are nearly full, however close thei
     nearest = beside
       .filter_map(other => other.spot)
       .map(spot => if spot.row == 0 { spot.right - spot.left + 0.006 } else { 0.012 })
-    expect math.sum_of(nearest, width => width) + one.label.width(0.012) > 0.999
+
+    // The nearer row may be keeping two letters' room, for a shorter label's line.
+    expect math.sum_of(nearest, width => width) + one.label.width(0.012) > 1.0 - 2.0 * 0.012
+    raised = beside.filter(other => other.spot?.row == 1).map(other => other.label.width(0.012))
+    expect one.label.topic.is_below
+      or math.sum_of(raised, width => width) + one.label.width(0.012) > 0.999
   }
 }
 
@@ -117,4 +122,16 @@ test "a year is marked on each piece of its wood, at its gap, or nowhere if it i
   }
 
   expect has_met_twice and stretches_of(taken, 50).is_empty()
+}
+
+test "a row that's filled to its end doesn't keep labels out of the row above" {
+  marks: List<(Topic, F64)> = [
+    (:downpour, 0.0), (:post, 101.0), (:lean, 176.0), (:downpour, 0.0), (:lean, 85.0),
+    (:lean, 216.0), (:fire, 0.0), (:fire, 0.0), (:drought, 13.0),
+  ]
+  found = List.filled_by(marks.size, i => {
+    Label { topic: marks[i].0, first: i, last: i, from: marks[i].1 / 255.0, to: marks[i].1 / 255.0 }
+  })
+
+  expect arranged(found, 0.012).all(one => one.spot is not none)
 }
