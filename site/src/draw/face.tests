@@ -47,7 +47,11 @@ fn close_up(tab: BrowserTab, places: [Point]) -> List<TestColor> {
   }
 
   for _ in 0..2 { tab.click("Zoom out") }
-  (grip, pith) = (on_stage(tab, 0.0, 100.0), middle_of(tab, "#stage") - watched * close_scale)
+
+  // The handle's style has three decimals, so it's aimed at a place that needs none.
+  middle = middle_of(tab, "#stage")
+  (grip, pith) =
+    (on_stage(tab, 0.0, 100.0), point(middle.x.round(), middle.y.round()) - watched * close_scale)
   for left in reverse 1..=6 {
     drag(tab, grip, grip + (pith - pith_on_screen(tab)) / F64(left))
   }
