@@ -116,9 +116,14 @@ pub fn arranged(labels: [Label], letter: F64) -> List<Placed> {
   by_rank = labels.sorted_by(one => (Int(one.topic), one.first - one.last))
   worded = seated(by_rank.filter(one => not one.topic.is_below), 2, letter)
     + seated(by_rank.filter(one => one.topic.is_below), 1, letter)
-  by_rank
-    .map(label => Placed { label, spot: worded.first_where(one => one.label == label)?.spot })
-    .sorted_by(one => one.label.first)
+  var placed = List<Placed>()
+  for at, label in by_rank {
+    invariant identical(placed.map(one => one.label), by_rank[..at])
+
+    placed.push(Placed { label, spot: worded.first_where(one => one.label == label)?.spot })
+  }
+
+  placed.sorted_by(one => one.label.first)
 }
 
 // The width of "Fire 1757" in letters, with its box.
