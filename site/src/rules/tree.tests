@@ -306,3 +306,32 @@ test "the year before the lips meet has no seam from their meeting" {
   expect burned.scars.last()?.year == before.age() - 1
   expect burned.at_age(before.age()).scars == before.scars
 }
+
+// Any change in how a tree grows would show in these, since each ring is laid on the last.
+fn fingerprint(grown: Tree) -> Text {
+  healings = grown.events.filter(event => event.happening == :healed).map(event => "{event.year}")
+  wood = grown.rings.sum(laid => laid.wood)
+  "{wood} {edge.area(grown.nodes).to_fixed(3)} {grown.nodes.size} {grown.scars.size}: {healings.join(" ")}"
+}
+
+// The figures were taken before a post could be pulled.
+test "a tree whose posts are left alone grows as it always has" {
+  set_time_limit(5m)
+  found = List.filled_by(4, seed => {
+    var dice = random.new(seed), grown = aged(u16(seed), 1 + 10 * seed)
+    for act in [specimens.Act.press_post, :press_post, :push, :press_post, :scorch, :press_post] {
+      act.apply(edit grown, plane.heading(F64(dice.below(30)) * 0.1))
+      grow_for(edit grown, dice.below(30), rain: dice.below(101))
+    }
+
+    grow_for(edit grown, 40)
+    fingerprint(grown)
+  })
+
+  expect found == [
+    "54239083 550629.863 466 37: 39 110 116 123",
+    "73546289 743596.818 629 35: 51 55 74 139",
+    "77830023 786455.160 563 44: 70 82 108 149",
+    "89133268 901969.554 599 37: 66 72 100 152 171",
+  ]
+}
