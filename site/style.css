@@ -136,6 +136,7 @@ h1 { font-size: 1.3rem; font-weight: 400; color: var(--amber); }
 
 .fire { color: #ff8a4c; }
 .post { color: #cfd4da; }
+.pulled { color: #6fdcc0; }
 .lean { color: #d9a3f0; }
 .drought { color: #f2d264; }
 .healed { color: #a9dc72; }

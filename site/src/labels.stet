@@ -8,19 +8,21 @@ import ./story
 
 // What happened to the tree is written above the core, and what's missing is written below it.
 // When there isn't room for every label, the earlier rows here keep theirs.
-pub table Topic | words: Str   | is_below: Bool {
-  fire          | "Fire"       | false
-  post          | "Fence post" | false
-  lean          | "Lean"       | false
-  drought       | "Drought"    | false
-  healed        | "Healed"     | false
-  downpour      | "Downpour"   | false
-  missing       | "Missing"    | true
+pub table Topic | words: Str    | is_below: Bool {
+  fire          | "Fire"        | false
+  post          | "Fence post"  | false
+  pulled        | "Post pulled" | false
+  lean          | "Lean"        | false
+  drought       | "Drought"     | false
+  healed        | "Healed"      | false
+  downpour      | "Downpour"    | false
+  missing       | "Missing"     | true
 }
 
 pub table topic_of(happening: Happening) -> Topic {
   :fire   => :fire
   :post   => :post
+  :pulled => :pulled
   :lean   => :lean
   :healed => :healed
 }

@@ -42,6 +42,7 @@ test "the rows, the labels and the summary all say what the core holds" (
   for (happening, words) in [
     (Happening.fire, "Fire"),
     (:post, "Fence post"),
+    (:pulled, "Post pulled"),
     (:lean, "Lean"),
     (:healed, "Healed"),
   ] {

@@ -3,7 +3,6 @@
 import gpu
 import graphics as g
 import shading { Quad, Rgba, Vec2, abs, fract, noise, rgb, sin, smoothstep, vec2 }
-import ../rules/bore
 import ../rules/plane { Point }
 import ../rules/tree { Tree }
 import ../rules/wounds { post_radius }
@@ -45,9 +44,7 @@ pub fn draw(edit pass: g.RenderPass, posts: gpu.Buffer<Post>, lens: Lens) {
 
 // A post that was set after `grown`, and then swallowed, would show as a hole in the ghost.
 pub fn fill_holes(edit pass: g.RenderPass, present: Tree, grown: Tree) {
-  swallowed = present.posts[grown.posts.size..].filter(
-    at => bore.way_out(present.nodes, at.normalize_or_zero()).0 > at.length()
-  )
+  swallowed = present.posts.filter(at => not grown.posts.has(at) and present.has_swallowed(at))
   pass.draw_quads(
     gpu.Buffer.of(swallowed.map(at => at.to_f32())),
     :alpha,

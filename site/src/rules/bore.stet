@@ -42,6 +42,20 @@ pub fn way_out(nodes: [Node], heading: Point) -> (F64, F64) {
   farthest
 }
 
+// Whether the edge goes all round a place. The line from a place under a lip crosses the edge too,
+// but comes out of the wood only as often as it goes in.
+pub fn is_inside(nodes: [Node], at: Point) -> Bool {
+  heading = at.normalize() else return true
+  var crossed = 0
+  for i in 0..nodes.size {
+    if crossing(heading, edge.stretch(nodes, i)) is some(reach) and reach > at.length() {
+      crossed += 1
+    }
+  }
+
+  crossed % 2 == 1
+}
+
 // The wood along the line, from the pith outward. Where a lip has pressed into earlier wood or a
 // post, it's the earlier wood or the post that's there, as it is in the picture.
 pub fn pieces(rings: [Ring], posts: [Point], heading: Point) -> List<Piece> {
@@ -133,7 +147,7 @@ fn Piece.season_at(self, reach: F64) -> F64 {
   @from_season + (@to_season - @from_season) * (reach - @from) / (@to - @from)
 }
 
-// A ring is a chain of four-sided patches, one between each grain and the next.
+// A ring is a chain of four-sided patches, one between each grain and the next, less its posts.
 fn through_ring(laid: Ring, heading: Point) -> List<Piece> {
   var found = List<Piece>()
   for i, grain in laid.grains {
@@ -143,6 +157,12 @@ fn through_ring(laid: Ring, heading: Point) -> List<Piece> {
       ((from, from_season), (to, to_season)) = (pair[0], pair[1])
       found.push(Piece { year: 0, from, to, from_season, to_season, grain })
     }
+  }
+
+  for post in laid.posts {
+    (enters, leaves) = wounds.through_post(heading, post) else continue
+    found = found.filter_map(piece => piece.between(0.0, enters))
+      + found.filter_map(piece => piece.between(leaves, F64.infinity()))
   }
 
   found

@@ -244,3 +244,21 @@ test "each place on a core gives its wood's year, or that of the nearest wood to
     expect (reach, Int(taken.year_at(reach))) == (reach, year_by_walking(taken, reach))
   }
 }
+
+test "a core has an empty stretch where a post was pulled, and agrees with a search of the face" {
+  pulled = specimens.fenced_in_1757(1787, pulled_in: 1781)
+  (taken, center) = (Core(pulled, far_right), pulled.holes[0].x)
+  expect taken.inclusions.map(found => found.stuff) == [:pith, :bark]
+  expect taken.pieces.all(piece => piece.to < center - 29.999 or piece.from > center + 29.999)
+  expect taken.missing_years() == List.filled_by(23, i => Size(31 + i))
+  for angle in [0.001, 0.1, -0.19] { survey.check_cores(pulled, plane.heading(angle)) }
+}
+
+test "pulling a post uncovers no wood, so every earlier year reads as it did" {
+  year = each(1760, 1781)
+  (left_in, pulled) =
+    (specimens.fenced_in_1757(year), specimens.fenced_in_1757(year, pulled_in: year))
+  for step in -50..=50 {
+    expect_same_wood(left_in, pulled, plane.heading(F64(step) * 0.005))
+  }
+}

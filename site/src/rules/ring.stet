@@ -10,8 +10,15 @@ import ./wounds
 // near a wound is soaked in `resin`, from 0 to 1.
 pub data Grain { inner: Point, outer: Point, wood: Size, strain: F64, resin: F64, seed: u32 }
 
-// The grains run around the trunk, and together hold the year's wood to the last unit.
-pub type Ring { pub readonly rain: Rain, pub readonly wood: Size, pub readonly grains: List<Grain> }
+// The grains run around the trunk, and together hold the year's wood to the last unit. `posts` has
+// those that stood when it was laid. The line between two grains may cut across one of them, but
+// the ring has no wood there, even after that post is pulled.
+pub type Ring {
+  pub readonly rain: Rain,
+  pub readonly wood: Size,
+  pub readonly grains: List<Grain>,
+  pub readonly posts: List<Point>,
+}
   claim @grains.sum(grain => grain.wood) == @wood
 
 // Shares `wood` around an edge.
@@ -34,7 +41,7 @@ pub fn Ring.new(nodes: [Node], wood: Size, season: Season, posts: [Point] = []) 
     grains.push(Grain { inner, outer, wood: given, strain, resin, seed: nodes[i].seed })
   }
 
-  Ring { rain: season.rain, wood, grains }
+  Ring { rain: season.rain, wood, grains, posts }
 }
 
 // The ring starts at this edge, and has neither wood nor width where the edge is dead.

@@ -30,12 +30,24 @@ pub fn eventful(age: Int) -> Tree {
   grown
 }
 
+// The first tree in this year, with a post on its right since 1757, which may have been pulled.
+pub fn fenced_in_1757(until: Int, pulled_in: Int? = none) -> Tree {
+  var grown = Tree(1)
+  for year in 1727..=until {
+    grown.grow(weather.rainfall(50, 1, grown.age()))
+    if year == 1757 { grown.press_post(point(1.0, 0.0)) }
+    if year == pulled_in { Act.pull_post.apply(edit grown, point(1.0, 0.0)) }
+  }
+
+  grown
+}
+
 // How far the wood extends in one direction.
 pub fn reach(grown: Tree, toward: Point) -> F64 {
   grown.nodes.map(node => node.at.dot(toward)).max() else 0.0
 }
 
-pub type Act = push | scorch | press_post
+pub type Act = push | scorch | press_post | pull_post
 pub type Pause = Int where 0 <= it <= 8
 
 // Something that a visitor does on one side, and the years that then pass.
@@ -52,6 +64,11 @@ pub fn Act.apply(self, edit grown: Tree, toward: Point) {
     :push => grown.push(toward)
     :scorch => grown.scorch(toward)
     :press_post => grown.press_post(toward)
+    // A random side seldom has a post on it, so this takes the nearest.
+    :pull_post => if grown.posts.max_by(post => post.normalize_or_zero().dot(toward))
+        is some(post) {
+      grown.pull_post(post)
+    }
   }
 }
 

@@ -6,7 +6,8 @@ import ./specimens { encloses }
 import ./tree { Tree }
 import ./wounds { post_radius }
 
-data Patch { year: Size, corners: [Point; 4] }
+// `posts` has those that were in its way.
+data Patch { year: Size, corners: [Point; 4], posts: List<Point> }
 
 // The year whose wood is `reach` millimeters along a line, if there's any wood there.
 data Sighting { reach: F64, year: Size? }
@@ -20,7 +21,7 @@ fn patches_near(grown: Tree, line: Segment) -> List<Patch> {
       corners = [a.inner, a.outer, b.outer, b.inner]
       away = specimens.distance_to(line, a.inner)
       if corners.any(corner => distance(corner, a.inner) >= away) {
-        found.push(Patch { year, corners })
+        found.push(Patch { year, corners, posts: laid.posts })
       }
     }
   }
@@ -28,9 +29,15 @@ fn patches_near(grown: Tree, line: Segment) -> List<Patch> {
   found
 }
 
+fn is_in_post(posts: [Point], at: Point) -> Bool {
+  posts.any(post => distance(post, at) < post_radius)
+}
+
 fn year_at(patches: [Patch], posts: [Point], at: Point) -> Size? {
-  if posts.any(post => distance(post, at) < post_radius) { return none }
-  patches.first_where(patch => encloses(patch.corners, at))?.year
+  if is_in_post(posts, at) { return none }
+  patches.first_where(
+    patch => encloses(patch.corners, at) and not is_in_post(patch.posts, at)
+  )?.year
 }
 
 // The middle of each part of a core that isn't wood, such as a post or the space under a lip.

@@ -1,5 +1,6 @@
 // A tree's whole life. Other modules can change it only through the methods here.
 import ./appetite { Season }
+import ./bore
 import ./edge { Node }
 import ./mending
 import ./plane { Point, Segment }
@@ -16,7 +17,7 @@ const lean_kept = 0.975
 // A lean of less than this leaves no mark that's worth a label.
 pub const slight_lean = 0.15
 
-pub type Happening = lean | fire | post | healed
+pub type Happening = lean | fire | post | pulled | healed
 
 // An event's year is the number of the last ring that was laid before it, counted from 0.
 pub data Event { year: Int, happening: Happening }
@@ -27,21 +28,24 @@ pub data Scar { year: Int, along: Segment, is_char: Bool }
 
 // What a tree was like just before a ring was laid. Its record only gets longer, so it's enough to
 // know how long each part was. A scar's own year won't do, since a seam is made a year after it.
+// The ring itself has the posts that were standing.
 data Winter {
   nodes: List<Node>,
   lean: Point,
-  post_count: Size,
+  hole_count: Size,
   event_count: Size,
   scar_count: Size,
 }
 
-// `lean` is as in a Season. `winters` has the one before each ring.
+// `lean` is as in a Season. `posts` has those that are standing, and `holes` has where the pulled
+// ones stood. `winters` has the one before each ring.
 pub type Tree {
   pub readonly seed: u16,
   pub readonly rings: List<Ring> = [],
   pub readonly nodes: List<Node>,
   pub readonly lean: Point = plane.pith,
   pub readonly posts: List<Point> = [],
+  pub readonly holes: List<Point> = [],
   pub readonly events: List<Event> = [],
   pub readonly scars: List<Scar> = [],
   winters: List<Winter> = [],
@@ -49,21 +53,19 @@ pub type Tree {
   claim @rings.size <= lifespan
   claim @winters.size == @rings.size
   claim every winter in @winters {
-    winter.post_count <= @posts.size
+    winter.hole_count <= @holes.size
       and winter.event_count <= @events.size
       and winter.scar_count <= @scars.size
   }
   claim every later in 0..@winters.size {
     every earlier in 0..later {
-      @winters[earlier].post_count <= @winters[later].post_count
+      @winters[earlier].hole_count <= @winters[later].hole_count
         and @winters[earlier].event_count <= @winters[later].event_count
         and @winters[earlier].scar_count <= @winters[later].scar_count
     }
   }
   // Posts never overlap.
-  claim every later in 0..@posts.size {
-    every earlier in 0..later { not wounds.are_overlapping(@posts[earlier], @posts[later]) }
-  }
+  claim wounds.are_apart(@posts) and every laid in @rings { wounds.are_apart(laid.posts) }
   // Earlier rings never change, whatever is done to the tree. Nor does the rest of its record.
   claim every method { keeps_history(old self, self) }
 
@@ -71,7 +73,8 @@ pub spec fn keeps_history(before: Tree, after: Tree) -> Bool {
   after.seed == before.seed
     and only_adds(before.rings, after.rings)
     and only_adds(before.scars, after.scars)
-    and only_adds(before.posts, after.posts)
+    and only_adds(before.holes, after.holes)
+    and (after.holes.size > before.holes.size or only_adds(before.posts, after.posts))
     and only_adds(before.events, after.events)
     and only_adds(before.winters, after.winters)
 }
@@ -99,7 +102,8 @@ pub fn Tree.at_age(self, age: Size) -> Tree {
     rings: @rings[..age],
     nodes: winter.nodes,
     lean: winter.lean,
-    posts: @posts[..winter.post_count],
+    posts: @rings[age].posts,
+    holes: @holes[..winter.hole_count],
     events: @events[..winter.event_count],
     scars: @scars[..winter.scar_count],
     winters: @winters[..age],
@@ -147,7 +151,7 @@ pub fn Tree.grow(edit self, rain: Rain) {
   @winters.push(Winter {
     nodes: @nodes,
     lean: @lean,
-    post_count: @posts.size,
+    hole_count: @holes.size,
     event_count: @events.size,
     scar_count: @scars.size,
   })
@@ -193,7 +197,8 @@ fn Tree.move_edge(edit self, moved: [Node]) {
     @scars.push(Scar { year: @rings.size - 2, along, is_char: false })
   }
 
-  if wounds.has_closed(@nodes, mended.nodes, @posts) { @record(:healed) }
+  // What a post has crushed is still one wound after it's pulled.
+  if wounds.has_closed(@nodes, mended.nodes, @posts + @holes) { @record(:healed) }
   @nodes = mended.nodes
 }
 
@@ -267,4 +272,22 @@ pub fn Tree.press_post(edit self, toward: Point) {
   @nodes = wounds.bruised(@nodes, post)
   @posts.push(post)
   @record(:post)
+}
+
+// Whether the trunk has closed all round this post.
+pub fn Tree.has_swallowed(self, post: Point) -> Bool { bore.is_inside(@nodes, post) }
+
+// The outermost post on the line from the pith with this heading.
+pub fn Tree.post_toward(self, heading: Point) -> Point? {
+  @posts
+    .filter(post => post.dot(heading) > 0.0 and wounds.through_post(heading, post) is not none)
+    .max_by(post => post.dot(heading))
+}
+
+// Takes out the post that stands here, unless it's swallowed. What it crushed stays dead.
+pub fn Tree.pull_post(edit self, post: Point) {
+  index = @posts.find(post) else return
+  if not @is_growing() or @has_swallowed(@posts[index]) { return }
+  @holes.push(@posts.remove(index))
+  @record(:pulled)
 }

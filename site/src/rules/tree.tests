@@ -1,6 +1,6 @@
 import random
 import ./plane { point }
-import ./specimens { Deed, aged, crosses_itself, grow_for, reach }
+import ./specimens { Deed, aged, crosses_itself, fenced_in_1757, grow_for, reach }
 
 test "a tree gets one ring a year until its life is over" {
   var grown = aged(1, 299)
@@ -179,13 +179,13 @@ test "an old tree has time to close a fire scar too" {
   expect burned.events.map(event => event.happening) == [:fire, :healed]
 }
 
-test "a tree that's tormented all its life stays sound" {
+test "a tree that's tormented all its life stays sound, whether or not its posts are pulled" {
   set_time_limit(10m)
-  seed = each(0..12)
+  (seed, act_count) = (each(0..12), each(3, 4))
   var dice = random.new(seed), grown = aged(u16(seed), 10)
   while grown.is_growing() {
     deed = Deed {
-      act: specimens.Act.all[dice.below(3)],
+      act: specimens.Act.all[dice.below(act_count)],
       side: u8(dice.below(256)),
       years: dice.below(9),
       rain: dice.below(101),
@@ -334,4 +334,85 @@ test "a tree whose posts are left alone grows as it always has" {
     "77830023 786455.160 563 44: 70 82 108 149",
     "89133268 901969.554 599 37: 66 72 100 152 171",
   ]
+}
+
+const right = point(1.0, 0.0)
+
+test "a post comes out until the lips meet round it, even when they overlap" {
+  year = each(1757, 1763, 1781, 1782, 1783, 1787)
+  (left_in, pulled) = (fenced_in_1757(year), fenced_in_1757(year, pulled_in: year))
+  if year >= 1783 {
+    expect pulled == left_in
+  } else {
+    expect pulled.posts.is_empty() and pulled.holes == left_in.posts
+    expect pulled.nodes == left_in.nodes and pulled.rings == left_in.rings
+    expect pulled.events == left_in.events + [Event { year: year - 1727, happening: :pulled }]
+  }
+}
+
+test "a pulled post holds back no wood, so its dent heals sooner" {
+  pulled = fenced_in_1757(1823, pulled_in: 1763)
+  expect pulled.events.map(event => (1727 + event.year, event.happening))
+    == [(1757, :post), (1763, :pulled), (1777, :healed)]
+  center = pulled.holes[0]
+  expect pulled.rings.any(
+    laid => laid.grains.any(grain => plane.distance(grain.outer, center) < 5.0)
+  )
+  expect pulled.at_age(36).posts == [center] and pulled.at_age(37).posts.is_empty()
+}
+
+test "another post can take a pulled one's place, and a year has each event once" {
+  var grown = fenced_in_1757(1757, pulled_in: 1757)
+  grown.press_post(right)
+  expect grown.posts == grown.holes
+  grown.pull_post(grown.holes[0])
+  expect grown.posts.is_empty() and grown.events.map(event => event.happening) == [:post, :pulled]
+}
+
+test "a dead or finished tree keeps a post that it hasn't swallowed" {
+  var grown = aged(1, each(30, 299))
+  grown.press_post(right)
+  if grown.age() == 299 {
+    grown.grow(50)
+  } else {
+    for step in 0..13 { grown.scorch(plane.heading(F64(step) * 0.5)) }
+  }
+
+  before = copy grown
+  grown.pull_post(before.posts[0])
+  expect grown == before and not grown.has_swallowed(grown.posts[0])
+}
+
+test "a line from the pith finds the outermost post that it goes through, on its own side" {
+  var grown = fenced_in_1757(1800)
+  for side in [right, plane.heading(0.4), right * -1.0] { grown.press_post(side) }
+  expect grown.posts.size == 4
+  expect grown.post_toward(right) == grown.posts[1]
+    and grown.post_toward(right * -1.0) == grown.posts[3]
+  expect grown.post_toward(point(0.0, 1.0)) is none
+  grown.pull_post(grown.posts[1])
+  expect grown.post_toward(right) == grown.posts[0]
+}
+
+test "a post comes out exactly while it's outside the edge, and once inside it stays there" (
+  seed: u16,
+  deeds: [Deed; 10],
+) {
+  set_time_limit(5m)
+  var grown = aged(seed, 1), swallowed = List<Point>()
+  for deed in deeds {
+    Deed { ..deed, act: :press_post, side: deed.side / 2 }.act_on(edit grown)
+    deed.act_on(edit grown)
+    for _ in 0..deed.years {
+      grown.grow(deed.rain)
+      outline = grown.nodes.map(node => node.at)
+      inside = grown.posts.filter(post => specimens.encloses(outline, post))
+      expect swallowed.all(post => inside.has(post))
+      swallowed = inside
+    }
+
+    var stripped = copy grown
+    for post in grown.posts { stripped.pull_post(post) }
+    expect stripped.posts == if grown.is_growing() { swallowed } else { grown.posts }
+  }
 }

@@ -58,6 +58,12 @@ pub spec fn are_overlapping(post: Point, other: Point) -> Bool {
   distance(post, other) < post_radius + post_radius
 }
 
+pub spec fn are_apart(posts: [Point]) -> Bool {
+  every later in 0..posts.size {
+    every earlier in 0..later { not are_overlapping(posts[earlier], posts[later]) }
+  }
+}
+
 // The edge drops crowded nodes, so a sliver of a ring can stand outside it.
 fn past_rings(at_edge: F64, side: Point, rings: [Ring]) -> F64 {
   claim is_beyond(result, side, rings)

@@ -39,16 +39,21 @@ test "a scar that's burned again doesn't heal just because part of it is closed 
   expect_each_to_heal_as_it_closes(edit burned, 100)
 }
 
-test "a lone post heals once, in however many places the wood meets it" (
+test "a lone post heals once, in however many places the wood meets it, and whenever it's pulled" (
   seed: u16,
   side: u8,
   age: specimens.Pause,
+  pulled_after: specimens.Pause?,
 ) {
   set_time_limit(5m)
   var fenced = aged(seed, 1 + age)
   fenced.press_post(plane.heading(F64(side)))
   while wound_count(fenced.nodes) > 0 {
     expect fenced.is_growing()
+    if pulled_after is some(years) and fenced.age() == 1 + age + 2 * years {
+      fenced.pull_post(fenced.posts[0])
+    }
+
     has_healed = grows_and_heals(edit fenced, 60)
     expect has_healed == (wound_count(fenced.nodes) == 0)
   }

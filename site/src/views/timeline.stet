@@ -62,13 +62,13 @@ view Slider() {
   </div>
 }
 
-// A year has up to four events, and the later ones have shorter marks so that they all show.
+// A year has up to five events, and the later ones have shorter marks so that they all show.
 view Marks() {
   for i, happened in @events key i {
     <i
       class="mark {happened.happening.name}"
       style.left="{F64(happened.year) / F64(max(session.newest_year, 1)) * 100.0}%"
-      style.--lane={@events[max(i - 3, 0)..i].count(other => other.year == happened.year)}
+      style.--lane={@events[max(i - 4, 0)..i].count(other => other.year == happened.year)}
     ></i>
   }
 }
