@@ -58,6 +58,7 @@ pub table Chapter | caption: Str {
   healed          | "The lips have met. The wound is sealed inside for good."
   burned          | "Burned wood can’t grow. Watch the living edge curl over it from both sides."
   crushed         | "Nothing grows where the post presses, so the trunk flows around it."
+  freed           | "The post is gone, but the lips must still close over the wood that it crushed."
   drought         | "There’s too little wood to go around. Some sides may get no ring at all."
   leaning         | "A pine props itself up with thick, red wood on its lower side."
   downpour        | "With water to spare, the tree lays down wide, pale rings."
@@ -67,7 +68,7 @@ pub table Chapter | caption: Str {
 // The most striking thing about the tree just now.
 pub fn chapter(grown: Tree) -> Chapter {
   claim if result == :healed { grown.events.last()?.happening == :healed }
-  claim if result is :burned | :crushed { not wounds.is_unhurt(grown.nodes) }
+  claim if result is :burned | :crushed | :freed { not wounds.is_unhurt(grown.nodes) }
   claim if result is :drought | :leaning | :downpour | :thriving { wounds.is_unhurt(grown.nodes) }
 
   if not grown.is_alive() { return :dead }
@@ -79,7 +80,10 @@ pub fn chapter(grown: Tree) -> Chapter {
   }
 
   if grown.nodes.any(node => node.health == :burned) { return :burned }
-  if grown.nodes.any(node => node.health == :crushed) { return :crushed }
+  if grown.nodes.any(node => node.health == :crushed) {
+    return if grown.posts.all(post => grown.has_swallowed(post)) { :freed } else { :crushed }
+  }
+
   spell = weather.spell(grown.rings.last()?.rain else 50)
   if spell == :drought { return :drought }
   if grown.lean.length() > 2.0 * tree.slight_lean { return :leaning }

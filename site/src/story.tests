@@ -41,3 +41,16 @@ test "the lips are said to have met when one of two burns closes, and then the o
   grow_for(edit grown, 7, rain: 0)
   expect chapter(grown) == :burned
 }
+
+test "the post is said to be gone once every post is pulled or swallowed, until the lips meet" {
+  var grown = specimens.fenced_in_1757(1800)
+  for side in [point(-1.0, 0.0), point(0.0, 1.0)] { grown.press_post(side) }
+  for expected in [Chapter.crushed, :freed] {
+    grown.pull_post(grown.posts[1])
+    expect chapter(grown) == expected
+  }
+
+  expect grown.posts.size == 1
+  while chapter(grown) == :freed { grown.grow(50) }
+  expect chapter(grown) == :healed
+}
