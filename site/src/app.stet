@@ -35,7 +35,7 @@ claim never uses wounds.resting_place except [Tree.place_for_post]
 
 live can_zoom_in = session.eye.can_zoom_in()
 live is_zoomed = session.eye.is_zoomed()
-live excuse = session.tool.excuse(session.shown)
+live excuse = session.touching.excuse(session.shown.tree) else session.tool.excuse(session.shown)
 live sample = session.shown.sample
 live sampled_at = session.shown.sampled_at
 

@@ -234,6 +234,7 @@ pub fn Exhibit.scorch(edit self, toward: Point) {
 
 pub fn Exhibit.push(edit self, lean: Point) { @tree.push(lean) }
 pub fn Exhibit.press_post(edit self, toward: Point) { @tree.press_post(toward) }
+pub fn Exhibit.pull_post(edit self, post: Point) { @tree.pull_post(post) }
 
 pub fn Exhibit.pull_core(edit self, tip: Point) {
   // It's a core of the year that's on show.

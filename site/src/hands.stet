@@ -4,13 +4,20 @@ import ./camera { Camera }
 import ./exhibit { Exhibit }
 import ./rules/edge
 import ./rules/plane { Point }
-import ./rules/tree
+import ./rules/tree { Tree }
+import ./rules/wounds
+
+// However small a post looks, a finger holds it from this many pixels off its center.
+const grip_reach = 24.0
+
+// A finger that holds a post has to lift this many pixels from where it came down to pull it.
+const pull_length = 48.0
 
 pub table Tool | label: Str    | hint: Str {
   core         | "Core"        | "Drag a line from the center to pull out a core"
   fire         | "Scorch"      | "Touch the bark to scorch that side"
   lean         | "Push"        | "Drag the trunk to push the tree into a lean"
-  post         | "Fence post"  | "Touch beside the trunk to press a post against it"
+  post         | "Fence post"  | "Touch beside the trunk to press a post against it, or drag a post away to pull it out"
   look         | "Look closer" | "Tap or pinch to zoom in, and drag to move"
 }
 
@@ -28,7 +35,11 @@ pub fn Tool.excuse(self, shown: Exhibit) -> Str? {
 }
 
 // A finger is on the glass and not on the wood, which may move under it.
-pub data Finger { tool: Tool, pixel: Point }
+pub data Finger { tool: Tool, pixel: Point, grip: Grip? = none }
+
+// The post that a finger came down on, and the pixel where it did. `post` is none once someone else
+// has pulled it, since another may then stand in the very same place.
+pub data Grip { post: Point?, start: Point }
 
 // `is_key_stale` is true if an arrow key may have been held since the trunk was out of sight, or
 // since an earlier year was on show.
@@ -69,9 +80,18 @@ pub fn Hands.lose_sight(edit self, edit shown: Exhibit) {
 
 pub fn Hands.gain_sight(edit self) { @can_see = true }
 
-// The places on the sawn face that are under the fingers which hold this tool.
+// The places on the sawn face that are under the fingers which hold this tool, and not a post.
 pub fn Hands.holding(self, tool: Tool, eye: Camera) -> List<Point> {
-  @fingers.values().filter(finger => finger.tool == tool).map(finger => eye.to_face(finger.pixel))
+  @fingers.values()
+    .filter(finger => finger.tool == tool and finger.grip is none)
+    .map(finger => eye.to_face(finger.pixel))
+}
+
+// What the hint says while someone holds a post that can't come out.
+pub fn Hands.excuse(self, grown: Tree) -> Str? {
+  held = @fingers.values().filter_map(finger => finger.grip?.post)
+  if not held.any(post => grown.posts.has(post) and grown.has_swallowed(post)) { return none }
+  "The tree has swallowed this post for good"
 }
 
 pub fn Hands.press(edit self, edit shown: Exhibit, eye: Camera, id: Int, tool: Tool, pixel: Point) {
@@ -90,8 +110,19 @@ pub fn Hands.press(edit self, edit shown: Exhibit, eye: Camera, id: Int, tool: T
     return
   }
 
-  @fingers[id] = Finger { tool, pixel }
+  grip = if tool == :post { grip_at(shown.tree.posts, eye, pixel) } else { none }
+  @fingers[id] = Finger { tool, pixel, grip }
   @slide(edit shown, eye, id, pixel)
+}
+
+fn grip_at(posts: [Point], eye: Camera, pixel: Point) -> Grip? {
+  post = try posts.min_by(one => plane.distance(eye.to_screen(one), pixel))
+  reach = max(wounds.post_radius * eye.scale(), grip_reach)
+  if plane.distance(eye.to_screen(post), pixel) <= reach {
+    Grip { post, start: pixel }
+  } else {
+    none
+  }
 }
 
 pub fn Hands.slide(edit self, edit shown: Exhibit, eye: Camera, id: Int, pixel: Point) {
@@ -130,11 +161,26 @@ pub fn Hands.lift(edit self, edit shown: Exhibit, eye: Camera, id: Int) {
   finger = @fingers.get(id) else return
   match finger.tool {
     :core => shown.pull_core(eye.to_face(finger.pixel))
-    :post => shown.press_post(eye.to_face(finger.pixel))
+    :post if finger.grip is none => shown.press_post(eye.to_face(finger.pixel))
+    :post => if finger.pulled_post() is some(post) { @pull(edit shown, post) }
     else => {}
   }
 
   @forget(edit shown, id)
+}
+
+// The post that this finger would pull if it were lifted now.
+fn Finger.pulled_post(self) -> Point? {
+  grip = try @grip
+  if plane.distance(grip.start, @pixel) >= pull_length { grip.post } else { none }
+}
+
+fn Hands.pull(edit self, edit shown: Exhibit, post: Point) {
+  shown.pull_post(post)
+  if shown.tree.posts.has(post) { return }
+  for _, edit finger in @fingers {
+    if edit finger.grip is some(grip) and grip.post == post { grip.post = none }
+  }
 }
 
 // For a touch that the browser has taken over, which shouldn't leave a post behind.

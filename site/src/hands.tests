@@ -218,3 +218,99 @@ test "looking back shows each year as it was, and the tree grows on as though no
     expect looked_at.on_show() == left_alone.tree
   }
 }
+
+// Thirty rings, and a post on each of these sides.
+fn fenced(sides: [Point]) -> Exhibit {
+  var shown = Exhibit(1, 30)
+  for side in sides { shown.press_post(side) }
+  shown
+}
+
+// The same camera, with this many pixels for each millimeter.
+fn eye_at(scale: F64) -> Camera {
+  Camera.framing([], camera.Area { center: plane.pith, size: point(150.0, 150.0) * scale })
+}
+
+fn drag(edit shown: Exhibit, seen_by: Camera, from: Point, to: Point) {
+  var touching = Hands()
+  touching.press(edit shown, seen_by, 1, :post, from)
+  touching.slide(edit shown, seen_by, 1, to)
+  touching.lift(edit shown, seen_by, 1)
+}
+
+const right = point(1.0, 0.0)
+const below = point(0.0, 1000.0)
+
+test "a finger holds a post that it's on, or whose center is within 24 pixels" {
+  (scale, reach) = each((0.25, 24.0), (1.0, 30.0), (4.0, 120.0))
+  for (offset, post_count) in [(reach - 0.01, 0), (reach + 0.01, 2)] {
+    var shown = fenced([right])
+    drag(edit shown, eye_at(scale), shown.tree.posts[0] * scale + right * offset, below)
+    expect shown.tree.posts.size == post_count
+  }
+}
+
+test "of two posts in reach, it holds the nearer" {
+  var shown = fenced([right, plane.heading(0.5)])
+  (posts, nearer) = (copy shown.tree.posts, each(0, 1))
+  drag(edit shown, eye_at(0.25), posts[nearer].mix(posts[1 - nearer], 0.45) * 0.25, below)
+  expect shown.tree.posts == [posts[1 - nearer]]
+}
+
+test "it pulls the post only by lifting 48 pixels or more from where it came down" {
+  (distance, is_pulled) = each((0.0, false), (47.9, false), (48.0, true))
+  var shown = fenced([right]), touching = Hands()
+  start = shown.tree.posts[0] + right * 20.0
+  touching.press(edit shown, eye, 1, :post, start)
+  for to in [below, start + point(0.0, distance)] { touching.slide(edit shown, eye, 1, to) }
+  expect shown.tree == fenced([right]).tree and touching.holding(:post, eye).is_empty()
+
+  // The view may have moved since, which isn't the finger's doing.
+  touching.lift(edit shown, eye_at(3.0), 1)
+  expect shown.tree.posts.size == if is_pulled { 0 } else { 1 }
+}
+
+type Mishap = canceled | outage | earlier_year | other_tool | came_down_beside
+
+test "a drag that's cut short, or never held the post, leaves it standing" {
+  var shown = fenced([right]), touching = Hands()
+  (post, mishap) = (copy shown.tree.posts[0], each(Mishap.all))
+  start = if mishap == :came_down_beside { post + right * 40.0 } else { post }
+  touching.press(edit shown, eye, 1, if mishap == :other_tool { :lean } else { :post }, start)
+  for to in [post, post + right * 100.0] { touching.slide(edit shown, eye, 1, to) }
+  match mishap {
+    :canceled => touching.forget(edit shown, 1)
+    :outage => touching.lose_sight(edit shown)
+    :earlier_year => touching.choose_year(edit shown, 10)
+    :other_tool | :came_down_beside => {}
+  }
+
+  touching.lift(edit shown, eye, 1)
+  expect shown.tree.posts == [post]
+}
+
+test "a finger whose post someone else has pulled takes no other, even from the same place" {
+  var shown = fenced([right, right * -1.0]), touching = Hands()
+  (post, other) = (copy shown.tree.posts[0], copy shown.tree.posts[1])
+  for id in [1, 2] {
+    touching.press(edit shown, eye, id, :post, post)
+    touching.slide(edit shown, eye, id, below)
+  }
+
+  touching.lift(edit shown, eye, 1)
+  touching.press_key(edit shown, :post, right, false)
+  touching.lift(edit shown, eye, 2)
+  expect shown.tree.posts == [other, post]
+}
+
+test "a post that's swallowed under a resting finger stays, and the hint says why" {
+  var shown = fenced([right]), touching = Hands()
+  touching.press(edit shown, eye, 1, :post, shown.tree.posts[0])
+  touching.slide(edit shown, eye, 1, below)
+  expect touching.excuse(shown.tree) is none
+  for _ in 0..40 { shown.step(1.0) }
+  expect touching.excuse(shown.tree) == "The tree has swallowed this post for good"
+  expect touching.excuse(Exhibit(2, 70).tree) is none
+  touching.lift(edit shown, eye, 1)
+  expect shown.tree.posts.size == 1 and touching.excuse(shown.tree) is none
+}

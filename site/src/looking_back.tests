@@ -1,7 +1,7 @@
 // Looking back at one eventful tree, as a visitor would.
 import test_tabs { BoundingBox, BrowserTab, css, wait }
 import ./visitor {
-  arrive_in_1823, choose_year, dates, let_pass, move_finger, on_stage, put_finger, tap_with,
+  arrive_in_1823, choose_year, core_toward, dates, let_pass, move_finger, on_stage, put_finger, tap_with,
   use_key,
 }
 
@@ -44,12 +44,6 @@ fn expect_plaques(tab: BrowserTab, present: Int) {
       == if year == present { none } else { some("Looking back from {present}") }
     expect tab.texts(css("#story"))[0].starts_with(caption)
   }
-}
-
-// Pulls a whole core, and reads its summary and its labels.
-fn core_toward(tab: BrowserTab, side: Str) -> List<Text> {
-  use_key(tab, "Core", side)
-  tab.texts(css("#summary, .flag"))
 }
 
 const core_of_1763: List<Text> = [

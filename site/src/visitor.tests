@@ -1,6 +1,8 @@
 // What the page's tests do at the table, and how they tell one thing from another in the picture.
 import test_tabs { BoundingBox, BrowserTab, TestColor, css, open_blank_tab, wait }
+import ./camera { Area, Camera }
 import ./rules/plane { Point, point }
+import ./rules/tree { Tree }
 
 // A GPU in software is slow, so there are few frames, and they're drawn only for `look`.
 pub fn arrive(width: Int = 1000, height: Int = 700) -> BrowserTab {
@@ -63,6 +65,14 @@ pub fn is_post(seen: TestColor) -> Bool { 110 < seen.r < 190 and 0 <= seen.b - s
 
 // A place on the screen, measured from the middle of the stage.
 pub fn on_stage(tab: BrowserTab, x: F64, y: F64) -> Point { middle_of(tab, "#stage") + point(x, y) }
+
+// Waits for the page's camera to come to rest on this tree, and gives one like it.
+pub fn camera_on(tab: BrowserTab, grown: Tree) -> Camera {
+  wait(4s)
+  stage = tab.bounding_box(css("#stage"))
+  area = Area { center: middle_of(tab, "#stage"), size: point(stage.width, stage.height) }
+  Camera.framing(grown.nodes, area)
+}
 
 pub fn drag(tab: BrowserTab, from: Point, to: Point) {
   tab.point_at(css("canvas"), from.x, from.y)
@@ -132,6 +142,21 @@ pub fn arrive_in_1823() -> BrowserTab {
   let_pass(tab, 36)
   tab.click("Core")
   tab
+}
+
+// The tree of `specimens.fenced_in_1757`. The table is paused, and Fence post is chosen.
+pub fn arrive_at_fence(year: Int) -> BrowserTab {
+  tab = arrive(width: 1440, height: 900)
+  tab.click("Pause")
+  use_key(tab, "Fence post", "right")
+  let_pass(tab, year - 1757)
+  tab
+}
+
+// Pulls a whole core, and reads its summary and its labels.
+pub fn core_toward(tab: BrowserTab, side: Str) -> List<Text> {
+  use_key(tab, "Core", side)
+  tab.texts(css("#summary, .flag"))
 }
 
 // The plaque's year, and the one that it's looking back from.

@@ -13,10 +13,7 @@ data Viewing { tab: BrowserTab, eye: Camera }
 
 fn view_1823() -> Viewing {
   tab = visitor.arrive_in_1823()
-  wait(4s)
-  stage = tab.bounding_box(css("#stage"))
-  area = Area { center: visitor.middle_of(tab, "#stage"), size: point(stage.width, stage.height) }
-  Viewing { tab, eye: Camera.framing(eventful(97).nodes, area) }
+  Viewing { tab, eye: visitor.camera_on(tab, eventful(97)) }
 }
 
 fn Viewing.look_at(self, year: Int) {

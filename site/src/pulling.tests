@@ -1,0 +1,105 @@
+// Pulling a post back out, as a visitor would.
+import test_tabs { BrowserTab, css }
+import ./rules/plane { Point, point }
+import ./rules/specimens { fenced_in_1757 }
+import ./visitor { arrive_at_fence, core_toward, drag, let_pass, move_finger, put_finger }
+
+with test_tabs
+
+// Where the post of 1757 is on the screen in this year.
+fn find_post(tab: BrowserTab, year: Int) -> Point {
+  grown = fenced_in_1757(year)
+  visitor.camera_on(tab, grown).to_screen(grown.posts[0])
+}
+
+fn drag_post(tab: BrowserTab, year: Int, pixels: F64) {
+  post = find_post(tab, year)
+  drag(tab, post, post + point(pixels, 0.0))
+}
+
+fn caption(tab: BrowserTab) -> Text { tab.texts(css("#story"))[0] }
+
+const gone = "The post is gone, but the lips must still close over the wood that it crushed."
+
+test "a long drag pulls a post, where a tap or a short one does nothing" {
+  set_time_limit(10m)
+  tab = arrive_at_fence(1763)
+  for pixels in [0.0, 30.0] { drag_post(tab, 1763, pixels) }
+  expect caption(tab).starts_with("Nothing grows") and tab.count(css(".mark")) == 1
+  drag_post(tab, 1763, 100.0)
+  expect caption(tab) == gone
+    and tab.count(css(".mark")) == 2
+    and tab.count(css(".mark.pulled")) == 1
+  expect core_toward(tab, "right") == [
+    "1727–1763 · 31 rings · 6 missing",
+    "Fence post 1757",
+    "Missing 1758–1763",
+    "Post pulled 1763",
+  ]
+  tab.click("Year by year")
+  expect tab.texts(css("tbody tr"))[36].ends_with(" Post pulled")
+  tab.click("Earlier")
+  expect caption(tab).starts_with("Nothing grows")
+}
+
+test "the dent then heals six years sooner than the post would have been swallowed" {
+  set_time_limit(10m)
+  tab = arrive_at_fence(1763)
+  is_pulled = each(true, false)
+  if is_pulled { drag_post(tab, 1763, 100.0) }
+  let_pass(tab, 60)
+  expect tab.texts(css(".plaque dd"))
+    == ["97", "66 cm", if is_pulled { "70.9 cm²" } else { "71.0 cm²" }]
+  expect core_toward(tab, "right").join(", ")
+    == if is_pulled {
+      "1727–1823 · 79 rings · 18 missing, Fence post 1757, Missing 1758–1775, Post pulled 1763, Healed 1777"
+    } else {
+      "1727–1823 · 74 rings · 23 missing, Fence post 1757, Missing 1758–1780, Healed 1783"
+    }
+}
+
+test "a post still comes out when the lips are nearly touching" {
+  set_time_limit(10m)
+  tab = arrive_at_fence(1781)
+  drag_post(tab, 1781, 100.0)
+  let_pass(tab, 6)
+  expect core_toward(tab, "right") == [
+    "1727–1787 · 38 rings · 23 missing",
+    "Fence post 1757",
+    "Missing 1758–1780",
+    "Post pulled 1781",
+    "Healed 1783",
+  ]
+}
+
+test "a swallowed post stays, and the hint says so while it's held" {
+  set_time_limit(10m)
+  tab = arrive_at_fence(1787)
+  (post, usual) = (find_post(tab, 1787), tab.texts(css("#hint, #keys")))
+  put_finger(tab, post, 1)
+  move_finger(tab, post + point(100.0, 0.0), 1)
+  expect tab.texts(css("#hint, #keys")) == ["The tree has swallowed this post for good"]
+  tab.finger_up(1)
+  expect tab.texts(css("#hint, #keys")) == usual
+  expect core_toward(tab, "right")[1..] == ["Fence post 1757", "Missing 1758–1780", "Healed 1783"]
+}
+
+test "two fingers on one post pull just that one" {
+  set_time_limit(10m)
+  tab = arrive_at_fence(1757)
+  tab.press_in(css("canvas"), "left")
+  post = find_post(tab, 1757)
+  for finger in [1, 2] { put_finger(tab, post, finger) }
+  for finger in [1, 2] { move_finger(tab, post + point(100.0, 0.0), finger) }
+  for finger in [1, 2] { tab.finger_up(finger) }
+  expect caption(tab).starts_with("Nothing grows") and tab.count(css(".mark.pulled")) == 1
+}
+
+test "a dead tree keeps its post" {
+  set_time_limit(10m)
+  tab = arrive_at_fence(1757)
+  visitor.burn_all_round(tab)
+  tab.click("Fence post")
+  drag_post(tab, 1757, 100.0)
+  expect core_toward(tab, "right")[1..] == ["Fire 1757", "Fence post 1757"]
+}
