@@ -68,7 +68,7 @@ view Page() {
         <p class="alert">"This exhibit needs a browser with WebGPU."</p>
       } else {
         <p id="hint">{@excuse else session.tool.hint}</p>
-        <p id="keys">{@excuse else "The arrow keys use this tool on each side"}</p>
+        <p id="keys">{@excuse else hands.keys_hint(session.tool)}</p>
         <buttons.Buttons
           can_zoom_in={@can_zoom_in}
           can_zoom_out={@is_zoomed}

@@ -21,6 +21,11 @@ pub table Tool | label: Str    | hint: Str {
   look         | "Look closer" | "Tap or pinch to zoom in, and drag to move"
 }
 
+pub table keys_hint(tool: Tool) -> Str {
+  :post => "The arrow keys set a post on each side, and with Shift they pull one out"
+  else  => "The arrow keys use this tool on each side"
+}
+
 pub fn Tool.changes_tree(self) -> Bool { self is :fire | :lean | :post }
 
 // What the hint says in place of this tool's own, while the tool can't do its job.
@@ -41,8 +46,8 @@ pub data Finger { tool: Tool, pixel: Point, grip: Grip? = none }
 // has pulled it, since another may then stand in the very same place.
 pub data Grip { post: Point?, start: Point }
 
-// `is_key_stale` is true if an arrow key may have been held since the trunk was out of sight, or
-// since an earlier year was on show.
+// `is_key_stale` is true if an arrow key may have been held since the trunk was out of sight, since
+// an earlier year was on show, or since a pull. Shift may come up first, which mustn't set a post.
 //
 // `year_finger` is the one that's sliding along the slider or the core. It loses its place to
 // anyone who chooses after it, so that a finger that rests there can't keep the table in the past.
@@ -193,14 +198,30 @@ pub fn Hands.forget(edit self, edit shown: Exhibit, id: Int) {
   if @fingers.is_empty() { shown.release_time() }
 }
 
-pub fn Hands.press_key(edit self, edit shown: Exhibit, tool: Tool, side: Point, is_repeat: Bool) {
+pub fn Hands.press_key(
+  edit self,
+  edit shown: Exhibit,
+  tool: Tool,
+  side: Point,
+  is_repeat: Bool,
+  has_shift: Bool = false,
+) {
   claim tree.keeps_history(old shown.tree, shown.tree)
   claim @can_see or identical(shown, old shown)
   claim spares_past(old self, old shown, self, shown)
 
   if not @can_see or (is_repeat and @is_key_stale) { return }
-  @is_key_stale = tool.changes_tree() and shown.is_looking_back()
-  if @is_key_stale { @return_to_present(edit shown) } else { use_on_side(edit shown, tool, side) }
+  is_return = tool.changes_tree() and shown.is_looking_back()
+  is_pull = tool == :post and has_shift
+  @is_key_stale = is_return or is_pull
+  if is_return {
+    @return_to_present(edit shown)
+  } else if not is_pull {
+    use_on_side(edit shown, tool, side)
+  } else if not is_repeat and shown.tree.post_toward(side) is some(post) {
+    shown.make_ready()
+    @pull(edit shown, post)
+  }
 }
 
 fn Hands.return_to_present(edit self, edit shown: Exhibit) {

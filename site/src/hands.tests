@@ -314,3 +314,56 @@ test "a post that's swallowed under a resting finger stays, and the hint says wh
   touching.lift(edit shown, eye, 1)
   expect shown.tree.posts.size == 1 and touching.excuse(shown.tree) is none
 }
+
+test "Shift with a key that's held down pulls one post at most, and then sets none" {
+  // The second post rests on the lips, over one that they haven't yet swallowed.
+  var shown = Exhibit(1, 31), touching = Hands()
+  touching.press_key(edit shown, :post, right, false)
+  for _ in 0..25 { shown.step(1.0) }
+  touching.press_key(edit shown, :post, right, false)
+  posts = copy shown.tree.posts
+  touching.press_key(edit shown, :post, right, true, has_shift: true)
+  expect shown.tree.posts.size == 2
+  touching.press_key(edit shown, :post, right, false, has_shift: true)
+  for has_shift in [true, false] {
+    touching.press_key(edit shown, :post, right, true, has_shift: has_shift)
+    expect shown.tree.posts == posts[..1]
+  }
+
+  touching.press_key(edit shown, :post, right, false, has_shift: true)
+  expect shown.tree.posts.is_empty()
+}
+
+test "Shift makes no difference to the other tools" {
+  tool = each(Tool.core, :fire, :lean, :look)
+  var shifted = fenced([right]), plain = fenced([right]), touching = Hands()
+  touching.press_key(edit shifted, tool, right, false, has_shift: true)
+  touching.press_key(edit plain, tool, right, false)
+  expect shifted == plain
+}
+
+test "it pulls nothing unseen, whether in an outage or while an earlier year is on show" {
+  var shown = fenced([right]), touching = Hands()
+  if each(false, true) {
+    touching.lose_sight(edit shown)
+  } else {
+    touching.choose_year(edit shown, 10)
+  }
+
+  for is_repeat in [false, true] {
+    touching.press_key(edit shown, :post, right, is_repeat, has_shift: true)
+    expect shown.tree == fenced([right]).tree and not shown.is_looking_back()
+  }
+}
+
+test "a finger lets go of a post that a key has pulled, too" {
+  var shown = fenced([right]), touching = Hands()
+  touching.press(edit shown, eye, 1, :post, shown.tree.posts[0])
+  touching.slide(edit shown, eye, 1, below)
+  for has_shift in [true, false] {
+    touching.press_key(edit shown, :post, right, false, has_shift: has_shift)
+  }
+
+  touching.lift(edit shown, eye, 1)
+  expect shown.tree.posts.size == 1 and shown.tree.holes == shown.tree.posts
+}

@@ -81,6 +81,7 @@ test "a swallowed post stays, and the hint says so while it's held" {
   expect tab.texts(css("#hint, #keys")) == ["The tree has swallowed this post for good"]
   tab.finger_up(1)
   expect tab.texts(css("#hint, #keys")) == usual
+  tab.press_in(css("canvas"), "shift+right")
   expect core_toward(tab, "right")[1..] == ["Fence post 1757", "Missing 1758–1780", "Healed 1783"]
 }
 
@@ -101,5 +102,32 @@ test "a dead tree keeps its post" {
   visitor.burn_all_round(tab)
   tab.click("Fence post")
   drag_post(tab, 1757, 100.0)
+  tab.press_in(css("canvas"), "shift+right")
   expect core_toward(tab, "right")[1..] == ["Fire 1757", "Fence post 1757"]
+}
+
+test "Shift with an arrow key pulls the post on that side, as the hint says" {
+  set_time_limit(10m)
+  tab = arrive_at_fence(1757)
+  for (key, words) in [
+    ("shift+left", "Nothing grows"),
+    ("shift+right", gone),
+    ("right", "Nothing grows"),
+    ("shift+right", gone),
+  ] {
+    tab.press_in(css("canvas"), key)
+    expect caption(tab).starts_with(words)
+  }
+
+  expect tab.texts(css("#hint, #keys"))
+    == ["The arrow keys set a post on each side, and with Shift they pull one out"]
+  expect core_toward(tab, "right")[1..] == ["Fence post 1757", "Post pulled 1757"]
+  let_pass(tab, 66)
+  expect core_toward(tab, "right") == [
+    "1727–1823 · 91 rings · 6 missing",
+    "Fence post 1757",
+    "Post pulled 1757",
+    "Missing 1758–1763",
+    "Healed 1766",
+  ]
 }

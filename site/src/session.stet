@@ -111,7 +111,7 @@ table side_for(key: Str) -> Point? {
 pub fn press_key(event: KeyEvent) {
   side = side_for(event.key) else return
   if @tool != :look {
-    @touching.press_key(edit @shown, @tool, side, event.repeat)
+    @touching.press_key(edit @shown, @tool, side, event.repeat, has_shift: event.shift)
   } else if @touching.can_see {
     @eye.pinch(side * 80.0, plane.pith, 1.0)
   }

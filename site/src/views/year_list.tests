@@ -35,20 +35,20 @@ test "the longest words of every column can be read in full, on any screen" {
   expect becomes_true(40s, () => tab.has_text(css("#story"), "The lips have met."))
   tab.click("Pause")
   burn_fence_and_push(tab)
+  use_key(tab, "Fence post", "shift+left")
   use_key(tab, "Core", "down")
   tab.click("Year by year")
+  all_events = "Healed, Fire, Fence post, Lean, Post pulled"
   for (width, height) in visitor.screens {
     tab.resize(width, height)
     tab.scroll_by(css("thead"), 0.0, 5000.0)
-    for words in ["under 0.1 mm", "Downpour", "Healed, Fire, Fence post, Lean"] {
-      expect tab.texts(css("td")).has(words)
-    }
+    for words in ["under 0.1 mm", "Downpour", all_events] { expect tab.texts(css("td")).has(words) }
 
     expect (width, tab.overflows_horizontally(css(".data-table, th, td"))) == (width, false)
 
     // The last row's events are inside the box that scrolls, and that's inside the window.
     list = tab.bounding_box(css(".data-table"))
-    events = tab.bounding_box(css("td span", text: "Healed, Fire, Fence post, Lean"))
+    events = tab.bounding_box(css("td span", text: all_events))
     expect list.y <= events.y and events.y + events.height <= list.y + list.height
     expect visitor.is_in_window(list, width, height)
   }
