@@ -91,7 +91,7 @@ test "a post stands where it was put, and the trunk swallows it" {
   set_time_limit(10m)
   tab = arrive()
   tab.click("Fence post")
-  expect tab.is_visible("Touch beside the trunk to press a post against it, or drag a post away to pull it out")
+  expect tab.is_visible("Touch beside the trunk to set a post, or drag one away to pull it")
   touch(tab, on_stage(tab, 0.0, -260.0))
   let_pass(tab, 48)
   look(tab)

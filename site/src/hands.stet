@@ -17,12 +17,12 @@ pub table Tool | label: Str    | hint: Str {
   core         | "Core"        | "Drag a line from the center to pull out a core"
   fire         | "Scorch"      | "Touch the bark to scorch that side"
   lean         | "Push"        | "Drag the trunk to push the tree into a lean"
-  post         | "Fence post"  | "Touch beside the trunk to press a post against it, or drag a post away to pull it out"
+  post         | "Fence post"  | "Touch beside the trunk to set a post, or drag one away to pull it"
   look         | "Look closer" | "Tap or pinch to zoom in, and drag to move"
 }
 
 pub table keys_hint(tool: Tool) -> Str {
-  :post => "The arrow keys set a post on each side, and with Shift they pull one out"
+  :post => "The arrow keys set a post, and with Shift they pull one out"
   else  => "The arrow keys use this tool on each side"
 }
 

@@ -120,7 +120,7 @@ test "Shift with an arrow key pulls the post on that side, as the hint says" {
   }
 
   expect tab.texts(css("#hint, #keys"))
-    == ["The arrow keys set a post on each side, and with Shift they pull one out"]
+    == ["The arrow keys set a post, and with Shift they pull one out"]
   expect core_toward(tab, "right")[1..] == ["Fence post 1757", "Post pulled 1757"]
   let_pass(tab, 66)
   expect core_toward(tab, "right") == [
