@@ -1,8 +1,8 @@
 // Looking back at one eventful tree, as a visitor would.
 import test_tabs { BoundingBox, BrowserTab, css, wait }
 import ./visitor {
-  arrive_in_1823, choose_year, core_toward, dates, let_pass, move_finger, on_stage, put_finger, tap_with,
-  use_key,
+  arrive_in_1823, choose_year, core_toward, dates, let_pass, move_finger, on_stage, put_finger,
+  tap_with, use_key,
 }
 
 with test_tabs

@@ -53,10 +53,8 @@ pub fn Stump.draw_shadow(self, edit pass: g.RenderPass) {
   )
 }
 
-pub fn Stump.draw_side(self, edit pass: g.RenderPass, square: g.Mesh<Vec2>, lens: Lens) {
-  foot = @foot
-
-  // Darkness under the whole face, which shows through any pocket that the lips have left.
+// Darkness under the whole face, which shows through any pocket that the lips have left.
+pub fn Stump.draw_darkness(self, edit pass: g.RenderPass, square: g.Mesh<Vec2>, lens: Lens) {
   pass.draw_triangles(
     square,
     @staves,
@@ -64,6 +62,10 @@ pub fn Stump.draw_side(self, edit pass: g.RenderPass, square: g.Mesh<Vec2>, lens
     (corner, stave) => Vertex { clip_position: lens.view.project(stave.rim(corner).at * corner.y) },
     (_, _) => rgb(0.006, 0.004, 0.003).opaque(),
   )
+}
+
+pub fn Stump.draw_side(self, edit pass: g.RenderPass, square: g.Mesh<Vec2>, lens: Lens) {
+  foot = @foot
   pass.draw_triangles(
     square,
     @staves,

@@ -128,3 +128,19 @@ test "looked back at, an edge has just the colors that it had, with its bark or 
   visitor.choose_year(tab, 1757)
   expect greatest_change(first, close_up(tab, places)) <= 1
 }
+
+test "pulling a post uncovers no wood, and leaves the rings beside it as they were" {
+  set_time_limit(20m)
+  tab = arrive()
+  tab.click("Pause")
+  visitor.use_key(tab, "Fence post", "right")
+  let_pass(tab, 18)
+  center = specimens.fenced_in_1757(1757).posts[0]
+  rim = List.filled_by(150, k => plane.heading(1.9 + F64(k) / 60.0))
+  (just_inside, beside) = (rim.map(side => center + side * 29.88), places_at([0.25, 1.5]))
+  first = close_up(tab, beside)
+  visitor.use_key(tab, "Fence post", "shift+right")
+  seen = close_up(tab, beside + just_inside)
+  expect greatest_change(first, seen) <= 1
+  expect not seen[beside.size..].any(visitor.is_wood)
+}

@@ -42,6 +42,18 @@ pub fn draw(edit pass: g.RenderPass, posts: gpu.Buffer<Post>, lens: Lens) {
   )
 }
 
+// The ground shows wherever a post was pulled, except where wood is then drawn over it.
+pub fn draw_holes(edit pass: g.RenderPass, grown: Tree, floor: g.Texture, lens: Lens) {
+  pass.draw_quads(
+    gpu.Buffer.of(grown.holes.map(at => at.to_f32())),
+    :alpha,
+    at => Quad.square(at, post_radius),
+    (pixel, at) => pixel.sample(floor, (pixel.position_2d() - lens.view.top_left) / lens.view.size)
+      .rgb()
+      .with_alpha(lens.coverage(post_radius - (pixel.position_2d() - at).length())),
+  )
+}
+
 // A post that was set after `grown`, and then swallowed, would show as a hole in the ghost.
 pub fn fill_holes(edit pass: g.RenderPass, present: Tree, grown: Tree) {
   swallowed = present.posts.filter(at => not grown.posts.has(at) and present.has_swallowed(at))

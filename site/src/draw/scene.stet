@@ -54,7 +54,7 @@ pub fn Scene.draw(
   frame.render_to_screen(shading.black, (edit pass) => {
     pass.camera = lens.view
     pass.fill(pixel => pixel.sample(floor, pixel.uv).rgb())
-    @draw_trunk(edit pass, shown, touching, eye, lens)
+    @draw_trunk(edit pass, shown, touching, eye, lens, floor)
     rain.draw(edit pass, @drops, lens, moisture)
     pass.camera = screen.view
     portrait.draw(edit pass, shown, layout.portrait, screen)
@@ -88,6 +88,7 @@ fn Scene.draw_trunk(
   touching: Hands,
   eye: Camera,
   lens: Lens,
+  floor: g.Texture,
 ) {
   grown = shown.on_show()
   stump = Stump(grown.nodes, shown.ripeness, grown.lean)
@@ -98,6 +99,8 @@ fn Scene.draw_trunk(
     stump.radius * 0.27 + 12,
     lens.time,
   )
+  stump.draw_darkness(edit pass, @square, lens)
+  posts.draw_holes(edit pass, grown, floor, lens)
   stump.draw_shadow(edit pass)
   stump.draw_side(edit pass, @square, lens)
   if shown.is_looking_back() {

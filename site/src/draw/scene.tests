@@ -120,3 +120,41 @@ test "a dead tree has a green edge all round in the year before, and no flames" 
     expect outward.any(is_cambium) and not outward.any(visitor.is_flame)
   }
 }
+
+// The first post of the portrait's fence is against the trunk, so this looks for the second.
+fn shows_fence(tab: BrowserTab, side: F64) -> Bool {
+  (from, to) = (in_portrait(tab, side * 0.1, 0.01), in_portrait(tab, side * 0.16, 0.01))
+  visitor.colors_along(tab, from, to, 25).any(is_post)
+}
+
+test "a pulled post, its wire and its fence go, and the ground shows through its round hole" {
+  set_time_limit(20m)
+  tab = visitor.arrive_at_fence(1781)
+  tab.press_in(css("canvas"), "left")
+  grown = specimens.fenced_in_1757(1781)
+  (view, post) = (Viewing { tab, eye: visitor.camera_on(tab, grown) }, grown.posts[0])
+  on_wire = post + plane.heading(0.45) * 125.0
+  for is_standing in [true, false] {
+    visitor.look(tab)
+    expect view.along(post - right * 22.0, post + right * 22.0).any(is_post) == is_standing
+    expect view.along(on_wire + up * 5.0, on_wire - up * 5.0).any(seen => seen.b > 70)
+      == is_standing
+    expect shows_fence(tab, 1.0) == is_standing and shows_fence(tab, -1.0)
+    tab.press_in(css("canvas"), "shift+right")
+  }
+
+  for angle in [1.0, 1.5, 2.0, 4.3, 4.8, 5.3] {
+    side = plane.heading(angle)
+    expect is_wood(view.color(post + side * 32.0)) and not is_wood(view.color(post + side * 28.0))
+  }
+
+  // A green herb grows in the hole, and still shows once the lips have met.
+  (herb_starts, herb_ends) = (post + point(0.0, 15.0), post + point(22.0, 15.0))
+  expect view.along(herb_starts, herb_ends).any(visitor.is_foliage)
+  visitor.let_pass(tab, 6)
+  later = Viewing { tab, eye: visitor.camera_on(tab, specimens.fenced_in_1757(1787)) }
+  visitor.look(tab)
+  expect later.along(herb_starts, herb_ends).any(visitor.is_foliage)
+  later.look_at(1780)
+  expect later.along(post - right * 22.0, post + right * 22.0).count(is_post) > 12
+}

@@ -3,8 +3,10 @@ import gpu
 import graphics as g
 import shading { Rgb, Vec2, Vertex, abs, floor, fract, mix, rgb, saturate, smoothstep, vec2, vec4 }
 import ../rules/edge
+import ../rules/plane
 import ../rules/ring { Grain, Ring }
 import ../rules/weather
+import ../rules/wounds { post_radius }
 import ./lens { Lens, scatter }
 
 const sapwood = rgb(0.9, 0.66, 0.33)
@@ -13,12 +15,15 @@ const pitch = rgb(0.6, 0.21, 0.025)
 const compression_wood = rgb(0.46, 0.13, 0.04)
 const ghost = rgb(0.85, 0.82, 0.72)
 const ghost_opacity = 0.11
+const far_away = vec2(100_000, 0)
 
 // Summer's wood is spring's, darkened by this much.
 const latewood_tint = rgb(0.27, 0.15, 0.1)
 
 data Fiber { inner: Vec2, outer: Vec2, strain: F32, resin: F32 }
-data Patch { first: Fiber, second: Fiber, seed: F32 }
+
+// `post` is the nearest that stood when the ring was laid, and the patch has no wood in it.
+data Patch { first: Fiber, second: Fiber, seed: F32, post: Vec2 }
 
 pub type Band { patches: gpu.Buffer<Patch>, tone: Rgb }
 
@@ -27,10 +32,12 @@ pub fn Band.new(laid: Ring, year: Int) -> Band {
   for i, grain in laid.grains {
     neighbor = laid.grains[edge.next(i, laid.grains.size)]
     if grain.wood == 0 and neighbor.wood == 0 { continue }
+    middle = grain.outer.mix(neighbor.outer, 0.5)
     patches.push(Patch {
       first: fiber(grain),
       second: fiber(neighbor),
       seed: shading.random(grain.seed),
+      post: laid.posts.min_by(post => plane.distance(post, middle))?.to_f32() else far_away,
     })
   }
 
@@ -74,7 +81,8 @@ pub fn Band.draw(self, edit pass: g.RenderPass, square: g.Mesh<Vec2>, lens: Lens
     flat,
     // A patch starts a little way under the ring before it, so that no crack shows between them.
     (corner, patch) => patch.corner(corner, lens, mix(-0.15, ripeness, corner.y)),
-    (pixel, patch) => patch.color_at(pixel, lens, spring).opaque(),
+    (pixel, patch) => patch.color_at(pixel, lens, spring)
+      .with_alpha(lens.coverage((pixel.position.xy() - patch.post).length() - post_radius)),
   )
 }
 
