@@ -64,7 +64,9 @@ view Page() {
     if session.has_gpu == true { <Handle/> }
     <Plaque/>
     <div id="stage">
-      if session.has_gpu == false {
+      if session.is_waiting_for_picture {
+        <p class="panel" role="status">"Waiting for the picture…"</p>
+      } else if session.has_gpu == false {
         <p class="alert">"This exhibit needs a browser with WebGPU."</p>
       } else {
         <p id="hint">{@excuse else session.tool.hint}</p>

@@ -117,3 +117,25 @@ test "nor does a key do anything in a browser that has no GPU at all" {
   tab.press_in(css("canvas"), "left")
   expect tab.screen() == untouched
 }
+
+const waiting = "Waiting for the picture…"
+
+test "the page waits for the picture all through an outage, and doesn't blame the browser" {
+  set_time_limit(10m)
+  tab = arrive()
+  expect not tab.is_visible(waiting)
+  tab.lose_gpu(missing_for: 20s)
+  for _ in 0..20 {
+    expect tab.texts(css("#stage")) == [waiting]
+    wait(1s)
+  }
+
+  wait(3s)
+  expect not tab.is_visible(waiting) and tab.is_visible(Tool.core.hint)
+}
+
+test "a browser that never had a GPU isn't kept waiting" {
+  tab = open_tab("/")
+  wait(20s)
+  expect tab.texts(css("#stage")) == ["This exhibit needs a browser with WebGPU."]
+}

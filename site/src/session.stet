@@ -23,6 +23,7 @@ pub var eye = Camera.framing([], Area { center: plane.pith, size: plane.pith })
 pub var touching = Hands(can_see: false)
 var looking = gestures.Pointers.new()
 pub var has_gpu: Bool? = none
+var has_lost_gpu = false
 var screen: HTMLCanvasElement? = none
 
 // The length of the core in the tray, over its thickness.
@@ -31,6 +32,7 @@ pub var slot_shape = 30.0
 pub live year = @shown.year_on_show()
 pub live newest_year = @shown.tree.age() - 1
 pub live is_looking_back = @shown.is_looking_back()
+pub live is_waiting_for_picture = @has_lost_gpu and not @touching.can_see
 
 fn first_exhibit() -> Exhibit { Exhibit(1, head_start) }
 
@@ -140,7 +142,7 @@ task find_gpu {
     @has_gpu = await gpu.start()
     if @has_gpu == true {
       await gpu.lost()
-      @has_gpu = none
+      (@has_gpu, @has_lost_gpu) = (none, true)
       @touching.lose_sight(edit @shown)
       @looking = gestures.Pointers.new()
     }
