@@ -6,8 +6,8 @@ import ../visitor { arrive, color, drag, let_pass, look, middle_of, on_stage }
 
 with test_tabs
 
-// Two steps out from the closest view, in pixels for each millimeter.
-const close_scale = 10.0
+// The closest view, in pixels for each millimeter. Each step out halves it.
+const closest_scale = 40.0
 
 // Where the right side of the first tree's edge is when a test arrives.
 const watched = point(112.0, 0.0)
@@ -38,7 +38,12 @@ fn pixels_after(style: Str, name: Str) -> F64 {
 }
 
 // The camera backs away as the trunk grows, so this zooms and drags it to the same view each time.
-fn close_up(tab: BrowserTab, places: [Point]) -> List<TestColor> {
+fn close_up(
+  tab: BrowserTab,
+  places: [Point],
+  around: Point = watched,
+  steps_out: Size = 2,
+) -> List<TestColor> {
   // The camera comes to rest, and any flames die down.
   wait(10s)
   tab.click("Look closer")
@@ -46,19 +51,19 @@ fn close_up(tab: BrowserTab, places: [Point]) -> List<TestColor> {
     while tab.is_enabled(button) { tab.click(button) }
   }
 
-  for _ in 0..2 { tab.click("Zoom out") }
+  for _ in 0..steps_out { tab.click("Zoom out") }
+  scale = closest_scale / F64(2.pow(steps_out))
 
   // The handle's style has three decimals, so it's aimed at a place that needs none.
-  middle = middle_of(tab, "#stage")
-  (grip, pith) =
-    (on_stage(tab, 0.0, 100.0), point(middle.x.round(), middle.y.round()) - watched * close_scale)
-  for left in reverse 1..=6 {
+  aim = middle_of(tab, "#stage") - around * scale
+  (grip, pith) = (on_stage(tab, 0.0, 100.0), point(aim.x.round(), aim.y.round()))
+  for left in reverse 1..=24 / 2.pow(steps_out) {
     drag(tab, grip, grip + (pith - pith_on_screen(tab)) / F64(left))
   }
 
   expect plane.distance(pith_on_screen(tab), pith) < 0.001
   look(tab)
-  places.map(at => color(tab, pith + at * close_scale))
+  places.map(at => color(tab, pith + at * scale))
 }
 
 fn greatest_change(before: [TestColor], after: [TestColor]) -> Int {
@@ -135,12 +140,19 @@ test "pulling a post uncovers no wood, and leaves the rings beside it as they we
   tab.click("Pause")
   visitor.use_key(tab, "Fence post", "right")
   let_pass(tab, 18)
-  center = specimens.fenced_in_1757(1757).posts[0]
-  rim = List.filled_by(150, k => plane.heading(1.9 + F64(k) / 60.0))
-  (just_inside, beside) = (rim.map(side => center + side * 29.88), places_at([0.25, 1.5]))
+  beside = places_at([0.25, 1.5])
   first = close_up(tab, beside)
   visitor.use_key(tab, "Fence post", "shift+right")
-  seen = close_up(tab, beside + just_inside)
-  expect greatest_change(first, seen) <= 1
-  expect not seen[beside.size..].any(visitor.is_wood)
+  expect greatest_change(first, close_up(tab, beside)) <= 1
+
+  // Here the line between two grains cuts across the post, by under a tenth of a millimeter.
+  grown = specimens.fenced_in_1757(1775)
+  (center, grains) = (grown.posts[0], grown.rings[32].grains)
+  middles = List.filled_by(grains.size - 1, i => grains[i].outer.mix(grains[i + 1].outer, 0.5))
+  deepest = middles.min_by(at => plane.distance(at, center)) else panic("it has no grains")
+  expect plane.distance(deepest, center) < 29.92
+  across_rim =
+    [29.96, 30.04][..].map(reach => center + (deepest - center).normalize_or_zero() * reach)
+  seen = close_up(tab, across_rim, around: deepest, steps_out: 0)
+  expect seen[0].r < 70 and seen[1].r > 90
 }
