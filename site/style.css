@@ -150,6 +150,9 @@ h1 { font-size: 1.3rem; font-weight: 400; color: var(--amber); }
 #years > header button { height: 2.4rem; flex: none; }
 #years h2 { flex: 1; margin: 0 0 0 0.25rem; font-size: 1em; color: var(--amber); }
 #rows { margin: 0; padding: 0; font-size: inherit; scrollbar-width: thin; touch-action: none; --row-background: #14100b; }
+
+/* A row that's scrolled to has to clear the heading, which is taller than 3rem on a phone's side. */
+#rows { scroll-padding-top: max(3rem, 2.5em); }
 #years :is(th, td) { min-width: 0; height: auto; padding: 0.4em 0.25em; font-size: inherit; }
 #years tbody tr { cursor: pointer; }
 #years tr[aria-current="true"] { color: var(--year); }

@@ -34,7 +34,8 @@ pub table Pace | label: Str | years_a_second: F64 {
 // the rain dial, and `settings` has where the dial stood for each ring.
 //
 // `tree` is always the present one. While someone looks back, `past` is the tree that's on show in
-// its place, and `replayed` is how much of a year has gone by since that changed.
+// its place, and `replayed` is how much of a year has gone by since that changed. `choice_count`
+// goes up whenever a year is chosen, even the one that's already on show.
 pub type Exhibit {
   pub readonly tree: Tree,
   pub readonly ripeness: F64 = 1.0,
@@ -43,6 +44,7 @@ pub type Exhibit {
   pub readonly moisture: F64 = 0.5,
   pub readonly sample: Core? = none,
   pub readonly sampled_at: F64 = 0.0,
+  pub readonly choice_count: Size = 0,
   pub rain: Rain = 50,
   pub pace: Pace = :steady,
   past: Tree? = none,
@@ -180,6 +182,7 @@ pub fn Exhibit.choose_year(edit self, year: Size) {
   @make_ready()
   @pace = :paused
   @replayed = 0.0
+  @choice_count += 1
   @show_year(year)
 }
 

@@ -40,6 +40,13 @@ pub fn lift(event: PointerEvent) -> ignorable Bool {
   has_stayed and not @was_coasting
 }
 
+// Brings the row with this id into sight, unless that would move the list under a finger.
+pub fn reveal_row(id: Str) {
+  if @fingers.count() > 0 { return }
+  coast.stop()
+  Window.scroll_into_view(id)
+}
+
 fn move_rows(down: F64) {
   rows = document.get_element_by_id("rows") else return
   wanted = @unscrolled - down

@@ -23,9 +23,23 @@ pub view YearList(taken: Core, on.close) {
   // The year of the row that was last pressed, until that press ends.
   var pressed: Size? = none
 
+  // The choices that were made before the list opened, or that it has made or followed since.
+  var choices_seen = session.choice_count
+
+  task follow_choices {
+    restart on session.choice_count
+
+    if @choices_seen == session.choice_count { return }
+    @choices_seen = session.choice_count
+    if session.year < @rows.size { scrolling.reveal_row("row-{session.year}") }
+  }
+
   fn lift(event: PointerEvent) {
     was_tap = scrolling.lift(event)
-    if @pressed.take() is some(year) and was_tap { session.choose_year(year) }
+    if @pressed.take() is some(year) and was_tap {
+      session.choose_year(year)
+      @choices_seen = session.choice_count
+    }
   }
 
   fn cancel(event: PointerEvent) {
@@ -53,6 +67,7 @@ pub view YearList(taken: Core, on.close) {
       view row(index, row) {
         <data_table.TableRow
           table={@years}
+          id="row-{row.record.number}"
           index={index}
           row={row}
           aria-current={row.record.number == session.year}

@@ -171,3 +171,88 @@ test "a touch that stops a coasting list chooses no year, and the next one does"
     expect (tab.count(css("#looking-back")) == 1) == is_chosen
   }
 }
+
+// Whether all of the plaque's row is in the list, and clear of its heading.
+fn shows_plaques_row(tab: BrowserTab) -> Bool {
+  (list, row) = (tab.bounding_box(css("#rows")), tab.bounding_box(css("tr[aria-current=true]")))
+  heading = tab.bounding_boxes(css("th"))[0]
+  heading.y + heading.height <= row.y + 1.0 and row.y + row.height <= list.y + list.height + 1.0
+}
+
+fn top_of_rows(tab: BrowserTab) -> F64 { tab.bounding_box(css("tbody")).y }
+
+fn open_list_in_1823() -> BrowserTab {
+  tab = visitor.arrive_at_fence(1823)
+  use_key(tab, "Core", "right")
+  tab.click("Year by year")
+  wait(2s)
+  expect not shows_plaques_row(tab)
+  tab
+}
+
+test "the list scrolls to the row of a year that's chosen elsewhere, on any screen" {
+  set_time_limit(10m)
+  tab = open_list_in_1823()
+  for target in [
+    "Healed 1783", "Now", "Fence post 1757", "Earlier", css("#track"), "Later", css("#rod"),
+  ] {
+    tab.click(target)
+    expect (target, shows_plaques_row(tab)) == (target, true)
+  }
+
+  // Choosing the same year again brings its row back, and the order of the rows doesn't matter.
+  for _ in 0..2 { tab.click(role(:button, "Year")) }
+  tab.scroll_by(css("thead"), 0.0, 5000.0)
+  expect not shows_plaques_row(tab)
+  tab.click(css("#rod"))
+  expect shows_plaques_row(tab)
+  for (width, height) in visitor.screens {
+    tab.resize(width, height)
+    for year in [1730, 1820] {
+      visitor.choose_year(tab, year)
+      expect (width, year, shows_plaques_row(tab)) == (width, year, true)
+    }
+  }
+}
+
+test "it stays put under a finger, after that lifts, and through a replay" {
+  set_time_limit(10m)
+  tab = open_list_in_1823()
+  (grip, top) = (middle_of(tab, "#rows"), top_of_rows(tab))
+  tab.finger_down(css("main"), grip.x, grip.y, finger: 1)
+  tap_with(tab, "Healed 1783", 2)
+  tab.finger_move(css("main"), grip.x + 400.0, grip.y, finger: 1)
+  wait(1s)
+  tab.finger_up(1)
+  tab.click("Play")
+  wait(2s)
+  expect visitor.dates(tab)[0] == "1785" and top_of_rows(tab) == top
+
+  // Neither that finger nor a mouse is still on the list, though both were let go outside it.
+  tab.point_at(css("main"), grip.x, grip.y)
+  tab.pointer_down()
+  tab.point_at(css("main"), grip.x + 400.0, grip.y)
+  tab.pointer_up()
+  tap_with(tab, "Healed 1783", 2)
+  expect shows_plaques_row(tab)
+}
+
+test "a chosen year stops a coasting list at its row, and one that isn't listed moves nothing" {
+  set_time_limit(10m)
+  tab = open_list_in_1823()
+  grip = middle_of(tab, "#rows")
+  tab.finger_down(css("main"), grip.x, grip.y)
+  for step in 1..=4 {
+    wait(16ms)
+    tab.finger_move(css("main"), grip.x, grip.y - F64(step) * 25.0)
+  }
+
+  tab.finger_up()
+  tap_with(tab, "Fence post 1757", 1)
+  wait(2s)
+  expect shows_plaques_row(tab)
+  tab.press_in(css("canvas"), "right")
+  top = top_of_rows(tab)
+  tab.click("Now")
+  expect tab.count(css("tbody tr")) == 31 and top_of_rows(tab) == top
+}
