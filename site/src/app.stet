@@ -25,6 +25,7 @@ claim never uses Exhibit.release_time except [Hands.forget, Hands.lose_sight, Ha
 claim never uses Tree.scorch except [Hands.slide, Hands.press_key, Exhibit.step]
 claim never uses Tree.push except [Hands.slide, Hands.press_key, Exhibit.step]
 claim never uses Tree.press_post except [Hands.lift, Hands.press_key, Exhibit.step]
+claim never uses Tree.pull_post except [Hands.lift, Hands.press_key]
 claim never uses Exhibit.pull_core except [Hands.lift, Hands.press_key]
 
 // Only the hands choose a year, so that they can let go of any finger that could change the tree.

@@ -57,6 +57,7 @@ pub type Exhibit {
 }
   // The tree keeps its history until it's replanted. `step` says when tidying may do that.
   claim every method except [replant, step, tidy] { tree.keeps_history(old @tree, @tree) }
+  claim every method except [pull_post, replant, step, tidy] { tree.keeps_posts(old @tree, @tree) }
   // Only a frame brings the next ring nearer.
   claim every method except [replant, step, tidy, pass_years] {
     identical(@year_gone, old @year_gone)
@@ -86,7 +87,7 @@ pub fn Exhibit.replant(edit self) {
 pub fn Exhibit.step(edit self, seconds: F64) {
   // A frame takes a tree away only if nobody is at the table, and it had already stopped growing.
   // A step that's as long as the farewell could do both at once, but the page never takes one.
-  claim tree.keeps_history(old @tree, @tree)
+  claim (tree.keeps_history(old @tree, @tree) and tree.keeps_posts(old @tree, @tree))
     or (old @seconds_alone + seconds >= tidying_waits
       and (seconds > farewell_seconds or not old @tree.is_growing()))
 

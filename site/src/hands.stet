@@ -101,6 +101,7 @@ pub fn Hands.excuse(self, grown: Tree) -> Str? {
 
 pub fn Hands.press(edit self, edit shown: Exhibit, eye: Camera, id: Int, tool: Tool, pixel: Point) {
   claim tree.keeps_history(old shown.tree, shown.tree)
+  claim tree.keeps_posts(old shown.tree, shown.tree)
   claim @can_see or identical(shown, old shown)
   claim spares_past(old self, old shown, self, shown)
 
@@ -108,6 +109,12 @@ pub fn Hands.press(edit self, edit shown: Exhibit, eye: Camera, id: Int, tool: T
   claim if @can_see and tool.changes_tree() and (old shown).is_looking_back() {
     not shown.is_looking_back() and @year_finger is none and identical(@fingers, old @fingers)
   }
+
+  // A finger holds a post only by coming down on it, or within 24 pixels, with Fence post.
+  claim identical(@fingers, old @fingers)
+    or if @fingers.get(id)?.grip is some(grip) {
+      tool == :post and identical(grip.start, pixel) and is_on_post(eye, pixel, grip.post)
+    }
 
   if not @can_see { return }
   if tool.changes_tree() and shown.is_looking_back() {
@@ -118,6 +125,11 @@ pub fn Hands.press(edit self, edit shown: Exhibit, eye: Camera, id: Int, tool: T
   grip = if tool == :post { grip_at(shown.tree.posts, eye, pixel) } else { none }
   @fingers[id] = Finger { tool, pixel, grip }
   @slide(edit shown, eye, id, pixel)
+}
+
+spec fn is_on_post(eye: Camera, pixel: Point, held: Point?) -> Bool {
+  post = held else return false
+  plane.distance(eye.to_screen(post), pixel) <= max(30.0 * eye.scale(), 24.0)
 }
 
 fn grip_at(posts: [Point], eye: Camera, pixel: Point) -> Grip? {
@@ -132,6 +144,8 @@ fn grip_at(posts: [Point], eye: Camera, pixel: Point) -> Grip? {
 
 pub fn Hands.slide(edit self, edit shown: Exhibit, eye: Camera, id: Int, pixel: Point) {
   claim tree.keeps_history(old shown.tree, shown.tree)
+  claim tree.keeps_posts(old shown.tree, shown.tree)
+  claim identical(@fingers.get(id)?.grip, (old @fingers).get(id)?.grip)
   claim (old @fingers).has(id) or (identical(shown, old shown) and identical(self, old self))
   claim spares_past(old self, old shown, self, shown)
 
@@ -162,6 +176,16 @@ pub fn Hands.lift(edit self, edit shown: Exhibit, eye: Camera, id: Int) {
   claim @fingers.is_empty() or shown.is_held() == (old shown).is_held()
   claim (old @fingers).has(id) or identical(shown, old shown)
   claim spares_past(old self, old shown, self, shown)
+
+  // A finger that holds a post sets none, and pulls no other. It pulls that one only if it has come
+  // 48 pixels, and no other finger pulls any.
+  claim if (old @fingers).get(id) is some(lifted) and lifted.grip is some(grip) {
+    tree.keeps_other_posts(old shown.tree, shown.tree, grip.post)
+      and (plane.distance(grip.start, lifted.pixel) >= 48.0
+        or identical(shown.tree, old shown.tree))
+  } else {
+    tree.keeps_posts(old shown.tree, shown.tree)
+  }
 
   finger = @fingers.get(id) else return
   match finger.tool {
@@ -209,6 +233,13 @@ pub fn Hands.press_key(
   claim tree.keeps_history(old shown.tree, shown.tree)
   claim @can_see or identical(shown, old shown)
   claim spares_past(old self, old shown, self, shown)
+
+  // Only a fresh press with Shift and Fence post pulls a post, and that sets none.
+  claim if tool == :post and has_shift and not is_repeat {
+    tree.keeps_other_posts(old shown.tree, shown.tree, (old shown.tree).post_toward(side))
+  } else {
+    tree.keeps_posts(old shown.tree, shown.tree)
+  }
 
   if not @can_see or (is_repeat and @is_key_stale) { return }
   is_return = tool.changes_tree() and shown.is_looking_back()
@@ -269,6 +300,7 @@ pub fn Hands.let_go_of_year(edit self) { @year_finger = none }
 // A whole gesture at once, on one side of the trunk, for someone who has a keyboard.
 fn use_on_side(edit shown: Exhibit, tool: Tool, side: Point) {
   claim tree.keeps_history(old shown.tree, shown.tree)
+  claim tree.keeps_posts(old shown.tree, shown.tree)
   claim shown.is_held() == (old shown).is_held()
 
   shown.make_ready()

@@ -69,6 +69,10 @@ pub table Chapter | caption: Str {
 pub fn chapter(grown: Tree) -> Chapter {
   claim if result == :healed { grown.events.last()?.happening == :healed }
   claim if result is :burned | :crushed | :freed { not wounds.is_unhurt(grown.nodes) }
+  claim if result is :crushed | :freed {
+    (result == :freed) == every post in grown.posts { grown.has_swallowed(post) }
+  }
+
   claim if result is :drought | :leaning | :downpour | :thriving { wounds.is_unhurt(grown.nodes) }
 
   if not grown.is_alive() { return :dead }

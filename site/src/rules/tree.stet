@@ -68,6 +68,7 @@ pub type Tree {
   claim wounds.are_apart(@posts) and every laid in @rings { wounds.are_apart(laid.posts) }
   // Earlier rings never change, whatever is done to the tree. Nor does the rest of its record.
   claim every method { keeps_history(old self, self) }
+  claim every method except [pull_post] { keeps_posts(old self, self) }
 
 pub spec fn keeps_history(before: Tree, after: Tree) -> Bool {
   after.seed == before.seed
@@ -77,6 +78,20 @@ pub spec fn keeps_history(before: Tree, after: Tree) -> Bool {
     and (after.holes.size > before.holes.size or only_adds(before.posts, after.posts))
     and only_adds(before.events, after.events)
     and only_adds(before.winters, after.winters)
+}
+
+pub spec fn keeps_posts(before: Tree, after: Tree) -> Bool {
+  only_adds(before.posts, after.posts) and identical(after.holes, before.holes)
+}
+
+// No post is new, and every one still stands, except perhaps this one.
+pub spec fn keeps_other_posts(before: Tree, after: Tree, pulled: Point?) -> Bool {
+  (every post in after.posts { before.has_post(post) })
+    and every post in before.posts { pulled == post or after.has_post(post) }
+}
+
+spec fn Tree.has_post(self, post: Point) -> Bool {
+  any other in @posts { identical(other, post) }
 }
 
 spec fn only_adds<T>(before: [T], after: [T]) -> Bool {
@@ -286,6 +301,24 @@ pub fn Tree.post_toward(self, heading: Point) -> Point? {
 
 // Takes out the post that stands here, unless it's swallowed. What it crushed stays dead.
 pub fn Tree.pull_post(edit self, post: Point) {
+  spec before = old self
+  claim identical(self, Tree { ..before, posts: @posts, holes: @holes, events: @events })
+  claim keeps_other_posts(before, self, post)
+  claim if before.posts.find(post) is some(i)
+      and before.is_growing()
+      and not before.has_swallowed(before.posts[i]) {
+    identical(@posts, before.posts[..i] + before.posts[i + 1..])
+      and identical(@holes, before.holes + [before.posts[i]])
+      and @events.has(Event { year: @age() - 1, happening: :pulled })
+  } else {
+    identical(self, before)
+  }
+
+  // Whichever post is asked for, none is torn out of wood that has closed round it.
+  claim every stood in before.posts {
+    if before.has_swallowed(stood) { @has_post(stood) }
+  }
+
   index = @posts.find(post) else return
   if not @is_growing() or @has_swallowed(@posts[index]) { return }
   @holes.push(@posts.remove(index))
