@@ -87,6 +87,7 @@ pub fn Exhibit.replant(edit self) {
 pub fn Exhibit.step(edit self, seconds: F64) {
   // A frame takes a tree away only if nobody is at the table, and it had already stopped growing.
   // A step that's as long as the farewell could do both at once, but the page never takes one.
+  // Otherwise it keeps every post too, so the forest pulls none.
   claim (tree.keeps_history(old @tree, @tree) and tree.keeps_posts(old @tree, @tree))
     or (old @seconds_alone + seconds >= tidying_waits
       and (seconds > farewell_seconds or not old @tree.is_growing()))
