@@ -23,8 +23,10 @@ test "left alone, a tree has an eventful life to its end, and then a new one beg
   var shown = Exhibit(u16(each(1..10)), 1)
   run(edit shown, 305)
   expect shown.tree.age() == 300
+
+  // The forest does everything but pull a post.
   for happening in tree.Happening.all {
-    expect shown.tree.events.any(event => event.happening == happening)
+    expect shown.tree.events.any(event => event.happening == happening) == (happening != :pulled)
   }
 
   expect shown.tree.rings.any(laid => weather.spell(laid.rain) == :drought)
