@@ -43,3 +43,46 @@ All of these were seen, and none is counted as a bug. README.md gives the first 
 ### What's called proved
 
 The proof of the 48 pixels goes by where the page remembers a finger to be, and no claim ties that to where the finger is. In a copy, `Hands.slide` was made to remember millimeters on the wood in place of pixels, and all 45 claims of hands.stet were still proved. The committed code remembers the right place.
+
+## 2027-01-08, a second review, at f640d1e
+
+Two bugs were found, both in the layout of small windows. None was found in the rings, the years or the cores. The code hasn't changed since the review above, so its bug is still open.
+
+This one ran the built site in Chromium, on the real clock, with touches, keys and a mouse sent as the browser's own input. The GPU was drawn in software, and nothing was run on a real phone or touch table.
+
+### Bug: on a short phone, "Year by year" shows no years
+
+**Input.** A fresh page at 375 by 553, which is about what a small phone's browser leaves between its bars. Pause in 1757, drag a whole core from the center to the right, and tap "Year by year".
+
+**The right answer** is a list that can be read and scrolled through its 31 rows. README.md says that it shows the core "with every event in full", and that on a phone it covers the trunk. It gives no smallest screen.
+
+**The program** shows "1727–1757 · 31 rings" and "Close" over an empty strip 4 pixels high. No row can be seen, even after a scroll, and the page itself doesn't scroll. No row shows at 360 by 560 or 320 by 568 either, while two do at 320 by 640. With the list closed and the core still in the tray, the whole trunk is about as small as its handle, and the hint covers the top of it.
+
+### Bug: in a narrow window, the "Year" slider shrinks to nothing
+
+**Input.** A fresh page at 620 by 600. Scorch the right in 1757, and pause in 1823. Click on each pixel along the slider.
+
+**The right answer** is a slider that runs through the years, with its marks at 1757 and 1780. README.md says that it looks back at any year, and the ticket that added it (d33711c) says that it works "on every size of screen". A phone that's only 320 wide gives it 147 pixels.
+
+**The program** gives it a width of 0, and the only years that it chooses are 1727 and 1823. It's the same at 600 by 590. At 640 by 600 it's 4 pixels wide and reaches 6 of the 97 years, its two marks run together, and its words read "1727Year1823". At 683 by 650, which is half of a small laptop's screen, it reaches 48. "Earlier" and "Later" keep their full size.
+
+### For the owner to decide
+
+All of these were seen at 1440 by 900, and none is counted as a bug.
+
+- **A double tap on "Keep this tree" can wound it for good.** With Scorch chosen, the first tap closes the question, and the second lands on the ground behind it and gives "Fire 1757". So does one tap that comes just after the eight seconds, or a double tap on "Put the core away". With Fence post, a double click on "Keep this tree" sets a post. A double tap on "Start over" burns the new seedling.
+- **A finger that's down during "Start over" acts on the new tree.** If it holds Scorch, a move of one pixel burns the seedling. If it holds Fence post, lifting it sets a post there. An outage or an earlier year would have let go of it.
+- **A short core gives the ring that it stops in as a narrow one, with no sign that it's cut.** In 1757, with a core already in the tray, a drag of 104 pixels to the right lists 1741 as "0.8 mm" and "Wet". A whole core on that line gives 5.7 mm.
+- **"Missing" labels lose their words after eight,** though README.md says that it takes about twenty labels. A new seed that's grown to 2026 with the rain at 0 has ten labels on its left core, and "Missing 1805" has no words.
+- **One resting finger stops other people's taps on the list, or with Look closer.** While it's on a row, a tap on another row chooses no year. While it's on the ground with Look closer, a tap doesn't zoom.
+- **The handle shows through the tray.** Zoom in and drag the center behind the tray, and the handle pulses among the core's labels.
+
+### What else was tried, and held
+
+- **Whole lives:** 553 random ones, with wide fires, hard droughts, full leans, posts and pulls, of which 549 reached 2026. In no year did the edge cross itself, shrink, uncover dead wood, go 2 mm into a post or free a swallowed one. The slowest year took 12 ms, in a native build.
+- **Healing:** in 247 lives that were left to the forest, the healings added up to the fires and posts, less any wound still open in 2026. In 3,000 with fires and posts close together, every post was pulled or swallowed unless the tree reached 300 first.
+- **Missing years:** 360 cores from each of 150 unwounded trees had none outside a drought.
+- **Random use:** about 4,000 steps with up to five fingers, keys, the wheel, changes of size and lost GPUs. Nothing panicked, and the plaque, slider, dial, tray and list always agreed. The rain dial also worked beside a finger on each of seven other parts of the page.
+- **A real crash of the browser's GPU process:** the page came back by itself with the same tree. After a second crash, it said "Waiting for the picture…" for about two minutes, and then came back too.
+- **A table left alone:** over about fifteen lives on a quickened clock, the page's memory and its count of elements didn't grow. Nor did its count of GPU objects, over five lives.
+- **Sizes:** 33 windows, from 320 by 454 to 3840 by 2160, with the tray, the list and the question open. In all that were at least 768 wide, no control was covered or off the screen.
