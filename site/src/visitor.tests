@@ -96,6 +96,12 @@ pub fn tap_with(tab: BrowserTab, button: Str, finger: Int) {
   tab.finger_up(finger)
 }
 
+// Taps whatever is at this place on the screen.
+pub fn tap_at(tab: BrowserTab, at: Point) {
+  tab.finger_down(css("main"), at.x, at.y, finger: 2)
+  tab.finger_up(2)
+}
+
 // Drags a whole core from the pith to the right, in a window of the usual size.
 pub fn bore(tab: BrowserTab) {
   drag(tab, middle_of(tab, "#pith"), on_stage(tab, 280.0, 0.0))

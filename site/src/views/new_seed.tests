@@ -1,18 +1,11 @@
 import test_tabs { BrowserTab, css, wait }
-import ../rules/plane { Point }
-import ../visitor { arrive, middle_of, on_stage, put_finger, tap_with }
+import ../visitor { arrive, middle_of, on_stage, put_finger, tap_at, tap_with }
 
 with test_tabs
 
 fn is_asking(tab: BrowserTab) -> Bool {
   expect tab.is_visible("Start over") == tab.is_visible("Keep this tree")
   tab.is_visible("Start over")
-}
-
-// Taps whatever is at this place on the screen.
-fn tap_at(tab: BrowserTab, at: Point) {
-  tab.finger_down(css("main"), at.x, at.y, finger: 2)
-  tab.finger_up(2)
 }
 
 test "only Start over replants, and the question goes when it's answered or after eight seconds" {
