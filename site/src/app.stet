@@ -28,6 +28,9 @@ claim never uses Tree.press_post except [Hands.lift, Hands.press_key, Exhibit.st
 claim never uses Tree.pull_post except [Hands.lift, Hands.press_key]
 claim never uses Exhibit.pull_core except [Hands.lift, Hands.press_key]
 
+// No touch gets round the check for stray ones.
+claim never uses Hands.press except [session.press]
+
 // Only the hands choose a year, so that they can let go of any finger that could change the tree.
 claim never uses Exhibit.choose_year except [Hands.choose_year]
 

@@ -10,6 +10,7 @@ import ./exhibit { Exhibit, Pace }
 import ./hands { Hands, Tool }
 import ./rules/plane { Point, point }
 import ./rules/weather { Rain }
+import ./stray_taps
 
 // The first tree has a head start, so that there are rings to look at from the first moment.
 const head_start = 30
@@ -71,7 +72,9 @@ pub fn lift_year(event: PointerEvent) { @touching.lift_year(event.id) }
 fn pixel_of(event: PointerEvent) -> Point { point(event.x, event.y) }
 
 pub fn press(event: PointerEvent) {
-  if event.button != 0 or not @touching.can_see { return }
+  claim before Hands.press(_, _, _, _, _, _) { last stray_taps.is_stray returned false }
+
+  if event.button != 0 or not @touching.can_see or stray_taps.is_stray(event) { return }
   is_on_handle = plane.distance(pixel_of(event), @eye.to_screen(plane.pith)) < handle_radius
   joins_pinch = @tool == :look and @looking.count() > 0
   held: Tool = if is_on_handle and not joins_pinch { :core } else { @tool }

@@ -135,11 +135,11 @@ fn bare_places(tab: BrowserTab, box: BoundingBox) -> List<Point> {
   (right, bottom) = (box.x + box.width - 2.0, box.y + box.height - 2.0)
   others = tab.bounding_boxes(css(".panel, #portrait, #tray, button"))
   [
-    point(left, top).mix(point(right, bottom), 0.45),
     point(left, top),
     point(right, top),
     point(left, bottom),
     point(right, bottom),
+    point(left, top).mix(point(right, bottom), 0.5),
   ].filter(at => {
     finger = BoundingBox { x: at.x - 1.0, y: at.y - 1.0, width: 2.0, height: 2.0 }
     not others.any(other => other.overlaps(finger))
@@ -156,16 +156,16 @@ test "however a part goes, its whole place is harmless for a second, and then wo
     open_everything(tab, tool)
     box = tab.bounding_box(css(exit.part))
     exit.happen(tab)
-    places = bare_places(tab, box)
+    (places, beside) = (bare_places(tab, box), on_stage(tab, 130.0, -50.0))
     for delay in [0ms, 950ms] {
       wait(delay)
-      for at in places { visitor.drag(tab, at, at + point(0.0, 30.0)) }
+      for at in places { visitor.drag(tab, at, beside) }
       expect (exit, delay, marks(tab)) == (exit, delay, 0)
     }
 
     at = places.first() else continue
     wait(100ms)
-    visitor.drag(tab, at, at + point(0.0, 30.0))
+    visitor.drag(tab, at, beside)
     expect (exit, marks(tab)) == (exit, 1)
     tried += 1
   }
@@ -193,11 +193,11 @@ test "a double tap on any button wounds nothing, whatever someone else closes be
   tab = arrive(width: width, height: height)
   open_everything(tab, "Scorch")
   for i in 0..tab.count(css("button")) {
-    for closed in [none, some("Put the core away"), some("Keep this tree")] {
-      open_everything(tab, "Scorch")
-      box = tab.bounding_boxes(css("button")).get(i) else continue
-      spot = point(box.x + box.width / 2.0, box.y + box.height / 2.0)
-      tap_at(tab, spot)
+    open_everything(tab, "Scorch")
+    box = tab.bounding_boxes(css("button")).get(i) else continue
+    spot = point(box.x + box.width / 2.0, box.y + box.height / 2.0)
+    tap_at(tab, spot)
+    for closed in [none, some("Keep this tree"), some("Put the core away")] {
       if closed is some(button) and tab.is_visible(button) { press(tab, button) }
       wait(150ms)
       tap_at(tab, spot)

@@ -18,7 +18,9 @@ fn hear(event: TouchEvent) {
   press(button)
 }
 
-fn button_at(target: EventTarget) -> HTMLButtonElement? { target.as<Element>()?.closest("button") }
+pub fn button_at(target: EventTarget) -> HTMLButtonElement? {
+  target.as<Element>()?.closest("button")
+}
 
 action press(button: HTMLButtonElement) {
   overlap if running
