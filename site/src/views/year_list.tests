@@ -256,3 +256,22 @@ test "a chosen year stops a coasting list at its row, and one that isn't listed 
   tab.click("Now")
   expect tab.count(css("tbody tr")) == 31 and top_of_rows(tab) == top
 }
+
+test "a core that stops inside a ring says that the ring is cut, in the list and in the tray" {
+  set_time_limit(10m)
+  tab = arrive(width: 1440, height: 900)
+  tab.click("Pause")
+  use_key(tab, "Core", "right")
+  tab.click("Year by year")
+  wait(6s)
+  expect tab.texts(css("#row-14")) == ["1741 5.7 mm Wet"] and not tab.screen().contains("(cut)")
+  pith = middle_of(tab, "#pith")
+  visitor.drag(tab, pith, pith + point(104.0, 0.0))
+  expect tab.texts(css("#summary")) == ["1727–1741 · 15 rings"]
+  expect tab.texts(css("tbody td:nth-child(2)"))[13..] == ["4.8 mm", "0.8 mm (cut)"]
+  visitor.choose_year(tab, 1741)
+  expect tab.texts(css("#finding")) == ["1741: 0.8 mm (cut)"]
+  tab.click("Now")
+  visitor.drag(tab, pith, pith + point(112.0, 0.0))
+  expect tab.texts(css("#row-14")) == ["1741 5.5 mm (cut) Wet"]
+}
