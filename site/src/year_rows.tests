@@ -1,6 +1,6 @@
-import ./rules/plane
+import ./rules/plane { Point }
 import ./rules/specimens { Deed, treated }
-import ./rules/tree { Event, Happening }
+import ./rules/tree { Event, Happening, Tree }
 
 // The calendar years that the labels with these words name, as a visitor would read them.
 fn years_labeled(taken: Core, words: Str) -> List<Int> {
@@ -58,4 +58,49 @@ test "the rows, the labels and the summary all say what the core holds" (
   summary = story.summary(taken)
   expect summary.starts_with("{span} · {rows.size - missing.size} ring")
   expect summary.ends_with(" · {missing.size} missing") == not missing.is_empty()
+}
+
+// Stops a core at each of these places, and reads it beside the whole one from the same line.
+// Returns the most years that any of them had cut.
+fn check_against_whole(grown: Tree, heading: Point, stops: [F64]) -> Int {
+  whole = Core(grown, heading * 5000.0)
+  whole_rows = all(whole)
+  var most = 0
+  for taken in stops.map(stop => Core(grown, heading * stop)) + [whole] {
+    rows = all(taken)
+    for year, row in rows {
+      if row.wood == "Missing" { continue }
+      expect story.finding(taken, year) == "{row.year}: {row.wood}"
+      if whole.width_of(year) - taken.width_of(year) > 1e-6 {
+        expect row.wood == "{story.millimeters(taken.width_of(year))} (cut)"
+      } else {
+        expect row.wood == whole_rows[year].wood and row.wood.ends_with(" mm")
+      }
+    }
+
+    most = max(most, rows.count(row => row.wood.ends_with("(cut)")))
+  }
+
+  most
+}
+
+// Just inside each piece of wood on a line, and just short of its end.
+fn awkward_stops(grown: Tree, heading: Point) -> List<F64> {
+  Core(grown, heading * 5000.0).pieces.flat_map(piece => [piece.from + 0.00005, piece.to - 0.00005])
+}
+
+test "a width is the one that a whole core gives on that line, or else it's marked as cut" (
+  seed: u16,
+  deeds: [Deed; 4],
+  side: u8,
+) {
+  set_time_limit(5m)
+  (grown, heading) =
+    (treated(seed, deeds), plane.heading(F64(deeds[0].side) * 0.4 + F64(side) / 500.0))
+  expect check_against_whole(grown, heading, awkward_stops(grown, heading)) >= 1
+}
+
+test "under a lip, several years are cut at once" {
+  (grown, heading) = (specimens.eventful(50), plane.heading(0.2))
+  expect check_against_whole(grown, heading, awkward_stops(grown, heading)) > 3
 }
