@@ -1,5 +1,5 @@
 // The words that go with the tree.
-import ./rules/core { Core }
+import ./rules/core { Core, Year }
 import ./rules/edge
 import ./rules/tree { Tree }
 import ./rules/weather
@@ -22,10 +22,16 @@ pub fn millimeters(length: F64) -> Text {
   if length < 0.1 { "under 0.1 mm" } else { "{length.to_fixed(1)} mm" }
 }
 
+// Part of a ring mustn't pass for a narrow one.
+pub fn ring_width(taken: Core, year: Year) -> Text {
+  length = millimeters(taken.width_of(year.number))
+  if year.is_cut { "{length} (cut)" } else { length }
+}
+
 // What a core has of one year, if it lists that year.
 pub fn finding(taken: Core, year: Int) -> Text? {
   listed = try taken.years.get(year)
-  "{calendar_year(year)}: {if listed.is_missing { "missing" } else { millimeters(taken.width_of(year)) }}"
+  "{calendar_year(year)}: {if listed.is_missing { "missing" } else { ring_width(taken, listed) }}"
 }
 
 pub fn year_span(first: Int, last: Int) -> Text {

@@ -20,7 +20,7 @@ pub fn all(taken: Core) -> List<Row> {
   taken.years.map(year => Row {
     number: year.number,
     year: "{story.calendar_year(year.number)}",
-    wood: if year.is_missing { "Missing" } else { story.millimeters(taken.width_of(year.number)) },
+    wood: if year.is_missing { "Missing" } else { story.ring_width(taken, year) },
     rain: weather.spell(year.rain).label,
     events: taken.events
       .filter(event => event.year == year.number)

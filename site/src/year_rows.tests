@@ -34,7 +34,8 @@ test "the rows, the labels and the summary all say what the core holds" (
       missing.push(1727 + year)
       expect row.wood == "Missing"
     } else {
-      expect row.wood == if width < 0.1 { "under 0.1 mm" } else { "{width.to_fixed(1)} mm" }
+      length = if width < 0.1 { "under 0.1 mm" } else { "{width.to_fixed(1)} mm" }
+      expect row.wood == if taken.years[year].is_cut { "{length} (cut)" } else { length }
     }
   }
 

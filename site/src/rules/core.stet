@@ -7,7 +7,8 @@ import ./wounds
 
 const char_depth = 2.0
 
-pub data Year { number: Size, rain: Rain, is_missing: Bool }
+// A year `is_cut` if the core has some of its wood, and left more behind on the same line.
+pub data Year { number: Size, rain: Rain, is_missing: Bool, is_cut: Bool }
 
 pub type Stuff = pith | char | post | bark
 
@@ -62,6 +63,24 @@ pub fn Core.new(grown: Tree, tip: Point) -> Core {
     }
   }
 
+  // A year is cut exactly when it has wood both in the core and beyond its end.
+  claim every year in result.years {
+    year.is_cut == (not year.is_missing
+      and any piece in wood_along(grown, result.heading) {
+        piece.year == year.number and piece.to > result.length
+      })
+  }
+
+  // A whole core has no such year, and any other year with wood has all that the line has.
+  claim if result.is_whole { every year in result.years { not year.is_cut } }
+  claim every piece in wood_along(grown, result.heading) {
+    if result.years.get(piece.year) is some(year) and not year.is_missing and not year.is_cut {
+      any part in result.pieces {
+        part.year == piece.year and part.from == piece.from and part.to == piece.to
+      }
+    }
+  }
+
   // None of its wood is beyond its end, behind the pith or in a post.
   claim every piece in result.pieces {
     not (piece.to > result.length)
@@ -94,10 +113,15 @@ pub fn Core.new(grown: Tree, tip: Point) -> Core {
 
   pieces = if is_whole { wood } else { bore.up_to(wood, length) }
   count = if is_whole { grown.age() } else { years_spanned(pieces) }
-  years = List.filled_by(count, number => Year {
-    number,
-    rain: grown.rings[number].rain,
-    is_missing: not pieces.any(piece => piece.year == number),
+  left_behind = wood.filter(piece => piece.to > length)
+  years = List.filled_by(count, number => {
+    has_wood = pieces.any(piece => piece.year == number)
+    Year {
+      number,
+      rain: grown.rings[number].rain,
+      is_missing: not has_wood,
+      is_cut: has_wood and left_behind.any(piece => piece.year == number),
+    }
   })
 
   events = grown.events.filter(event => event.year < count)
