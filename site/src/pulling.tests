@@ -1,5 +1,5 @@
 // Pulling a post back out, as a visitor would.
-import test_tabs { BrowserTab, css }
+import test_tabs { BrowserTab, becomes_true, css, wait }
 import ./rules/plane { Point, point }
 import ./rules/specimens { fenced_in_1757 }
 import ./visitor { arrive_at_fence, core_toward, drag, let_pass, move_finger, put_finger }
@@ -130,4 +130,48 @@ test "Shift with an arrow key pulls the post on that side, as the hint says" {
     "Missing 1758–1763",
     "Healed 1766",
   ]
+}
+
+fn healings(tab: BrowserTab) -> List<Text> {
+  core_toward(tab, "right").filter(label => label.starts_with("Healed"))
+}
+
+// Lets any number of years go by, and the camera catch up.
+fn play_until(tab: BrowserTab, year: Int) {
+  tab.click("Play")
+  expect becomes_true(20s, () => visitor.dates(tab) == ["{year}"])
+  tab.click("Pause")
+  wait(4s)
+}
+
+test "two posts beside a dent that has closed each get their own Healed" {
+  set_time_limit(10m)
+  (has_old_dent, is_pulled, years) = each(
+    (true, true, [1766, 1774, 1793][..]),
+    (true, false, [1766, 1793, 1794][..]),
+    (false, true, [1774, 1792][..]),
+  )
+  tab = visitor.arrive(width: 1440, height: 900)
+  for button in ["Pause", "Fence post"] { tab.click(button) }
+  if has_old_dent {
+    for key in ["right", "shift+right"] { tab.press_in(css("canvas"), key) }
+  }
+
+  play_until(tab, 1766)
+  pith = visitor.middle_of(tab, "#pith")
+  for down in [76.0, -76.0] { visitor.touch(tab, pith + point(400.0, down)) }
+  if is_pulled {
+    grown = fenced_in_1757(1766, pulled_in: 1757)
+    post = grown.place_for_post(point(400.0, 76.0)) else panic("there's no room")
+    lower = visitor.camera_on(tab, grown).to_screen(post)
+    drag(tab, lower, lower + point(0.0, 100.0))
+    expect tab.count(css(".mark.pulled")) == if has_old_dent { 2 } else { 1 }
+  }
+
+  play_until(tab, 1774)
+  expect caption(tab).starts_with("The lips have met") == is_pulled
+  expect tab.count(css(".mark.healed")) == years.count(year => year <= 1774)
+  play_until(tab, 1775)
+  let_pass(tab, 48)
+  expect visitor.dates(tab) == ["1823"] and healings(tab) == years.map(year => "Healed {year}")
 }
