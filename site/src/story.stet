@@ -90,7 +90,7 @@ pub fn chapter(grown: Tree) -> Chapter {
   }
 
   if grown.nodes.any(node => node.health == :burned) { return :burned }
-  if grown.nodes.any(node => node.health == :crushed) {
+  if grown.nodes.any(node => node.health is :crushed(_)) {
     return if grown.posts.all(post => grown.has_swallowed(post)) { :freed } else { :crushed }
   }
 

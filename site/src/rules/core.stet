@@ -65,14 +65,17 @@ pub fn Core.new(grown: Tree, tip: Point) -> Core {
 
   // A year is cut exactly when it has wood both in the core and beyond its end.
   claim every year in result.years {
-    year.is_cut == (not year.is_missing
-      and any piece in wood_along(grown, result.heading) {
+    year.is_cut
+      == (not year.is_missing and any piece in wood_along(grown, result.heading) {
         piece.year == year.number and piece.to > result.length
       })
   }
 
   // A whole core has no such year, and any other year with wood has all that the line has.
-  claim if result.is_whole { every year in result.years { not year.is_cut } }
+  claim if result.is_whole {
+    every year in result.years { not year.is_cut }
+  }
+
   claim every piece in wood_along(grown, result.heading) {
     if result.years.get(piece.year) is some(year) and not year.is_missing and not year.is_cut {
       any part in result.pieces {

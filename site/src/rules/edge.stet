@@ -3,7 +3,8 @@
 import math { tau }
 import ./plane { Point, Segment, distance }
 
-pub type Health = living | burned | crushed
+// Crushed wood knows which post's wound it's part of, by where that post stands or stood.
+pub type Health = living | burned | crushed(by: Point)
 
 // `was` is where the node stood a year ago, and `bark` is how thick the bark is over it. Its `seed`
 // stays with it from ring to ring, so that the grain of the wood can follow it.

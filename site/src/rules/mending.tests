@@ -66,7 +66,15 @@ fn tangle(name: Str) -> List<Node> {
 fn node_from(line: Str) -> Node? {
   [x, y, health] = line.split_text(" ") else return none
   at = point(try x.to_float(), try y.to_float())
-  Node { at, was: at, health: try Health.from_name(health) }
+  Node { at, was: at, health: try health_from(health) }
+}
+
+// Untangling doesn't care which post it was.
+table health_from(word: Str) -> Health? {
+  "living"  => :living
+  "burned"  => :burned
+  "crushed" => :crushed(plane.pith)
+  else      => none
 }
 
 fn expect_to_untangle(name: Str) {

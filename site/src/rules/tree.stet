@@ -193,7 +193,7 @@ spec fn is_mending(moved: [Node], after: [Node]) -> Bool {
 spec fn is_carried(before: [Node], laid: Ring, posts: [Point], after: [Node]) -> Bool {
   after.size == before.size and after.size == laid.grains.size and every i in 0..before.size {
     identical(after[i].at, laid.grains[i].outer)
-      and (before[i].is_living() or after[i].health == before[i].health)
+      and (before[i].is_living() or identical(after[i].health, before[i].health))
       and not wounds.lives_against(after[i], posts)
   }
 }
@@ -212,8 +212,7 @@ fn Tree.move_edge(edit self, moved: [Node]) {
     @scars.push(Scar { year: @rings.size - 2, along, is_char: false })
   }
 
-  // What a post has crushed is still one wound after it's pulled.
-  if wounds.has_closed(@nodes, mended.nodes, @posts + @holes) { @record(:healed) }
+  if wounds.has_closed(@nodes, mended.nodes) { @record(:healed) }
   @nodes = mended.nodes
 }
 

@@ -132,15 +132,24 @@ pub fn through_post(heading: Point, center: Point) -> (F64, F64)? {
   (center.dot(heading) - overlap.sqrt(), center.dot(heading) + overlap.sqrt())
 }
 
-// Kills the edge where a post has just been pressed against it.
+// Kills the edge where a post has just been pressed against it. One that's set in the open dent of
+// another takes over that wound.
 pub fn bruised(nodes: [Node], post: Point) -> List<Node> {
   claim only_kills(nodes, result)
 
-  nodes.map(node => if distance(node.at, post) < post_radius + bruise {
-    killed(node, :crushed)
+  nodes.map(node => if node.health is :crushed(hole) and is_in_dent(post, hole) {
+    Node { ..node, health: :crushed(post) }
+  } else if distance(node.at, post) < post_radius + bruise {
+    killed(node, :crushed(post))
   } else {
     node
   })
+}
+
+// The post overlaps the place where another stood, and isn't off to one side of its middle.
+fn is_in_dent(post: Point, hole: Point) -> Bool {
+  distance(post, hole) < 2.0 * post_radius
+    and through_post(hole.normalize_or_zero(), post) is not none
 }
 
 // Wood can't grow into a post, so a node's path ends where it meets one.
@@ -160,11 +169,8 @@ pub fn pinched(node: Node, posts: [Point]) -> Node {
   claim identical(result.at, node.at)
   claim not lives_against(result, posts)
 
-  if posts.any(post => distance(post, node.at) < post_radius + 0.01) {
-    killed(node, :crushed)
-  } else {
-    node
-  }
+  post = posts.first_where(one => distance(one, node.at) < post_radius + 0.01) else return node
+  killed(node, :crushed(post))
 }
 
 // A node that's held back ends up on the post's surface, give or take some rounding.
@@ -172,13 +178,14 @@ pub spec fn lives_against(node: Node, posts: [Point]) -> Bool {
   node.is_living() and any post in posts { distance(post, node.at) <= post_radius + 0.001 }
 }
 
-// A wound has closed when none of it is left on the edge, however near another one may be.
-pub fn has_closed(before: [Node], after: [Node], posts: [Point]) -> Bool {
+// A wound has closed when none of it is left on the edge, however near another one may be. This
+// goes by the edge alone, so a wound that has closed has no say in it.
+pub fn has_closed(before: [Node], after: [Node]) -> Bool {
   claim if is_unhurt(before) { not result }
   claim if is_unhurt(after) and not is_unhurt(before) { result }
 
   still_dead = after.filter(node => not node.is_living())
-  open_wounds(before).any(wound => not still_dead.any(node => is_part_of(wound, node, posts)))
+  open_wounds(before).any(wound => not still_dead.any(node => is_part_of(wound, node)))
 }
 
 pub spec fn is_unhurt(nodes: [Node]) -> Bool {
@@ -207,17 +214,13 @@ fn open_wounds(nodes: [Node]) -> List<List<Node>> {
 
 // Dead wood never moves, so what's left of a wound lies along it. But a wound spreads around a
 // post, so all the wood that one post crushes belongs together.
-fn is_part_of(wound: [Node], dead: Node, posts: [Point]) -> Bool {
+fn is_part_of(wound: [Node], dead: Node) -> Bool {
   for i, node in wound {
     along = Segment { from: wound[max(i - 1, 0)].at, to: node.at }
     if along.distance_to(dead.at) < hairline { return true }
   }
 
-  posts.any(post => is_crushed_by(dead, post) and wound.any(node => is_crushed_by(node, post)))
-}
-
-fn is_crushed_by(node: Node, post: Point) -> Bool {
-  node.health == :crushed and distance(node.at, post) < post_radius + bruise
+  dead.health is :crushed(_) and wound.any(node => node.health == dead.health)
 }
 
 fn killed(node: Node, cause: Health) -> Node {

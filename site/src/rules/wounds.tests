@@ -124,12 +124,14 @@ fn ring_of_twelve(cause: Health, dead: [Int]) -> List<Node> {
 
 test "a wound is open while any of it is left, on either side of the list's ends" {
   before = ring_of_twelve(:burned, [11, 0, 2])
-  expect not has_closed(before, ring_of_twelve(:burned, [each(11, 0), 2]), [])
-  expect has_closed(before, ring_of_twelve(:burned, [each(11, 0, 2)]), [])
+  expect not has_closed(before, ring_of_twelve(:burned, [each(11, 0), 2]))
+  expect has_closed(before, ring_of_twelve(:burned, [each(11, 0, 2)]))
 }
 
 test "two places that are crushed by one post are one wound" {
-  (before, after) = (ring_of_twelve(:crushed, [1, 5]), ring_of_twelve(:crushed, [5]))
-  expect not has_closed(before, after, [plane.pith])
-  expect has_closed(before, after, [before[1].at * 2.0, before[5].at * 2.0])
+  var before = ring_of_twelve(:crushed(plane.pith), [1, 5])
+  after = ring_of_twelve(:crushed(plane.pith), [5])
+  expect not has_closed(before, after)
+  before[1].health = :crushed(before[1].at * 2.0)
+  expect has_closed(before, after)
 }
