@@ -1,5 +1,8 @@
 // The page in windows that have little room.
-import test_tabs { BrowserTab, css, wait }
+import random
+import test_tabs { BoundingBox, BrowserTab, css, wait }
+import ./exhibit { Exhibit }
+import ./rules/edge
 import ./rules/plane { point }
 import ./visitor { arrive, middle_of }
 
@@ -48,4 +51,63 @@ test "on a short phone, the trunk can be seen beside a core, and the list can be
 
   visitor.tap_with(tab, "Close", 1)
   expect tab.count(css("#years")) == 0
+}
+
+// The page serves every window that's at least 320 by 550, or 568 by 320. These are the corners of
+// that, the tightest on each side of the style sheet's breaks, and some others at random.
+fn windows() -> List<(Int, Int)> {
+  var found = copy visitor.screens, dice = random.new(1)
+  for width in [320, 568, 581, 700, 3000] {
+    for height in [320, 450, 550, 568, 581, 600, 620, 640, 700, 760, 2000] {
+      found.push((width, height))
+    }
+  }
+
+  for _ in 0..30 { found.push((320 + dice.below(700), 320 + dice.below(600))) }
+  found.filter(((width, height)) => width >= 568 or height >= 550)
+}
+
+// The table is paused in 1757, with a core in the tray and the longest of the tools' hints.
+fn arrive_with_core() -> BrowserTab {
+  tab = arrive()
+  tab.click("Pause")
+  tab.press_in(css("canvas"), "right")
+  tab.click("Fence post")
+  tab
+}
+
+test "in every window, the trunk of 1757 is 100 pixels across, and the hint is clear of its handle" {
+  set_time_limit(10m)
+  (tab, grown) = (arrive_with_core(), Exhibit(1, 31).tree)
+  if each(false, true) { tab.click("New seed") }
+  for (width, height) in windows() {
+    tab.resize(width, height)
+    eye = visitor.camera_at_rest(tab, grown)
+    expect (width, height, 2.0 * edge.radius(grown.nodes) * eye.scale() >= 100.0)
+      == (width, height, true)
+    pith = eye.to_screen(plane.pith)
+    handle = BoundingBox { x: pith.x - 24.0, y: pith.y - 24.0, width: 48.0, height: 48.0 }
+    expect (width, height, handle.overlaps(tab.bounding_box(css("#hint"))))
+      == (width, height, false)
+  }
+}
+
+test "in every window, the list shows three whole rows, and scrolls to its last" {
+  set_time_limit(10m)
+  tab = arrive_with_core()
+  tab.click("Year by year")
+  if each(false, true) { tab.click("New seed") }
+  for (width, height) in windows() {
+    tab.resize(width, height)
+    list = tab.bounding_box(css("#years"))
+    expect visitor.is_in_window(list, width, height)
+    others = tab.bounding_boxes(css(".controls, #timeline, #question, #tray"))
+    expect (width, height, others.any(box => box.overlaps(list))) == (width, height, false)
+    for (years, down) in [([1755, 1757], 5000.0), ([1727, 1729], -5000.0)] {
+      tab.scroll_by(css("thead"), 0.0, down)
+      expect (width, height, years.all(year => shows_row(tab, year))) == (width, height, true)
+    }
+
+    expect (width, height, tab.overflows_horizontally(css("#rows"))) == (width, height, false)
+  }
 }

@@ -69,6 +69,10 @@ pub fn on_stage(tab: BrowserTab, x: F64, y: F64) -> Point { middle_of(tab, "#sta
 // Waits for the page's camera to come to rest on this tree, and gives one like it.
 pub fn camera_on(tab: BrowserTab, grown: Tree) -> Camera {
   wait(4s)
+  camera_at_rest(tab, grown)
+}
+
+pub fn camera_at_rest(tab: BrowserTab, grown: Tree) -> Camera {
   stage = tab.bounding_box(css("#stage"))
   area = Area { center: middle_of(tab, "#stage"), size: point(stage.width, stage.height) }
   Camera.framing(grown.nodes, area)
