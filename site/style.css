@@ -188,6 +188,25 @@ h1 { font-size: 1.3rem; font-weight: 400; color: var(--amber); }
   #findings { font-size: min(1rem, 3vw); }
 }
 
+/* A short one leaves the trunk its room, even with a core and the question. The title and portrait give way, and then the caption. */
+
+@media (max-aspect-ratio: 1) and (max-height: 759px) {
+  main { padding-block: 0.3rem; }
+  h1, #portrait { display: none; }
+  .plaque .panel { display: grid; grid-template-columns: 1fr auto; align-items: center; padding: 0.3rem 0.7rem; }
+  #year { font-size: 2rem; }
+  .plaque dl { grid-template-columns: repeat(3, auto); gap: 0.6rem; margin: 0; }
+  #story { grid-column: 1 / -1; min-height: 2.84em; }
+  #hint, #keys { top: 0.2rem; line-height: 1.2; }
+  #tray { margin-bottom: 0.3rem; }
+  .controls { gap: 0.3rem; padding: 0.4rem; }
+  .tools button { height: 3.2rem; }
+}
+
+@media (max-aspect-ratio: 1) and (max-height: 619px) {
+  #story { display: none; }
+}
+
 @media (max-aspect-ratio: 1) and (min-width: 581px) {
   main:has(#years) #portrait { flex-basis: 20rem; }
 
@@ -203,19 +222,29 @@ h1 { font-size: 1.3rem; font-weight: 400; color: var(--amber); }
 
 /* A phone on its side has no room for the usual smallest text. */
 
-@media (min-aspect-ratio: 1) and (max-height: 580px) {
+@media (orientation: landscape) and (max-height: 580px) {
   :root { font-size: 2.24vh; }
 }
 
 /* On a phone, either way up, the list is readable only if it covers the trunk. It leaves room for the question. */
 
-@media (max-width: 580px), (max-height: 580px) {
+@media (max-width: 580px), (max-height: 580px), (max-aspect-ratio: 1) and (max-height: 759px) {
   #years { grid-area: stage; z-index: 1; justify-self: start; width: min(100%, 30em); margin: 0.4rem 0; font-size: 13px; }
   main:has(#years) :is(#hint, #keys) { visibility: hidden; }
 }
 
 @media (orientation: landscape) and (max-height: 580px) {
   #years { max-width: calc(100% - 12rem); }
+}
+
+/* Where the trunk's place is too low or too narrow for it, the list covers the plaque too. */
+
+@media (max-aspect-ratio: 1) and (max-height: 619px) {
+  #years { grid-row: plaque / stage; margin-top: 0; }
+}
+
+@media (orientation: landscape) and (max-height: 580px) and (max-aspect-ratio: 7 / 4) {
+  #years { grid-column: plaque / stage; margin-top: 0; }
 }
 
 @media (prefers-reduced-motion: reduce) {
