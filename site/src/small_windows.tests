@@ -53,6 +53,66 @@ test "on a short phone, the trunk can be seen beside a core, and the list can be
   expect tab.count(css("#years")) == 0
 }
 
+fn is_inside(part: BoundingBox, panel: BoundingBox) -> Bool {
+  panel.x <= part.x
+    and part.x + part.width <= panel.x + panel.width
+    and panel.y <= part.y
+    and part.y + part.height <= panel.y + panel.height
+}
+
+// These are in order from left to right.
+fn stand_apart(boxes: [BoundingBox]) -> Bool {
+  var end = 0.0
+  for box in boxes {
+    if box.x < end + 4.0 { return false }
+    end = box.x + box.width
+  }
+
+  true
+}
+
+// What's wrong with the slider, the controls and the hint, as they stand.
+fn crowding(tab: BrowserTab) -> List<Text> {
+  var found = List<Text>()
+  if tab.bounding_box(css("#track")).width < 120.0 { found.push("the slider is too short") }
+  if not stand_apart(tab.bounding_boxes(css("#track span"))) { found.push("its words touch") }
+  panel = tab.bounding_box(css("#timeline"))
+  if not tab.bounding_boxes(css("#timeline button")).all(button => is_inside(button, panel)) {
+    found.push("a button is outside its panel")
+  }
+
+  boxes = tab.bounding_boxes(css("button, input, #hint, #keys"))
+  for i, box in boxes {
+    if boxes[..i].any(other => other.overlaps(box)) { found.push("{box} covers something") }
+  }
+
+  found
+}
+
+test "in a narrow window, the slider reaches every year, and nothing covers the hint" {
+  set_time_limit(10m)
+  tab = arrive(width: 620, height: 600)
+  visitor.use_key(tab, "Scorch", "right")
+  visitor.let_pass(tab, 66)
+  var years = Set<Text>()
+  for x in 0..=tab.bounding_box(css("#track")).width.to_int_clamped(0, 620) {
+    tab.point_at(css("#track"), F64(x), 10.0)
+    tab.pointer_down()
+    tab.pointer_up()
+    years.add(visitor.dates(tab)[0])
+  }
+
+  expect years.size == 97
+  for has_core in [false, true] {
+    if has_core { visitor.use_key(tab, "Core", "left") }
+    for (width, height) in [(620, 600), (600, 590), (683, 650), (580, 500)] {
+      tab.resize(width, height)
+      expect (width, crowding(tab)) == (width, [])
+      expect tab.count(css(".mark")) == 2 and stand_apart(tab.bounding_boxes(css(".mark")))
+    }
+  }
+}
+
 // The page serves every window that's at least 320 by 550, or 568 by 320. These are the corners of
 // that, the tightest on each side of the style sheet's breaks, and some others at random.
 fn windows() -> List<(Int, Int)> {
