@@ -171,3 +171,25 @@ test "in every window, the list shows three whole rows, and scrolls to its last"
     expect (width, height, tab.overflows_horizontally(css("#rows"))) == (width, height, false)
   }
 }
+
+type Showing = nothing | core | core_and_question
+
+test "in every window, the slider has room, and no control covers another or the hint" {
+  set_time_limit(10m)
+  tab = arrive()
+  tab.click("Pause")
+
+  // A dead tree has the longest hint of all.
+  visitor.burn_all_round(tab)
+  showing = each(Showing.all)
+  if showing != :nothing { visitor.use_key(tab, "Core", "right") }
+  tab.click("Scorch")
+  if showing == :core_and_question { tab.click("New seed") }
+  expect tab.has_text(css("#hint"), "This tree grows no more")
+  for (width, height) in windows() {
+    tab.resize(width, height)
+    expect (width, height, crowding(tab)) == (width, height, [])
+    expect tab.bounding_boxes(css("button, #hint"))
+      .all(box => visitor.is_in_window(box, width, height))
+  }
+}
