@@ -9,8 +9,11 @@
   --amber: #edb562;
   --year: #8fe9ff;
 
+  /* The two side columns and the slider's buttons take 44rem, and the slider needs the rest. */
+  --largest-text: calc((100vw - 130px) / 44);
+
   /* A touch table is large, so everything grows with the screen. */
-  font-size: max(13px, min(1.2vw, 2vh));
+  font-size: min(max(13px, min(1.2vw, 2vh)), var(--largest-text));
 }
 
 html, body { height: 100%; overflow: hidden; background: #0d110b; }
@@ -28,7 +31,7 @@ main {
 }
 
 canvas { position: fixed; inset: 0; width: 100%; height: 100%; touch-action: none; }
-#stage { grid-area: stage; position: relative; display: grid; place-items: center; pointer-events: none; }
+#stage { grid-area: stage; container-type: inline-size; position: relative; display: grid; place-items: center; pointer-events: none; }
 
 #stage button { pointer-events: auto; }
 #hint, #keys { position: absolute; bottom: -0.4rem; margin: 0; padding: 0.3rem 1rem; border-radius: 1rem; text-align: center; background: rgb(20 16 11 / 0.8); }
@@ -80,10 +83,15 @@ h1 { font-size: 1.3rem; font-weight: 400; color: var(--amber); }
 
 /* The slider and its buttons */
 
-#timeline { grid-area: timeline; display: flex; align-items: center; gap: 0.3rem; height: 4rem; margin: 0.6rem 0.6rem 0; padding: 0.5rem; --thumb: 1.3rem; }
+#timeline { grid-area: timeline; container-type: inline-size; display: flex; align-items: center; gap: 0.3rem; height: 4rem; margin: 0.6rem 0.6rem 0; padding: 0.5rem; --thumb: 1.3rem; }
 #timeline button { flex: none; gap: 0.2rem; }
 #timeline button[aria-disabled="true"] { opacity: 0.4; }
 #timeline #now[aria-disabled="false"] { color: #06222a; background: var(--year); }
+
+/* "Earlier" and "Later" give up their words before the slider gets short. */
+@container (max-width: calc(18rem + 130px)) {
+  #timeline button span { display: none; }
+}
 
 /* The thumb's center runs from one end of the track to the other. The track takes the touches. */
 #track { position: relative; flex: 1; height: 100%; margin: 0 var(--thumb); cursor: pointer; touch-action: none; }
@@ -180,7 +188,7 @@ h1 { font-size: 1.3rem; font-weight: 400; color: var(--amber); }
   #question p { grid-column: auto; font-size: 1rem; }
   .controls { grid-template-columns: minmax(0, 1fr) auto auto; gap: 0.6rem; align-items: center; }
   .tools { grid-column: 1 / -1; grid-template-columns: repeat(5, 1fr); }
-  .tools button { flex-direction: column; justify-content: center; gap: 0.2rem; height: 4rem; padding: 0; font-size: 0.9rem; }
+  .tools button { flex-direction: column; justify-content: center; gap: 0.2rem; height: 4rem; padding: 0; font-size: min(0.9rem, 3vw); }
 }
 
 @media (max-width: 580px) {
@@ -214,6 +222,14 @@ h1 { font-size: 1.3rem; font-weight: 400; color: var(--amber); }
   main:not(:has(#question)) #tray { margin-bottom: 4.5rem; }
 }
 
+/* On a narrow stage, the hint keeps to the left of the zoom buttons. */
+
+@media (orientation: landscape) {
+  @container (max-width: 45rem) {
+    #hint, #keys { inset-inline: 0.6rem 7.2rem; width: fit-content; margin-inline: auto; }
+  }
+}
+
 /* A low window has no room for the question between the controls and the tray. */
 
 @media (orientation: landscape) and (max-height: 639px) {
@@ -223,7 +239,7 @@ h1 { font-size: 1.3rem; font-weight: 400; color: var(--amber); }
 /* A phone on its side has no room for the usual smallest text. */
 
 @media (orientation: landscape) and (max-height: 580px) {
-  :root { font-size: 2.24vh; }
+  :root { font-size: min(2.24vh, var(--largest-text)); }
 }
 
 /* On a phone, either way up, the list is readable only if it covers the trunk. It leaves room for the question. */
@@ -231,6 +247,12 @@ h1 { font-size: 1.3rem; font-weight: 400; color: var(--amber); }
 @media (max-width: 580px), (max-height: 580px), (max-aspect-ratio: 1) and (max-height: 759px) {
   #years { grid-area: stage; z-index: 1; justify-self: start; width: min(100%, 30em); margin: 0.4rem 0; font-size: 13px; }
   main:has(#years) :is(#hint, #keys) { visibility: hidden; }
+}
+
+/* Here it would lie over the zoom buttons. */
+
+@media (max-width: 500px) {
+  main:has(#years) #stage button { visibility: hidden; }
 }
 
 @media (orientation: landscape) and (max-height: 580px) {
