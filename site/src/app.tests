@@ -1,4 +1,4 @@
-import test_tabs { css, open_tab, wait }
+import test_tabs { BrowserTab, css, open_tab, wait }
 import ./rules/plane { point }
 import ./visitor {
   along_slot, arrive, color, colors_along, drag, floor_colors, in_portrait, is_bark, is_foliage,
@@ -348,4 +348,40 @@ test "someone who tabs to the trunk is shown that the arrow keys now act on it" 
   expect not tab.has_text(css("#stage"), "arrow keys")
   touch(tab, on_stage(tab, 100.0, 0.0))
   expect not tab.has_text(css("#stage"), "arrow keys")
+}
+
+// This is README.md's example, step by step.
+test "a fire in 1757 leaves 22 years missing from a core on its own side, and none on the other" {
+  set_time_limit(10m)
+  tab = arrive(width: 1440, height: 900)
+  for button in ["Pause", "Scorch"] { tab.click(button) }
+  tab_back_to_trunk(tab)
+  tab.press("right")
+  years_too_many = each(0, 6)
+  let_pass(tab, 66 + years_too_many)
+  for _ in 0..years_too_many { tab.click("Earlier") }
+  tab.click("Core")
+  tab_back_to_trunk(tab)
+  tab.press("right")
+  expect tab.texts(css("#summary, .flag"))
+    == ["1727–1823 · 75 rings · 22 missing", "Fire 1757", "Missing 1758–1779", "Healed 1780"]
+  tab.press("left")
+  expect tab.texts(css("#summary, .flag")) == ["1727–1823 · 97 rings", "Fire 1757", "Healed 1780"]
+}
+
+fn tab_back_to_trunk(tab: BrowserTab) {
+  while not tab.is_focused(css("canvas")) { tab.press("shift+tab") }
+}
+
+test "a finger on the very center is asked to drag, and neither pulls a core nor burns" {
+  set_time_limit(10m)
+  tab = arrive(width: 1440, height: 900)
+  tab.click("Pause")
+  tab.press_in(css("canvas"), "right")
+  wait(6s)
+  tab.click("Scorch")
+  visitor.put_finger(tab, middle_of(tab, "#pith"), 1)
+  expect tab.texts(css(".reading")) == ["Drag outward"]
+  tab.finger_up(1)
+  expect tab.texts(css("#summary")) == ["1727–1757 · 31 rings"] and tab.count(css(".mark")) == 0
 }

@@ -1,5 +1,5 @@
 // Several people at the table at once.
-import test_tabs { css, wait }
+import test_tabs { BrowserTab, css, wait }
 import ./visitor { arrive, bore, middle_of, move_finger, on_stage, put_finger, tap_with }
 
 with test_tabs
@@ -176,4 +176,36 @@ test "each kind of button takes a tap just once, with or without another finger 
   expect tab.texts(css("#age")) == ["31"]
   tap_with(tab, "Start over", 2)
   expect tab.texts(css("#age")) == ["1"]
+}
+
+test "the forest is at work from the moment that the page opens, until someone touches it" {
+  set_time_limit(10m)
+  tab = arrive(width: 1440, height: 900)
+  is_touched = each(false, true)
+  if is_touched { tap_with(tab, "Play", 1) }
+  wait(10s)
+  tab.click("Pause")
+  expect visitor.core_toward(tab, "left").join(", ")
+    == if is_touched {
+      "1727–1767 · 41 rings"
+    } else {
+      "1727–1767 · 38 rings · 3 missing, Fire 1764, Missing 1765–1767"
+    }
+}
+
+test "with Look closer, an arrow key moves the view by 80 pixels, but only once it's zoomed in" {
+  set_time_limit(10m)
+  tab = arrive(width: 1440, height: 900)
+  for button in ["Pause", "Look closer"] { tab.click(button) }
+  wait(6s)
+  expect_key_to_move_handle(tab, "right", point(0.0, 0.0))
+  tab.click("Zoom in")
+  expect_key_to_move_handle(tab, "right", point(-80.0, 0.0))
+  expect_key_to_move_handle(tab, "up", point(0.0, 80.0))
+}
+
+fn expect_key_to_move_handle(tab: BrowserTab, key: Str, pixels: Point) {
+  before = middle_of(tab, "#pith")
+  tab.press_in(css("canvas"), key)
+  expect plane.distance(middle_of(tab, "#pith"), before + pixels) < 0.05
 }

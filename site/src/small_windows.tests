@@ -193,3 +193,36 @@ test "in every window, the slider has room, and no control covers another or the
       .all(box => visitor.is_in_window(box, width, height))
   }
 }
+
+test "a short upright window loses its title and portrait, and then its caption" {
+  set_time_limit(10m)
+  tab = arrive()
+  tab.click("Pause")
+  for (height, has_title, has_caption) in [
+    (760, true, true),
+    (759, false, true),
+    (620, false, true),
+    (619, false, false),
+  ] {
+    tab.resize(375, height)
+    shown = ["h1", "#portrait", "#story"].map(part => tab.is_visible(css(part)))
+    expect (height, shown) == (height, [has_title, has_title, has_caption])
+  }
+}
+
+test "in a narrow window the list covers the trunk, and hides the hint and then the zoom buttons" {
+  set_time_limit(10m)
+  tab = arrive_with_core()
+  tab.click("Year by year")
+  for (width, is_over_trunk, has_zoom_buttons) in [
+    (581, false, true),
+    (580, true, true),
+    (501, true, true),
+    (500, true, false),
+  ] {
+    tab.resize(width, 800)
+    overlaps = tab.bounding_box(css("#years")).overlaps(tab.bounding_box(css("#stage")))
+    expect (width, overlaps, tab.is_visible(css("#hint")), tab.is_visible("Zoom in"))
+      == (width, is_over_trunk, not is_over_trunk, has_zoom_buttons)
+  }
+}

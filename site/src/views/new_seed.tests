@@ -93,3 +93,17 @@ test "on any screen, the question is clear of wherever a control is or has been"
     }
   }
 }
+
+test "Start over puts everything back, except the chosen tool" {
+  set_time_limit(10m)
+  tab = arrive(width: 1440, height: 900)
+  tab.click("Pause")
+  tab.type("Rain", "100")
+  tab.press_in(css("canvas"), "right")
+  for button in ["Year by year", "Zoom in", "Push"] { tab.click(button) }
+  expect tab.count(css("#tray, #years")) == 2 and tab.is_enabled("Zoom out")
+  visitor.start_over(tab)
+  expect visitor.dates(tab) == ["1727"] and tab.value("Rain") == "50"
+  expect tab.count(css("#tray, #years")) == 0 and tab.is_disabled("Zoom out")
+  for button in ["Play", "Push"] { expect tab.attribute(button, "aria-pressed") == "true" }
+}

@@ -275,3 +275,22 @@ test "a core that stops inside a ring says that the ring is cut, in the list and
   visitor.drag(tab, pith, pith + point(112.0, 0.0))
   expect tab.texts(css("#row-14")) == ["1741 5.5 mm (cut) Wet"]
 }
+
+test "a ring that's the last of an earlier year isn't cut by a drag that goes past it" {
+  set_time_limit(10m)
+  tab = arrive(width: 1440, height: 900)
+  tab.click("Pause")
+  use_key(tab, "Core", "right")
+  wait(6s)
+  visitor.choose_year(tab, 1741)
+  pith = middle_of(tab, "#pith")
+  visitor.drag(tab, pith, pith + point(104.0, 0.0))
+  expect tab.texts(css("#finding")) == ["1741: 0.8 mm (cut)"]
+  visitor.drag(tab, pith, pith + point(125.0, 0.0))
+  expect tab.texts(css("#summary, #finding")) == ["1727–1741 · 15 rings", "1741: 5.7 mm"]
+  tab.click("Now")
+  visitor.drag(tab, pith, pith + point(125.0, 0.0))
+  tab.click("Year by year")
+  expect tab.texts(css("#summary")) == ["1727–1743 · 17 rings"]
+  expect tab.texts(css("tbody td:nth-child(2)"))[14..] == ["5.7 mm", "4.9 mm", "2.6 mm (cut)"]
+}
