@@ -1,6 +1,9 @@
 @import "stet/look";
 @palette { color: #e2a654; gray: warm }
 
+/* Each part is styled first for a wide table. The last two sections say what other kinds of window
+   change, and where the list of years stands in each. */
+
 :root {
   --font-heading: "Iowan Old Style", "Palatino Linotype", Palatino, Georgia, serif;
   --radius: 0.7rem;
@@ -88,9 +91,14 @@ h1 { font-size: 1.3rem; font-weight: 400; color: var(--amber); }
 #timeline button[aria-disabled="true"] { opacity: 0.4; }
 #timeline #now[aria-disabled="false"] { color: #06222a; background: var(--year); }
 
-/* "Earlier" and "Later" give up their words before the slider gets short. */
-@container (max-width: calc(18rem + 130px)) {
-  #timeline button span { display: none; }
+/* "Earlier" and "Later" have words only where the slider can spare the room. That's never in a
+   narrow window. Elsewhere the buttons take 18rem with their words, and the slider needs 130px. */
+#timeline button span { display: none; }
+
+@media (width > 580px) {
+  @container (width > calc(18rem + 130px)) {
+    #timeline button span { display: block; }
+  }
 }
 
 /* The thumb's center runs from one end of the track to the other. The track takes the touches. */
@@ -111,6 +119,10 @@ h1 { font-size: 1.3rem; font-weight: 400; color: var(--amber); }
 .reading { translate: -50% -3.6rem; z-index: 1; padding: 0.2rem 0.8rem; border-radius: 1rem; white-space: nowrap; background: #14100b; }
 
 @keyframes beckon { 60%, 100% { scale: 1.8; opacity: 0; } }
+
+@media (prefers-reduced-motion: reduce) {
+  #pith::after { animation: none; }
+}
 
 /* The tray */
 
@@ -151,9 +163,9 @@ h1 { font-size: 1.3rem; font-weight: 400; color: var(--amber); }
 .downpour { color: #84c8f2; }
 .missing { color: #ff7f96; }
 
-/* The list of years takes the portrait's place, under the plaque. */
+/* The list of years */
 
-#years { grid-area: plaque; contain: size; display: grid; grid-template: auto minmax(0, 1fr) / minmax(0, 1fr); margin-top: 15.9rem; padding: 0.5rem 0.4rem; font-size: 0.8rem; background: #14100b; }
+#years { contain: size; display: grid; grid-template: auto minmax(0, 1fr) / minmax(0, 1fr); padding: 0.5rem 0.4rem; font-size: 0.8rem; background: #14100b; }
 #years > header { display: flex; align-items: center; gap: 0.4rem; }
 #years > header button { height: 2.4rem; flex: none; }
 #years h2 { flex: 1; margin: 0 0 0 0.25rem; font-size: 1em; color: var(--amber); }
@@ -168,9 +180,35 @@ h1 { font-size: 1.3rem; font-weight: 400; color: var(--amber); }
 #years td:nth-child(2) { min-width: 4.2em; }
 #years td:last-child { overflow-wrap: anywhere; }
 
-/* An upright screen has the plaque on top and the controls at the bottom. */
+/* The kinds of window
 
-@media (max-aspect-ratio: 1) {
+   A window is either wide or upright, and a square one is upright. Either kind may also be narrow.
+   The heights below allow for a core in the tray and the question, both at once. */
+
+/* A wide window has the plaque on the left, and the controls on the right. */
+@media (orientation: landscape) {
+  /* The longest hint is 30rem wide, and the zoom buttons take 7.2rem. On a stage that can't leave
+     that much on both sides of it, the hint keeps to their left. */
+  @container (width <= 45rem) {
+    #hint, #keys { inset-inline: 0.6rem 7.2rem; width: fit-content; margin-inline: auto; }
+  }
+
+  /* A low one. The controls, the question and the tray stack to 49rem, which is nearly 640px in the
+     usual smallest text. So the question moves to the left of the controls, onto the stage. */
+  @media (height <= 639px) {
+    main { --question-room: 12rem; }
+    #question { position: absolute; right: calc(100% + 0.4rem); width: 100%; }
+  }
+
+  /* A phone on its side. The controls and the tray alone stack to 44.6rem, which is 580px in that
+     text. So the text shrinks until they fit. */
+  @media (height <= 580px) {
+    :root { font-size: min(2.24vh, var(--largest-text)); }
+  }
+}
+
+/* An upright window has the plaque on top, and the controls at the bottom. */
+@media (orientation: portrait) {
   :root { font-size: max(12px, min(2.4vw, 1.4vh)); }
   main { grid-template: "plaque" auto "stage" minmax(0, 1fr) "tray" auto "controls" auto "timeline" auto / minmax(0, 1fr); padding: 0.6rem; }
   .plaque { flex-direction: row; }
@@ -181,7 +219,6 @@ h1 { font-size: 1.3rem; font-weight: 400; color: var(--amber); }
   #tray { grid-area: tray; margin: 0 0 0.6rem; }
   #timeline { margin: 0.4rem 0 0; }
   #tray h2 { display: none; }
-  #years { justify-self: end; width: 20rem; margin: 0; }
   #side { flex-direction: column-reverse; }
   #question { grid-template-columns: 1fr 2fr 1fr; align-items: center; }
   #question .danger { order: -1; }
@@ -189,86 +226,70 @@ h1 { font-size: 1.3rem; font-weight: 400; color: var(--amber); }
   .controls { grid-template-columns: minmax(0, 1fr) auto auto; gap: 0.6rem; align-items: center; }
   .tools { grid-column: 1 / -1; grid-template-columns: repeat(5, 1fr); }
   .tools button { flex-direction: column; justify-content: center; gap: 0.2rem; height: 4rem; padding: 0; font-size: min(0.9rem, 3vw); }
-}
 
-@media (max-width: 580px) {
-  #timeline button span, #year-by-year svg { display: none; }
-  #findings { font-size: min(1rem, 3vw); }
-}
+  /* One that isn't narrow. The portrait's place widens to hold the list. The question's 4.5rem are
+     kept for it, or "Start over" could come up under a finger that's meant for a label. */
+  @media (width >= 581px) {
+    main:has(#years) #portrait { flex-basis: 20rem; }
+    main:not(:has(#question)) #tray { margin-bottom: 4.5rem; }
+  }
 
-/* A short one leaves the trunk its room, even with a core and the question. The title and portrait give way, and then the caption. */
+  /* A short one. At 760px the trunk is down to about 200px of the height, so the title and the
+     portrait give way, and the rest closes up. */
+  @media (height <= 759px) {
+    main { padding-block: 0.3rem; }
+    h1, #portrait { display: none; }
+    .plaque .panel { display: grid; grid-template-columns: 1fr auto; align-items: center; padding: 0.3rem 0.7rem; }
+    #year { font-size: 2rem; }
+    .plaque dl { grid-template-columns: repeat(3, auto); gap: 0.6rem; margin: 0; }
+    #story { grid-column: 1 / -1; min-height: 2.84em; }
+    #hint, #keys { top: 0.2rem; line-height: 1.2; }
+    #tray { margin-bottom: 0.3rem; }
+    .controls { gap: 0.3rem; padding: 0.4rem; }
+    .tools button { height: 3.2rem; }
+  }
 
-@media (max-aspect-ratio: 1) and (max-height: 759px) {
-  main { padding-block: 0.3rem; }
-  h1, #portrait { display: none; }
-  .plaque .panel { display: grid; grid-template-columns: 1fr auto; align-items: center; padding: 0.3rem 0.7rem; }
-  #year { font-size: 2rem; }
-  .plaque dl { grid-template-columns: repeat(3, auto); gap: 0.6rem; margin: 0; }
-  #story { grid-column: 1 / -1; min-height: 2.84em; }
-  #hint, #keys { top: 0.2rem; line-height: 1.2; }
-  #tray { margin-bottom: 0.3rem; }
-  .controls { gap: 0.3rem; padding: 0.4rem; }
-  .tools button { height: 3.2rem; }
-}
-
-@media (max-aspect-ratio: 1) and (max-height: 619px) {
-  #story { display: none; }
-}
-
-@media (max-aspect-ratio: 1) and (min-width: 581px) {
-  main:has(#years) #portrait { flex-basis: 20rem; }
-
-  /* The question's place is kept, or "Start over" could come up under a finger that's meant for a label. */
-  main:not(:has(#question)) #tray { margin-bottom: 4.5rem; }
-}
-
-/* On a narrow stage, the hint keeps to the left of the zoom buttons. */
-
-@media (orientation: landscape) {
-  @container (max-width: 45rem) {
-    #hint, #keys { inset-inline: 0.6rem 7.2rem; width: fit-content; margin-inline: auto; }
+  /* A very short one. At 620px the trunk is down to that again, so the caption goes too. */
+  @media (height <= 619px) {
+    #story { display: none; }
   }
 }
 
-/* A low window has no room for the question between the controls and the tray. */
-
-@media (orientation: landscape) and (max-height: 639px) {
-  #question { position: absolute; right: calc(100% + 0.4rem); width: 100%; }
+/* A narrow window is a phone's. Much under 580px, the plaque and the list don't fit side by side,
+   and the tray's heading has to close up to fit. */
+@media (width <= 580px) {
+  #year-by-year svg { display: none; }
+  #findings { font-size: min(1rem, 3vw); }
 }
 
-/* A phone on its side has no room for the usual smallest text. */
+/* Where the list stands
 
-@media (orientation: landscape) and (max-height: 580px) {
-  :root { font-size: min(2.24vh, var(--largest-text)); }
+   Nothing above places it, and every window meets just one of these three conditions. */
+
+/* On a wide table it takes the portrait's place, under the 15.4rem of the plaque's words. */
+@media (orientation: landscape) and (height > 580px) {
+  #years { grid-area: plaque; margin-top: 15.9rem; }
 }
 
-/* On a phone, either way up, the list is readable only if it covers the trunk. It leaves room for the question. */
+/* On an upright table it takes the portrait's place too, which is beside those words. */
+@media (orientation: portrait) and (width > 580px) and (height > 759px) {
+  #years { grid-area: plaque; justify-self: end; width: 20rem; }
+}
 
-@media (max-width: 580px), (max-height: 580px), (max-aspect-ratio: 1) and (max-height: 759px) {
-  #years { grid-area: stage; z-index: 1; justify-self: start; width: min(100%, 30em); margin: 0.4rem 0; font-size: 13px; }
+/* In a narrow window, a short upright one or a phone on its side, it can be read only if it covers
+   the trunk. Its text doesn't shrink with the page's, and it leaves room for the question. */
+@media (width <= 580px), (height <= 580px), (orientation: portrait) and (height <= 759px) {
+  #years { grid-area: stage; z-index: 1; justify-self: start; width: min(100% - var(--question-room, 0px), 30em); margin: 0.4rem 0; font-size: 13px; }
   main:has(#years) :is(#hint, #keys) { visibility: hidden; }
-}
 
-/* Here it would lie over the zoom buttons. */
+  /* It covers the plaque too where the stage is too low for its rows, as in a very short upright
+     window, or leaves them under 20em of width, as on a phone's side that's squarer than 7 by 4. */
+  @media (orientation: portrait) and (height <= 619px), (height <= 580px) and (aspect-ratio <= 7 / 4) {
+    #years { grid-area: plaque / plaque / stage / stage; margin-top: 0; }
+  }
 
-@media (max-width: 500px) {
-  main:has(#years) #stage button { visibility: hidden; }
-}
-
-@media (orientation: landscape) and (max-height: 580px) {
-  #years { max-width: calc(100% - 12rem); }
-}
-
-/* Where the trunk's place is too low or too narrow for it, the list covers the plaque too. */
-
-@media (max-aspect-ratio: 1) and (max-height: 619px) {
-  #years { grid-row: plaque / stage; margin-top: 0; }
-}
-
-@media (orientation: landscape) and (max-height: 580px) and (max-aspect-ratio: 7 / 4) {
-  #years { grid-column: plaque / stage; margin-top: 0; }
-}
-
-@media (prefers-reduced-motion: reduce) {
-  #pith::after { animation: none; }
+  /* Its 390px and the zoom buttons need 500px between them, so here it would lie over those. */
+  @media (width <= 500px) {
+    main:has(#years) #stage button { visibility: hidden; }
+  }
 }
