@@ -3,6 +3,7 @@ import browser
 import extra/zoomable/buttons
 import ./exhibit { Exhibit }
 import ./hands { Hands }
+import ./hints
 import ./rules/tree { Tree }
 import ./rules/wounds
 import ./session
@@ -39,7 +40,7 @@ claim never uses wounds.resting_place except [Tree.place_for_post]
 
 live can_zoom_in = session.eye.can_zoom_in()
 live is_zoomed = session.eye.is_zoomed()
-live excuse = session.touching.excuse(session.shown.tree) else session.tool.excuse(session.shown)
+live hint = hints.current(session.tool, session.touching, session.shown)
 live sample = session.shown.sample
 live sampled_at = session.shown.sampled_at
 
@@ -73,8 +74,8 @@ view Page() {
       } else if session.has_gpu == false {
         <p class="alert">"This exhibit needs a browser with WebGPU."</p>
       } else {
-        <p id="hint">{@excuse else session.tool.hint}</p>
-        <p id="keys">{@excuse else hands.keys_hint(session.tool)}</p>
+        <p id="hint">{@hint.for_touch}</p>
+        <p id="keys">{@hint.for_keys}</p>
         <buttons.Buttons
           can_zoom_in={@can_zoom_in}
           can_zoom_out={@is_zoomed}

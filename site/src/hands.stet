@@ -4,40 +4,15 @@ import ./camera { Camera }
 import ./exhibit { Exhibit }
 import ./rules/edge
 import ./rules/plane { Point }
-import ./rules/tree { Tree }
+import ./rules/tree
 import ./rules/wounds
+import ./tools { Tool }
 
 // However small a post looks, a finger holds it from this many pixels off its center.
 const grip_reach = 24.0
 
 // A finger that holds a post has to lift this many pixels from where it came down to pull it.
 const pull_length = 48.0
-
-pub table Tool | label: Str    | hint: Str {
-  core         | "Core"        | "Drag a line from the center to pull out a core"
-  fire         | "Scorch"      | "Touch the bark to scorch that side"
-  lean         | "Push"        | "Drag the trunk to push the tree into a lean"
-  post         | "Fence post"  | "Touch beside the trunk to set a post, or drag one away to pull it"
-  look         | "Look closer" | "Tap or pinch to zoom in, and drag to move"
-}
-
-pub table keys_hint(tool: Tool) -> Str {
-  :post => "The arrow keys set a post, and with Shift they pull one out"
-  else  => "The arrow keys use this tool on each side"
-}
-
-pub fn Tool.changes_tree(self) -> Bool { self is :fire | :lean | :post }
-
-// What the hint says in place of this tool's own, while the tool can't do its job.
-pub fn Tool.excuse(self, shown: Exhibit) -> Str? {
-  if not @changes_tree() { return none }
-  if shown.is_looking_back() {
-    return "Looking back, a touch or an arrow key only returns to the present"
-  }
-
-  if shown.tree.is_growing() { return none }
-  "This tree grows no more. Pull out a core, or look back at its years"
-}
 
 // A finger is on the glass and not on the wood, which may move under it.
 pub data Finger { tool: Tool, pixel: Point, grip: Grip? = none }
@@ -92,11 +67,8 @@ pub fn Hands.holding(self, tool: Tool, eye: Camera) -> List<Point> {
     .map(finger => eye.to_face(finger.pixel))
 }
 
-// What the hint says while someone holds a post that can't come out.
-pub fn Hands.excuse(self, grown: Tree) -> Str? {
-  held = @fingers.values().filter_map(finger => finger.grip?.post)
-  if not held.any(post => grown.posts.has(post) and grown.has_swallowed(post)) { return none }
-  "The tree has swallowed this post for good"
+pub fn Hands.held_posts(self) -> List<Point> {
+  @fingers.values().filter_map(finger => finger.grip?.post)
 }
 
 pub fn Hands.press(edit self, edit shown: Exhibit, eye: Camera, id: Int, tool: Tool, pixel: Point) {

@@ -1,3 +1,4 @@
+import ./hints
 import ./rules/bore
 import ./rules/core
 import ./rules/plane { point }
@@ -303,16 +304,19 @@ test "a finger whose post someone else has pulled takes no other, even from the 
   expect shown.tree.posts == [other, post]
 }
 
+fn hint(touching: Hands, shown: Exhibit) -> Text { hints.current(:post, touching, shown).for_touch }
+
 test "a post that's swallowed under a resting finger stays, and the hint says why" {
   var shown = fenced([right]), touching = Hands()
   touching.press(edit shown, eye, 1, :post, shown.tree.posts[0])
   touching.slide(edit shown, eye, 1, below)
-  expect touching.excuse(shown.tree) is none
+  usual = "Touch beside the trunk to set a post, or drag one away to pull it"
+  expect hint(touching, shown) == usual
   for _ in 0..40 { shown.step(1.0) }
-  expect touching.excuse(shown.tree) == "The tree has swallowed this post for good"
-  expect touching.excuse(Exhibit(2, 70).tree) is none
+  expect hint(touching, shown) == "The tree has swallowed this post for good"
+  expect hint(touching, Exhibit(2, 70)) == usual
   touching.lift(edit shown, eye, 1)
-  expect shown.tree.posts.size == 1 and touching.excuse(shown.tree) is none
+  expect shown.tree.posts.size == 1 and hint(touching, shown) == usual
 }
 
 test "Shift with a key that's held down pulls one post at most, and then sets none" {

@@ -1,7 +1,7 @@
 // The table while it has no GPU, and so no picture of the trunk.
 import test_tabs { BrowserTab, css, open_tab, wait }
-import ./hands { Tool }
 import ./rules/plane
+import ./tools { Tool }
 import ./visitor { arrive, bore, middle_of, move_finger, on_stage, put_finger, touch }
 
 with test_tabs
@@ -131,7 +131,8 @@ test "the page waits for the picture all through an outage, and doesn't blame th
   }
 
   wait(3s)
-  expect not tab.is_visible(waiting) and tab.is_visible(Tool.core.hint)
+  expect not tab.is_visible(waiting)
+    and tab.is_visible("Drag a line from the center to pull out a core")
 }
 
 test "a browser that never had a GPU isn't kept waiting" {

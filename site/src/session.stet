@@ -7,10 +7,11 @@ import extra/gestures
 import ./camera { Area, Camera }
 import ./draw/scene { Layout, Scene }
 import ./exhibit { Exhibit, Pace }
-import ./hands { Hands, Tool }
+import ./hands { Hands }
 import ./rules/plane { Point, point }
 import ./rules/weather { Rain }
 import ./stray_taps
+import ./tools { Tool }
 
 // The first tree has a head start, so that there are rings to look at from the first moment.
 const head_start = 30

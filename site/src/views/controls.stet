@@ -1,9 +1,9 @@
 // The buttons and the rain dial.
 import icons { Icon }
 import ../exhibit { Pace }
-import ../hands { Tool }
 import ../rules/weather
 import ../session
+import ../tools { Tool }
 import ./new_seed { NewSeed }
 
 live rain = session.shown.rain
