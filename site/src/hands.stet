@@ -2,6 +2,7 @@
 // tool that it came down with.
 import ./camera { Camera }
 import ./exhibit { Exhibit }
+import ./keyboard { Keyboard }
 import ./rules/edge
 import ./rules/plane { Point }
 import ./rules/tree
@@ -21,15 +22,12 @@ pub data Finger { tool: Tool, pixel: Point, grip: Grip? = none }
 // has pulled it, since another may then stand in the very same place.
 pub data Grip { post: Point?, start: Point }
 
-// `is_key_stale` is true if an arrow key may have been held since the trunk was out of sight, since
-// an earlier year was on show, or since a pull. Shift may come up first, which mustn't set a post.
-//
 // `year_finger` is the one that's sliding along the slider or the core. It loses its place to
 // anyone who chooses after it, so that a finger that rests there can't keep the table in the past.
 pub type Hands {
   pub readonly fingers: Map<Int, Finger> = Map(),
   pub readonly can_see: Bool,
-  is_key_stale: Bool = false,
+  keys: Keyboard,
   year_finger: Int? = none,
 }
   // No finger is kept through an outage, so none can act when it's over.
@@ -49,7 +47,10 @@ spec fn spares_past(were: Hands, was: Exhibit, touching: Hands, shown: Exhibit) 
   }
 }
 
-pub fn Hands.new(can_see: Bool = true) -> Hands { Hands { can_see, is_key_stale: not can_see } }
+// A key that's down while the trunk is out of sight has to come up before it does anything.
+pub fn Hands.new(can_see: Bool = true) -> Hands {
+  Hands { can_see, keys: Keyboard(may_repeat: can_see) }
+}
 
 pub fn Hands.lose_sight(edit self, edit shown: Exhibit) {
   claim not @can_see and identical(shown.tree, old shown.tree)
@@ -213,17 +214,15 @@ pub fn Hands.press_key(
     tree.keeps_posts(old shown.tree, shown.tree)
   }
 
-  if not @can_see or (is_repeat and @is_key_stale) { return }
-  is_return = tool.changes_tree() and shown.is_looking_back()
-  is_pull = tool == :post and has_shift
-  @is_key_stale = is_return or is_pull
-  if is_return {
-    @return_to_present(edit shown)
-  } else if not is_pull {
-    use_on_side(edit shown, tool, side)
-  } else if not is_repeat and shown.tree.post_toward(side) is some(post) {
-    shown.make_ready()
-    @pull(edit shown, post)
+  if not @can_see { return }
+  match @keys.press(tool, shown.is_looking_back(), is_repeat, has_shift) {
+    :nothing => {}
+    :return_to_present => @return_to_present(edit shown)
+    :use_tool => keyboard.use_on_side(edit shown, tool, side)
+    :pull_post => if shown.tree.post_toward(side) is some(post) {
+      shown.make_ready()
+      @pull(edit shown, post)
+    }
   }
 }
 
@@ -232,7 +231,7 @@ fn Hands.return_to_present(edit self, edit shown: Exhibit) {
   shown.return_to_present()
 }
 
-// Nobody may change the tree unseen, so an earlier year lets go of any finger that could.
+// Nobody may change the tree unseen, so an earlier year lets go of any key or finger that could.
 pub fn Hands.choose_year(edit self, edit shown: Exhibit, year: Size) {
   claim is_safe(self, shown) and identical(shown.tree, old shown.tree)
   claim shown.year_on_show() == min(year, shown.tree.age() - 1) and @year_finger is none
@@ -247,7 +246,7 @@ pub fn Hands.choose_year(edit self, edit shown: Exhibit, year: Size) {
   @let_go_of_year()
   shown.choose_year(year)
   if not shown.is_looking_back() { return }
-  @is_key_stale = true
+  @keys.let_go()
   @fingers.retain((_, finger) => not finger.tool.changes_tree())
   if @fingers.is_empty() { shown.release_time() }
 }
@@ -268,19 +267,3 @@ pub fn Hands.lift_year(edit self, id: Int) {
 }
 
 pub fn Hands.let_go_of_year(edit self) { @year_finger = none }
-
-// A whole gesture at once, on one side of the trunk, for someone who has a keyboard.
-fn use_on_side(edit shown: Exhibit, tool: Tool, side: Point) {
-  claim tree.keeps_history(old shown.tree, shown.tree)
-  claim tree.keeps_posts(old shown.tree, shown.tree)
-  claim shown.is_held() == (old shown).is_held()
-
-  shown.make_ready()
-  match tool {
-    :core => shown.pull_core(side * 100_000.0)
-    :fire => shown.scorch(side)
-    :lean => shown.push(shown.tree.lean + side * 0.35)
-    :post => shown.press_post(side)
-    :look => {}
-  }
-}

@@ -1,4 +1,5 @@
 import ./hints
+import ./keyboard { use_on_side }
 import ./rules/bore
 import ./rules/core
 import ./rules/plane { point }

@@ -8,6 +8,7 @@ import ./camera { Area, Camera }
 import ./draw/scene { Layout, Scene }
 import ./exhibit { Exhibit, Pace }
 import ./hands { Hands }
+import ./keyboard
 import ./rules/plane { Point, point }
 import ./rules/weather { Rain }
 import ./stray_taps
@@ -107,16 +108,8 @@ pub fn cancel(event: PointerEvent) {
 
 pub fn turn_wheel(event: PointerEvent) { move_camera(gestures.wheel(event, always_zooms: true)) }
 
-table side_for(key: Str) -> Point? {
-  "ArrowLeft"  => point(-1.0, 0.0)
-  "ArrowRight" => point(1.0, 0.0)
-  "ArrowUp"    => point(0.0, -1.0)
-  "ArrowDown"  => point(0.0, 1.0)
-  else         => none
-}
-
 pub fn press_key(event: KeyEvent) {
-  side = side_for(event.key) else return
+  side = keyboard.side_for(event.key) else return
   if @tool != :look {
     @touching.press_key(edit @shown, @tool, side, event.repeat, has_shift: event.shift)
   } else if @touching.can_see {
