@@ -20,7 +20,11 @@ claim never uses Tree.new except [session.first_exhibit, new_seed.start_over, Ex
 
 // Only the lifting of a finger lets go of the years, and the hands see that it's the last one. An
 // outage lifts them all, and an earlier year lifts those that could change the tree.
-claim never uses Exhibit.release_time except [Hands.forget, Hands.lose_sight, Hands.choose_year]
+claim never uses Exhibit.release_time except [
+  Hands.let_go_of_finger,
+  Hands.lose_sight,
+  Hands.choose_year,
+]
 
 // Visitors reach the tree only through the hands, which do nothing while it can't be seen.
 claim never uses Tree.scorch except [Hands.slide, Hands.press_key, Exhibit.step]

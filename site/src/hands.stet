@@ -1,34 +1,20 @@
-// What visitors' fingers do to the exhibit. Several can be on the table at once, and each keeps the
-// tool that it came down with.
+// Everything that visitors are holding, and who has to let go when. Each touch on the trunk, arrow
+// key and choice of a year comes through here, so that none changes a tree that can't be seen.
 import ./camera { Camera }
 import ./exhibit { Exhibit }
+import ./fingers { Finger }
 import ./keyboard { Keyboard }
-import ./rules/edge
 import ./rules/plane { Point }
 import ./rules/tree
-import ./rules/wounds
 import ./tools { Tool }
+import ./year_finger { YearFinger }
 
-// However small a post looks, a finger holds it from this many pixels off its center.
-const grip_reach = 24.0
-
-// A finger that holds a post has to lift this many pixels from where it came down to pull it.
-const pull_length = 48.0
-
-// A finger is on the glass and not on the wood, which may move under it.
-pub data Finger { tool: Tool, pixel: Point, grip: Grip? = none }
-
-// The post that a finger came down on, and the pixel where it did. `post` is none once someone else
-// has pulled it, since another may then stand in the very same place.
-pub data Grip { post: Point?, start: Point }
-
-// `year_finger` is the one that's sliding along the slider or the core. It loses its place to
-// anyone who chooses after it, so that a finger that rests there can't keep the table in the past.
+// `fingers` has those that are on the trunk, by their pointers' ids.
 pub type Hands {
   pub readonly fingers: Map<Int, Finger> = Map(),
   pub readonly can_see: Bool,
   keys: Keyboard,
-  year_finger: Int? = none,
+  pub year_finger: YearFinger = YearFinger(),
 }
   // No finger is kept through an outage, so none can act when it's over.
   claim @can_see or @fingers.is_empty()
@@ -80,7 +66,7 @@ pub fn Hands.press(edit self, edit shown: Exhibit, eye: Camera, id: Int, tool: T
 
   // One touch gives anyone the present, and its finger isn't kept.
   claim if @can_see and tool.changes_tree() and (old shown).is_looking_back() {
-    not shown.is_looking_back() and @year_finger is none and identical(@fingers, old @fingers)
+    not shown.is_looking_back() and @year_finger.id is none and identical(@fingers, old @fingers)
   }
 
   // A finger holds a post only by coming down on it, or within 24 pixels, with Fence post.
@@ -95,24 +81,13 @@ pub fn Hands.press(edit self, edit shown: Exhibit, eye: Camera, id: Int, tool: T
     return
   }
 
-  grip = if tool == :post { grip_at(shown.tree.posts, eye, pixel) } else { none }
-  @fingers[id] = Finger { tool, pixel, grip }
+  @fingers[id] = Finger(tool, shown.tree.posts, eye, pixel)
   @slide(edit shown, eye, id, pixel)
 }
 
 spec fn is_on_post(eye: Camera, pixel: Point, held: Point?) -> Bool {
   post = held else return false
   plane.distance(eye.to_screen(post), pixel) <= max(30.0 * eye.scale(), 24.0)
-}
-
-fn grip_at(posts: [Point], eye: Camera, pixel: Point) -> Grip? {
-  post = try posts.min_by(one => plane.distance(eye.to_screen(one), pixel))
-  reach = max(wounds.post_radius * eye.scale(), grip_reach)
-  if plane.distance(eye.to_screen(post), pixel) <= reach {
-    Grip { post, start: pixel }
-  } else {
-    none
-  }
 }
 
 pub fn Hands.slide(edit self, edit shown: Exhibit, eye: Camera, id: Int, pixel: Point) {
@@ -122,26 +97,7 @@ pub fn Hands.slide(edit self, edit shown: Exhibit, eye: Camera, id: Int, pixel: 
   claim (old @fingers).has(id) or (identical(shown, old shown) and identical(self, old self))
   claim spares_past(old self, old shown, self, shown)
 
-  finger = @fingers.get(id) else return
-  (from, at) = (eye.to_face(finger.pixel), eye.to_face(pixel))
-  radius = edge.radius(shown.tree.nodes)
-  shown.hold_time()
-  match finger.tool {
-    :fire => if not is_near_pith(shown.tree.nodes, at) { shown.scorch(at) }
-    :lean => if at != from {
-      shown.push(shown.tree.lean + (at - from) / (radius + 30.0) * 1.5)
-    }
-    :core | :post | :look => {}
-  }
-
-  @fingers[id] = Finger { ..finger, pixel }
-}
-
-// Here the smallest slip would carry a flame all the way round. A lopsided trunk's bark may be just
-// as near, and that has to burn.
-fn is_near_pith(nodes: [edge.Node], at: Point) -> Bool {
-  at.length() <= edge.radius(nodes) / 3.0
-    and nodes.all(node => at.length() <= plane.distance(at, node.at))
+  if edit @fingers.get(id) is some(finger) { finger.slide(edit shown, eye, pixel) }
 }
 
 pub fn Hands.lift(edit self, edit shown: Exhibit, eye: Camera, id: Int) {
@@ -161,32 +117,21 @@ pub fn Hands.lift(edit self, edit shown: Exhibit, eye: Camera, id: Int) {
   }
 
   finger = @fingers.get(id) else return
-  match finger.tool {
-    :core => shown.pull_core(eye.to_face(finger.pixel))
-    :post if finger.grip is none => shown.press_post(eye.to_face(finger.pixel))
-    :post => if finger.pulled_post() is some(post) { @pull(edit shown, post) }
-    else => {}
-  }
-
-  @forget(edit shown, id)
+  finger.lift(edit shown, eye)
+  if finger.pulled_post() is some(post) { @pull(edit shown, post) }
+  @let_go_of_finger(edit shown, id)
 }
 
-// The post that this finger would pull if it were lifted now.
-fn Finger.pulled_post(self) -> Point? {
-  grip = try @grip
-  if plane.distance(grip.start, @pixel) >= pull_length { grip.post } else { none }
-}
-
+// Whoever else holds this post loses it too.
 fn Hands.pull(edit self, edit shown: Exhibit, post: Point) {
   shown.pull_post(post)
   if shown.tree.posts.has(post) { return }
-  for _, edit finger in @fingers {
-    if edit finger.grip is some(grip) and grip.post == post { grip.post = none }
-  }
+  for _, edit finger in @fingers { finger.lose_post(post) }
 }
 
-// For a touch that the browser has taken over, which shouldn't leave a post behind.
-pub fn Hands.forget(edit self, edit shown: Exhibit, id: Int) {
+// Every touch ends here. One that's lifted has done its work first, and one that the browser has
+// canceled does none, so it leaves no post behind.
+pub fn Hands.let_go_of_finger(edit self, edit shown: Exhibit, id: Int) {
   claim tree.keeps_history(old shown.tree, shown.tree)
   claim @fingers.is_empty() or shown.is_held() == (old shown).is_held()
   claim spares_past(old self, old shown, self, shown)
@@ -227,14 +172,14 @@ pub fn Hands.press_key(
 }
 
 fn Hands.return_to_present(edit self, edit shown: Exhibit) {
-  @let_go_of_year()
+  @year_finger.let_go()
   shown.return_to_present()
 }
 
 // Nobody may change the tree unseen, so an earlier year lets go of any key or finger that could.
 pub fn Hands.choose_year(edit self, edit shown: Exhibit, year: Size) {
   claim is_safe(self, shown) and identical(shown.tree, old shown.tree)
-  claim shown.year_on_show() == min(year, shown.tree.age() - 1) and @year_finger is none
+  claim shown.year_on_show() == min(year, shown.tree.age() - 1) and @year_finger.id is none
 
   // Nobody else loses a finger, or the hold that it has on the years.
   claim every id, finger in old @fingers {
@@ -243,7 +188,7 @@ pub fn Hands.choose_year(edit self, edit shown: Exhibit, year: Size) {
 
   claim @fingers.is_empty() or shown.is_held() == (old shown).is_held()
 
-  @let_go_of_year()
+  @year_finger.let_go()
   shown.choose_year(year)
   if not shown.is_looking_back() { return }
   @keys.let_go()
@@ -253,17 +198,11 @@ pub fn Hands.choose_year(edit self, edit shown: Exhibit, year: Size) {
 
 pub fn Hands.press_year(edit self, edit shown: Exhibit, id: Int, year: Size) {
   @choose_year(edit shown, year)
-  @year_finger = id
+  @year_finger.take_over(id)
 }
 
 pub fn Hands.slide_year(edit self, edit shown: Exhibit, id: Int, year: Size) {
-  claim old @year_finger == id or (identical(shown, old shown) and identical(self, old self))
+  claim old @year_finger.id == id or (identical(shown, old shown) and identical(self, old self))
 
-  if @year_finger == id { @press_year(edit shown, id, year) }
+  if @year_finger.id == id { @press_year(edit shown, id, year) }
 }
-
-pub fn Hands.lift_year(edit self, id: Int) {
-  if @year_finger == id { @let_go_of_year() }
-}
-
-pub fn Hands.let_go_of_year(edit self) { @year_finger = none }

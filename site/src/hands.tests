@@ -33,14 +33,14 @@ test "the years wait for a finger, but not for something that's been left on the
 test "a canceled touch, a hovering mouse and a flame at the pith all do nothing" {
   var shown = Exhibit(1, 30), touching = Hands()
   touching.press(edit shown, eye, 1, :post, point(0.0, 200.0))
-  touching.forget(edit shown, 1)
+  touching.let_go_of_finger(edit shown, 1)
   touching.slide(edit shown, eye, 1, point(130.0, 0.0))
   touching.lift(edit shown, eye, 1)
   touching.press(edit shown, eye, 2, :fire, point(5.0, 5.0))
   expect shown.tree.events.is_empty()
 }
 
-type Gesture = press(Tool) | slide | lift | forget | arrow(Tool) | frame | wait
+type Gesture = press(Tool) | slide | lift | cancel | arrow(Tool) | frame | wait
 type FingerId = Int where 1 <= it <= 3
 data Touch { gesture: Gesture, id: FingerId, x: i8, y: i8 }
 
@@ -52,7 +52,7 @@ fn Touch.play(self, edit touching: Hands, edit shown: Exhibit) -> F64 {
     :press(tool) => touching.press(edit shown, eye, @id, tool, at)
     :slide => touching.slide(edit shown, eye, @id, at)
     :lift => touching.lift(edit shown, eye, @id)
-    :forget => touching.forget(edit shown, @id)
+    :cancel => touching.let_go_of_finger(edit shown, @id)
     :arrow(tool) => use_on_side(edit shown, tool, plane.heading(F64(@x)))
     :frame | :wait => for _ in 0..(if @gesture == :wait { 24 } else { 1 }) {
       shown.step(0.25)
@@ -281,7 +281,7 @@ test "a drag that's cut short, or never held the post, leaves it standing" {
   touching.press(edit shown, eye, 1, if mishap == :other_tool { :lean } else { :post }, start)
   for to in [post, post + right * 100.0] { touching.slide(edit shown, eye, 1, to) }
   match mishap {
-    :canceled => touching.forget(edit shown, 1)
+    :canceled => touching.let_go_of_finger(edit shown, 1)
     :outage => touching.lose_sight(edit shown)
     :earlier_year => touching.choose_year(edit shown, 10)
     :other_tool | :came_down_beside => {}

@@ -49,12 +49,12 @@ pub fn put_core_away() { @shown.put_core_away() }
 pub fn choose(chosen: Tool) { @tool = chosen }
 
 pub fn set_pace(pace: Pace) {
-  @touching.let_go_of_year()
+  @touching.year_finger.let_go()
   @shown.pace = pace
 }
 
 pub fn plant() {
-  @touching.let_go_of_year()
+  @touching.year_finger.let_go()
   @shown.replant()
   zoom_by(0.0)
 }
@@ -69,7 +69,7 @@ pub fn slide_year(event: PointerEvent, under: Size) {
   @touching.slide_year(edit @shown, event.id, under)
 }
 
-pub fn lift_year(event: PointerEvent) { @touching.lift_year(event.id) }
+pub fn lift_year(event: PointerEvent) { @touching.year_finger.lift(event.id) }
 
 fn pixel_of(event: PointerEvent) -> Point { point(event.x, event.y) }
 
@@ -103,7 +103,7 @@ pub fn lift(event: PointerEvent) {
 
 pub fn cancel(event: PointerEvent) {
   @looking.cancel(event)
-  @touching.forget(edit @shown, event.id)
+  @touching.let_go_of_finger(edit @shown, event.id)
 }
 
 pub fn turn_wheel(event: PointerEvent) { move_camera(gestures.wheel(event, always_zooms: true)) }
