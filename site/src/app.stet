@@ -4,8 +4,8 @@ import extra/zoomable/buttons
 import ./exhibit { Exhibit }
 import ./hands { Hands }
 import ./hints
+import ./rules/fencing
 import ./rules/tree { Tree }
-import ./rules/wounds
 import ./session
 import ./taps
 import ./views/controls { Controls }
@@ -40,7 +40,7 @@ claim never uses Hands.press except [session.press]
 claim never uses Exhibit.choose_year except [Hands.choose_year]
 
 // The tree alone says where a post goes, so one that's shown is one that it would take.
-claim never uses wounds.resting_place except [Tree.place_for_post]
+claim never uses fencing.resting_place except [Tree.place_for_post]
 
 live can_zoom_in = session.eye.can_zoom_in()
 live is_zoomed = session.eye.is_zoomed()

@@ -2,8 +2,8 @@
 import ./camera { Camera }
 import ./exhibit { Exhibit }
 import ./rules/edge
+import ./rules/fence_post
 import ./rules/plane { Point }
-import ./rules/wounds
 import ./tools { Tool }
 
 // However small a post looks, a finger holds it from this many pixels off its center.
@@ -25,7 +25,7 @@ pub fn Finger.new(tool: Tool, posts: [Point], eye: Camera, pixel: Point) -> Fing
 
 fn grip_at(posts: [Point], eye: Camera, pixel: Point) -> Grip? {
   post = try posts.min_by(one => plane.distance(eye.to_screen(one), pixel))
-  reach = max(wounds.post_radius * eye.scale(), grip_reach)
+  reach = max(fence_post.post_radius * eye.scale(), grip_reach)
   if plane.distance(eye.to_screen(post), pixel) <= reach {
     Grip { post, start: pixel }
   } else {

@@ -3,9 +3,9 @@
 import gpu
 import graphics as g
 import shading { Quad, Rgba, Vec2, abs, fract, noise, rgb, sin, smoothstep, vec2 }
+import ../rules/fence_post { post_radius }
 import ../rules/plane { Point }
 import ../rules/tree { Tree }
-import ../rules/wounds { post_radius }
 import ./lens { Lens }
 import ./wood
 

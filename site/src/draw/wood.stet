@@ -3,10 +3,10 @@ import gpu
 import graphics as g
 import shading { Rgb, Vec2, Vertex, abs, floor, fract, mix, rgb, saturate, smoothstep, vec2, vec4 }
 import ../rules/edge
+import ../rules/fence_post { post_radius }
 import ../rules/plane
 import ../rules/ring { Grain, Ring }
 import ../rules/weather
-import ../rules/wounds { post_radius }
 import ./lens { Lens, scatter }
 
 const sapwood = rgb(0.9, 0.66, 0.33)

@@ -1,8 +1,8 @@
 // What a straight line from the pith passes through.
 import ./edge { Node }
+import ./fence_post
 import ./plane { Point, Segment }
 import ./ring { Grain, Ring }
-import ./wounds
 
 // Anything thinner than this, in millimeters, is a rounding error and not wood.
 const thinnest = 0.0001
@@ -66,7 +66,7 @@ pub fn pieces(rings: [Ring], posts: [Point], heading: Point) -> List<Piece> {
   for at, post in posts {
     invariant every gap in gaps { is_clear(gap.0, gap.1, posts[..at], heading) }
 
-    (enters, leaves) = wounds.through_post(heading, post) else continue
+    (enters, leaves) = fence_post.through_post(heading, post) else continue
     gaps = without(gaps, enters, leaves)
   }
 
@@ -91,7 +91,7 @@ pub fn pieces(rings: [Ring], posts: [Point], heading: Point) -> List<Piece> {
 // This stretch of the line has some length, is ahead of the pith, and isn't in any post.
 pub spec fn is_clear(from: F64, to: F64, posts: [Point], heading: Point) -> Bool {
   0.0 <= from < to and every post in posts {
-    if wounds.through_post(heading, post) is some((enters, leaves)) {
+    if fence_post.through_post(heading, post) is some((enters, leaves)) {
       not (enters < to and from < leaves)
     }
   }
@@ -160,7 +160,7 @@ fn through_ring(laid: Ring, heading: Point) -> List<Piece> {
   }
 
   for post in laid.posts {
-    (enters, leaves) = wounds.through_post(heading, post) else continue
+    (enters, leaves) = fence_post.through_post(heading, post) else continue
     found = found.filter_map(piece => piece.between(0.0, enters))
       + found.filter_map(piece => piece.between(leaves, F64.infinity()))
   }

@@ -1,9 +1,9 @@
 // A core sample: the wood along a line from the pith, and the years that it holds.
 import ./bore { Piece }
+import ./fence_post
 import ./plane { Point }
 import ./tree { Event, Tree }
 import ./weather { Rain }
-import ./wounds
 
 const char_depth = 2.0
 
@@ -171,7 +171,7 @@ fn inclusions_along(grown: Tree, heading: Point, wood: [Piece], wood_ends: F64) 
   }
 
   for post in grown.posts {
-    (from, to) = wounds.through_post(heading, post) else continue
+    (from, to) = fence_post.through_post(heading, post) else continue
     found.push(Inclusion { stuff: :post, from, to })
   }
 

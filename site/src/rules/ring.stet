@@ -1,10 +1,10 @@
 // One year's wood. A ring is made whole, and nothing here or elsewhere can change it afterward.
 import ./appetite { Season }
 import ./edge { Node, Shape }
+import ./fence_post
 import ./plane { Point }
 import ./share
 import ./weather { Rain }
-import ./wounds
 
 // The wood that one node of the edge laid down, on its way from `inner` to `outer`. Wood
 // near a wound is soaked in `resin`, from 0 to 1.
@@ -35,7 +35,7 @@ pub fn Ring.new(nodes: [Node], wood: Size, season: Season, posts: [Point] = []) 
   for i, given in shares {
     inner = nodes[i].at
     path = plane.Segment { from: inner, to: inner + moves[i] }
-    outer = if given == 0 { inner } else { wounds.held_back(path, posts) }
+    outer = if given == 0 { inner } else { fence_post.held_back(path, posts) }
     strain = appetite.strain(inner, season)
     resin = plane.ease(45.0, 0.0, from_wounds[i])
     grains.push(Grain { inner, outer, wood: given, strain, resin, seed: nodes[i].seed })

@@ -1,10 +1,10 @@
 // The slow and obvious way to read the face, which the cores are checked against. It looks at one
 // point at a time, and uses none of the bore's geometry.
 import ./core { Core }
+import ./fence_post { post_radius }
 import ./plane { Point, Segment, distance }
 import ./specimens { encloses }
 import ./tree { Tree }
-import ./wounds { post_radius }
 
 // `posts` has those that were in its way.
 data Patch { year: Size, corners: [Point; 4], posts: List<Point> }

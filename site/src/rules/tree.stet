@@ -2,6 +2,9 @@
 import ./appetite { Season }
 import ./bore
 import ./edge { Node }
+import ./fence_post
+import ./fencing
+import ./healing
 import ./mending
 import ./plane { Point, Segment }
 import ./ring { Ring }
@@ -65,7 +68,7 @@ pub type Tree {
     }
   }
   // Posts never overlap.
-  claim wounds.are_apart(@posts) and every laid in @rings { wounds.are_apart(laid.posts) }
+  claim fence_post.are_apart(@posts) and every laid in @rings { fence_post.are_apart(laid.posts) }
   // Earlier rings never change, whatever is done to the tree. Nor does the rest of its record.
   claim every method { keeps_history(old self, self) }
   claim every method except [pull_post] { keeps_posts(old self, self) }
@@ -212,7 +215,7 @@ fn Tree.move_edge(edit self, moved: [Node]) {
     @scars.push(Scar { year: @rings.size - 2, along, is_char: false })
   }
 
-  if wounds.has_closed(@nodes, mended.nodes) { @record(:healed) }
+  if healing.has_closed(@nodes, mended.nodes) { @record(:healed) }
   @nodes = mended.nodes
 }
 
@@ -269,13 +272,13 @@ pub fn Tree.scorch(edit self, toward: Point) {
 
 // Where a post that's pressed from this side would stand, if the tree would take it.
 pub fn Tree.place_for_post(self, toward: Point) -> Point? {
-  if @is_growing() { wounds.resting_place(@nodes, @rings, @posts, toward) } else { none }
+  if @is_growing() { fencing.resting_place(@nodes, @rings, @posts, toward) } else { none }
 }
 
 // Sets a fence post against the side that faces `toward`, if there's room for one.
 pub fn Tree.press_post(edit self, toward: Point) {
   claim wounds.only_kills(old @nodes, @nodes)
-  claim every i in (old @posts).size..@posts.size { wounds.stops_short(@posts[i], toward, @rings) }
+  claim every i in (old @posts).size..@posts.size { fencing.stops_short(@posts[i], toward, @rings) }
   claim if (old self).place_for_post(toward) is some(place) {
     identical(@posts, old @posts + [place])
   } else {
@@ -294,7 +297,7 @@ pub fn Tree.has_swallowed(self, post: Point) -> Bool { bore.is_inside(@nodes, po
 // The outermost post on the line from the pith with this heading.
 pub fn Tree.post_toward(self, heading: Point) -> Point? {
   @posts
-    .filter(post => post.dot(heading) > 0.0 and wounds.through_post(heading, post) is not none)
+    .filter(post => post.dot(heading) > 0.0 and fence_post.through_post(heading, post) is not none)
     .max_by(post => post.dot(heading))
 }
 

@@ -69,7 +69,7 @@ test "a post rests against the wood, and a second can't stand in the same place"
   expect fenced.posts.size == 1 and fenced.posts[0].x < -100.0 and fenced.posts[0].y == 0.0
   sides = specimens.stretches(fenced.nodes)
   gap = sides.map(side => specimens.distance_to(side, fenced.posts[0])).min() else 0.0
-  expect gap.is_near(wounds.post_radius, 0.001)
+  expect gap.is_near(fence_post.post_radius, 0.001)
   expect specimens.wound_count(fenced.nodes) == 1
 }
 
@@ -92,7 +92,7 @@ test "the trunk grows around a post, and swallows it" {
 }
 
 fn touches_a_post(grown: Tree, at: Point) -> Bool {
-  grown.posts.any(post => plane.distance(post, at) < wounds.post_radius + 0.001)
+  grown.posts.any(post => plane.distance(post, at) < fence_post.post_radius + 0.001)
 }
 
 test "wood that grows up against a post dies there, so the rest of the ring keeps its area" {
@@ -125,7 +125,7 @@ fn grow_soundly(edit grown: Tree, rain: Rain) {
   specimens.expect_no_dead_wood_uncovered(before, grown.nodes)
   for grain in grown.rings[grown.age() - 1].grains {
     expect plane.distance(grain.inner, grain.outer) < 45.0
-    expect grown.posts.all(post => plane.distance(post, grain.outer) > wounds.post_radius - 2.0)
+    expect grown.posts.all(post => plane.distance(post, grain.outer) > fence_post.post_radius - 2.0)
 
     // This goes by the ring, since respacing may put a new node on a post, to die there next year.
     if touches_a_post(grown, grain.outer) {

@@ -1,4 +1,6 @@
-import ./plane { point }
+import ./edge { Health }
+import ./fence_post { post_radius }
+import ./plane { Point, distance, point }
 import ./specimens { Deed, aged, grow_for, wound_count }
 import ./tree { Event, Tree }
 import ./weather { Rain }
