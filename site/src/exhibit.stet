@@ -1,13 +1,12 @@
 // The tree on the table, and the passing of its years.
 import ./fate
+import ./flames { Ember }
+import ./rain_dial { RainDial }
+import ./ring_clock { RingClock }
 import ./rules/core { Core }
-import ./rules/edge
 import ./rules/plane { Point }
 import ./rules/tree { Tree }
 import ./rules/weather { Rain }
-
-// How long the years wait for a finger that has stopped moving.
-const longest_hold = 5.0
 
 // After this many seconds with no visitor, fate takes over the tree. Later still, the table tidies
 // itself for the next person.
@@ -17,41 +16,27 @@ const tidying_waits = 150.0
 // How long a finished tree is left on show, at the least.
 const farewell_seconds = 20.0
 
-pub const ember_seconds = 7.0
-
-// A place on the edge that was burned `age` seconds ago, and is still alight.
-pub data Ember { at: Point, outward: Point, seed: u32, age: F64 = 0.0 }
-
 pub table Pace | label: Str | years_a_second: F64 {
   paused       | "Pause"    | 0.0
   steady       | "Play"     | 1.0
   fast         | "Hurry"    | 6.0
 }
 
-// `ripeness` is how much of the newest ring is showing, from 0 to 1. The ring is already whole in
-// the tree, and only its picture grows. `year_gone` is how much of that ring's year has passed,
-// which is less if a touch has shown it early. `moisture` is the ground's, from 0 to 1, and trails
-// the rain dial, and `settings` has where the dial stood for each ring.
-//
 // `tree` is always the present one. While someone looks back, `past` is the tree that's on show in
 // its place, and `replayed` is how much of a year has gone by since that changed. `choice_count`
 // goes up whenever a year is chosen, even the one that's already on show.
 pub type Exhibit {
   pub readonly tree: Tree,
-  pub readonly ripeness: F64 = 1.0,
   pub readonly seconds: F64 = 0.0,
   pub readonly embers: List<Ember> = [],
-  pub readonly moisture: F64 = 0.5,
+  pub readonly dial: RainDial = RainDial(),
   pub readonly sample: Core? = none,
   pub readonly sampled_at: F64 = 0.0,
   pub readonly choice_count: Size = 0,
-  pub rain: Rain = 50,
   pub pace: Pace = :steady,
   past: Tree? = none,
   replayed: F64 = 0.0,
-  settings: List<Rain> = [],
-  year_gone: F64 = 1.0,
-  held_until: F64 = 0.0,
+  clock: RingClock = RingClock(),
   seconds_alone: F64 = tidying_waits,
   seconds_finished: F64 = 0.0,
 }
@@ -60,7 +45,7 @@ pub type Exhibit {
   claim every method except [pull_post, replant, step, tidy] { tree.keeps_posts(old @tree, @tree) }
   // Only a frame brings the next ring nearer.
   claim every method except [replant, step, tidy, pass_years] {
-    identical(@year_gone, old @year_gone)
+    identical(@clock.year_gone, old @clock.year_gone)
   }
   // What's on show in place of the present is always one of the tree's own earlier years.
   claim if @past is some(then) {
@@ -96,17 +81,16 @@ pub fn Exhibit.step(edit self, seconds: F64) {
   // touches neither it nor the dial. A deserted table always returns to the present.
   claim if old @is_looking_back() and not @is_deserted() {
     identical(@tree, old @tree)
-      and identical(@year_gone, old @year_gone)
-      and @rain == old @rain
+      and identical(@clock.year_gone, old @clock.year_gone)
+      and @dial.setting == old @dial.setting
       and identical(@sample, old @sample)
   }
 
   claim not (@is_deserted() and @is_looking_back())
 
   @seconds += seconds
-  @moisture += (F64(@rain) / 100.0 - @moisture) * (1.0 - (seconds * -1.2).exp())
-  for edit ember in @embers { ember.age += seconds }
-  @embers.retain(ember => ember.age < ember_seconds)
+  @dial.water_ground(seconds)
+  flames.die_down(edit @embers, seconds)
   if not @is_held() {
     years = seconds * @pace.years_a_second
     if @is_looking_back() { @replay(years) } else { @pass_years(years) }
@@ -136,27 +120,25 @@ fn Exhibit.meet_fate(edit self) {
     :fire(side) => if is_whole { @scorch(side) }
     :fence(side) => if is_whole { @press_post(side) }
     :gale(lean) => @push(lean)
-    :rain(setting) => @rain = setting
+    :rain(setting) => @set_rain(setting)
   }
 }
 
 fn Exhibit.pass_years(edit self, years: F64) {
-  @ripeness += years
-  @year_gone += years
-  while @year_gone > 1.0 and @tree.is_growing() {
+  @clock.advance(years)
+  while @clock.is_ring_due() and @tree.is_growing() {
     if @seconds_alone >= fate_waits { @meet_fate() }
     @add_ring()
-    @year_gone -= 1.0
-    @ripeness = @year_gone
+    @clock.begin_ring()
   }
-
-  @ripeness = min(@ripeness, 1.0)
 }
 
 fn Exhibit.add_ring(edit self) {
-  @settings.push(@rain)
-  @tree.grow(weather.rainfall(@rain, @tree.seed, @tree.age()))
+  @dial.note_ring()
+  @tree.grow(weather.rainfall(@dial.setting, @tree.seed, @tree.age()))
 }
+
+pub fn Exhibit.set_rain(edit self, setting: Rain) { @dial.setting = setting }
 
 pub fn Exhibit.is_looking_back(self) -> Bool { @past is not none }
 
@@ -167,8 +149,13 @@ pub fn Exhibit.on_show(self) -> read Tree {
 // The number of the newest ring that's on show, counted from 0.
 pub fn Exhibit.year_on_show(self) -> Int { @on_show().age() - 1 }
 
+// An earlier year is shown as it ended, so its last ring is whole.
+pub fn Exhibit.ripeness_on_show(self) -> F64 {
+  if @is_looking_back() { 1.0 } else { @clock.ripeness }
+}
+
 pub fn Exhibit.moisture_on_show(self) -> F64 {
-  if @is_looking_back() { F64(@settings[@year_on_show()]) / 100.0 } else { @moisture }
+  if @is_looking_back() { @dial.moisture_in(@year_on_show()) } else { @dial.moisture }
 }
 
 // Any flames are on the present edge.
@@ -179,7 +166,9 @@ pub fn Exhibit.embers_on_show(self) -> List<Ember> {
 pub fn Exhibit.choose_year(edit self, year: Size) {
   claim @pace == :paused and @year_on_show() == min(year, @tree.age() - 1)
   claim @is_looking_back() == (year < @tree.age() - 1)
-  claim identical(@tree, old @tree) and @rain == old @rain and identical(@sample, old @sample)
+  claim identical(@tree, old @tree)
+    and @dial.setting == old @dial.setting
+    and identical(@sample, old @sample)
 
   @make_ready()
   @pace = :paused
@@ -207,34 +196,23 @@ fn Exhibit.replay(edit self, years: F64) {
 // The years wait while a visitor is at work, so that one gesture happens in one year.
 pub fn Exhibit.hold_time(edit self) {
   @make_ready()
-  @held_until = @seconds + longest_hold
+  @clock.hold(@seconds)
 }
 
 // The newest ring is shown whole, since that's what a visitor is about to act on.
 pub fn Exhibit.make_ready(edit self) {
   @notice_visitor()
-  @ripeness = 1.0
+  @clock.ripen()
 }
 
-pub fn Exhibit.is_held(self) -> Bool { @seconds < @held_until }
+pub fn Exhibit.is_held(self) -> Bool { @clock.is_held(@seconds) }
 
-pub fn Exhibit.release_time(edit self) { @held_until = 0.0 }
+pub fn Exhibit.release_time(edit self) { @clock.release() }
 
 pub fn Exhibit.scorch(edit self, toward: Point) {
   before = copy @tree.nodes
   @tree.scorch(toward)
-
-  // An old trunk has many more nodes, but needs no more flames.
-  spacing = before.size / 200 + 1
-  for i, node in @tree.nodes {
-    if i % spacing == 0 and node.health != before[i].health {
-      @embers.push(Ember {
-        at: node.at,
-        outward: edge.shape_at(before, i).outward,
-        seed: node.seed,
-      })
-    }
-  }
+  flames.light(edit @embers, before, @tree.nodes)
 }
 
 pub fn Exhibit.push(edit self, lean: Point) { @tree.push(lean) }

@@ -13,10 +13,11 @@ test "years pass at the chosen pace" {
 
 test "a new seed is a different tree, in fair weather" {
   var shown = Exhibit(1, 10)
-  (shown.rain, shown.pace) = (0, :paused)
+  shown.set_rain(0)
+  shown.pace = :paused
   shown.replant()
   expect shown.tree.age() == 1 and shown.tree.seed != 1
-  expect shown.rain == 50 and shown.pace == :steady
+  expect shown.dial.setting == 50 and shown.pace == :steady
 }
 
 test "left alone, a tree has an eventful life to its end, and then a new one begins" {
@@ -36,13 +37,13 @@ test "left alone, a tree has an eventful life to its end, and then a new one beg
 
 test "fate keeps out of it while someone is at the table" {
   var shown = Exhibit(1, 30)
-  shown.rain = 70
+  shown.set_rain(70)
   for _ in 0..10 {
     shown.notice_visitor()
     run(edit shown, 40)
   }
 
-  expect shown.tree.age() == 300 and shown.tree.events.is_empty() and shown.rain == 70
+  expect shown.tree.age() == 300 and shown.tree.events.is_empty() and shown.dial.setting == 70
 }
 
 test "a deserted table puts its core away and starts the years again" {
@@ -90,16 +91,18 @@ test "the forest leaves the tree and the dial alone through a long replay" {
   shown.choose_year(0)
   shown.pace = :steady
   run(edit shown, 112)
-  expect shown.year_on_show() == 112 and shown.tree == Exhibit(1, 114).tree and shown.rain == 50
+  expect shown.year_on_show() == 112
+    and shown.tree == Exhibit(1, 114).tree
+    and shown.dial.setting == 50
   run(edit shown, 2)
-  expect not shown.tree.events.is_empty() or shown.rain != 50
+  expect not shown.tree.events.is_empty() or shown.dial.setting != 50
 }
 
 test "an earlier year has its own weather and no flames, whatever the present has" {
   var shown = Exhibit(1, 10)
-  shown.rain = 0
+  shown.set_rain(0)
   run(edit shown, 1)
-  shown.rain = 100
+  shown.set_rain(100)
   run(edit shown, 5)
   shown.scorch(plane.point(1.0, 0.0))
   for (year, moisture) in [(9, 0.5), (10, 0.0), (11, 1.0)] {
@@ -108,5 +111,5 @@ test "an earlier year has its own weather and no flames, whatever the present ha
   }
 
   shown.choose_year(15)
-  expect shown.moisture_on_show() == shown.moisture and not shown.embers_on_show().is_empty()
+  expect shown.moisture_on_show() == shown.dial.moisture and not shown.embers_on_show().is_empty()
 }

@@ -203,7 +203,8 @@ test "looking back shows each year as it was, and the tree grows on as though no
     use_on_side(edit left_alone, tool, toward)
     if not left_alone.tree.is_alive() { return }
     kept.push(left_alone.tree)
-    (looked_at.rain, left_alone.rain) = (Int(side) % 101, Int(side) % 101)
+    looked_at.set_rain(Int(side) % 101)
+    left_alone.set_rain(Int(side) % 101)
     looked_at.step(1.0)
     left_alone.step(1.0)
 
@@ -211,7 +212,8 @@ test "looking back shows each year as it was, and the tree grows on as though no
     touching.choose_year(edit looked_at, year)
     touching.press_key(edit looked_at, :core, toward, false)
     expect looked_at.sample == core.Core(kept[year], toward * 100_000.0)
-    (looked_at.rain, looked_at.pace) = (Int(luck) % 101, :steady)
+    looked_at.set_rain(Int(luck) % 101)
+    looked_at.pace = :steady
     for then in kept[year..] {
       expect looked_at.on_show() == then
       looked_at.step(1.0)

@@ -43,7 +43,7 @@ fn first_exhibit() -> Exhibit { Exhibit(1, head_start) }
 pub fn attach(canvas: HTMLCanvasElement) { @screen = canvas }
 
 pub fn notice_visitor() { @shown.notice_visitor() }
-pub fn set_rain(rain: Rain) { @shown.rain = rain }
+pub fn set_rain(rain: Rain) { @shown.set_rain(rain) }
 pub fn zoom_by(factor: F64) { @eye.zoom_by(factor) }
 pub fn put_core_away() { @shown.put_core_away() }
 pub fn choose(chosen: Tool) { @tool = chosen }

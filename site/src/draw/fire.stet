@@ -2,7 +2,7 @@
 import gpu
 import graphics as g
 import shading { Quad, Rgba, Vec2, fract, noise, random, rgb, saturate, smoothstep, vec2 }
-import ../exhibit { Ember, ember_seconds }
+import ../flames { Ember, ember_seconds }
 import ../rules/plane { Point }
 import ./lens { Lens }
 

@@ -23,7 +23,7 @@ pub fn strokes(shown: Exhibit, time: F32) -> List<Stroke> {
   // The viewer stands wherever the lean shows best.
   lean = grown.lean.length().copysign(grown.lean.x)
   pine = Pine {
-    maturity: 1 - exp((F32(grown.age()) + F32(shown.ripeness)) / -65),
+    maturity: 1 - exp((F32(grown.age()) + F32(shown.ripeness_on_show())) / -65),
     tilt: F32(lean) * 0.42 + sin(time * 0.8) * 0.012,
     foliage: if grown.is_alive() { green } else { none },
   }

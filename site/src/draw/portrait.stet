@@ -3,7 +3,8 @@ import gpu
 import graphics as g
 import shading { Camera2d, Quad, Rgb, Vec2, abs, fract, noise, rgb, smoothstep, vec2 }
 import ../camera { Area }
-import ../exhibit { Ember, Exhibit }
+import ../exhibit { Exhibit }
+import ../flames { Ember }
 import ../rules/plane { point }
 import ./fire
 import ./lens { Lens, scatter }

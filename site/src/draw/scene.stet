@@ -91,7 +91,7 @@ fn Scene.draw_trunk(
   floor: g.Texture,
 ) {
   grown = shown.on_show()
-  stump = Stump(grown.nodes, shown.ripeness, grown.lean)
+  stump = Stump(grown.nodes, shown.ripeness_on_show(), grown.lean)
   fence = posts.all(grown, touching.holding(:post, eye))
   flames = fire.puffs(
     shown.embers_on_show(),
@@ -110,7 +110,7 @@ fn Scene.draw_trunk(
 
   posts.draw_wires(edit pass, fence, lens)
   stump.draw_bark(edit pass, @square, lens)
-  @face.draw(edit pass, @square, lens, grown, F32(shown.ripeness))
+  @face.draw(edit pass, @square, lens, grown, F32(shown.ripeness_on_show()))
   posts.draw(edit pass, fence, lens)
   fire.draw(edit pass, flames, lens)
 }

@@ -6,7 +6,7 @@ import ../session
 import ../tools { Tool }
 import ./new_seed { NewSeed }
 
-live rain = session.shown.rain
+live rain = session.shown.dial.setting
 live pace = session.shown.pace
 
 table tool_icon(choice: Tool) -> icons.Drawing {
