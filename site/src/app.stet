@@ -46,7 +46,6 @@ live can_zoom_in = session.eye.can_zoom_in()
 live is_zoomed = session.eye.is_zoomed()
 live hint = hints.current(session.tool, session.touching, session.shown)
 live sample = session.shown.sample
-live sampled_at = session.shown.sampled_at
 
 view Page() {
   <main
@@ -92,6 +91,8 @@ view Page() {
       <Controls/>
       <new_seed.Question/>
     </div>
-    if @sample is some(taken) { <Tray taken={taken} sampled_at={@sampled_at}/> }
+    if @sample is some(sample) {
+      <Tray taken={sample.taken} pulled_at={sample.pulled_at}/>
+    }
   </main>
 }

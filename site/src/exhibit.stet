@@ -1,20 +1,14 @@
 // The tree on the table, and the passing of its years.
 import ./fate
 import ./flames { Ember }
+import ./hindsight { Hindsight }
 import ./rain_dial { RainDial }
 import ./ring_clock { RingClock }
 import ./rules/core { Core }
 import ./rules/plane { Point }
 import ./rules/tree { Tree }
 import ./rules/weather { Rain }
-
-// After this many seconds with no visitor, fate takes over the tree. Later still, the table tidies
-// itself for the next person.
-const fate_waits = 45.0
-const tidying_waits = 150.0
-
-// How long a finished tree is left on show, at the least.
-const farewell_seconds = 20.0
+import ./solitude { Solitude, farewell_seconds, tidying_waits }
 
 pub table Pace | label: Str | years_a_second: F64 {
   paused       | "Pause"    | 0.0
@@ -22,23 +16,21 @@ pub table Pace | label: Str | years_a_second: F64 {
   fast         | "Hurry"    | 6.0
 }
 
-// `tree` is always the present one. While someone looks back, `past` is the tree that's on show in
-// its place, and `replayed` is how much of a year has gone by since that changed. `choice_count`
-// goes up whenever a year is chosen, even the one that's already on show.
+// The core that's in the tray, and the exhibit's `seconds` when it was pulled.
+pub data Sample { taken: Core, pulled_at: F64 }
+
+// `tree` is always the present one, even while someone looks back. `seconds` is how long it has
+// been on the table.
 pub type Exhibit {
   pub readonly tree: Tree,
   pub readonly seconds: F64 = 0.0,
-  pub readonly embers: List<Ember> = [],
-  pub readonly dial: RainDial = RainDial(),
-  pub readonly sample: Core? = none,
-  pub readonly sampled_at: F64 = 0.0,
-  pub readonly choice_count: Size = 0,
   pub pace: Pace = :steady,
-  past: Tree? = none,
-  replayed: F64 = 0.0,
-  clock: RingClock = RingClock(),
-  seconds_alone: F64 = tidying_waits,
-  seconds_finished: F64 = 0.0,
+  pub readonly clock: RingClock = RingClock(),
+  pub readonly dial: RainDial = RainDial(),
+  pub readonly hindsight: Hindsight = Hindsight(),
+  pub readonly solitude: Solitude = Solitude(),
+  pub readonly sample: Sample? = none,
+  embers: List<Ember> = [],
 }
   // The tree keeps its history until it's replanted. `step` says when tidying may do that.
   claim every method except [replant, step, tidy] { tree.keeps_history(old @tree, @tree) }
@@ -48,13 +40,15 @@ pub type Exhibit {
     identical(@clock.year_gone, old @clock.year_gone)
   }
   // What's on show in place of the present is always one of the tree's own earlier years.
-  claim if @past is some(then) {
+  claim if @hindsight.past is some(then) {
     then.age() < @tree.age() and identical(then, @tree.at_age(then.age()))
   }
   // Nothing but a visitor's choice leaves the present.
-  claim every method except [choose_year, show_year] { old @past is not none or @past is none }
+  claim every method except [choose_year] {
+    old @hindsight.past is not none or @hindsight.past is none
+  }
   // Only a tree that has died or lived its life is on its way out.
-  claim @seconds_finished == 0.0 or not @tree.is_growing()
+  claim @solitude.seconds_finished == 0.0 or not @tree.is_growing()
 
 pub fn Exhibit.new(seed: u16, age: Size) -> Exhibit {
   var exhibit = Exhibit { tree: Tree(seed) }
@@ -66,7 +60,7 @@ pub fn Exhibit.replant(edit self) {
   // The drawing tells a new tree from the old one by its seed.
   claim @tree.seed != old @tree.seed
 
-  self = Exhibit { ..Exhibit(@tree.seed +% 37, 1), seconds_alone: @seconds_alone }
+  self = Exhibit { ..Exhibit(@tree.seed +% 37, 1), solitude: @solitude.for_new_tree() }
 }
 
 pub fn Exhibit.step(edit self, seconds: F64) {
@@ -74,7 +68,7 @@ pub fn Exhibit.step(edit self, seconds: F64) {
   // A step that's as long as the farewell could do both at once, but the page never takes one.
   // Otherwise it keeps every post too, so the forest pulls none.
   claim (tree.keeps_history(old @tree, @tree) and tree.keeps_posts(old @tree, @tree))
-    or (old @seconds_alone + seconds >= tidying_waits
+    or (old @solitude.seconds_alone + seconds >= tidying_waits
       and (seconds > farewell_seconds or not old @tree.is_growing()))
 
   // While anyone looks back, the tree doesn't grow or come nearer to its next ring, and the forest
@@ -93,23 +87,22 @@ pub fn Exhibit.step(edit self, seconds: F64) {
   flames.die_down(edit @embers, seconds)
   if not @is_held() {
     years = seconds * @pace.years_a_second
-    if @is_looking_back() { @replay(years) } else { @pass_years(years) }
+    if @is_looking_back() { @hindsight.replay(@tree, years) } else { @pass_years(years) }
   }
 
-  @seconds_alone += seconds
-  if not @tree.is_growing() { @seconds_finished += seconds }
+  @solitude.advance(seconds, @tree.is_growing())
   if @is_deserted() { @tidy() }
 }
 
-pub fn Exhibit.notice_visitor(edit self) { @seconds_alone = 0.0 }
+pub fn Exhibit.notice_visitor(edit self) { @solitude.notice_visitor() }
 
-pub fn Exhibit.is_deserted(self) -> Bool { @seconds_alone >= tidying_waits }
+pub fn Exhibit.is_deserted(self) -> Bool { @solitude.is_deserted() }
 
 fn Exhibit.tidy(edit self) {
   @pace = :steady
   @return_to_present()
   @put_core_away()
-  if @seconds_finished > farewell_seconds { @replant() }
+  if @solitude.is_farewell_over() { @replant() }
 }
 
 // Fate never wounds a tree that has a wound open, so it never kills one.
@@ -127,7 +120,7 @@ fn Exhibit.meet_fate(edit self) {
 fn Exhibit.pass_years(edit self, years: F64) {
   @clock.advance(years)
   while @clock.is_ring_due() and @tree.is_growing() {
-    if @seconds_alone >= fate_waits { @meet_fate() }
+    if @solitude.is_left_to_fate() { @meet_fate() }
     @add_ring()
     @clock.begin_ring()
   }
@@ -140,10 +133,10 @@ fn Exhibit.add_ring(edit self) {
 
 pub fn Exhibit.set_rain(edit self, setting: Rain) { @dial.setting = setting }
 
-pub fn Exhibit.is_looking_back(self) -> Bool { @past is not none }
+pub fn Exhibit.is_looking_back(self) -> Bool { @hindsight.past is not none }
 
 pub fn Exhibit.on_show(self) -> read Tree {
-  if @past is some(then) { then } else { @tree }
+  if @hindsight.past is some(then) { then } else { @tree }
 }
 
 // The number of the newest ring that's on show, counted from 0.
@@ -172,26 +165,10 @@ pub fn Exhibit.choose_year(edit self, year: Size) {
 
   @make_ready()
   @pace = :paused
-  @replayed = 0.0
-  @choice_count += 1
-  @show_year(year)
+  @hindsight.choose(@tree, year)
 }
 
-pub fn Exhibit.return_to_present(edit self) { @past = none }
-
-// The newest year is the present, and so is any after it.
-fn Exhibit.show_year(edit self, year: Size) {
-  @past = if year < @tree.age() - 1 { @tree.at_age(year + 1) } else { none }
-}
-
-// It goes a whole ring at a time, since a year's char and posts stand on the outside of its ring.
-fn Exhibit.replay(edit self, years: F64) {
-  @replayed += years
-  while @replayed >= 1.0 and @is_looking_back() {
-    @replayed -= 1.0
-    @show_year(@on_show().age())
-  }
-}
+pub fn Exhibit.return_to_present(edit self) { @hindsight.end() }
 
 // The years wait while a visitor is at work, so that one gesture happens in one year.
 pub fn Exhibit.hold_time(edit self) {
@@ -222,10 +199,14 @@ pub fn Exhibit.pull_post(edit self, post: Point) { @tree.pull_post(post) }
 pub fn Exhibit.pull_core(edit self, tip: Point) {
   // It's a core of the year that's on show.
   spec bored = Core((old self).on_show(), tip)
-  claim identical(@sample, if bored.years.is_empty() { old @sample } else { some(bored) })
+  claim if bored.years.is_empty() {
+    identical(@sample, old @sample)
+  } else {
+    identical(@sample?.taken, some(bored))
+  }
 
   taken = Core(@on_show(), tip)
-  if not taken.years.is_empty() { (@sample, @sampled_at) = (some(taken), @seconds) }
+  if not taken.years.is_empty() { @sample = Sample { taken, pulled_at: @seconds } }
 }
 
 pub fn Exhibit.put_core_away(edit self) { @sample = none }

@@ -178,7 +178,7 @@ test "an earlier year lets go of such fingers and keys for good, but not of a bo
   }
 
   expect shown.tree == before and not shown.is_held()
-  expect shown.sample?.years.size == if is_back { 30 } else { 11 }
+  expect shown.sample?.taken.years.size == if is_back { 30 } else { 11 }
 }
 
 test "choosing the present lets go of nobody, and an earlier year doesn't leave the years held" {
@@ -211,7 +211,7 @@ test "looking back shows each year as it was, and the tree grows on as though no
     year = Int(luck) % kept.size
     touching.choose_year(edit looked_at, year)
     touching.press_key(edit looked_at, :core, toward, false)
-    expect looked_at.sample == core.Core(kept[year], toward * 100_000.0)
+    expect looked_at.sample?.taken == core.Core(kept[year], toward * 100_000.0)
     looked_at.set_rain(Int(luck) % 101)
     looked_at.pace = :steady
     for then in kept[year..] {

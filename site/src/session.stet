@@ -34,7 +34,7 @@ pub var slot_shape = 30.0
 
 pub live year = @shown.year_on_show()
 pub live newest_year = @shown.tree.age() - 1
-pub live choice_count = @shown.choice_count
+pub live choice_count = @shown.hindsight.choice_count
 pub live is_looking_back = @shown.is_looking_back()
 pub live is_waiting_for_picture = @has_lost_gpu and not @touching.can_see
 

@@ -5,7 +5,7 @@ import gpu
 import graphics as g
 import shading { Camera2d, Vec2 }
 import ../camera { Area, Camera }
-import ../exhibit { Exhibit }
+import ../exhibit { Exhibit, Sample }
 import ../hands { Hands }
 import ../rules/plane { Point }
 import ./bark { Stump }
@@ -123,9 +123,9 @@ fn Scene.draw_core(
   layout: Layout,
   screen: Lens,
 ) {
-  taken = shown.sample else return
+  Sample { taken, pulled_at } = shown.sample else return
   sample.draw_lines(edit pass, [taken.heading * taken.length], eye, screen)
   sample.draw_tray(edit pass, layout.tray, screen)
-  seconds = F32(shown.seconds - shown.sampled_at)
+  seconds = F32(shown.seconds - pulled_at)
   sample.draw_rod(edit pass, @square, taken, seconds, eye, layout.slot, screen)
 }

@@ -10,7 +10,7 @@ import ./year_list { YearList }
 // The style sheet makes the core about five letters thick.
 const letters_thick = 5.0
 
-pub view Tray(taken: Core, sampled_at: F64) {
+pub view Tray(taken: Core, pulled_at: F64) {
   var is_listing = false
   live letter = 1.0 / (session.slot_shape * letters_thick)
   live flags = labels.arranged(labels.all(taken), @letter)
@@ -41,7 +41,7 @@ pub view Tray(taken: Core, sampled_at: F64) {
       </button>
     </header>
     // Each new core's labels wait for it to land.
-    <div id="slot" key="{sampled_at}">
+    <div id="slot" key="{pulled_at}">
       <Rod taken={taken}/>
       for tick in labels.ticks(taken, @flags, @letter) {
         <span class="tick" style.left="{tick.at * 100.0}%">{tick.year}</span>
