@@ -8,6 +8,7 @@ import ./rules/fencing
 import ./rules/tree { Tree }
 import ./session
 import ./taps
+import ./tidying
 import ./views/controls { Controls }
 import ./views/handle { Handle }
 import ./views/new_seed
@@ -16,7 +17,10 @@ import ./views/timeline { Timeline }
 import ./views/tray { Tray }
 
 // After the first, a tree is started only by "Start over", or by a frame that tidies the table.
-claim never uses Tree.new except [session.first_exhibit, new_seed.start_over, Exhibit.step]
+claim never uses Tree.new except [session.first_exhibit, new_seed.start_over, tidying.step_and_tidy]
+
+// Every frame goes through the tidying, whose claims say what a frame may do.
+claim never uses Exhibit.step except [tidying.step_and_tidy]
 
 // Only the lifting of a finger lets go of the years, and the hands see that it's the last one. An
 // outage lifts them all, and an earlier year lifts those that could change the tree.

@@ -8,7 +8,7 @@ import ./rules/core { Core }
 import ./rules/plane { Point }
 import ./rules/tree { Tree }
 import ./rules/weather { Rain }
-import ./solitude { Solitude, farewell_seconds, tidying_waits }
+import ./solitude { Solitude }
 
 pub table Pace | label: Str | years_a_second: F64 {
   paused       | "Pause"    | 0.0
@@ -32,11 +32,11 @@ pub type Exhibit {
   pub readonly sample: Sample? = none,
   embers: List<Ember> = [],
 }
-  // The tree keeps its history until it's replanted. `step` says when tidying may do that.
-  claim every method except [replant, step, tidy] { tree.keeps_history(old @tree, @tree) }
-  claim every method except [pull_post, replant, step, tidy] { tree.keeps_posts(old @tree, @tree) }
+  // The tree keeps its history until it's replanted. tidying.stet says when a frame does that.
+  claim every method except [replant] { tree.keeps_history(old @tree, @tree) }
+  claim every method except [pull_post, replant] { tree.keeps_posts(old @tree, @tree) }
   // Only a frame brings the next ring nearer.
-  claim every method except [replant, step, tidy, pass_years] {
+  claim every method except [replant, step, pass_years] {
     identical(@clock.year_gone, old @clock.year_gone)
   }
   // What's on show in place of the present is always one of the tree's own earlier years.
@@ -64,24 +64,6 @@ pub fn Exhibit.replant(edit self) {
 }
 
 pub fn Exhibit.step(edit self, seconds: F64) {
-  // A frame takes a tree away only if nobody is at the table, and it had already stopped growing.
-  // A step that's as long as the farewell could do both at once, but the page never takes one.
-  // Otherwise it keeps every post too, so the forest pulls none.
-  claim (tree.keeps_history(old @tree, @tree) and tree.keeps_posts(old @tree, @tree))
-    or (old @solitude.seconds_alone + seconds >= tidying_waits
-      and (seconds > farewell_seconds or not old @tree.is_growing()))
-
-  // While anyone looks back, the tree doesn't grow or come nearer to its next ring, and the forest
-  // touches neither it nor the dial. A deserted table always returns to the present.
-  claim if old @is_looking_back() and not @is_deserted() {
-    identical(@tree, old @tree)
-      and identical(@clock.year_gone, old @clock.year_gone)
-      and @dial.setting == old @dial.setting
-      and identical(@sample, old @sample)
-  }
-
-  claim not (@is_deserted() and @is_looking_back())
-
   @seconds += seconds
   @dial.water_ground(seconds)
   flames.die_down(edit @embers, seconds)
@@ -91,19 +73,9 @@ pub fn Exhibit.step(edit self, seconds: F64) {
   }
 
   @solitude.advance(seconds, @tree.is_growing())
-  if @is_deserted() { @tidy() }
 }
 
 pub fn Exhibit.notice_visitor(edit self) { @solitude.notice_visitor() }
-
-pub fn Exhibit.is_deserted(self) -> Bool { @solitude.is_deserted() }
-
-fn Exhibit.tidy(edit self) {
-  @pace = :steady
-  @return_to_present()
-  @put_core_away()
-  if @solitude.is_farewell_over() { @replant() }
-}
 
 // Fate never wounds a tree that has a wound open, so it never kills one.
 fn Exhibit.meet_fate(edit self) {

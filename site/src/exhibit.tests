@@ -1,5 +1,15 @@
+import ./camera { Area, Camera }
+import ./tidying
+import ./tools { Tool }
+
+// One frame as the page runs it, with its tidying.
+pub fn run_frame(edit shown: Exhibit) {
+  var eye = Camera.framing([], Area { center: plane.pith, size: plane.pith }), tool = Tool.core
+  tidying.step_and_tidy(edit shown, edit eye, edit tool, 0.25)
+}
+
 fn run(edit shown: Exhibit, seconds: Int) {
-  for _ in 0..seconds * 4 { shown.step(0.25) }
+  for _ in 0..seconds * 4 { run_frame(edit shown) }
 }
 
 test "years pass at the chosen pace" {

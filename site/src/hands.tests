@@ -55,7 +55,7 @@ fn Touch.play(self, edit touching: Hands, edit shown: Exhibit) -> F64 {
     :cancel => touching.let_go_of_finger(edit shown, @id)
     :arrow(tool) => use_on_side(edit shown, tool, plane.heading(F64(@x)))
     :frame | :wait => for _ in 0..(if @gesture == :wait { 24 } else { 1 }) {
-      shown.step(0.25)
+      exhibit.run_frame(edit shown)
       if not shown.is_held() { free += 0.25 }
     }
   }

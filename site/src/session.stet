@@ -12,6 +12,7 @@ import ./keyboard
 import ./rules/plane { Point, point }
 import ./rules/weather { Rain }
 import ./stray_taps
+import ./tidying
 import ./tools { Tool }
 
 // The first tree has a head start, so that there are rings to look at from the first moment.
@@ -168,18 +169,11 @@ task play {
     // A hidden tab gets no frames, so the gap is limited.
     seconds = ((now - last_frame) / 1000.0).clamp(0.0, 0.25)
     last_frame = now
-    @shown.step(seconds)
-    if @shown.is_deserted() { tidy() }
+    tidying.step_and_tidy(edit @shown, edit @eye, edit @tool, seconds)
 
     // The face holds still under a finger.
     if not @shown.is_held() { @eye.follow(@shown.tree.nodes, area_of("#stage"), seconds) }
   }
-}
-
-// The exhibit tidies itself, and this does the rest. A newcomer's first touch mustn't do harm.
-fn tidy() {
-  zoom_by(0.0)
-  choose(:core)
 }
 
 // The style sheet lays the page out, and the GPU draws wherever it has left room.
