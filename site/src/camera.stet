@@ -20,7 +20,7 @@ pub type Camera {
   fit: F64,
   span: Point,
   zoom: F64 = 1.0,
-  pan: Point = plane.pith,
+  pan: Point = plane.zero,
 }
 
 pub fn Camera.framing(nodes: [Node], stage: Area) -> Camera {

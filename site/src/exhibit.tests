@@ -4,7 +4,7 @@ import ./tools { Tool }
 
 // One frame as the page runs it, with its tidying.
 pub fn run_frame(edit shown: Exhibit) {
-  var eye = Camera.framing([], Area { center: plane.pith, size: plane.pith }), tool = Tool.core
+  var eye = Camera.framing([], Area { center: plane.zero, size: plane.zero }), tool = Tool.core
   tidying.step_and_tidy(edit shown, edit eye, edit tool, 0.25)
 }
 

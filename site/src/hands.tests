@@ -5,7 +5,7 @@ import ./rules/core
 import ./rules/plane { point }
 
 // With this camera, a pixel and the place under it have the same numbers.
-const eye = Camera.framing([], camera.Area { center: plane.pith, size: point(150.0, 150.0) })
+const eye = Camera.framing([], camera.Area { center: plane.zero, size: point(150.0, 150.0) })
 
 test "three visitors can burn, push and fence the tree at the same time" {
   var shown = Exhibit(1, 30), touching = Hands()
@@ -232,7 +232,7 @@ fn fenced(sides: [Point]) -> Exhibit {
 
 // The same camera, with this many pixels for each millimeter.
 fn eye_at(scale: F64) -> Camera {
-  Camera.framing([], camera.Area { center: plane.pith, size: point(150.0, 150.0) * scale })
+  Camera.framing([], camera.Area { center: plane.zero, size: point(150.0, 150.0) * scale })
 }
 
 fn drag(edit shown: Exhibit, seen_by: Camera, from: Point, to: Point) {

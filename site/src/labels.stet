@@ -214,19 +214,19 @@ pub fn stretches_of(taken: Core, year: Int) -> List<(F64, F64)> {
     .map(piece => (piece.from / taken.length, piece.to / taken.length))
 }
 
-pub data Tick { key year: Int, at: F64 }
+pub data Tick { key calendar_year: Int, at: F64 }
 
 // The decades that there's room to mark, each at the end of its ring.
 pub fn ticks(taken: Core, placed: [Placed], letter: F64) -> List<Tick> {
   var found = List<Tick>()
   for year in taken.years {
     tick = Tick {
-      year: story.calendar_year(year.number),
+      calendar_year: story.calendar_year(year.number),
       at: taken.end_of(year.number) / taken.length,
     }
 
     has_room = tick.at - (found.last()?.at else -1.0) > 6.0 * letter
-    if tick.year % 10 != 0 or year.is_missing or not has_room { continue }
+    if tick.calendar_year % 10 != 0 or year.is_missing or not has_room { continue }
     if not placed.any(one => one.passes_below(tick.at, 2.5 * letter)) { found.push(tick) }
   }
 

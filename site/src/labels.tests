@@ -32,8 +32,8 @@ test "a short core has no labels for later years" {
 
 test "a missing year gets no tick, and nor does a crowded one" {
   taken = Core(eventful(), point(900.0, 0.0))
-  expect ticks(taken, [], 0.01).map(tick => tick.year) == [1730, 1740, 1750]
-  expect ticks(taken, [], 0.08).map(tick => tick.year) == [1730, 1750]
+  expect ticks(taken, [], 0.01).map(tick => tick.calendar_year) == [1730, 1740, 1750]
+  expect ticks(taken, [], 0.08).map(tick => tick.calendar_year) == [1730, 1750]
 }
 
 test "no label is dropped, covers another or hangs off the core" (deeds: [Deed; 10]) {
@@ -103,8 +103,9 @@ test "a decade gets no number where a Missing label's line would cross it" {
   grown.scorch(point(1.0, 0.0))
   grow_for(edit grown, 4)
   taken = Core(grown, point(900.0, 0.0))
-  expect ticks(taken, [], 0.01).map(tick => tick.year) == [1730, 1740, 1750]
-  expect ticks(taken, arranged(all(taken), 0.01), 0.01).map(tick => tick.year) == [1730, 1740]
+  expect ticks(taken, [], 0.01).map(tick => tick.calendar_year) == [1730, 1740, 1750]
+  expect ticks(taken, arranged(all(taken), 0.01), 0.01).map(tick => tick.calendar_year)
+    == [1730, 1740]
 }
 
 test "a year is marked on each piece of its wood, at its gap, or nowhere if it isn't listed" {

@@ -23,18 +23,22 @@ const handle_radius = 24.0
 
 pub var shown = first_exhibit()
 pub var tool = Tool.core
-pub var eye = Camera.framing([], Area { center: plane.pith, size: plane.pith })
+pub var eye = Camera.framing([], Area { center: plane.zero, size: plane.zero })
 pub var touching = Hands(can_see: false)
-var looking = gestures.Pointers.new()
 pub var has_gpu: Bool? = none
 var has_lost_gpu = false
 var screen: HTMLCanvasElement? = none
 
+// The fingers that came down with Look closer, which move the camera and never reach the hands.
+var camera_fingers = gestures.Pointers.new()
+
 // The length of the core in the tray, over its thickness.
 pub var slot_shape = 30.0
 
-pub live year = @shown.year_on_show()
+// Like every `year` in the program, these count from 0. story.calendar_year gives the plaque's.
+pub live year_on_show = @shown.year_on_show()
 pub live newest_year = @shown.tree.age() - 1
+
 pub live choice_count = @shown.hindsight.choice_count
 pub live is_looking_back = @shown.is_looking_back()
 pub live is_waiting_for_picture = @has_lost_gpu and not @touching.can_see
@@ -79,22 +83,22 @@ pub fn press(event: PointerEvent) {
 
   if event.button != 0 or not @touching.can_see or stray_taps.is_stray(event) { return }
   is_on_handle = plane.distance(pixel_of(event), @eye.to_screen(plane.pith)) < handle_radius
-  joins_pinch = @tool == :look and @looking.count() > 0
+  joins_pinch = @tool == :look and @camera_fingers.count() > 0
   held: Tool = if is_on_handle and not joins_pinch { :core } else { @tool }
   if held == :look {
-    @looking.press(event)
+    @camera_fingers.press(event)
   } else {
     @touching.press(edit @shown, @eye, event.id, held, pixel_of(event))
   }
 }
 
 pub fn slide(event: PointerEvent) {
-  if @looking.move(event) is some(motion) { move_camera(motion) }
+  if @camera_fingers.move(event) is some(motion) { move_camera(motion) }
   @touching.slide(edit @shown, @eye, event.id, pixel_of(event))
 }
 
 pub fn lift(event: PointerEvent) {
-  was_tap = @looking.lift(event)
+  was_tap = @camera_fingers.lift(event)
   if was_tap {
     move_camera(gestures.Motion { x: event.x, y: event.y, scale: 2.0 })
   }
@@ -103,7 +107,7 @@ pub fn lift(event: PointerEvent) {
 }
 
 pub fn cancel(event: PointerEvent) {
-  @looking.cancel(event)
+  @camera_fingers.cancel(event)
   @touching.let_go_of_finger(edit @shown, event.id)
 }
 
@@ -114,7 +118,7 @@ pub fn press_key(event: KeyEvent) {
   if @tool != :look {
     @touching.press_key(edit @shown, @tool, side, event.repeat, has_shift: event.shift)
   } else if @touching.can_see {
-    @eye.pinch(side * 80.0, plane.pith, 1.0)
+    @eye.pinch(side * 80.0, plane.zero, 1.0)
   }
 }
 
@@ -143,7 +147,7 @@ task find_gpu {
       await gpu.lost()
       (@has_gpu, @has_lost_gpu) = (none, true)
       @touching.lose_sight(edit @shown)
-      @looking = gestures.Pointers.new()
+      @camera_fingers = gestures.Pointers.new()
     }
 
     await sleep(2s)

@@ -8,7 +8,9 @@ import ./rules/wounds
 // A tree that lives its whole life lays its last ring in 2026.
 const sprouting_year = 1727
 
-pub fn calendar_year(ring_number: Int) -> Int { sprouting_year + ring_number }
+// A plain `year` is always a ring's number, counted from 0. The year that a visitor reads is always
+// called a `calendar_year`.
+pub fn calendar_year(year: Int) -> Int { sprouting_year + year }
 
 pub fn width(grown: Tree) -> Text { "{(edge.radius(grown.nodes) / 5.0).to_fixed(0)} cm" }
 

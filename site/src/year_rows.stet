@@ -5,12 +5,15 @@ import ./rules/core { Core }
 import ./rules/weather
 import ./story
 
-pub data Row { number: Size, year: Text, wood: Text, rain: Text, events: Text }
+pub data Row { year: Size, calendar_year: Text, wood: Text, rain: Text, events: Text }
 pub Row is fields.Fields
 
 pub fn all(taken: Core) -> List<Row> {
   claim result.size == taken.years.size
-  claim every i, row in result { row.number == i and row.year == "{story.calendar_year(i)}" }
+  claim every i, row in result {
+    row.year == i and row.calendar_year == "{story.calendar_year(i)}"
+  }
+
   claim every i, row in result {
     (row.wood == "Missing") == not taken.pieces.any(piece => piece.year == i)
   }
@@ -18,8 +21,8 @@ pub fn all(taken: Core) -> List<Row> {
   claim every i, row in result { row.rain == weather.spell(taken.years[i].rain).label }
 
   taken.years.map(year => Row {
-    number: year.number,
-    year: "{story.calendar_year(year.number)}",
+    year: year.number,
+    calendar_year: "{story.calendar_year(year.number)}",
     wood: if year.is_missing { "Missing" } else { story.ring_width(taken, year) },
     rain: weather.spell(year.rain).label,
     events: taken.events

@@ -27,7 +27,7 @@ test "the rows, the labels and the summary all say what the core holds" (
   rows = all(taken)
   var missing = List<Int>()
   for year, row in rows {
-    expect row.year == "{1727 + year}"
+    expect row.calendar_year == "{1727 + year}"
     var width = 0.0
     for piece in taken.pieces.filter(one => one.year == year) { width += piece.to - piece.from }
     if width == 0.0 {
@@ -51,7 +51,9 @@ test "the rows, the labels and the summary all say what the core holds" (
       .filter(event => event.happening == happening and event.year < rows.size)
       .map(event => 1727 + event.year)
     expect years_labeled(taken, words) == years
-    expect rows.filter(row => row.events.contains(words)).filter_map(row => row.year.to_int())
+    expect rows
+        .filter(row => row.events.contains(words))
+        .filter_map(row => row.calendar_year.to_int())
       == years
   }
 
@@ -71,7 +73,7 @@ fn check_against_whole(grown: Tree, heading: Point, stops: [F64]) -> Int {
     rows = all(taken)
     for year, row in rows {
       if row.wood == "Missing" { continue }
-      expect story.finding(taken, year) == "{row.year}: {row.wood}"
+      expect story.finding(taken, year) == "{row.calendar_year}: {row.wood}"
       if whole.width_of(year) - taken.width_of(year) > 1e-6 {
         expect row.wood == "{story.millimeters(taken.width_of(year))} (cut)"
       } else {

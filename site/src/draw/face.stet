@@ -1,7 +1,7 @@
 // The sawn face: all of a tree's rings and scars, as they're kept on the GPU.
 import gpu
 import graphics as g
-import shading { Quad, Vec2, rgb, vec2 }
+import shading { Quad, Vec2, vec2 }
 import ../rules/tree { Tree }
 import ./lens { Lens }
 import ./scars { Streak }
@@ -72,7 +72,7 @@ fn draw_pith(edit pass: g.RenderPass, lens: Lens) {
     radius => Quad.square(vec2(0, 0), radius + lens.pixel),
     (pixel, radius) => {
       at = pixel.position_2d()
-      (rgb(0.14, 0.05, 0.02) * (1 + lens.speckle(at, 0.3))).with_alpha(
+      (wood.pith_brown * (1 + lens.speckle(at, 0.3))).with_alpha(
         lens.coverage(radius - at.length())
       )
     },

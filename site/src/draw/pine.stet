@@ -5,6 +5,7 @@ import shading {
 }
 import ../exhibit { Exhibit }
 import ./lens { Lens, offset_from_line }
+import ./posts { fence_gray }
 
 const bough_count = 30
 const trunk_color = rgb(0.16, 0.06, 0.025)
@@ -95,15 +96,15 @@ fn Pine.add_bough(self, edit all: List<Stroke>, k: Int, seed: Int) {
 }
 
 fn Pine.add_fence(self, edit all: List<Stroke>, side: F32) {
-  (start, gray) = (@girth(0) + 0.002, rgb(0.3, 0.31, 0.32))
+  start = @girth(0) + 0.002
   for k in 0..6 {
     x = side * (start + F32(k) * 0.12)
-    all.push(Stroke { from: vec2(x, 0.008), to: vec2(x, -0.055), radius: 0.005, color: gray })
+    all.push(Stroke { from: vec2(x, 0.008), to: vec2(x, -0.055), radius: 0.005, color: fence_gray })
     all.push(Stroke {
       from: vec2(x, -0.04),
       to: vec2(x + side * 0.12, -0.04),
       radius: 0.001,
-      color: gray,
+      color: fence_gray,
     })
   }
 }

@@ -9,6 +9,8 @@ import ../rules/tree { Tree }
 import ./lens { Lens }
 import ./wood
 
+pub const fence_gray = rgb(0.3, 0.31, 0.32)
+
 const wire_length = 4000
 const barb_spacing = 70
 
@@ -54,8 +56,8 @@ pub fn draw_holes(edit pass: g.RenderPass, grown: Tree, floor: g.Texture, lens: 
   )
 }
 
-// A post that was set after `grown`, and then swallowed, would show as a hole in the ghost.
-pub fn fill_holes(edit pass: g.RenderPass, present: Tree, grown: Tree) {
+// A post that was set after `grown`, and then swallowed, would otherwise leave a gap in the ghost.
+pub fn draw_ghosts(edit pass: g.RenderPass, present: Tree, grown: Tree) {
   swallowed = present.posts.filter(at => not grown.posts.has(at) and present.has_swallowed(at))
   pass.draw_quads(
     gpu.Buffer.of(swallowed.map(at => at.to_f32())),
@@ -78,7 +80,7 @@ fn Post.wire_color(self, offset: Vec2, lens: Lens) -> Rgba {
   from_barb = (fract(along / barb_spacing) - 0.5) * barb_spacing
   barb = lens.line(abs(from_barb) - abs(across) * 0.6, 2.2 * smoothstep(9, 2, abs(across)))
   strands = lens.line(abs(across) - abs(twist), 1.8)
-  steel = rgb(0.3, 0.31, 0.32).mix(rgb(0.22, 0.08, 0.03), noise(vec2(along * 0.05, 0)))
+  steel = fence_gray.mix(rgb(0.22, 0.08, 0.03), noise(vec2(along * 0.05, 0)))
   (steel * (1 + twist * across * 0.2)).with_alpha(max(strands, barb) * @opacity)
 }
 
@@ -89,7 +91,7 @@ fn Post.face_color(self, offset: Vec2, lens: Lens) -> Rgba {
   rings = sin(from_heart.length() * 1.3 + noise(bearing * 2) * 3) * smoothstep(2.6, 1, lens.pixel)
   crack = smoothstep(0.82, 0.92, noise(bearing * 9) * smoothstep(0, 22, from_heart.length()))
   rim = lens.coverage(offset.length() - post_radius + 2.2)
-  cedar = rgb(0.3, 0.31, 0.32) * (1 + rings * 0.3 + lens.speckle(offset, 1) * 0.4)
+  cedar = fence_gray * (1 + rings * 0.3 + lens.speckle(offset, 1) * 0.4)
   (cedar * (1 - max(crack, rim) * 0.9)).with_alpha(
     lens.coverage(post_radius - offset.length()) * @opacity
   )

@@ -8,6 +8,7 @@ import ../rules/core { Core, Inclusion }
 import ../rules/plane { Point }
 import ./bark
 import ./lens { Lens, offset_from_line }
+import ./posts
 import ./wood
 
 const flight_seconds = 0.9
@@ -29,9 +30,9 @@ Pose is vector
 
 // Bark has a shader of its own.
 table inclusion_color(stuff: core.Stuff) -> Rgb? {
-  :pith => rgb(0.14, 0.05, 0.02)
+  :pith => wood.pith_brown
   :char => rgb(0.004, 0.004, 0.004)
-  :post => rgb(0.3, 0.31, 0.32)
+  :post => posts.fence_gray
   :bark => none
 }
 

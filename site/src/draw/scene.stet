@@ -46,7 +46,7 @@ pub fn Scene.draw(
 
   // An F32 is too coarse for a clock that runs all day, so the shaders' starts again each hour.
   time = F32(shown.seconds.floor_mod(3600.0))
-  corner = plane.point(0.0, 0.0)
+  corner = plane.zero
   lens = lens_on(eye.to_face(corner), layout.window_size / eye.scale(), frame, time)
   screen = lens_on(corner, layout.window_size, frame, time)
   moisture = F32(shown.moisture_on_show())
@@ -105,7 +105,7 @@ fn Scene.draw_trunk(
   stump.draw_side(edit pass, @square, lens)
   if shown.is_looking_back() {
     @face.draw_ghost(edit pass, @square, lens, grown)
-    posts.fill_holes(edit pass, shown.tree, grown)
+    posts.draw_ghosts(edit pass, shown.tree, grown)
   }
 
   posts.draw_wires(edit pass, fence, lens)

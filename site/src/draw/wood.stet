@@ -9,6 +9,8 @@ import ../rules/ring { Grain, Ring }
 import ../rules/weather
 import ./lens { Lens, scatter }
 
+pub const pith_brown = rgb(0.14, 0.05, 0.02)
+
 const sapwood = rgb(0.9, 0.66, 0.33)
 const heartwood = rgb(0.66, 0.28, 0.08)
 const pitch = rgb(0.6, 0.21, 0.025)

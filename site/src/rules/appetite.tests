@@ -1,4 +1,4 @@
-const fair = Season { seed: 1, age: 50, rain: 50, lean: plane.pith }
+const fair = Season { seed: 1, age: 50, rain: 50, lean: plane.zero }
 
 fn appetites(nodes: [Node], season: Season) -> List<F64> {
   bids(nodes, edge.shapes(nodes), season).map(bid => F64(bid.appetite))

@@ -5,6 +5,9 @@ pub type Point = vectors.Vec2<F64>
 
 pub const pith = point(0.0, 0.0)
 
+// For a Point that isn't a place on the face, such as a size, a shift, a lean or a pixel.
+pub const zero = point(0.0, 0.0)
+
 pub fn point(x: F64, y: F64) -> Point { vectors.vec2(x, y) }
 
 pub fn heading(angle: F64) -> Point { point(angle.cos(), angle.sin()) }

@@ -1,6 +1,6 @@
 import ./specimens
 
-const fair = Season { seed: 1, age: 50, rain: 50, lean: plane.pith }
+const fair = Season { seed: 1, age: 50, rain: 50, lean: plane.zero }
 
 fn outline(ring: Ring) -> List<Node> {
   ring.grains.map(grain => Node { at: grain.outer, was: grain.inner })

@@ -46,7 +46,7 @@ pub type Tree {
   pub readonly seed: u16,
   pub readonly rings: List<Ring> = [],
   pub readonly nodes: List<Node>,
-  pub readonly lean: Point = plane.pith,
+  pub readonly lean: Point = plane.zero,
   pub readonly posts: List<Point> = [],
   pub readonly holes: List<Point> = [],
   pub readonly events: List<Event> = [],

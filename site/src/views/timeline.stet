@@ -10,8 +10,8 @@ pub view Timeline() {
   <section id="timeline" class="panel" aria-label="Looking back">
     <button
       aria-label="Earlier"
-      aria-disabled={session.year == 0}
-      on.click={if session.year > 0 { session.choose_year(session.year - 1) }}
+      aria-disabled={session.year_on_show == 0}
+      on.click={if session.year_on_show > 0 { session.choose_year(session.year_on_show - 1) }}
     >
       <Icon name={icons.chevron_left}/>
       <span>"Earlier"</span>
@@ -20,7 +20,7 @@ pub view Timeline() {
     <button
       aria-label="Later"
       aria-disabled={not session.is_looking_back}
-      on.click={if session.is_looking_back { session.choose_year(session.year + 1) }}
+      on.click={if session.is_looking_back { session.choose_year(session.year_on_show + 1) }}
     >
       <span>"Later"</span>
       <Icon name={icons.chevron_right}/>
@@ -55,7 +55,7 @@ view Slider() {
       aria-label="Year"
       min={first}
       max={last}
-      value={story.calendar_year(session.year)}
+      value={story.calendar_year(session.year_on_show)}
       on.input={session.choose_year(value - first)}
     />
     <p aria-hidden="true"><span>{first}</span><span>"Year"</span><span>{last}</span></p>

@@ -44,7 +44,7 @@ pub view Tray(taken: Core, pulled_at: F64) {
     <div id="slot" key="{pulled_at}">
       <Rod taken={taken}/>
       for tick in labels.ticks(taken, @flags, @letter) {
-        <span class="tick" style.left="{tick.at * 100.0}%">{tick.year}</span>
+        <span class="tick" style.left="{tick.at * 100.0}%">{tick.calendar_year}</span>
       }
       <ul aria-label="Events">
         for i, placed in @flags key i {
@@ -57,7 +57,7 @@ pub view Tray(taken: Core, pulled_at: F64) {
 }
 
 view Finding(taken: Core) {
-  if story.finding(taken, session.year) is some(words) { <p id="finding">{words}</p> }
+  if story.finding(taken, session.year_on_show) is some(words) { <p id="finding">{words}</p> }
 }
 
 // This lies over the picture of the core, to take its touches and mark the plaque's year.
@@ -69,7 +69,7 @@ view Rod(taken: Core) {
     on.pointerdown={session.press_year(event, year_under(event))}
     on.pointermove={session.slide_year(event, year_under(event))}
   >
-    for i, (from, to) in labels.stretches_of(taken, session.year) key i {
+    for i, (from, to) in labels.stretches_of(taken, session.year_on_show) key i {
       <i style.left="{(from + to) * 50.0}%" style.width="{(to - from) * 100.0}%"></i>
     }
   </div>

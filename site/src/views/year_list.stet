@@ -9,7 +9,7 @@ import ./scrolling
 
 pub view YearList(taken: Core, on.close) {
   live columns = [
-    data_table.column("year", "Year"),
+    data_table.column("calendar_year", "Year"),
     data_table.column("wood", "Wood", sortable: false, cell_class: "wrap"),
     data_table.column("rain", "Rain", sortable: false),
     data_table.column("events", "Events", sortable: false, cell_class: "wrap"),
@@ -18,7 +18,8 @@ pub view YearList(taken: Core, on.close) {
   // One page has all the years, so that each column can be as wide as its longest words.
   var query = data_table.Query { page_size: tree.lifespan }
   live rows = year_rows.all(taken)
-  live years = data_table.table(@rows, row => row.year, @columns, @query, on.query: @query = value)
+  live years =
+    data_table.table(@rows, row => row.calendar_year, @columns, @query, on.query: @query = value)
 
   // The year of the row that was last pressed, until that press ends.
   var pressed: Size? = none
@@ -31,7 +32,7 @@ pub view YearList(taken: Core, on.close) {
 
     if @choices_seen == session.choice_count { return }
     @choices_seen = session.choice_count
-    if session.year < @rows.size { scrolling.reveal_row("row-{session.year}") }
+    if session.year_on_show < @rows.size { scrolling.reveal_row("row-{session.year_on_show}") }
   }
 
   fn lift(event: PointerEvent) {
@@ -67,11 +68,11 @@ pub view YearList(taken: Core, on.close) {
       view row(index, row) {
         <data_table.TableRow
           table={@years}
-          id="row-{row.record.number}"
+          id="row-{row.record.year}"
           index={index}
           row={row}
-          aria-current={row.record.number == session.year}
-          on.pointerdown={@pressed = row.record.number}
+          aria-current={row.record.year == session.year_on_show}
+          on.pointerdown={@pressed = row.record.year}
         >
           view cell(record, field) {
             text = @years.cell_text(record, field)
