@@ -66,6 +66,7 @@ pub fn Finger.lift(self, edit shown: Exhibit, eye: Camera) {
 
 // The post that this finger would pull if it were lifted now.
 pub fn Finger.pulled_post(self) -> Point? {
+  if @tool != :post { return none }
   grip = try @grip
   if plane.distance(grip.start, @pixel) >= pull_length { grip.post } else { none }
 }
