@@ -1,4 +1,5 @@
 import ./camera { Area, Camera }
+import ./rules/specimens
 import ./tidying
 import ./tools { Tool }
 
@@ -69,7 +70,7 @@ test "a deserted table puts its core away and starts the years again" {
 
 test "a dead tree stays for as long as anyone is there, and then for two and a half minutes" {
   var shown = Exhibit(1, 10)
-  for step in 0..13 { shown.scorch(plane.heading(F64(step) * 0.5)) }
+  for side in specimens.all_round { shown.scorch(side) }
   for _ in 0..3 {
     shown.notice_visitor()
     run(edit shown, 149)

@@ -3,7 +3,7 @@ import ./rules/plane { point }
 import ./rules/specimens { Deed, aged, grow_for }
 import ./rules/tree { Tree }
 
-fn eventful() -> Tree {
+fn parched_then_burned() -> Tree {
   var grown = aged(1, 20)
   grow_for(edit grown, 3, rain: 15)
   grow_for(edit grown, 1, rain: 90)
@@ -15,7 +15,7 @@ fn eventful() -> Tree {
 }
 
 test "a core is labeled with the events of its years" {
-  taken = Core(eventful(), point(900.0, 0.0))
+  taken = Core(parched_then_burned(), point(900.0, 0.0))
   found = all(taken)
   expect found.map(label => label.text())
     == ["Lean 1750", "Fire 1756", "Drought 1747–1749", "Downpour 1750", "Missing 1757–1760"]
@@ -27,23 +27,18 @@ test "a core is labeled with the events of its years" {
 }
 
 test "a short core has no labels for later years" {
-  expect all(Core(eventful(), point(50.0, 0.0))).is_empty()
+  expect all(Core(parched_then_burned(), point(50.0, 0.0))).is_empty()
 }
 
 test "a missing year gets no tick, and nor does a crowded one" {
-  taken = Core(eventful(), point(900.0, 0.0))
+  taken = Core(parched_then_burned(), point(900.0, 0.0))
   expect ticks(taken, [], 0.01).map(tick => tick.calendar_year) == [1730, 1740, 1750]
   expect ticks(taken, [], 0.08).map(tick => tick.calendar_year) == [1730, 1750]
 }
 
 test "no label is dropped, covers another or hangs off the core" (deeds: [Deed; 10]) {
   set_time_limit(5m)
-  var grown = aged(1, 5)
-  for deed in deeds {
-    deed.act_on(edit grown)
-    grow_for(edit grown, deed.years, rain: deed.rain)
-  }
-
+  grown = specimens.treated(1, deeds, age: 5)
   found = all(Core(grown, point(900.0, 0.0)))
   placed = arranged(found, 0.008)
   expect placed.size == found.size

@@ -2,6 +2,7 @@
 import test_tabs { BoundingBox, BrowserTab, TestColor, css, open_blank_tab, wait }
 import ./camera { Area, Camera }
 import ./rules/plane { Point, point }
+import ./rules/specimens
 import ./rules/tree { Tree }
 
 // A GPU in software is slow, so there are few frames, and they're drawn only for `look`.
@@ -131,10 +132,7 @@ pub fn use_key(tab: BrowserTab, tool: Str, side: Str) {
 
 pub fn burn_all_round(tab: BrowserTab) {
   tab.click("Scorch")
-  for step in 0..13 {
-    touch(tab, middle_of(tab, "#pith") + plane.heading(F64(step) * 0.5) * 120.0)
-  }
-
+  for side in specimens.all_round { touch(tab, middle_of(tab, "#pith") + side * 120.0) }
   expect tab.has_text(css("#story"), "the tree has died")
 }
 

@@ -163,8 +163,7 @@ test "no deed takes wood from an earlier ring, however it's aimed" (seed: u16, d
   set_time_limit(5m)
   var grown = aged(seed, 1)
   for deed in deeds {
-    deed.act_on(edit grown)
-    grow_for(edit grown, deed.years, rain: deed.rain)
+    deed.play_out(edit grown)
 
     // The wood that's most at risk is where the edge has cut a corner.
     outline = grown.nodes.map(node => node.at)
@@ -208,8 +207,7 @@ test "a fire on any side of an unhurt tree leaves char that a core on that side 
   set_time_limit(5m)
   var grown = aged(seed, 1)
   for deed in deeds {
-    Deed { ..deed, act: :push }.act_on(edit grown)
-    grow_for(edit grown, deed.years, rain: deed.rain)
+    Deed { ..deed, act: :push }.play_out(edit grown)
     for step in 0..40 {
       var burned = copy grown
       burned.scorch(plane.heading(F64(step)))

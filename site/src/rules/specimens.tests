@@ -57,6 +57,14 @@ pub fn Deed.act_on(self, edit grown: Tree) {
   @act.apply(edit grown, plane.heading(F64(@side) * 0.4))
 }
 
+pub fn Deed.play_out(self, edit grown: Tree) {
+  @act_on(edit grown)
+  grow_for(edit grown, @years, rain: @rain)
+}
+
+// A flame on each of these sides leaves no living edge.
+pub const all_round = List.filled_by(13, step => plane.heading(F64(step) * 0.5))
+
 pub const arrows = [point(1.0, 0.0), point(0.0, 1.0), point(-1.0, 0.0), point(0.0, -1.0)]
 
 pub fn Act.apply(self, edit grown: Tree, toward: Point) {
@@ -72,14 +80,10 @@ pub fn Act.apply(self, edit grown: Tree, toward: Point) {
   }
 }
 
-// A tree of eight, after these deeds.
-pub fn treated(seed: u16, deeds: [Deed]) -> Tree {
-  var grown = aged(seed, 8)
-  for deed in deeds {
-    deed.act_on(edit grown)
-    grow_for(edit grown, deed.years, rain: deed.rain)
-  }
-
+// A tree of this age, after these deeds.
+pub fn treated(seed: u16, deeds: [Deed], age: Int = 8) -> Tree {
+  var grown = aged(seed, age)
+  for deed in deeds { deed.play_out(edit grown) }
   grown
 }
 

@@ -57,7 +57,7 @@ test "a fire scar stays open for years, while lips curl over it and then meet" {
 
 test "a tree that's burned all the way round dies" {
   var burned = aged(1, 30)
-  for step in 0..13 { burned.scorch(plane.heading(F64(step) * 0.5)) }
+  for side in specimens.all_round { burned.scorch(side) }
   grow_for(edit burned, 3)
   expect not burned.is_alive() and burned.age() == 30
 }
@@ -375,7 +375,7 @@ test "a dead or finished tree keeps a post that it hasn't swallowed" {
   if grown.age() == 299 {
     grown.grow(50)
   } else {
-    for step in 0..13 { grown.scorch(plane.heading(F64(step) * 0.5)) }
+    for side in specimens.all_round { grown.scorch(side) }
   }
 
   before = copy grown
