@@ -16,7 +16,7 @@ test "the trunk is drawn, with pale spring wood and dark summer wood" {
   set_time_limit(10m)
   tab = arrive()
   look(tab)
-  middle = middle_of(tab, "#stage")
+  middle = middle_of(tab, css("#stage"))
   across = colors_along(tab, middle + point(60.0, 0.0), middle + point(90.0, 0.0), 31)
   expect across.all(is_wood)
   expect across.any(seen => seen.r > 205) and across.any(seen => seen.r < 175)
@@ -27,7 +27,7 @@ test "outside the wood there's a green living layer, and then bark" {
   set_time_limit(10m)
   tab = arrive()
   look(tab)
-  middle = middle_of(tab, "#stage")
+  middle = middle_of(tab, css("#stage"))
   upward = colors_along(tab, middle - point(0.0, 140.0), middle - point(0.0, 260.0), 121)
   living = upward.find_where(is_cambium) else panic("there's no living layer")
   expect upward[..living - 1].all(is_wood)
@@ -139,7 +139,7 @@ test "a line from the pith pulls a core into the tray, whichever tool is chosen"
   tab = arrive()
   tab.click("Pause")
   tab.click("Scorch")
-  drag(tab, middle_of(tab, "#pith"), on_stage(tab, 280.0, 0.0))
+  drag(tab, middle_of(tab, css("#pith")), on_stage(tab, 280.0, 0.0))
   expect tab.texts(css("#summary")) == ["1727–1757 · 31 rings"]
   expect tab.has_text(css("#story"), "Pale wood in spring")
   wait(2s)
@@ -157,7 +157,7 @@ test "a line from the pith pulls a core into the tray, whichever tool is chosen"
     and flakes.any(seen => seen.r < 95)
 
   // The borer's slim, pale blue line stays on the trunk, and the handle is over the dark pith.
-  pith = middle_of(tab, "#pith")
+  pith = middle_of(tab, css("#pith"))
   across = colors_along(tab, pith + point(80.0, -15.0), pith + point(80.0, 15.0), 31)
   expect across.any(seen => seen.b > 200) and across.count(seen => not is_wood(seen)) <= 4
   expect is_bark(color(tab, pith))
@@ -174,14 +174,14 @@ test "a core through a scar is labeled with the fire, and with the years that ar
   touch(tab, on_stage(tab, 220.0, 0.0))
   tab.type("Rain", "0")
   let_pass(tab, 6)
-  drag(tab, middle_of(tab, "#pith"), on_stage(tab, 280.0, 0.0))
+  drag(tab, middle_of(tab, css("#pith")), on_stage(tab, 280.0, 0.0))
   wait(2s)
   expect tab.texts(css("#summary")) == ["1727–1763 · 31 rings · 6 missing"]
   expect tab.texts(css(".flag")) == ["Fire 1757", "Drought 1758–1763", "Missing 1758–1763"]
   expect tab.texts(css(".tick")) == ["1730", "1740", "1750"]
 
   // The fire's mark stands where the wood ends and 2 mm of char begins.
-  mark = point(middle_of(tab, ".fire i").x, along_slot(tab, 1.0).y)
+  mark = point(middle_of(tab, css(".fire i")).x, along_slot(tab, 1.0).y)
   expect mark.x.is_near(along_slot(tab, 0.984).x, 3.0)
   look(tab)
   expect is_wood(color(tab, mark - point(10.0, 0.0)))
@@ -197,7 +197,7 @@ test "a core's years can be read one by one" {
   tab.click("Scorch")
   touch(tab, on_stage(tab, 200.0, 0.0))
   wait(2s)
-  drag(tab, middle_of(tab, "#pith"), on_stage(tab, 280.0, 0.0))
+  drag(tab, middle_of(tab, css("#pith")), on_stage(tab, 280.0, 0.0))
   tab.click("Year by year")
   expect tab.texts(css("tbody tr")) == [
     "1727 2.2 mm Dry",
@@ -277,7 +277,7 @@ test "the arrow keys use the chosen tool" {
   tab.click("Core")
   tab.press_in(css("canvas"), "down")
   expect tab.texts(css("#summary")) == ["1727–1763 · 37 rings"]
-  drag(tab, middle_of(tab, "#pith"), middle_of(tab, "#pith") - point(0.0, 250.0))
+  drag(tab, middle_of(tab, css("#pith")), middle_of(tab, css("#pith")) - point(0.0, 250.0))
   expect tab.texts(css("#summary")) == ["1727–1763 · 31 rings · 6 missing"]
 }
 
@@ -285,7 +285,7 @@ test "one visitor can draw a core while another holds a post" {
   set_time_limit(10m)
   tab = arrive()
   tab.click("Fence post")
-  (pith, beside) = (middle_of(tab, "#pith"), on_stage(tab, -260.0, 0.0))
+  (pith, beside) = (middle_of(tab, css("#pith")), on_stage(tab, -260.0, 0.0))
   tab.finger_down(css("canvas"), beside.x, beside.y, finger: 1)
   tab.finger_down(css("canvas"), pith.x, pith.y, finger: 2)
   tab.finger_move(css("canvas"), pith.x + 270.0, pith.y, finger: 2)
@@ -331,7 +331,7 @@ test "a dead tree, which takes no post, doesn't show one waiting under a finger"
   visitor.burn_all_round(tab)
   wait(8s)
   tab.click("Fence post")
-  beside = point(on_stage(tab, -260.0, 0.0).x, middle_of(tab, "#pith").y)
+  beside = point(on_stage(tab, -260.0, 0.0).x, middle_of(tab, css("#pith")).y)
   look(tab)
   ground = color(tab, beside)
   tab.finger_down(css("canvas"), beside.x, beside.y)
@@ -380,7 +380,7 @@ test "a finger on the very center is asked to drag, and neither pulls a core nor
   tab.press_in(css("canvas"), "right")
   wait(6s)
   tab.click("Scorch")
-  visitor.put_finger(tab, middle_of(tab, "#pith"), 1)
+  visitor.put_finger(tab, middle_of(tab, css("#pith")), 1)
   expect tab.texts(css(".reading")) == ["Drag outward"]
   tab.finger_up(1)
   expect tab.texts(css("#summary")) == ["1727–1757 · 31 rings"] and tab.count(css(".mark")) == 0

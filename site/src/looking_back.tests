@@ -113,7 +113,8 @@ test "a finger on the core chooses the year of the wood under it, which the tray
   tab.finger_up()
   choose_year(tab, 1763)
   expect finding(tab) == ["1763", "1763: missing"]
-  expect visitor.middle_of(tab, "#rod i").x.is_near(visitor.middle_of(tab, ".missing i").x, 1.5)
+  expect visitor.middle_of(tab, css("#rod i")).x
+    .is_near(visitor.middle_of(tab, css(".missing i")).x, 1.5)
   expect tab.texts(css("#summary")) == [summary]
 }
 
@@ -132,7 +133,7 @@ test "a label or a row chooses its year by a tap or a click, but scrolling choos
     expect finding(tab) == ["1758", "1758: missing"]
 
     // The row stays under the finger, which comes to rest before it lifts.
-    grip = visitor.middle_of(tab, "#rows")
+    grip = visitor.middle_of(tab, css("#rows"))
     tab.finger_down(css("main"), grip.x, grip.y + 60.0)
     for up in [0.0, 60.0] { tab.finger_move(css("main"), grip.x, grip.y - up) }
     wait(1s)

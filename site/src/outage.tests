@@ -64,7 +64,7 @@ test "no finger or key that meets an outage does anything, and the next ones do"
   tab.click("Pause")
   tool = each(Tool.all)
   tab.click(tool.label)
-  (pith, untouched) = (middle_of(tab, "#pith"), state_of(tab))
+  (pith, untouched) = (middle_of(tab, css("#pith")), state_of(tab))
   use_fingers(tab, pith, :before)
   tab.lose_gpu(missing_for: 1s)
   use_fingers(tab, pith, :during)

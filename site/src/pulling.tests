@@ -158,7 +158,7 @@ test "two posts beside a dent that has closed each get their own Healed" {
   }
 
   play_until(tab, 1766)
-  pith = visitor.middle_of(tab, "#pith")
+  pith = visitor.middle_of(tab, css("#pith"))
   for down in [76.0, -76.0] { visitor.touch(tab, pith + point(400.0, down)) }
   if is_pulled {
     grown = fenced_in_1757(1766, pulled_in: 1757)

@@ -33,7 +33,7 @@ test "however the view moves, a finger acts where it is, and by as much as it ha
   }
 
   wait(9s)
-  expect middle_of(tab, ".reading").x.is_near(borer.x, 1.0)
+  expect middle_of(tab, css(".reading")).x.is_near(borer.x, 1.0)
   move_finger(tab, pusher + point(0.0, 1.0), 2)
   expect tab.has_text(css("#story"), "Pale wood in spring")
 }
@@ -205,7 +205,7 @@ test "with Look closer, an arrow key moves the view by 80 pixels, but only once 
 }
 
 fn expect_key_to_move_handle(tab: BrowserTab, key: Str, pixels: Point) {
-  before = middle_of(tab, "#pith")
+  before = middle_of(tab, css("#pith"))
   tab.press_in(css("canvas"), key)
-  expect plane.distance(middle_of(tab, "#pith"), before + pixels) < 0.05
+  expect plane.distance(middle_of(tab, css("#pith")), before + pixels) < 0.05
 }

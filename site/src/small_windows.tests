@@ -4,20 +4,13 @@ import test_tabs { BoundingBox, BrowserTab, css, wait }
 import ./exhibit { Exhibit }
 import ./rules/edge
 import ./rules/plane { point }
-import ./visitor { arrive, middle_of }
+import ./visitor { arrive, middle_of, row_of, shows_row }
 
 with test_tabs
 
-// Whether all of this year's row is in the list, and clear of its heading.
-fn shows_row(tab: BrowserTab, year: Int) -> Bool {
-  (list, row) = (tab.bounding_box(css("#rows")), tab.bounding_box(css("#row-{year - 1727}")))
-  heading = tab.bounding_boxes(css("th"))[0]
-  heading.y + heading.height <= row.y + 1.0 and row.y + row.height <= list.y + list.height + 1.0
-}
-
 // Drags the rows up by this many pixels, and holds still so that they don't coast.
 fn drag_rows(tab: BrowserTab, up: F64) {
-  grip = middle_of(tab, "#rows") + point(0.0, 40.0)
+  grip = middle_of(tab, css("#rows")) + point(0.0, 40.0)
   tab.finger_down(css("main"), grip.x, grip.y)
   tab.finger_move(css("main"), grip.x, grip.y - up)
   wait(500ms)
@@ -33,19 +26,19 @@ test "on a short phone, the trunk can be seen beside a core, and the list can be
   wait(4s)
   visitor.look(tab)
   for side in [-50.0, 50.0] {
-    expect visitor.is_wood(visitor.color(tab, middle_of(tab, "#pith") + point(side, 8.0)))
+    expect visitor.is_wood(visitor.color(tab, middle_of(tab, css("#pith")) + point(side, 8.0)))
   }
 
   expect not tab.bounding_box(css("#keys")).overlaps(tab.bounding_box(css("#pith")))
   tab.click("Year by year")
-  expect [1727, 1728, 1729].all(year => shows_row(tab, year))
+  expect [1727, 1728, 1729].all(year => shows_row(tab, row_of(year)))
   for year in [1750, 1757] {
     for _ in 0..12 {
-      if not shows_row(tab, year) { drag_rows(tab, 70.0) }
+      if not shows_row(tab, row_of(year)) { drag_rows(tab, 70.0) }
     }
 
-    expect shows_row(tab, year)
-    visitor.tap_at(tab, middle_of(tab, "#row-{year - 1727}"))
+    expect shows_row(tab, row_of(year))
+    visitor.tap_at(tab, middle_of(tab, row_of(year)))
     expect visitor.dates(tab)[0] == "{year}"
   }
 
@@ -165,7 +158,8 @@ test "in every window, the list shows three whole rows, and scrolls to its last"
     expect (width, height, others.any(box => box.overlaps(list))) == (width, height, false)
     for (years, down) in [([1755, 1757], 5000.0), ([1727, 1729], -5000.0)] {
       tab.scroll_by(css("thead"), 0.0, down)
-      expect (width, height, years.all(year => shows_row(tab, year))) == (width, height, true)
+      expect (width, height, years.all(year => shows_row(tab, row_of(year))))
+        == (width, height, true)
     }
 
     expect (width, height, tab.overflows_horizontally(css("#rows"))) == (width, height, false)

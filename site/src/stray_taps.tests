@@ -11,13 +11,8 @@ fn arrive_with(tool: Str, width: Int = 1440, height: Int = 900) -> BrowserTab {
   tab
 }
 
-fn center_of(tab: BrowserTab, button: Str) -> Point {
-  box = tab.bounding_box(button)
-  point(box.x + box.width / 2.0, box.y + box.height / 2.0)
-}
-
 fn double_tap(tab: BrowserTab, button: Str) {
-  spot = center_of(tab, button)
+  spot = middle_of(tab, button)
   tap_at(tab, spot)
   wait(150ms)
   tap_at(tab, spot)
@@ -32,7 +27,7 @@ test "a stray tap on Keep this tree doesn't burn it, though a fresh one there do
   set_time_limit(10m)
   tab = arrive_with("Scorch")
   tap_with(tab, "New seed", 2)
-  spot = middle_of(tab, "#keep")
+  spot = middle_of(tab, css("#keep"))
   match each(Stray.all) {
     :double_tap => double_tap(tab, "Keep this tree")
     :held => {
@@ -177,7 +172,7 @@ test "a newcomer's touch does nothing where the tray stood until the table tidie
   set_time_limit(10m)
   tab = arrive_with("Core")
   tab.press_in(css("canvas"), "right")
-  spot = middle_of(tab, "#tray h2")
+  spot = middle_of(tab, css("#tray h2"))
   wait(150500ms)
   for (delay, cores) in [(0s, 0), (1s, 1)] {
     wait(delay)
@@ -195,7 +190,7 @@ test "a double tap on any button wounds nothing, whatever someone else closes be
   for i in 0..tab.count(css("button")) {
     open_everything(tab, "Scorch")
     box = tab.bounding_boxes(css("button")).get(i) else continue
-    spot = point(box.x + box.width / 2.0, box.y + box.height / 2.0)
+    spot = visitor.along(box, 0.5)
     tap_at(tab, spot)
     for closed in [none, some("Keep this tree"), some("Put the core away")] {
       if closed is some(button) and tab.is_visible(button) { press(tab, button) }

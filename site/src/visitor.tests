@@ -33,10 +33,12 @@ pub fn look(tab: BrowserTab) {
   tab.set_gpu_drawing(false)
 }
 
-pub fn middle_of(tab: BrowserTab, selector: Str) -> Point {
-  box = tab.bounding_box(css(selector))
-  point(box.x + box.width / 2.0, box.y + box.height / 2.0)
+// A place halfway down a box, from 0 at its left to 1 at its right.
+pub fn along(box: BoundingBox, share: F64) -> Point {
+  point(box.x + box.width * share, box.y + box.height / 2.0)
 }
+
+pub fn middle_of(tab: BrowserTab, target: Str) -> Point { along(tab.bounding_box(target), 0.5) }
 
 pub fn color(tab: BrowserTab, at: Point) -> TestColor { tab.color_at(css("canvas"), at.x, at.y) }
 
@@ -65,7 +67,9 @@ pub fn is_ghost(seen: TestColor) -> Bool {
 pub fn is_post(seen: TestColor) -> Bool { 110 < seen.r < 190 and 0 <= seen.b - seen.r < 12 }
 
 // A place on the screen, measured from the middle of the stage.
-pub fn on_stage(tab: BrowserTab, x: F64, y: F64) -> Point { middle_of(tab, "#stage") + point(x, y) }
+pub fn on_stage(tab: BrowserTab, x: F64, y: F64) -> Point {
+  middle_of(tab, css("#stage")) + point(x, y)
+}
 
 // Waits for the page's camera to come to rest on this tree, and gives one like it.
 pub fn camera_on(tab: BrowserTab, grown: Tree) -> Camera {
@@ -75,7 +79,7 @@ pub fn camera_on(tab: BrowserTab, grown: Tree) -> Camera {
 
 pub fn camera_at_rest(tab: BrowserTab, grown: Tree) -> Camera {
   stage = tab.bounding_box(css("#stage"))
-  area = Area { center: middle_of(tab, "#stage"), size: point(stage.width, stage.height) }
+  area = Area { center: middle_of(tab, css("#stage")), size: point(stage.width, stage.height) }
   Camera.framing(grown.nodes, area)
 }
 
@@ -109,7 +113,7 @@ pub fn tap_at(tab: BrowserTab, at: Point) {
 
 // Drags a whole core from the pith to the right, in a window of the usual size.
 pub fn bore(tab: BrowserTab) {
-  drag(tab, middle_of(tab, "#pith"), on_stage(tab, 280.0, 0.0))
+  drag(tab, middle_of(tab, css("#pith")), on_stage(tab, 280.0, 0.0))
 }
 
 pub fn start_over(tab: BrowserTab) {
@@ -132,7 +136,7 @@ pub fn use_key(tab: BrowserTab, tool: Str, side: Str) {
 
 pub fn burn_all_round(tab: BrowserTab) {
   tab.click("Scorch")
-  for side in specimens.all_round { touch(tab, middle_of(tab, "#pith") + side * 120.0) }
+  for side in specimens.all_round { touch(tab, middle_of(tab, css("#pith")) + side * 120.0) }
   expect tab.has_text(css("#story"), "the tree has died")
 }
 
@@ -153,11 +157,11 @@ pub fn arrive_in_1823() -> BrowserTab {
 }
 
 // The tree of `specimens.fenced_in_1757`. The table is paused, and Fence post is chosen.
-pub fn arrive_at_fence(year: Int) -> BrowserTab {
+pub fn arrive_at_fence(calendar_year: Int) -> BrowserTab {
   tab = arrive(width: 1440, height: 900)
   tab.click("Pause")
   use_key(tab, "Fence post", "right")
-  let_pass(tab, year - 1757)
+  let_pass(tab, calendar_year - 1757)
   tab
 }
 
@@ -170,7 +174,18 @@ pub fn core_toward(tab: BrowserTab, side: Str) -> List<Text> {
 // The plaque's year, and the one that it's looking back from.
 pub fn dates(tab: BrowserTab) -> List<Text> { tab.texts(css("#year, #looking-back")) }
 
-pub fn choose_year(tab: BrowserTab, year: Int) { tab.type(css("#track input"), "{year}") }
+pub fn choose_year(tab: BrowserTab, calendar_year: Int) {
+  tab.type(css("#track input"), "{calendar_year}")
+}
+
+pub fn row_of(calendar_year: Int) -> Text { css("#row-{calendar_year - 1727}") }
+
+// Whether all of this row is in the list, and clear of its heading.
+pub fn shows_row(tab: BrowserTab, target: Str) -> Bool {
+  (list, row) = (tab.bounding_box(css("#rows")), tab.bounding_box(target))
+  heading = tab.bounding_boxes(css("th"))[0]
+  heading.y + heading.height <= row.y + 1.0 and row.y + row.height <= list.y + list.height + 1.0
+}
 
 // A row of the forest floor, well clear of a young trunk.
 pub fn floor_colors(tab: BrowserTab) -> List<TestColor> {
@@ -183,20 +198,20 @@ pub fn new_wood(tab: BrowserTab) -> F64 {
 
 // A place on the core in the tray, from 0 at its pith to 1 at its other end.
 pub fn along_slot(tab: BrowserTab, share: F64) -> Point {
-  box = tab.bounding_box(css("#slot"))
-  point(box.x + box.width * share, box.y + box.height / 2.0)
+  along(tab.bounding_box(css("#slot")), share)
 }
 
 // A place in the portrait, measured from the foot of the tree in heights of the portrait.
 pub fn in_portrait(tab: BrowserTab, right: F64, up: F64) -> Point {
-  middle_of(tab, "#portrait") + point(right, 0.38 - up) * tab.bounding_box(css("#portrait")).height
+  middle_of(tab, css("#portrait"))
+    + point(right, 0.38 - up) * tab.bounding_box(css("#portrait")).height
 }
 
 pub fn is_foliage(seen: TestColor) -> Bool { seen.g > seen.r + 20 and seen.g > seen.b + 20 }
 
 // Wood is never as blue as it is under a raindrop.
 pub fn shows_raindrops(tab: BrowserTab) -> Bool {
-  middle = middle_of(tab, "#stage")
+  middle = middle_of(tab, css("#stage"))
   [-100.0, -60.0, -20.0, 20.0, 60.0, 100.0].any(y => {
     row = colors_along(tab, middle + point(-140.0, y), middle + point(140.0, y), 140)
     row.any(seen => seen.b * 3 > seen.r * 2)

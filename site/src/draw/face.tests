@@ -55,7 +55,7 @@ fn close_up(
   scale = closest_scale / F64(2.pow(steps_out))
 
   // The handle's style has three decimals, so it's aimed at a place that needs none.
-  aim = middle_of(tab, "#stage") - around * scale
+  aim = middle_of(tab, css("#stage")) - around * scale
   (grip, pith) = (on_stage(tab, 0.0, 100.0), point(aim.x.round(), aim.y.round()))
   for left in reverse 1..=24 / 2.pow(steps_out) {
     drag(tab, grip, grip + (pith - pith_on_screen(tab)) / F64(left))

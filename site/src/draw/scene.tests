@@ -114,7 +114,7 @@ test "a dead tree has a green edge all round in the year before, and no flames" 
   visitor.burn_all_round(tab)
   tab.click("Earlier")
   visitor.look(tab)
-  pith = visitor.middle_of(tab, "#pith")
+  pith = visitor.middle_of(tab, css("#pith"))
   for side in specimens.arrows {
     outward = visitor.colors_along(tab, pith + side * 100.0, pith + side * 180.0, 81)
     expect outward.any(is_cambium) and not outward.any(visitor.is_flame)

@@ -12,7 +12,7 @@ test "only Start over replants, and the question goes when it's answered or afte
   set_time_limit(10m)
   tab = arrive()
   tab.click("Pause")
-  spot = middle_of(tab, "#new-seed")
+  spot = middle_of(tab, css("#new-seed"))
   for _ in 0..2 { tap_at(tab, spot) }
   expect is_asking(tab) and tab.texts(css("#age")) == ["31"]
   tap_with(tab, "Keep this tree", 2)

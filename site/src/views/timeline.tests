@@ -1,12 +1,11 @@
 import test_tabs { BrowserTab, css, open_tab, wait }
-import ../rules/plane { Point, point }
+import ../rules/plane { Point }
 import ../visitor { arrive, choose_year, dates, on_stage, put_finger, tap_with, use_key }
 
 with test_tabs
 
 fn along_track(tab: BrowserTab, share: F64) -> Point {
-  box = tab.bounding_box(css("#track"))
-  point(box.x + box.width * share, box.y + box.height / 2.0)
+  visitor.along(tab.bounding_box(css("#track")), share)
 }
 
 fn press_track(tab: BrowserTab, share: F64) {

@@ -1,7 +1,7 @@
 import test_tabs { BrowserTab, becomes_true, css, role, wait }
 import ../rules/plane { point }
 import ../visitor {
-  arrive, let_pass, middle_of, move_finger, on_stage, put_finger, tap_with, use_key,
+  arrive, let_pass, middle_of, move_finger, on_stage, put_finger, shows_row, tap_with, use_key,
 }
 
 with test_tabs
@@ -10,6 +10,20 @@ fn burn_fence_and_push(tab: BrowserTab) {
   use_key(tab, "Scorch", "right")
   use_key(tab, "Fence post", "left")
   use_key(tab, "Push", "up")
+}
+
+fn top_of_rows(tab: BrowserTab) -> F64 { tab.bounding_box(css("tbody")).y }
+
+// Swipes the rows up by this many pixels in each of four frames, and lifts while still moving.
+fn flick(tab: BrowserTab, pixels: F64) {
+  grip = middle_of(tab, css("#rows"))
+  tab.finger_down(css("main"), grip.x, grip.y)
+  for step in 1..=4 {
+    wait(16ms)
+    tab.finger_move(css("main"), grip.x, grip.y - F64(step) * pixels)
+  }
+
+  tab.finger_up()
 }
 
 test "on a phone, three events in one year can all be read" {
@@ -64,7 +78,7 @@ test "the list stops nobody, shows whichever core is in the tray, and goes with 
   wait(2s)
   tab.click("Scorch")
   visitor.touch(tab, on_stage(tab, 250.0, 0.0))
-  visitor.drag(tab, middle_of(tab, "#pith"), on_stage(tab, 420.0, 0.0))
+  visitor.drag(tab, middle_of(tab, css("#pith")), on_stage(tab, 420.0, 0.0))
   rows = tab.texts(css("tbody tr"))
   expect rows.size == 31 and rows[30].starts_with("1757 ") and rows[30].ends_with(" Fire")
   tab.click("Put the core away")
@@ -114,8 +128,8 @@ test "one visitor can scroll the list while another draws a core, whoever began 
   use_key(tab, "Core", "down")
   tab.click("Year by year")
   wait(2s)
-  (grip, pith) = (middle_of(tab, "#rows") + point(0.0, 60.0), middle_of(tab, "#pith"))
-  top = tab.bounding_box(css("tbody")).y
+  (grip, pith) = (middle_of(tab, css("#rows")) + point(0.0, 60.0), middle_of(tab, css("#pith")))
+  top = top_of_rows(tab)
   is_borer_first = each(false, true)
   if is_borer_first { put_finger(tab, pith, 1) }
   tab.finger_down(css("main"), grip.x, grip.y, finger: 2)
@@ -123,7 +137,7 @@ test "one visitor can scroll the list while another draws a core, whoever began 
   if not is_borer_first { put_finger(tab, pith, 1) }
   move_finger(tab, pith + point(60.0, 0.0), 1)
   tab.finger_move(css("main"), grip.x, grip.y - 100.0, finger: 2)
-  expect (top - tab.bounding_box(css("tbody")).y).is_near(100.0, 2.0)
+  expect (top - top_of_rows(tab)).is_near(100.0, 2.0)
   tab.finger_up(1)
   expect 1 < tab.count(css("tbody tr")) < 31
 }
@@ -138,17 +152,10 @@ test "a flicked list coasts, and its heading still takes a tap or a click" {
   tab.click(role(:button, "Year"))
   expect tab.texts(css("td"))[0] == "1757"
 
-  grip = middle_of(tab, "#rows")
-  tab.finger_down(css("main"), grip.x, grip.y)
-  for step in 1..=4 {
-    wait(16ms)
-    tab.finger_move(css("main"), grip.x, grip.y - F64(step) * 15.0)
-  }
-
-  tab.finger_up()
-  top = tab.bounding_box(css("tbody")).y
+  flick(tab, 15.0)
+  top = top_of_rows(tab)
   wait(2s)
-  expect top - tab.bounding_box(css("tbody")).y > 100.0
+  expect top - top_of_rows(tab) > 100.0
 }
 
 test "a touch that stops a coasting list chooses no year, and the next one does" {
@@ -157,14 +164,8 @@ test "a touch that stops a coasting list chooses no year, and the next one does"
   tab.click("Pause")
   use_key(tab, "Core", "down")
   tab.click("Year by year")
-  grip = middle_of(tab, "#rows")
-  tab.finger_down(css("main"), grip.x, grip.y)
-  for step in 1..=4 {
-    wait(16ms)
-    tab.finger_move(css("main"), grip.x, grip.y - F64(step) * 8.0)
-  }
-
-  tab.finger_up()
+  grip = middle_of(tab, css("#rows"))
+  flick(tab, 8.0)
   for is_chosen in [false, true] {
     tab.finger_down(css("main"), grip.x, grip.y)
     tab.finger_up()
@@ -172,21 +173,14 @@ test "a touch that stops a coasting list chooses no year, and the next one does"
   }
 }
 
-// Whether all of the plaque's row is in the list, and clear of its heading.
-fn shows_plaques_row(tab: BrowserTab) -> Bool {
-  (list, row) = (tab.bounding_box(css("#rows")), tab.bounding_box(css("tr[aria-current=true]")))
-  heading = tab.bounding_boxes(css("th"))[0]
-  heading.y + heading.height <= row.y + 1.0 and row.y + row.height <= list.y + list.height + 1.0
-}
-
-fn top_of_rows(tab: BrowserTab) -> F64 { tab.bounding_box(css("tbody")).y }
+const plaques_row = css("tr[aria-current=true]")
 
 fn open_list_in_1823() -> BrowserTab {
   tab = visitor.arrive_at_fence(1823)
   use_key(tab, "Core", "right")
   tab.click("Year by year")
   wait(2s)
-  expect not shows_plaques_row(tab)
+  expect not shows_row(tab, plaques_row)
   tab
 }
 
@@ -197,20 +191,20 @@ test "the list scrolls to the row of a year that's chosen elsewhere, on any scre
     "Healed 1783", "Now", "Fence post 1757", "Earlier", css("#track"), "Later", css("#rod"),
   ] {
     tab.click(target)
-    expect (target, shows_plaques_row(tab)) == (target, true)
+    expect (target, shows_row(tab, plaques_row)) == (target, true)
   }
 
   // Choosing the same year again brings its row back, and the order of the rows doesn't matter.
   for _ in 0..2 { tab.click(role(:button, "Year")) }
   tab.scroll_by(css("thead"), 0.0, 5000.0)
-  expect not shows_plaques_row(tab)
+  expect not shows_row(tab, plaques_row)
   tab.click(css("#rod"))
-  expect shows_plaques_row(tab)
+  expect shows_row(tab, plaques_row)
   for (width, height) in visitor.screens {
     tab.resize(width, height)
     for year in [1730, 1820] {
       visitor.choose_year(tab, year)
-      expect (width, year, shows_plaques_row(tab)) == (width, year, true)
+      expect (width, year, shows_row(tab, plaques_row)) == (width, year, true)
     }
   }
 }
@@ -218,7 +212,7 @@ test "the list scrolls to the row of a year that's chosen elsewhere, on any scre
 test "it stays put under a finger, after that lifts, and through a replay" {
   set_time_limit(10m)
   tab = open_list_in_1823()
-  (grip, top) = (middle_of(tab, "#rows"), top_of_rows(tab))
+  (grip, top) = (middle_of(tab, css("#rows")), top_of_rows(tab))
   tab.finger_down(css("main"), grip.x, grip.y, finger: 1)
   tap_with(tab, "Healed 1783", 2)
   tab.finger_move(css("main"), grip.x + 400.0, grip.y, finger: 1)
@@ -234,23 +228,16 @@ test "it stays put under a finger, after that lifts, and through a replay" {
   tab.point_at(css("main"), grip.x + 400.0, grip.y)
   tab.pointer_up()
   tap_with(tab, "Healed 1783", 2)
-  expect shows_plaques_row(tab)
+  expect shows_row(tab, plaques_row)
 }
 
 test "a chosen year stops a coasting list at its row, and one that isn't listed moves nothing" {
   set_time_limit(10m)
   tab = open_list_in_1823()
-  grip = middle_of(tab, "#rows")
-  tab.finger_down(css("main"), grip.x, grip.y)
-  for step in 1..=4 {
-    wait(16ms)
-    tab.finger_move(css("main"), grip.x, grip.y - F64(step) * 25.0)
-  }
-
-  tab.finger_up()
+  flick(tab, 25.0)
   tap_with(tab, "Fence post 1757", 1)
   wait(2s)
-  expect shows_plaques_row(tab)
+  expect shows_row(tab, plaques_row)
   tab.press_in(css("canvas"), "right")
   top = top_of_rows(tab)
   tab.click("Now")
@@ -265,7 +252,7 @@ test "a core that stops inside a ring says that the ring is cut, in the list and
   tab.click("Year by year")
   wait(6s)
   expect tab.texts(css("#row-14")) == ["1741 5.7 mm Wet"] and not tab.screen().contains("(cut)")
-  pith = middle_of(tab, "#pith")
+  pith = middle_of(tab, css("#pith"))
   visitor.drag(tab, pith, pith + point(104.0, 0.0))
   expect tab.texts(css("#summary")) == ["1727–1741 · 15 rings"]
   expect tab.texts(css("tbody td:nth-child(2)"))[13..] == ["4.8 mm", "0.8 mm (cut)"]
@@ -283,7 +270,7 @@ test "a ring that's the last of an earlier year isn't cut by a drag that goes pa
   use_key(tab, "Core", "right")
   wait(6s)
   visitor.choose_year(tab, 1741)
-  pith = middle_of(tab, "#pith")
+  pith = middle_of(tab, css("#pith"))
   visitor.drag(tab, pith, pith + point(104.0, 0.0))
   expect tab.texts(css("#finding")) == ["1741: 0.8 mm (cut)"]
   visitor.drag(tab, pith, pith + point(125.0, 0.0))
