@@ -312,19 +312,6 @@ test "the tree is drawn again after the GPU has been lost" {
   expect tab.texts(css("#age")) == ["31"] and is_wood(color(tab, on_stage(tab, 100.0, 50.0)))
 }
 
-test "on a phone, the parts of the page keep clear of each other" {
-  set_time_limit(10m)
-  (width, height) = each((390, 800), (800, 390))
-  tab = arrive(width: width, height: height)
-  tab.press_in(css("canvas"), "right")
-  boxes = tab.bounding_boxes(css(".plaque .panel, #portrait, #stage, #tray, .controls, #timeline"))
-  for i, box in boxes {
-    expect box.x >= 0.0 and box.x + box.width <= F64(width)
-    expect box.y >= 0.0 and box.y + box.height <= F64(height)
-    expect not boxes[..i].any(other => other.overlaps(box))
-  }
-}
-
 test "a dead tree, which takes no post, doesn't show one waiting under a finger" {
   set_time_limit(10m)
   tab = arrive()

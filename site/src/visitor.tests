@@ -20,11 +20,15 @@ pub fn arrive(width: Int = 1000, height: Int = 700) -> BrowserTab {
 pub const tables: List<(Int, Int)> = [(1440, 900), (1920, 1080), (1024, 768), (1080, 1920)]
 pub const screens = tables + [(1000, 640), (390, 800), (320, 640), (800, 390), (667, 375)]
 
+pub fn is_inside(part: BoundingBox, panel: BoundingBox) -> Bool {
+  panel.x <= part.x
+    and part.x + part.width <= panel.x + panel.width
+    and panel.y <= part.y
+    and part.y + part.height <= panel.y + panel.height
+}
+
 pub fn is_in_window(box: BoundingBox, width: Int, height: Int) -> Bool {
-  box.x >= 0.0
-    and box.x + box.width <= F64(width)
-    and box.y >= 0.0
-    and box.y + box.height <= F64(height)
+  is_inside(box, BoundingBox { x: 0.0, y: 0.0, width: F64(width), height: F64(height) })
 }
 
 pub fn look(tab: BrowserTab) {

@@ -68,32 +68,6 @@ test "while the question stands, the years pass, and the trunk, its keys and the
   expect tab.texts(css("#summary, .flag")) == ["1727–1759 · 33 rings", "Fire 1759"]
 }
 
-// Another visitor may pull a core or put one away between the two halves of a double tap.
-test "on any screen, the question is clear of wherever a control is or has been" {
-  set_time_limit(10m)
-  tab = arrive()
-  tab.click("Pause")
-  for (width, height) in visitor.screens {
-    tab.resize(width, height)
-    var spots = tab.bounding_boxes(css(".controls, #timeline, #stage button"))
-    tab.press_in(css("canvas"), "right")
-    spots.extend(tab.bounding_boxes(css(".controls, #timeline, #stage button, #tray button")))
-    if visitor.tables.has((width, height)) { spots.push(tab.bounding_box(css("#tray"))) }
-    tab.click("New seed")
-    for has_core in [true, false] {
-      expect (width, spots.any(spot => spot.overlaps(tab.bounding_box("Start over"))))
-        == (width, false)
-      question = tab.bounding_box(css("#question"))
-      expect visitor.is_in_window(question, width, height)
-      expect not tab.overflows_horizontally(css("#question, #question *"))
-      stage = if visitor.tables.has((width, height)) { "#stage" } else { "#stage button" }
-      others = tab.bounding_boxes(css("{stage}, .controls, #timeline, #tray, #year"))
-      expect (width, others.any(box => box.overlaps(question))) == (width, false)
-      tab.click(if has_core { "Put the core away" } else { "Keep this tree" })
-    }
-  }
-}
-
 test "Start over puts everything back, except the chosen tool" {
   set_time_limit(10m)
   tab = arrive(width: 1440, height: 900)

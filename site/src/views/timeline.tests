@@ -18,18 +18,13 @@ fn slide_to(tab: BrowserTab, share: F64) {
   tab.finger_move(css("main"), at.x, at.y, finger: 1)
 }
 
-test "the slider and its buttons fit any screen, and take a finger while another is down" {
+test "on any screen, the slider and its buttons take a finger while another is down" {
   set_time_limit(10m)
   tab = arrive()
   use_key(tab, "Core", "down")
   tab.finger_down(css("h1"), 5.0, 5.0, finger: 3)
   for (width, height) in visitor.screens {
     tab.resize(width, height)
-    bar = tab.bounding_box(css("#timeline"))
-    expect visitor.is_in_window(bar, width, height)
-    expect not tab.bounding_boxes(css(".plaque, #stage, #tray, .controls"))
-      .any(box => box.overlaps(bar))
-    expect tab.bounding_box(css("#track")).width > 120.0
     press_track(tab, 0.2)
     expect dates(tab) == ["1733", "Looking back from 1757"]
     slide_to(tab, 0.5)

@@ -105,22 +105,6 @@ test "the list can be read and closed by keyboard, and a tap doesn't take the ke
   expect tab.count(css("#years")) == 0 and tab.is_focused(css("canvas"))
 }
 
-test "the list covers nothing that anyone else needs, except a phone's trunk" {
-  set_time_limit(10m)
-  tab = arrive()
-  tab.click("Pause")
-  use_key(tab, "Core", "down")
-  tab.click("Year by year")
-  tab.click("New seed")
-  for (width, height) in visitor.screens {
-    tab.resize(width, height)
-    list = tab.bounding_box(css("#years"))
-    var others = tab.bounding_boxes(css(".controls, #timeline, #question, #tray, #year"))
-    if visitor.tables.has((width, height)) { others.push(tab.bounding_box(css("#stage"))) }
-    expect (width, others.any(box => box.overlaps(list))) == (width, false)
-  }
-}
-
 test "one visitor can scroll the list while another draws a core, whoever began first" {
   set_time_limit(10m)
   tab = arrive()

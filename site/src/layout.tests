@@ -1,4 +1,5 @@
-// The page in windows that have little room.
+// Where the parts of the page stand, and that they keep clear of each other, in windows of every
+// size.
 import random
 import test_tabs { BoundingBox, BrowserTab, css, wait }
 import ./exhibit { Exhibit }
@@ -7,6 +8,81 @@ import ./rules/plane { point }
 import ./visitor { arrive, middle_of, row_of, shows_row }
 
 with test_tabs
+
+// This part is all in the window, and none of the others lies over it.
+fn expect_clear(tab: BrowserTab, width: Int, height: Int, part: Str, others: Str) {
+  box = tab.bounding_box(css(part))
+  in_the_way = tab.bounding_boxes(css(others)).filter(other => other.overlaps(box))
+  expect (width, height, visitor.is_in_window(box, width, height), in_the_way)
+    == (width, height, true, [])
+}
+
+// Those that lie over an earlier one.
+fn overlapping(boxes: [BoundingBox]) -> List<BoundingBox> {
+  var found = List<BoundingBox>()
+  for i, box in boxes {
+    if boxes[..i].any(other => other.overlaps(box)) { found.push(box) }
+  }
+
+  found
+}
+
+test "on a phone, the parts of the page keep clear of each other" {
+  set_time_limit(10m)
+  (width, height) = each((390, 800), (800, 390))
+  tab = arrive(width: width, height: height)
+  tab.press_in(css("canvas"), "right")
+  boxes = tab.bounding_boxes(css(".plaque .panel, #portrait, #stage, #tray, .controls, #timeline"))
+  expect boxes.all(box => visitor.is_in_window(box, width, height)) and overlapping(boxes) == []
+}
+
+test "the slider and its buttons fit any screen" {
+  set_time_limit(10m)
+  tab = arrive()
+  visitor.use_key(tab, "Core", "down")
+  for (width, height) in visitor.screens {
+    tab.resize(width, height)
+    expect_clear(tab, width, height, "#timeline", ".plaque, #stage, #tray, .controls")
+    expect tab.bounding_box(css("#track")).width > 120.0
+  }
+}
+
+test "the list covers nothing that anyone else needs, except a phone's trunk" {
+  set_time_limit(10m)
+  tab = arrive()
+  tab.click("Pause")
+  visitor.use_key(tab, "Core", "down")
+  tab.click("Year by year")
+  tab.click("New seed")
+  for (width, height) in visitor.screens {
+    tab.resize(width, height)
+    expect_clear(tab, width, height, "#years", ".controls, #timeline, #question, #tray, #year")
+    if visitor.tables.has((width, height)) { expect_clear(tab, width, height, "#years", "#stage") }
+  }
+}
+
+// Another visitor may pull a core or put one away between the two halves of a double tap.
+test "on any screen, the question is clear of wherever a control is or has been" {
+  set_time_limit(10m)
+  tab = arrive()
+  tab.click("Pause")
+  for (width, height) in visitor.screens {
+    tab.resize(width, height)
+    var spots = tab.bounding_boxes(css(".controls, #timeline, #stage button"))
+    tab.press_in(css("canvas"), "right")
+    spots.extend(tab.bounding_boxes(css(".controls, #timeline, #stage button, #tray button")))
+    if visitor.tables.has((width, height)) { spots.push(tab.bounding_box(css("#tray"))) }
+    tab.click("New seed")
+    for has_core in [true, false] {
+      expect (width, spots.any(spot => spot.overlaps(tab.bounding_box("Start over"))))
+        == (width, false)
+      stage = if visitor.tables.has((width, height)) { "#stage" } else { "#stage button" }
+      expect_clear(tab, width, height, "#question", "{stage}, .controls, #timeline, #tray, #year")
+      expect not tab.overflows_horizontally(css("#question, #question *"))
+      tab.click(if has_core { "Put the core away" } else { "Keep this tree" })
+    }
+  }
+}
 
 // Drags the rows up by this many pixels, and holds still so that they don't coast.
 fn drag_rows(tab: BrowserTab, up: F64) {
@@ -46,13 +122,6 @@ test "on a short phone, the trunk can be seen beside a core, and the list can be
   expect tab.count(css("#years")) == 0
 }
 
-fn is_inside(part: BoundingBox, panel: BoundingBox) -> Bool {
-  panel.x <= part.x
-    and part.x + part.width <= panel.x + panel.width
-    and panel.y <= part.y
-    and part.y + part.height <= panel.y + panel.height
-}
-
 // These are in order from left to right.
 fn stand_apart(boxes: [BoundingBox]) -> Bool {
   var end = 0.0
@@ -70,13 +139,13 @@ fn crowding(tab: BrowserTab) -> List<Text> {
   if tab.bounding_box(css("#track")).width < 120.0 { found.push("the slider is too short") }
   if not stand_apart(tab.bounding_boxes(css("#track span"))) { found.push("its words touch") }
   panel = tab.bounding_box(css("#timeline"))
-  if not tab.bounding_boxes(css("#timeline button")).all(button => is_inside(button, panel)) {
+  if not tab.bounding_boxes(css("#timeline button"))
+      .all(button => visitor.is_inside(button, panel)) {
     found.push("a button is outside its panel")
   }
 
-  boxes = tab.bounding_boxes(css("button, input, #hint, #keys"))
-  for i, box in boxes {
-    if boxes[..i].any(other => other.overlaps(box)) { found.push("{box} covers something") }
+  for box in overlapping(tab.bounding_boxes(css("button, input, #hint, #keys"))) {
+    found.push("{box} covers something")
   }
 
   found
@@ -152,10 +221,7 @@ test "in every window, the list shows three whole rows, and scrolls to its last"
   if each(false, true) { tab.click("New seed") }
   for (width, height) in windows() {
     tab.resize(width, height)
-    list = tab.bounding_box(css("#years"))
-    expect visitor.is_in_window(list, width, height)
-    others = tab.bounding_boxes(css(".controls, #timeline, #question, #tray"))
-    expect (width, height, others.any(box => box.overlaps(list))) == (width, height, false)
+    expect_clear(tab, width, height, "#years", ".controls, #timeline, #question, #tray")
     for (years, down) in [([1755, 1757], 5000.0), ([1727, 1729], -5000.0)] {
       tab.scroll_by(css("thead"), 0.0, down)
       expect (width, height, years.all(year => shows_row(tab, row_of(year))))
